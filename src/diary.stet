@@ -1,0 +1,27 @@
+// What was seen, day by day.
+import time { Date }
+import ./lore { Omen, Sign, Weather, season_of }
+
+// The weather is that of the entry's own day, so it tests the signs of the day before.
+pub data Entry { signs: List<Sign> = [], weather: Weather? = none }
+
+// The entries are in the order that they were written, which needn't be the calendar's.
+pub data Diary { entries: Map<Date, Entry> = Map() }
+
+pub fn Entry.shows(self, date: Date, omen: Omen) -> Bool {
+  match omen {
+    :sign(sign) => @signs.has(sign)
+    :season(season) => season_of(date) == season
+  }
+}
+
+// The weather of the very next day, if it was written down.
+pub fn Diary.weather_after(self, eve: Date) -> Weather? {
+  claim every date, later in @entries {
+    if date.day_number() == eve.day_number() + 1 { result == later.weather }
+  }
+
+  morrow = try eve.plus_days(1)
+  entry = try @entries.get(morrow)
+  entry.weather
+}

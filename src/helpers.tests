@@ -1,0 +1,31 @@
+// Builds dates and diaries for the other tests.
+import time { Date }
+import ./diary { Diary, Entry }
+import ./lore { Sign, Weather }
+
+// Day 0 is the first of spring.
+pub fn day(number: Int) -> Date {
+  Date { year: 2026, month: 3, day: 1 }.plus_days(number) else panic("a test's day is in range")
+}
+
+// Some signs, the weather that followed them, and how many times that happened.
+pub data Spell { signs: List<Sign>, then: Weather, times: Int = 1 }
+
+// Gives each time two entries of its own: one for the signs, and one for the weather after.
+pub fn entries_of(spells: [Spell]) -> List<Entry> {
+  var entries = List<Entry>()
+  for spell in spells {
+    for _ in 0..spell.times {
+      entries.push(Entry { signs: spell.signs })
+      entries.push(Entry { weather: spell.then })
+    }
+  }
+
+  entries
+}
+
+pub fn diary_of(spells: [Spell]) -> Diary {
+  var diary = Diary {}
+  for number, entry in entries_of(spells) { diary.entries[day(number)] = entry }
+  diary
+}

@@ -1,0 +1,53 @@
+// The things that a saying can speak of: signs, seasons and weather.
+import time { Date }
+
+pub type Weather = frost | rain | fair
+pub type Season = spring | summer | autumn | winter
+
+pub type Sign =
+  | ringed_moon
+  | low_swallows
+  | bright_stars
+  | still_air
+  | red_dawn
+  | heavy_dew
+  | sinking_smoke
+  | south_wind
+  | high_swallows
+  | red_sunset
+  | north_wind
+  | hill_mist
+  | loud_frogs
+  | flying_geese
+  | lying_cows
+  | hiding_bees
+  | washing_cat
+  | aching_knee
+
+// Something that is or isn't so on a given day.
+pub type Omen = sign(Sign) | season(Season)
+
+pub fn Sign.label(self) -> Text { @name.replace("_", " ") }
+
+pub fn Omen.label(self) -> Text {
+  match self {
+    :sign(sign) => sign.label()
+    :season(season) => season.name
+  }
+}
+
+pub fn season_of(date: Date) -> Season {
+  match date.month {
+    3..=5 => :spring
+    6..=8 => :summer
+    9..=11 => :autumn
+    else => :winter
+  }
+}
+
+expect Omen.sign(:low_swallows).label() == "low swallows"
+expect season_of(Date { year: 2028, month: 2, day: 29 }) == :winter
+expect season_of(Date { year: 2028, month: 3, day: 1 }) == :spring
+expect season_of(Date { year: 2028, month: 8, day: 31 }) == :summer
+expect season_of(Date { year: 2028, month: 11, day: 30 }) == :autumn
+expect season_of(Date { year: 2028, month: 12, day: 1 }) == :winter

@@ -1,0 +1,85 @@
+// The rule behind a saying, and its record. No tally is ever stored: each is counted from the
+// diary when it's wanted, so a correction can't leave one out of date.
+import time { Date }
+import ./diary { Diary, Entry }
+import ./lore { Omen, Sign, Weather, season_of }
+
+// A day with `sign` and `partner`, and none of the `exceptions`, is followed by `weather`.
+pub data Rule { sign: Sign, partner: Omen? = none, weather: Weather, exceptions: List<Omen> = [] }
+
+pub type Verdict = hit | miss | neither
+pub data Tally { hits: Size = 0, misses: Size = 0 }
+
+spec fn is_so(omen: Omen, date: Date, entry: Entry) -> Bool {
+  omen == :season(season_of(date)) or (omen is :sign(sign) and entry.signs.has(sign))
+}
+
+pub spec fn fits(rule: Rule, date: Date, entry: Entry) -> Bool {
+  entry.signs.has(rule.sign)
+    and (if rule.partner is some(partner) { is_so(partner, date, entry) } else { true })
+    and every exception in rule.exceptions { not is_so(exception, date, entry) }
+}
+
+spec fn has_morrow(diary: Diary, eve: Date) -> Bool {
+  eve.plus_days(1) is some(morrow) and diary.entries.has(morrow)
+}
+
+pub spec fn hits_in(diary: Diary, rule: Rule) -> Int {
+  diary.entries.count(
+    (eve, entry) => fits(rule, eve, entry) and diary.weather_after(eve) == rule.weather
+  )
+}
+
+pub spec fn misses_in(diary: Diary, rule: Rule) -> Int {
+  diary.entries.count((eve, entry) => {
+    fits(rule, eve, entry) and diary.weather_after(eve) is some(came) and came != rule.weather
+  })
+}
+
+pub fn Rule.applies(self, date: Date, entry: Entry) -> Bool {
+  claim result == fits(self, date, entry)
+
+  if not entry.signs.has(@sign) { return false }
+  if @partner is some(partner) and not entry.shows(date, partner) { return false }
+  not @exceptions.any(exception => entry.shows(date, exception))
+}
+
+fn Rule.judge(self, diary: Diary, eve: Date, entry: Entry) -> Verdict {
+  if not @applies(eve, entry) { return :neither }
+  came = diary.weather_after(eve) else return :neither
+  if came == @weather { :hit } else { :miss }
+}
+
+// How the forecast that this rule makes on `eve` turned out.
+pub fn Rule.verdict(self, diary: Diary, eve: Date) -> Verdict {
+  // A day with no entry neither makes a forecast nor tests one.
+  claim if not diary.entries.has(eve) { result == :neither }
+  claim if not has_morrow(diary, eve) { result == :neither }
+
+  entry = diary.entries.get(eve) else return :neither
+  @judge(diary, eve, entry)
+}
+
+pub fn Rule.tally(self, diary: Diary) -> Tally {
+  claim result.hits == hits_in(diary, self)
+  claim result.misses == misses_in(diary, self)
+
+  // Nothing is counted twice, or across a gap in the diary.
+  claim result.hits + result.misses <= diary.entries.count((eve, _) => has_morrow(diary, eve))
+
+  var hits = 0, misses = 0
+  for eve, entry in diary.entries {
+    invariant hits + misses
+      <= diary.entries.count((date, _) => not _rest.has(date) and has_morrow(diary, date))
+
+    match @judge(diary, eve, entry) {
+      :hit => hits += 1
+      :miss => misses += 1
+      :neither => {}
+    }
+  }
+
+  Tally { hits, misses }
+}
+
+pub fn Tally.trials(self) -> Int { @hits + @misses }
