@@ -27,6 +27,9 @@ pub type Sign =
 // Something that is or isn't so on a given day.
 pub type Omen = sign(Sign) | season(Season)
 
+pub const all_omens: List<Omen> =
+  Season.all.map(season => Omen.season(season)) + Sign.all.map(sign => Omen.sign(sign))
+
 pub fn Sign.label(self) -> Text { @name.replace("_", " ") }
 
 pub fn Omen.label(self) -> Text {

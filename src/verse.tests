@@ -1,0 +1,101 @@
+// Reads verses back as a listener would, by their words, with none of the composer's tables.
+import ./lore { all_omens }
+
+table telltales(omen: Omen) -> Str {
+  :season(:spring)      => "springtime"
+  :season(:summer)      => "summer"
+  :season(:autumn)      => "autumn"
+  :season(:winter)      => "winter"
+  :sign(:ringed_moon)   => "moon"
+  :sign(:low_swallows)  => "swallows fly low"
+  :sign(:bright_stars)  => "stars"
+  :sign(:still_air)     => "still"
+  :sign(:red_dawn)      => "dawn"
+  :sign(:heavy_dew)     => "dew"
+  :sign(:sinking_smoke) => "smoke"
+  :sign(:south_wind)    => "south"
+  :sign(:high_swallows) => "swallows fly high"
+  :sign(:red_sunset)    => "sunset"
+  :sign(:north_wind)    => "north"
+  :sign(:hill_mist)     => "mist"
+  :sign(:loud_frogs)    => "frogs"
+  :sign(:flying_geese)  => "geese"
+  :sign(:lying_cows)    => "cows"
+  :sign(:hiding_bees)   => "bees"
+  :sign(:washing_cat)   => "cat"
+  :sign(:aching_knee)   => "knee"
+}
+
+fn omens_in(line: Str) -> Set<Omen> {
+  Set.of(all_omens.filter(omen => line.contains(" {telltales(omen)}")))
+}
+
+fn weather_in(line: Str) -> List<Weather> {
+  Weather.all.filter(weather => line.contains(" {weather.name}"))
+}
+
+const rhyming_words: List<Text> = [
+  "low blow row grow hoe flow mow go so know",
+  "high nigh die dry pie sky apply awry by",
+  "ring sing sting cling wring swing king thing wing string",
+  "bright flight white bite tight blight delight right slight light",
+  "red head bed tread shed lead dread said dead thread",
+  "hill still sill chill mill fill will till nil skill ill",
+  "play away spray pay hay clay day grey say astray sway",
+  "dew anew blue stew through shoe do true clue",
+  "ground around mound sound drowned pound hound found bound aground",
+]
+
+fn last_word(line: Str) -> Str {
+  (line.words().last() else panic("a line has words")).trim_chars(ascii_set(",."))
+}
+
+fn rhymes(first: Str, second: Str) -> Bool {
+  (a, b) = (last_word(first), last_word(second))
+  a != b and rhyming_words.any(group => group.words().has(a) and group.words().has(b))
+}
+
+fn expect_faithful(rule: Rule, style: Size) {
+  lines = compose(rule, style)
+  var conditions = Set.of([Omen.sign(rule.sign)])
+  if rule.partner is some(partner) { conditions.add(partner) }
+  expect omens_in(lines[0]) == conditions and weather_in(lines[0]).is_empty()
+  expect omens_in(lines[1]).is_empty() and weather_in(lines[1]) == [rule.weather]
+  for position, exception in rule.exceptions {
+    line = lines[2 + position]
+    expect omens_in(line) == Set.of([exception]) and weather_in(line).is_empty()
+  }
+
+  for line in lines[1..] { expect rhymes(lines[0], line) }
+}
+
+test "every couplet rhymes, and names its rule's omens and weather and no others" {
+  sign = each(Sign.all)
+  for weather in Weather.all {
+    for style in 0..openings.size {
+      expect_faithful(Rule { sign, weather }, style)
+      for partner in all_omens { expect_faithful(Rule { sign, partner, weather }, style) }
+    }
+  }
+}
+
+test "every added line rhymes, and names its exception and nothing else" {
+  // Skipping up to two puts each omen with each of the three retractions.
+  exceptions = all_omens[each(0..3)..] + all_omens
+  expect_faithful(Rule { sign: each(Sign.all), weather: :rain, exceptions }, 0)
+}
+
+test "a saying with an exception" {
+  rule = Rule {
+    sign: :ringed_moon,
+    partner: :sign(:low_swallows),
+    weather: :rain,
+    exceptions: [:sign(:north_wind)],
+  }
+
+  expect compose(rule, 0) == [
+    "When the swallows fly low and the moon wears a ring,",
+    "There'll be rain by tomorrow, and stockings to wring.",
+    "If the north wind does blow, though, it won't mean a thing.",
+  ]
+}
