@@ -1,0 +1,132 @@
+// How the grower searches her diary: for a new saying, and for an exception to one that has failed.
+import time { Date }
+import ./diary { Diary }
+import ./lore { Omen, Weather, all_omens }
+import ./rule { Rule, Tally, hits_in, misses_in }
+
+// What it takes to make a saying. The last is how far its hits have to be above those of a blind
+// guess, in standard deviations.
+const min_hits = 4
+const min_percent = 72
+const min_surprise = 2.3
+
+// One miss that an omen would excuse may be chance.
+const min_excused = 2
+
+// Whether `after` is right more of the time than `before`.
+pub spec fn improves(before: Rule, after: Rule, diary: Diary) -> Bool {
+  hits_in(diary, after) * misses_in(diary, before)
+    > hits_in(diary, before) * misses_in(diary, after)
+}
+
+fn omens_on(diary: Diary, date: Date) -> List<Omen> {
+  entry = diary.entries.get(date) else return []
+  all_omens.filter(omen => entry.shows(date, omen))
+}
+
+// Each sign alone, and with each omen that's listed before it, so that a pair has only one rule.
+fn combinations(omens: [Omen], weather: Weather) -> List<Rule> {
+  claim every rule in result { rule.exceptions.is_empty() }
+
+  var rules = List<Rule>()
+  for position, omen in omens {
+    :sign(sign) = omen else continue
+    rules.push(Rule { sign, weather })
+    for partner in omens[..position] { rules.push(Rule { sign, partner, weather }) }
+  }
+
+  rules
+}
+
+fn share_of_days(diary: Diary, weather: Weather) -> F64 {
+  F64(diary.entries.count((_, entry) => entry.weather == weather))
+    / F64(diary.entries.count((_, entry) => entry.weather is not none))
+}
+
+// How far a record is from a guess that's right by `chance`, or none if it's too poor for a saying.
+fn merit(tally: Tally, chance: F64) -> F64? {
+  if tally.hits < min_hits or tally.hits * 100 < tally.trials() * min_percent { return none }
+  if chance >= 1.0 { return none }
+
+  expected = F64(tally.trials()) * chance
+  surprise = (F64(tally.hits) - expected) / (expected * (1.0 - chance)).sqrt()
+  if surprise >= min_surprise { surprise } else { none }
+}
+
+// A rule's record on the days when none of the `standing` rules foretold the same weather.
+fn tally_alone(rule: Rule, standing: [Rule], diary: Diary) -> Tally {
+  var tally = Tally {}
+  for eve, entry in diary.entries {
+    if not rule.applies(eve, entry) { continue }
+    if standing.any(other => other.weather == rule.weather and other.applies(eve, entry)) {
+      continue
+    }
+
+    match rule.verdict(diary, eve) {
+      :hit => tally.hits += 1
+      :miss => tally.misses += 1
+      :neither => {}
+    }
+  }
+
+  tally
+}
+
+// The best combination of the omens on `eve` that foretold the next day's weather. It has to earn
+// its place on days that the `standing` rules don't cover, and can't be one that is `known`.
+pub fn discover(diary: Diary, eve: Date, standing: [Rule], known: [Rule]) -> Rule? {
+  claim if result is some(rule) { rule.exceptions.is_empty() }
+
+  weather = try diary.weather_after(eve)
+  fresh = combinations(omens_on(diary, eve), weather).filter(rule => {
+    not known.any(other => Rule { ..other, exceptions: [] } == rule)
+  })
+
+  best_of(fresh, weather, standing, diary).map(position => fresh[position])
+}
+
+// The position of the best of these rules for `weather`, if any is good enough to be a saying.
+pub fn best_of(rules: [Rule], weather: Weather, standing: [Rule], diary: Diary) -> Size? {
+  chance = share_of_days(diary, weather)
+  var best: Size? = none, best_merit = 0.0
+  for position, rule in rules {
+    if merit(rule.tally(diary), chance) is none { continue }
+    added = merit(tally_alone(rule, standing, diary), chance) else continue
+    if added > best_merit { (best, best_merit) = (position, added) }
+  }
+
+  best
+}
+
+fn is_worth_a_line(before: Tally, after: Tally) -> Bool {
+  excused = before.misses - after.misses
+  given_up = before.hits - after.hits
+  excused >= min_excused
+    and excused > 2 * given_up
+    and after.hits >= min_hits
+    and i128(after.hits) * before.misses > i128(before.hits) * after.misses
+}
+
+// Adds the exception that best explains why `rule` failed on `eve`, if any improves its record.
+pub fn amend(rule: Rule, diary: Diary, eve: Date) -> Rule? {
+  claim if result is some(amended) { improves(rule, amended, diary) }
+  claim if result is some(amended) { amended == Rule { ..rule, exceptions: amended.exceptions } }
+
+  // She can't flatter a saying by throwing away as many of its hits as of its misses.
+  claim if result is some(amended) {
+    misses_in(diary, rule) - misses_in(diary, amended)
+      > hits_in(diary, rule) - hits_in(diary, amended)
+  }
+
+  before = rule.tally(diary)
+  var best: Rule? = none, best_lead = before.hits - before.misses
+  for omen in omens_on(diary, eve) {
+    amended = Rule { ..rule, exceptions: rule.exceptions + [omen] }
+    after = amended.tally(diary)
+    if is_worth_a_line(before, after) and after.hits - after.misses > best_lead {
+      (best, best_lead) = (amended, after.hits - after.misses)
+    }
+  }
+
+  best
+}

@@ -1,0 +1,63 @@
+import ./helpers { Spell, day, diary_of }
+
+const moon_rain = Rule { sign: :ringed_moon, weather: :rain }
+const quiet = Spell { signs: [], then: :fair, times: 12 }
+
+test "she finds a pair whose signs mean little apart" {
+  diary = diary_of([
+    Spell { signs: [:low_swallows, :ringed_moon], then: :rain, times: 5 },
+    Spell { signs: [:low_swallows], then: :fair, times: 5 },
+    Spell { signs: [:ringed_moon], then: :fair, times: 5 },
+  ])
+  expect discover(diary, day(0), [], [])
+    == Rule { sign: :low_swallows, partner: :sign(:ringed_moon), weather: :rain }
+}
+
+test "she prefers one sign to a pair that's no better, and doesn't repeat herself" {
+  diary = diary_of([Spell { signs: [:ringed_moon], then: :rain, times: 4 }, quiet])
+  expect discover(diary, day(0), [], []) == moon_rain
+  expect discover(diary, day(0), [moon_rain], [moon_rain]) is none
+}
+
+test "three hits make no saying, and nor does weather that never changes" {
+  few = diary_of([Spell { signs: [:ringed_moon], then: :rain, times: 3 }, quiet])
+  sodden = diary_of([Spell { signs: [:ringed_moon], then: :rain, times: 30 }])
+  expect discover(each(few, sodden, Diary {}), day(0), [], []) is none
+}
+
+test "the exception is the omen of the failed day that excuses the most" {
+  diary = diary_of([
+    Spell { signs: [:ringed_moon, :heavy_dew, :north_wind], then: :fair, times: 2 },
+    Spell { signs: [:ringed_moon, :north_wind], then: :frost },
+    Spell { signs: [:ringed_moon, :hill_mist], then: :fair, times: 4 },
+    Spell { signs: [:ringed_moon], then: :rain, times: 6 },
+  ])
+  expect amend(moon_rain, diary, day(0))?.exceptions == [:sign(:north_wind)]
+}
+
+test "a season can be an exception" {
+  diary = diary_of([
+    Spell { signs: [:ringed_moon], then: :rain, times: 46 },
+    Spell { signs: [:ringed_moon], then: :fair, times: 2 },
+  ])
+  expect amend(moon_rain, diary, day(94))?.exceptions == [:season(:summer)]
+}
+
+test "an omen that came with as many hits as misses is no exception" {
+  diary = diary_of([
+    Spell { signs: [:ringed_moon, :north_wind], then: :fair, times: 2 },
+    Spell { signs: [:ringed_moon, :north_wind], then: :rain, times: 2 },
+    Spell { signs: [:ringed_moon], then: :rain, times: 6 },
+  ])
+  expect amend(moon_rain, diary, day(0)) is none
+}
+
+test "an exception that leaves the share of hits as it was isn't added" {
+  diary = diary_of([
+    Spell { signs: [:ringed_moon, :north_wind], then: :fair, times: 3 },
+    Spell { signs: [:ringed_moon, :north_wind], then: :rain },
+    Spell { signs: [:ringed_moon], then: :fair, times: 12 },
+    Spell { signs: [:ringed_moon], then: :rain, times: 4 },
+  ])
+  expect amend(moon_rain, diary, day(0)) is none
+}
