@@ -5,7 +5,7 @@ import ./lore { Omen, Sign, Weather, season_of }
 // The weather is that of the entry's own day, so it tests the signs of the day before.
 pub data Entry { signs: List<Sign> = [], weather: Weather? = none }
 
-// The entries are in the order that they were written, which needn't be the calendar's.
+// The entries are in no particular order.
 pub data Diary { entries: Map<Date, Entry> = Map() }
 
 pub fn Entry.shows(self, date: Date, omen: Omen) -> Bool {
@@ -24,4 +24,12 @@ pub fn Diary.weather_after(self, eve: Date) -> Weather? {
   morrow = try eve.plus_days(1)
   entry = try @entries.get(morrow)
   entry.weather
+}
+
+// A day's entry, or a blank one if it has none.
+pub fn Diary.page(self, date: Date) -> Entry { @entries.get(date) else Entry {} }
+
+// A blank entry leaves the day with none.
+pub fn Diary.put(edit self, date: Date, entry: Entry) {
+  if entry == Entry {} { _ = @entries.swap_remove(date) } else { @entries[date] = entry }
 }

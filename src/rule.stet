@@ -83,3 +83,10 @@ pub fn Rule.tally(self, diary: Diary) -> Tally {
 }
 
 pub fn Tally.trials(self) -> Int { @hits + @misses }
+
+// The days whose forecasts were hits or misses, oldest first.
+pub fn Rule.tried_on(self, diary: Diary) -> List<Date> {
+  diary.entries
+    .filter_map((eve, entry) => if @judge(diary, eve, entry) is :neither { none } else { eve })
+    .sorted()
+}

@@ -44,13 +44,13 @@ fn share_of_days(diary: Diary, weather: Weather) -> F64 {
 }
 
 // How far a record is from a guess that's right by `chance`, or none if it's too poor for a saying.
-fn merit(tally: Tally, chance: F64) -> F64? {
+fn surprise(tally: Tally, chance: F64) -> F64? {
   if tally.hits < min_hits or tally.hits * 100 < tally.trials() * min_percent { return none }
   if chance >= 1.0 { return none }
 
   expected = F64(tally.trials()) * chance
-  surprise = (F64(tally.hits) - expected) / (expected * (1.0 - chance)).sqrt()
-  if surprise >= min_surprise { surprise } else { none }
+  deviations = (F64(tally.hits) - expected) / (expected * (1.0 - chance)).sqrt()
+  if deviations >= min_surprise { deviations } else { none }
 }
 
 // A rule's record on the days when none of the `standing` rules foretold the same weather.
@@ -72,27 +72,25 @@ fn tally_alone(rule: Rule, standing: [Rule], diary: Diary) -> Tally {
   tally
 }
 
-// The best combination of the omens on `eve` that foretold the next day's weather. It has to earn
-// its place on days that the `standing` rules don't cover, and can't be one that is `known`.
+// What a rule would add to the `standing` ones, or none if it doesn't earn a place. It needs a good
+// record both overall and on the days that they don't cover.
+pub fn merit(rule: Rule, standing: [Rule], diary: Diary) -> F64? {
+  chance = share_of_days(diary, rule.weather)
+  _ = try surprise(rule.tally(diary), chance)
+  surprise(tally_alone(rule, standing, diary), chance)
+}
+
+// The best combination of the omens on `eve` that foretold the next day's weather, and that isn't
+// `known` already.
 pub fn discover(diary: Diary, eve: Date, standing: [Rule], known: [Rule]) -> Rule? {
   claim if result is some(rule) { rule.exceptions.is_empty() }
 
   weather = try diary.weather_after(eve)
-  fresh = combinations(omens_on(diary, eve), weather).filter(rule => {
-    not known.any(other => Rule { ..other, exceptions: [] } == rule)
-  })
-
-  best_of(fresh, weather, standing, diary).map(position => fresh[position])
-}
-
-// The position of the best of these rules for `weather`, if any is good enough to be a saying.
-pub fn best_of(rules: [Rule], weather: Weather, standing: [Rule], diary: Diary) -> Size? {
-  chance = share_of_days(diary, weather)
-  var best: Size? = none, best_merit = 0.0
-  for position, rule in rules {
-    if merit(rule.tally(diary), chance) is none { continue }
-    added = merit(tally_alone(rule, standing, diary), chance) else continue
-    if added > best_merit { (best, best_merit) = (position, added) }
+  var best: Rule? = none, best_merit = 0.0
+  for rule in combinations(omens_on(diary, eve), weather) {
+    if known.any(other => Rule { ..other, exceptions: [] } == rule) { continue }
+    added = merit(rule, standing, diary) else continue
+    if added > best_merit { (best, best_merit) = (rule, added) }
   }
 
   best

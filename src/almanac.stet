@@ -1,0 +1,104 @@
+// The diary and the sayings together. Every change to either goes through `write`.
+import time { Date }
+import ./diary { Diary, Entry }
+import ./rule { Rule, fits }
+import ./saying { Milestone, Outcome, Saying, is_fair_change }
+import ./search
+
+// A saying is never removed, so its position identifies it.
+pub type Almanac { pub readonly diary: Diary = Diary {}, pub readonly sayings: List<Saying> = [] }
+  claim every method { changed_fairly(old @sayings, @sayings, @diary) }
+
+// The only way to gain an exception is to be improved by it.
+spec fn changed_fairly(before: [Saying], after: [Saying], diary: Diary) -> Bool {
+  before.size <= after.size and every position in 0..after.size {
+    if position < before.size {
+      is_fair_change(before[position].rule, after[position].rule, diary)
+    } else {
+      after[position].rule.exceptions.is_empty()
+    }
+  }
+}
+
+pub data Event { position: Size, outcome: Outcome }
+
+pub fn Almanac.new() -> Almanac { Almanac {} }
+
+// The days whose forecasts may turn out differently once `date` has this entry.
+fn affected_eves(diary: Diary, date: Date, entry: Entry) -> List<Date> {
+  was = diary.page(date)
+  var eves = List<Date>()
+  if entry.weather != was.weather and date.plus_days(-1) is some(eve) { eves.push(eve) }
+  if entry.signs != was.signs { eves.push(date) }
+  eves
+}
+
+// Replaces a day's entry, and returns what the grower makes of that.
+pub fn Almanac.write(edit self, date: Date, entry: Entry) -> List<Event> {
+  eves = affected_eves(@diary, date, entry)
+  verdicts = @sayings.map(saying => Map.of(eves, eve => (eve, saying.rule.verdict(@diary, eve))))
+  @diary.put(date, entry)
+
+  var events = List<Event>()
+  for position, edit saying in @sayings {
+    retried = eves.filter(eve => verdicts[position].get(eve) != saying.rule.verdict(@diary, eve))
+    if saying.review(@diary, date, retried) is some(outcome) {
+      events.push(Event { position, outcome })
+    }
+  }
+
+  for eve in eves {
+    event = revive(edit @sayings, @diary, date, eve)
+      else coin(edit @sayings, @diary, date, eve)
+      else continue
+    events.push(event)
+  }
+
+  events
+}
+
+fn standing_rules(sayings: [Saying]) -> List<Rule> {
+  sayings.filter_map(saying => if saying.is_retired { none } else { saying.rule })
+}
+
+// Brings back a retired saying that was right about `eve`, if it's as good as a new one must be.
+fn revive(edit sayings: List<Saying>, diary: Diary, date: Date, eve: Date) -> Event? {
+  standing = standing_rules(sayings)
+  position = try sayings.find_where(saying => {
+    saying.may_return(diary, eve) and search.merit(saying.rule, standing, diary) is not none
+  })
+
+  sayings[position].revive(date)
+  Event { position, outcome: :revived }
+}
+
+fn coin(edit sayings: List<Saying>, diary: Diary, date: Date, eve: Date) -> Event? {
+  rule =
+    try search.discover(diary, eve, standing_rules(sayings), sayings.map(saying => saying.rule))
+  sayings.push(Saying { rule, history: [Milestone { date, change: :made }] })
+  Event { position: sayings.size - 1, outcome: :made }
+}
+
+// The positions of the sayings that speak of the day after `date`, the most trusted first.
+pub fn Almanac.forecast(self, date: Date) -> List<Size> {
+  claim every position in result { position < @sayings.size }
+  claim every position in 0..@sayings.size {
+    result.has(position)
+      == (not @sayings[position].is_retired
+        and fits(@sayings[position].rule, date, @diary.page(date)))
+  }
+
+  entry = @diary.page(date)
+  var positions = List<Size>()
+  for position, saying in @sayings {
+    if not saying.is_retired and saying.rule.applies(date, entry) { positions.push(position) }
+  }
+
+  positions.sorted_by(position => -trust(@sayings[position].rule, @diary))
+}
+
+// The share of hits, with one hit and one miss thrown in so that 19 of 20 outranks 4 of 4.
+fn trust(rule: Rule, diary: Diary) -> F64 {
+  tally = rule.tally(diary)
+  F64(tally.hits + 1) / F64(tally.trials() + 2)
+}

@@ -1,0 +1,77 @@
+import ./helpers { Spell, day, entries_of }
+import ./rule { Tally }
+
+const wet = Spell { signs: [:ringed_moon], then: :rain }
+const dry = Spell { signs: [:ringed_moon], then: :fair }
+const windy = Spell { signs: [:ringed_moon, :north_wind], then: :fair }
+
+// Adds these days to the diary, and returns what became of the first saying. A blank entry isn't
+// kept, so it takes up no day.
+fn Almanac.live(edit self, spells: [Spell]) -> List<Outcome> {
+  var outcomes = List<Outcome>()
+  for entry in entries_of(spells) {
+    for event in @write(day(@diary.entries.size), entry) {
+      if event.position == 0 { outcomes.push(event.outcome) }
+    }
+  }
+
+  outcomes
+}
+
+// Has one saying, that a ringed moon means rain, from the signs of days 40, 42, 44 and 46.
+fn taught() -> Almanac {
+  var almanac = Almanac()
+  expect almanac.live([Spell { signs: [], then: :fair, times: 40 }, Spell { ..wet, times: 4 }])
+    == [:made]
+  almanac
+}
+
+test "she defends a saying once, and amends it when the same omen spoils it again" {
+  var almanac = taught()
+  expect almanac.live([wet, windy, windy, windy])
+    == [:confirmed, :defended, :amended(Tally { hits: 5, misses: 2 })]
+  expect almanac.sayings[0].rule.exceptions == [:sign(:north_wind)]
+}
+
+test "a saying that she can't mend is retired, and comes back if it earns its place" {
+  var almanac = taught()
+  expect almanac.live([dry, dry, dry]) == [:defended, :defended, :retired_for_record]
+  expect almanac.forecast(day(46)).is_empty()
+  expect almanac.live([Spell { ..wet, times: 4 }]) == [:revived]
+  expect almanac.forecast(day(46)) == [0]
+}
+
+test "a good record doesn't save a saying that keeps failing" {
+  var almanac = taught()
+  _ = almanac.live([Spell { ..wet, times: 10 }])
+  expect almanac.live([Spell { ..dry, times: 4 }])
+    == [:defended, :defended, :defended, :retired_for_run]
+}
+
+test "a miss is answered for once, however often its days are added to" {
+  var almanac = taught()
+  expect almanac.live([dry]) == [:defended]
+  expect almanac.write(day(48), Entry { signs: [:ringed_moon, :hill_mist] }).is_empty()
+  expect almanac.write(day(49), Entry { signs: [:hill_mist], weather: :fair }).is_empty()
+}
+
+test "correcting an old entry puts the saying on trial" {
+  var almanac = taught()
+  expect almanac.write(day(41), Entry { weather: :frost })
+    == [Event { position: 0, outcome: :defended }]
+  expect almanac.sayings[0].rule.tally(almanac.diary) == Tally { hits: 3, misses: 1 }
+}
+
+test "a saying is retired once all the days behind it are rubbed out" {
+  var almanac = taught()
+  for number in [40, 43, 44] { expect almanac.write(day(number), Entry {}).is_empty() }
+  expect almanac.write(day(47), Entry {}) == [Event { position: 0, outcome: :retired_for_record }]
+}
+
+test "when sayings disagree, the better record leads" {
+  var almanac = taught()
+  _ = almanac.live([Spell { signs: [:bright_stars], then: :frost, times: 9 }])
+  _ = almanac.write(day(80), Entry { signs: [:ringed_moon, :bright_stars] })
+  expect almanac.forecast(day(80)) == [1, 0]
+  expect almanac.forecast(day(81)).is_empty()
+}

@@ -1,0 +1,86 @@
+// The life of one saying: how she defends, amends and retires it.
+import time { Date }
+import ./diary { Diary }
+import ./lore { Omen }
+import ./rule { Rule, Tally, Verdict }
+import ./search { improves }
+
+// She retires a saying that's right less often than this, or that misses this many times running.
+const keep_percent = 60
+pub const fatal_run = 4
+
+// A retired saying has to hit this many times running before she'll think of it again.
+const revival_run = 3
+
+pub type Change = made | amended(Omen) | retired | revived
+pub data Milestone { date: Date, change: Change }
+pub data Saying { rule: Rule, is_retired: Bool = false, history: List<Milestone> = [] }
+
+// What became of a saying when the diary changed.
+pub type Outcome =
+  | made
+  | confirmed
+  | defended
+  | amended(before: Tally)
+  | retired_for_record
+  | retired_for_run
+  | revived
+
+fn is_worth_keeping(tally: Tally) -> Bool {
+  tally.hits > 0 and tally.hits * 100 >= tally.trials() * keep_percent
+}
+
+fn Saying.has_run_of(self, verdict: Verdict, length: Size, diary: Diary) -> Bool {
+  eves = @rule.tried_on(diary)
+  eves.size >= length and eves.last_items(length).all(eve => @rule.verdict(diary, eve) == verdict)
+}
+
+pub fn Saying.may_return(self, diary: Diary, eve: Date) -> Bool {
+  @is_retired and @rule.verdict(diary, eve) is :hit and @has_run_of(:hit, revival_run, diary)
+}
+
+fn Saying.retire(edit self, date: Date) {
+  @is_retired = true
+  @history.push(Milestone { date, change: :retired })
+}
+
+pub fn Saying.revive(edit self, date: Date) {
+  @is_retired = false
+  @history.push(Milestone { date, change: :revived })
+}
+
+// A rule is as it was, or else it had failed and now has a better record.
+pub spec fn is_fair_change(before: Rule, after: Rule, diary: Diary) -> Bool {
+  after == before
+    or (after == Rule { ..before, exceptions: after.exceptions } and improves(before, after, diary))
+}
+
+// Takes stock after the entry for `date` has changed this saying's verdicts on `eves`.
+pub fn Saying.review(edit self, diary: Diary, date: Date, eves: [Date]) -> Outcome? {
+  claim is_fair_change(old @rule, @rule, diary)
+  claim @rule == old @rule or any eve in eves { (old @rule).verdict(diary, eve) == :miss }
+
+  if @is_retired or eves.is_empty() { return none }
+
+  tally = @rule.tally(diary)
+  missed: Date? = eves.first_where(eve => @rule.verdict(diary, eve) is :miss)
+  if missed is some(eve) and search.amend(@rule, diary, eve) is some(amended) {
+    exception = amended.exceptions.last() else panic("an amended rule has an exception")
+    @history.push(Milestone { date, change: :amended(exception) })
+    @rule = amended
+    return :amended(tally)
+  }
+
+  if not is_worth_keeping(tally) {
+    @retire(date)
+    return :retired_for_record
+  }
+
+  if missed is none {
+    return if eves.any(eve => @rule.verdict(diary, eve) is :hit) { :confirmed } else { none }
+  }
+
+  if not @has_run_of(:miss, fatal_run, diary) { return :defended }
+  @retire(date)
+  :retired_for_run
+}
