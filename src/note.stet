@@ -1,0 +1,111 @@
+// Reads what someone has seen, such as "rain, low swallows and a ring round the moon".
+import ./diary { Entry }
+import ./lore { Sign, Weather }
+import ./scenery
+import ./verse
+
+pub type Observation = sign(Sign) | weather(Weather)
+pub type Remark = seen(Observation) | unseen(Observation)
+pub type Unclear = phrase(Text, near: List<Sign>) | two_weathers
+
+// A phrase for a sign needs a word from the first group, and from the second if it has any. The
+// rest have to be harmless, so that "cows standing" is never taken for lying cows. Those are the
+// third group, and the words of the sign's own scenery and verse.
+table vocabulary(sign: Sign) -> (Str, Str, Str) {
+  :ringed_moon   => ("moon lunar", "ring rings ringed halo haloed circle", "around")
+  :low_swallows  => ("swallows swallow", "low skim skimming", "flying flew")
+  :bright_stars  => ("stars star starry", "", "clear sharp sky")
+  :still_air     => ("still calm windless", "", "dead")
+  :red_dawn      => ("dawn sunrise morning", "red crimson", "sky")
+  :heavy_dew     => ("dew dewy", "", "thick")
+  :sinking_smoke => ("smoke", "", "sinking low falling rolling")
+  :south_wind    => ("wind winds breeze southerly", "south southerly", "warm blowing")
+  :high_swallows => ("swallows swallow", "high soaring", "flying flew wheeling")
+  :red_sunset    => ("sunset dusk evening night", "red crimson", "sky")
+  :north_wind    => ("wind winds breeze northerly", "north northerly", "cold blowing")
+  :hill_mist     => ("mist misty fog foggy", "", "hills morning")
+  :loud_frogs    => ("frogs frog", "", "croak singing noisy")
+  :flying_geese  => ("geese goose", "", "flying passing overhead")
+  :lying_cows    => ("cows cow cattle", "", "laying sitting huddled")
+  :hiding_bees   => ("bees bee", "", "hiding hive staying home sulking")
+  :washing_cat   => ("cat cats", "", "grooming its his")
+  :aching_knee   => ("knee knees joints", "", "ache achy sore")
+}
+
+const small_words = "a an the my is are was were in on at of with this very today"
+const word_gaps = ascii_set(" \t-_\"")
+const phrase_gaps = ascii_set(",;.:!&+")
+
+fn words_of(text: Str) -> List<Text> {
+  plain = text.lower_ascii().replace("'s", "")
+  plain.split_in(word_gaps).filter(word => not word.is_empty()).map(word => "{word}")
+}
+
+fn mentions(words: [Text], group: Str) -> Bool { words.any(word => group.words().has(word)) }
+
+fn describes(words: [Text], sign: Sign) -> Bool {
+  (subjects, manners, extras) = vocabulary(sign)
+  if not mentions(words, subjects) { return false }
+  if not manners.is_empty() and not mentions(words, manners) { return false }
+
+  sights = scenery.sights(sign).join(" ").replace(".", "")
+  known = words_of("{subjects} {manners} {extras} {sights} {verse.clause(:sign(sign))}")
+  words.all(word => known.has(word))
+}
+
+table weather_named(phrase: Str) -> Weather? {
+  "frost" or "frosty" or "hard frost" or "light frost" => :frost
+  "rain" or "rainy" or "raining" or "rained" or "wet" => :rain
+  "heavy rain" or "light rain" or "showers" or "drizzle" => :rain
+  "fair" or "fair day" or "fair weather" or "fine" or "sunny" => :fair
+  else => none
+}
+
+fn observation_of(phrase: [Text]) -> Observation {
+  words = phrase.filter(word => not small_words.words().has(word))
+  if weather_named(words.join(" ")) is some(weather) { return :weather(weather) }
+  [sign] = Sign.all.filter(each_sign => describes(words, each_sign)) else fail Unclear.phrase(
+    phrase.join(" "),
+    Sign.all.filter(near => mentions(words, vocabulary(near).0)),
+  )
+
+  :sign(sign)
+}
+
+fn remark_of(phrase: [Text]) -> Remark {
+  match phrase {
+    ["no", "wind"] => :seen(:sign(:still_air))
+    ["no" | "not", _, ..] => :unseen(observation_of(phrase[1..]))
+    else => :seen(observation_of(phrase))
+  }
+}
+
+// Fails unless all of the text is understood, so that half a note is never written down.
+pub fn parse(text: Str) -> List<Remark> {
+  var remarks = List<Remark>()
+  for part in text.split_in(phrase_gaps) {
+    words = words_of(part)
+    for phrase in words.split_where(word => word == "and" or word == "but") {
+      if not phrase.is_empty() { remarks.push(remark_of(phrase)) }
+    }
+  }
+
+  if Weather.all.count(weather => remarks.has(:seen(:weather(weather)))) > 1 {
+    fail Unclear.two_weathers
+  }
+
+  remarks
+}
+
+pub fn apply(remarks: [Remark], take entry: Entry) -> Entry {
+  for remark in remarks {
+    match remark {
+      :seen(:sign(sign)) => entry.signs.push_unique(sign)
+      :seen(:weather(weather)) => entry.weather = weather
+      :unseen(:sign(sign)) => entry.signs.retain(other => other != sign)
+      :unseen(:weather(weather)) => if entry.weather == weather { entry.weather = none }
+    }
+  }
+
+  entry
+}

@@ -1,0 +1,29 @@
+fn entry_of(text: Str) -> Entry { apply(parse(text), Entry {}) }
+
+test "she understands a sign by its name, its verse and its scenery" {
+  sign = each(Sign.all)
+  sights = scenery.sights(sign)
+  phrases: List<Text> = [sign.label(), verse.clause(:sign(sign)), sights[0], sights[1]]
+  for phrase in phrases { expect entry_of(phrase) == Entry { signs: [sign] } }
+}
+
+test "a note in one's own words" {
+  expect entry_of("Rainy; swallows flying LOW and a ring around the moon, low swallows.")
+    == Entry { signs: [:low_swallows, :ringed_moon], weather: :rain }
+  expect entry_of("red sky at night, no wind").signs == [:red_sunset, :still_air]
+  expect entry_of("red sky in the morning").signs == [:red_dawn]
+}
+
+test "what wasn't seen is struck out, and the rest is kept" {
+  entry = Entry { signs: [:heavy_dew, :hill_mist], weather: :fair }
+  expect apply(parse("no dew, no rain"), entry) == Entry { signs: [:hill_mist], weather: :fair }
+  expect apply(parse("not fair"), entry) == Entry { ..entry, weather: none }
+}
+
+test "she doesn't guess" {
+  expect parse("rain, swallows") fails :phrase("swallows", [:low_swallows, :high_swallows])
+  expect parse("frost and rain") fails :two_weathers
+  text =
+    each("cows standing", "smoke rising", "full moon", "east wind", "frogs not loud", "no", "é")
+  expect parse(text) fails :phrase(_, _)
+}
