@@ -1,5 +1,6 @@
 // Builds dates and diaries for the other tests.
 import time { Date }
+import ./almanac { Almanac }
 import ./diary { Diary, Entry }
 import ./lore { Sign, Weather }
 
@@ -28,4 +29,17 @@ pub fn diary_of(spells: [Spell]) -> Diary {
   var diary = Diary {}
   for number, entry in entries_of(spells) { diary.entries[day(number)] = entry }
   diary
+}
+
+// Has one saying: a ringed moon means rain, except in a north wind.
+pub fn amended_almanac() -> Almanac {
+  var almanac = Almanac()
+  entries = entries_of([
+    Spell { signs: [], then: :fair, times: 10 },
+    Spell { signs: [:ringed_moon], then: :rain, times: 4 },
+    Spell { signs: [:ringed_moon, :north_wind], then: :fair, times: 2 },
+    Spell { signs: [:ringed_moon], then: :frost },
+  ])
+  for number, entry in entries { _ = almanac.write(day(number), entry) }
+  almanac
 }

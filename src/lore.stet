@@ -30,6 +30,10 @@ pub type Omen = sign(Sign) | season(Season)
 pub const all_omens: List<Omen> =
   Season.all.map(season => Omen.season(season)) + Sign.all.map(sign => Omen.sign(sign))
 
+pub fn Weather.label(self) -> Str {
+  if self is :fair { "fair weather" } else { @name }
+}
+
 pub fn Sign.label(self) -> Text { @name.replace("_", " ") }
 
 pub fn Omen.label(self) -> Text {

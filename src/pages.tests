@@ -1,0 +1,28 @@
+import ./helpers { amended_almanac }
+
+test "the evidence lists each day behind a tally" {
+  var reply = Reply {}
+  evidence(edit reply, amended_almanac(), 0)
+  expect reply.text.trim_end() == """
+    No. 1: 4 hits, 1 miss
+
+        Take an old woman's word: when the moon wears a ring,
+        There'll be rain by tomorrow, and stockings to wring.
+        If the north wind does blow, though, it won't mean a thing.
+
+    The rule: rain the day after ringed moon, except with north wind.
+    The couplet alone would have 4 hits, 3 misses.
+    On 2026-03-28 it was made.
+    On 2026-04-01 it was amended for north wind.
+
+    Hits, by the day of the signs: 2026-03-21 2026-03-23 2026-03-25 2026-03-27
+
+    Misses, by the day of the signs: 2026-04-02
+    """
+}
+
+test "the diary shows its latest entries" {
+  var reply = Reply {}
+  latest_entries(edit reply, amended_almanac().diary, 2)
+  expect reply.text == "2026-04-02: ringed moon\n2026-04-03: frost\n"
+}

@@ -1,0 +1,80 @@
+// What the grower says as her sayings are tested, and when she forecasts.
+import time { Date }
+import ./almanac { Almanac, Event }
+import ./reply { Reply }
+import ./rule { Tally }
+import ./saying { fatal_run }
+import ./verse
+
+const inspirations: List<Text> = [
+  "She runs a thumb down the diary, and starts to hum.",
+  "She sets down her pruning knife, and her lips move.",
+  "She leafs back through the pages, tapping out a beat.",
+]
+
+const boasts: List<Text> = ["Didn't I tell you?", "Just as I said.", "There, now.", "Hah!"]
+
+const defences: List<Text> = [
+  "One bruised peach doesn't spoil the tree.",
+  "The saying's sound. It's the sky that got it wrong.",
+  "I'll not fell a tree for one bad apple, nor one bad peach.",
+  "Even the church clock is out now and then.",
+]
+
+pub fn tally_text(tally: Tally) -> Text {
+  "{tally.hits.with_noun("hit", "hits")}, {tally.misses.with_noun("miss", "misses")}"
+}
+
+pub fn verse_of(almanac: Almanac, position: Size) -> List<Text> {
+  verse.compose(almanac.sayings[position].rule, position)
+}
+
+pub fn record_of(almanac: Almanac, position: Size) -> Text {
+  tally_text(almanac.sayings[position].rule.tally(almanac.diary))
+}
+
+fn pick(phrases: [Text], turn: Int) -> Text { phrases[turn % phrases.size] }
+
+// Call this before the almanac changes again, since it quotes the tally as it now stands.
+pub fn react(edit reply: Reply, almanac: Almanac, event: Event) {
+  rule = almanac.sayings[event.position].rule
+  tally = rule.tally(almanac.diary)
+  (name, record) = ("No. {event.position + 1}", tally_text(tally))
+  reply.say(match event.outcome {
+    :made => "{pick(inspirations, event.position)} \"A new saying! {name}: {record}.\""
+    :confirmed =>
+      "{name} foretold {rule.weather.label()}. \"{pick(boasts, tally.hits)} That's {record}.\""
+    :defended => "{name} foretold {rule.weather.label()}, and missed. She finds no exception, but stands by it. \"{pick(defences, tally.trials())} It has {record}.\""
+    :amended(before) => "{name} missed. She goes back through the diary, and stabs a finger. \"There's the catch! It had {tally_text(before)}. With one more line it has {record}.\""
+    :retired_for_record =>
+      "She rules a line through {name}. \"{record}. That's no saying, that's gossip.\""
+    :retired_for_run => "She rules a line through {name}. \"Wrong {fatal_run} times running. It has had its day, at {record}.\""
+    :revived => "She inks {name} back in. \"I was hasty. It has {record} now.\""
+  })
+
+  if event.outcome is not :confirmed | :defended { reply.quote(verse_of(almanac, event.position)) }
+}
+
+pub fn forecast(edit reply: Reply, almanac: Almanac, today: Date) {
+  positions = almanac.forecast(today)
+  best = positions.first() else return reply.say(
+    if almanac.diary.page(today).signs.is_empty() {
+      "\"Tell me today's signs, and we'll see about tomorrow.\""
+    } else if almanac.sayings.is_empty() {
+      "\"I've no sayings yet. Bring me a few weeks of mornings.\""
+    } else {
+      "\"None of my sayings fits today, and I don't guess.\""
+    }
+  )
+
+  weather = almanac.sayings[best].rule.weather
+  reply.say(
+    "\"Look for {weather.label()} tomorrow. No. {best + 1} says so, and it has {record_of(almanac, best)}.\""
+  )
+  reply.quote(verse_of(almanac, best))
+  for position in positions[1..] {
+    other = almanac.sayings[position].rule.weather
+    opinion = if other == weather { "agrees" } else { "says {other.label()}, but she overrules it" }
+    reply.say("No. {position + 1} {opinion} ({record_of(almanac, position)}).")
+  }
+}
