@@ -1,0 +1,94 @@
+// One almanac, and the conversation that fills it.
+import printf
+import time { Date }
+import ./almanac { Almanac }
+import ./command { Command, Invalid }
+import ./diary { Entry }
+import ./lore { Sign }
+import ./note { Remark, Unclear }
+import ./pages
+import ./reply { Reply }
+import ./voice
+
+pub data Book { almanac: Almanac = Almanac() }
+pub type Flow = carry_on | stop
+
+const help = """
+  Type what you see, with commas between: rain, low swallows, ringed moon
+    2026-04-30 frost, still air   write up an earlier day (or: yesterday frost)
+    no low swallows               strike out a mistake
+    forget DATE                   rub out a whole day
+    signs                         the signs that she knows
+    forecast                      ask about tomorrow
+    sayings                       read the almanac
+    why N                         the rule and the days behind saying N
+    diary [N]                     the latest entries
+    quit                          leave
+  """
+
+pub fn Book.greet(self, edit reply: Reply, today: Date) {
+  reply.say("THE ORCHARD ALMANAC")
+  reply.pause()
+  reply.say("The old grower opens her diary at {today}. \"Well? What have you seen?\"")
+  reply.say("(Type a note such as `rain, low swallows, ringed moon`, or `help`.)")
+  reply.pause()
+}
+
+fn Book.write(edit self, edit reply: Reply, date: Date, entry: Entry) {
+  events = @almanac.write(date, entry)
+  reply.say("Diary, {pages.entry_text(@almanac.diary, date)}.")
+  for event in events { voice.react(edit reply, @almanac, event) }
+}
+
+fn Book.obey(edit self, edit reply: Reply, order: Command, today: Date) {
+  match order {
+    :write(date, remarks) => {
+      @write(edit reply, date, note.apply(remarks, @almanac.diary.page(date)))
+      if date == today { voice.forecast(edit reply, @almanac, today) }
+    }
+    :forget(date) => @write(edit reply, date, Entry {})
+    :forecast => voice.forecast(edit reply, @almanac, today)
+    :sayings => pages.all_sayings(edit reply, @almanac)
+    :why(number) if 1 <= number <= @almanac.sayings.size =>
+      pages.evidence(edit reply, @almanac, number - 1)
+    :why(number) => reply.say("\"I've no saying No. {number}.\"")
+    :diary(count) => pages.latest_entries(edit reply, @almanac.diary, count)
+    :signs => {
+      reply.say("Signs: {Sign.all.map(sign => sign.label()).join(", ")}.")
+      reply.say("Weather: frost, rain or fair.")
+    }
+    :help => reply.line(help)
+    :quit => reply.say("\"Mind the gate on your way out.\"")
+  }
+}
+
+fn unclear_text(unclear: Unclear) -> Text {
+  :phrase(phrase, near) = unclear else return "\"One weather to a day: frost, rain or fair.\""
+  question = "\"I can't make out '{printf.replace_control_chars(phrase)}'."
+  if near.is_empty() { return "{question}\" (Try `signs` or `help`.)" }
+  "{question} Do you mean {near.map(sign => sign.label()).join(" or ")}?\" (Put commas between things.)"
+}
+
+fn invalid_text(invalid: Invalid) -> Text {
+  match invalid {
+    :date => "\"Give me a real day, written like 2026-04-30, or say today or yesterday.\""
+    :future(today) => "\"It's only {today}. I don't write down days that haven't come.\""
+    :number(name) => "\"That wants a counting number, as in `{name} 3`.\""
+  }
+}
+
+// Answers one line. A line that she can't follow changes nothing.
+pub fn Book.respond(edit self, edit reply: Reply, line: Str, today: Date) -> Flow {
+  order = command.parse(line, today) catch problem {
+    reply.say(match problem {
+      Unclear(unclear) => "{unclear_text(unclear)} She writes nothing down."
+      Invalid(invalid) => invalid_text(invalid)
+    })
+
+    none
+  }
+
+  if order is some(understood) { @obey(edit reply, understood, today) }
+  reply.pause()
+  if order is some(:quit) { :stop } else { :carry_on }
+}

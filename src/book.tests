@@ -1,0 +1,81 @@
+import ./helpers { amended_almanac, day }
+import ./lore { Weather }
+
+const today = Date { year: 2026, month: 7, day: 1 }
+
+// The answer to a line, unwrapped.
+fn Book.ask(edit self, line: Str) -> Text {
+  var reply = Reply {}
+  _ = @respond(edit reply, line, today)
+  reply.text.words().list().join(" ")
+}
+
+test "notes add to a day, and can be corrected" {
+  var book = Book {}
+  expect book.ask("Yesterday: rain, low swallows") == "Diary, 2026-06-30: rain, low swallows."
+  expect book.ask("2026-06-30 fair, dew") == "Diary, 2026-06-30: fair, low swallows, heavy dew."
+  expect book.ask("yesterday no low swallows") == "Diary, 2026-06-30: fair, heavy dew."
+  expect book.ask("forget yesterday") == "Diary, 2026-06-30: no entry."
+  expect book.ask("diary") == "The diary is empty."
+}
+
+test "today's signs bring a forecast" {
+  var book = Book { almanac: amended_almanac() }
+  expect book.ask("a ringed moon").starts_with(`Diary, 2026-07-01: ringed moon. "Look for rain`)
+}
+
+test "a line that she can't follow is explained, and changes nothing" {
+  (line, complaint) = each(
+    ("rain, swallows", "Do you mean low swallows or high swallows?"),
+    ("rain, flying pigs", "can't make out 'flying pigs'"),
+    ("rain, frost", "One weather to a day"),
+    ("2026-07-02 rain", "days that haven't come"),
+    ("2026-02-30 rain", "a real day"),
+    ("30/4/2026 rain", "a real day"),
+    ("forget", "a real day"),
+    ("why 0", "a counting number"),
+    ("why 2", "no saying No. 2"),
+    ("diary 99999999999999999999", "a counting number"),
+  )
+  var book = Book { almanac: amended_almanac() }
+  expect book.ask(line).contains(complaint)
+  expect book.almanac == amended_almanac()
+}
+
+test "any line gets an answer, unless it's blank" (line: Text) {
+  var book = Book {}
+  expect book.ask(line).is_empty() == line.is_blank()
+}
+
+type DayNumber = Int where 18 <= it <= 36
+type Correction = moon | no_moon | wind | no_wind | weather(Weather) | forget
+
+// The recount reads only what she prints, as a doubter would.
+test "after any corrections, the printed tally can be recounted from the printed diary" (
+  corrections: List<(DayNumber, Correction)>,
+) {
+  var book = Book { almanac: amended_almanac() }
+  for (number, correction) in corrections {
+    _ = book.ask(match correction {
+      :moon => "{day(number)} ringed moon"
+      :no_moon => "{day(number)} no ringed moon"
+      :wind => "{day(number)} north wind"
+      :no_wind => "{day(number)} no north wind"
+      :weather(weather) => "{day(number)} {weather.name}"
+      :forget => "forget {day(number)}"
+    })
+  }
+
+  var hits = 0, misses = 0
+  for number in 18..=36 {
+    eve = book.ask("{day(number)}")
+    morrow = book.ask("{day(number + 1)}")
+    if not eve.contains("moon") or eve.contains("wind") { continue }
+    if morrow.contains("rain") { hits += 1 }
+    if morrow.contains("fair") or morrow.contains("frost") { misses += 1 }
+  }
+
+  answer = book.ask("why 1")
+  expect answer.contains("The rule: rain the day after ringed moon, except with north wind.")
+  expect answer.contains(": {hits.with_noun("hit", "hits")}, {misses} miss")
+}

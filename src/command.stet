@@ -1,0 +1,68 @@
+// Turns a typed line into a command. Any line that isn't another command is a note.
+import time { Date }
+import ./note { Remark }
+
+const default_entries = 14
+
+pub type Command =
+  | write(Date, List<Remark>)
+  | forget(Date)
+  | forecast
+  | sayings
+  | why(number: Size)
+  | diary(count: Size)
+  | signs
+  | help
+  | quit
+
+pub type Invalid = date | future(today: Date) | number(command: Text)
+
+fn date_of(word: Str, today: Date) -> Date {
+  date = match word {
+    "today" => today
+    "yesterday" => today.plus_days(-1) else fail Invalid.date
+    else => Date.parse(word) else fail Invalid.date
+  }
+
+  if date > today { fail Invalid.future(today) }
+  date
+}
+
+// The number in a command such as "why 3".
+fn number_of(words: [Str]) -> Size {
+  if words is [_, word]
+      and word.to_int() is some(number)
+      and Size.of(number) is some(size)
+      and size > 0 {
+    return size
+  }
+
+  fail Invalid.number(words[0])
+}
+
+fn note_of(line: Str, today: Date) -> Command {
+  first = line[..line.find_in(ascii_set(" \t,:;")) else line.size]
+  is_dated = first is "today" | "yesterday" or (first.get(0) is some(byte) and byte.is_digit())
+  if not is_dated { return :write(today, note.parse(line)) }
+  :write(date_of(first, today), note.parse(line[first.size..]))
+}
+
+// Returns none for a blank line.
+pub fn parse(typed: Str, today: Date) -> Command? {
+  line = typed.trim().lower_ascii()
+  words = line.words().list()
+  match words {
+    [] => none
+    ["forget", word] => :forget(date_of(word, today))
+    ["forget", ..] => fail Invalid.date
+    ["forecast"] => :forecast
+    ["sayings" | "almanac"] => :sayings
+    ["why", ..] => :why(number_of(words))
+    ["diary"] => :diary(default_entries)
+    ["diary", ..] => :diary(number_of(words))
+    ["signs"] => :signs
+    ["help" | "?"] => :help
+    ["quit" | "exit"] => :quit
+    else => note_of(line, today)
+  }
+}
