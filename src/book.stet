@@ -2,15 +2,18 @@
 import printf
 import time { Date }
 import ./almanac { Almanac }
-import ./command { Command, Invalid }
+import ./command { Command, Invalid, Outing }
 import ./diary { Entry }
 import ./lore { Sign }
 import ./note { Remark, Unclear }
+import ./orchard { Orchard }
 import ./pages
 import ./reply { Reply }
+import ./visit
 import ./voice
 
-pub data Book { almanac: Almanac = Almanac() }
+// A book with no orchard holds someone's own notes.
+pub data Book { almanac: Almanac = Almanac(), orchard: Orchard? = none }
 pub type Flow = carry_on | stop
 
 const help = """
@@ -26,27 +29,68 @@ const help = """
     quit                          leave
   """
 
-pub fn Book.greet(self, edit reply: Reply, today: Date) {
-  reply.say("THE ORCHARD ALMANAC")
-  reply.pause()
-  reply.say("The old grower opens her diary at {today}. \"Well? What have you seen?\"")
-  reply.say("(Type a note such as `rain, low swallows, ringed moon`, or `help`.)")
-  reply.pause()
+const orchard_help = """
+  In the orchard, she notes each morning's weather, and you note its signs:
+    all                           note every sign of this morning
+    look                          see this morning again
+    next                          come back tomorrow
+    stay N                        stay N days, noting everything
+    away N                        miss N days, which get no entry
+  """
+
+pub fn Book.in_orchard(seed: u64) -> Book {
+  orchard = Orchard { seed }
+  Book { almanac: visit.first_almanac(orchard), orchard }
 }
 
-fn Book.write(edit self, edit reply: Reply, date: Date, entry: Entry) {
+pub fn Book.greet(self, edit reply: Reply, real_today: Date) {
+  reply.say("THE ORCHARD ALMANAC")
+  reply.pause()
+  if @orchard is some(orchard) {
+    reply.say("The old grower meets you at the gate. \"Well? What do you see?\"")
+    reply.say("(Type the signs that you notice, then `next`. A saying takes her some weeks,")
+    reply.say("so `stay 60` if you're impatient. There's also `help`.)")
+    visit.look(edit reply, orchard)
+  } else {
+    reply.say("The old grower opens her diary at {real_today}. \"Well? What have you seen?\"")
+    reply.say("(Type a note such as `rain, low swallows, ringed moon`, or `help`.)")
+    reply.pause()
+  }
+}
+
+fn Book.write(edit self, edit reply: Reply, date: Date, entry: Entry, today: Date) {
   events = @almanac.write(date, entry)
   reply.say("Diary, {pages.entry_text(@almanac.diary, date)}.")
   for event in events { voice.react(edit reply, @almanac, event) }
+  if date == today { voice.forecast(edit reply, @almanac, today) }
+}
+
+fn Book.go_out(edit self, edit reply: Reply, outing: Outing) {
+  // Simulated weather never gets into someone's own notes.
+  claim if old @orchard is none { identical(self, old self) }
+
+  edit orchard = @orchard else return reply.say(
+    "\"That's for the orchard. These are your own notes, and their days are real.\""
+  )
+  match outing {
+    :look => visit.look(edit reply, orchard)
+    :note_all => {
+      (today, entry) = (orchard.today, visit.full_entry(@almanac, orchard))
+      @write(edit reply, today, entry, today)
+    }
+    :next => visit.come_back(edit reply, edit @almanac, edit orchard, 1)
+    :away(days) => visit.come_back(edit reply, edit @almanac, edit orchard, days + 1)
+    :stay(days) => visit.stay(edit reply, edit @almanac, edit orchard, days)
+  }
 }
 
 fn Book.obey(edit self, edit reply: Reply, order: Command, today: Date) {
   match order {
     :write(date, remarks) => {
-      @write(edit reply, date, note.apply(remarks, @almanac.diary.page(date)))
-      if date == today { voice.forecast(edit reply, @almanac, today) }
+      entry = note.apply(remarks, @almanac.diary.page(date))
+      @write(edit reply, date, entry, today)
     }
-    :forget(date) => @write(edit reply, date, Entry {})
+    :forget(date) => @write(edit reply, date, Entry {}, today)
     :forecast => voice.forecast(edit reply, @almanac, today)
     :sayings => pages.all_sayings(edit reply, @almanac)
     :why(number) if 1 <= number <= @almanac.sayings.size =>
@@ -57,7 +101,11 @@ fn Book.obey(edit self, edit reply: Reply, order: Command, today: Date) {
       reply.say("Signs: {Sign.all.map(sign => sign.label()).join(", ")}.")
       reply.say("Weather: frost, rain or fair.")
     }
-    :help => reply.line(help)
+    :help => {
+      reply.line(help)
+      if @orchard is not none { reply.line(orchard_help) }
+    }
+    :outdoors(outing) => @go_out(edit reply, outing)
     :quit => reply.say("\"Mind the gate on your way out.\"")
   }
 }
@@ -78,7 +126,8 @@ fn invalid_text(invalid: Invalid) -> Text {
 }
 
 // Answers one line. A line that she can't follow changes nothing.
-pub fn Book.respond(edit self, edit reply: Reply, line: Str, today: Date) -> Flow {
+pub fn Book.respond(edit self, edit reply: Reply, line: Str, real_today: Date) -> Flow {
+  today = @orchard?.today else real_today
   order = command.parse(line, today) catch problem {
     reply.say(match problem {
       Unclear(unclear) => "{unclear_text(unclear)} She writes nothing down."

@@ -79,3 +79,33 @@ test "after any corrections, the printed tally can be recounted from the printed
   expect answer.contains("The rule: rain the day after ringed moon, except with north wind.")
   expect answer.contains(": {hits.with_noun("hit", "hits")}, {misses} miss")
 }
+
+test "a stay is the same as noting everything each morning" {
+  var patient = Book.in_orchard(3), hasty = Book.in_orchard(3)
+  for _ in 0..60 { _ = (patient.ask("all"), patient.ask("next")) }
+  expect hasty.ask("stay 60").contains("A new saying!")
+  expect patient == hasty
+}
+
+test "days away get no entry, so the forecast before them is never judged" {
+  var book = Book.in_orchard(3)
+  _ = book.ask("stay 60")
+  while not book.ask("all").contains("Look for") { _ = book.ask("next") }
+  (sayings, entries) = (book.ask("sayings"), book.almanac.diary.entries.size)
+  expect book.ask("away 1").contains("shut for 1 day.")
+  expect book.almanac.diary.entries.size == entries + 1
+  expect book.ask("sayings") == sayings
+}
+
+test "the orchard refuses more days than it can give" {
+  var book = Book.in_orchard(3)
+  expect book.ask("stay 367").contains("366 days at most")
+  expect book.ask("away 72057594037927936").contains("doesn't go that far")
+  expect book == Book.in_orchard(3)
+}
+
+test "the orchard's commands leave one's own notes alone" {
+  var book = Book {}
+  expect book.ask(each("all", "look", "next", "stay 3", "away 3")).contains("for the orchard")
+  expect book == Book {}
+}

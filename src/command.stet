@@ -14,6 +14,10 @@ pub type Command =
   | signs
   | help
   | quit
+  | outdoors(Outing)
+
+// What can be done only in the simulated orchard.
+pub type Outing = look | note_all | next | stay(days: Size) | away(days: Size)
 
 pub type Invalid = date | future(today: Date) | number(command: Text)
 
@@ -63,6 +67,11 @@ pub fn parse(typed: Str, today: Date) -> Command? {
     ["signs"] => :signs
     ["help" | "?"] => :help
     ["quit" | "exit"] => :quit
+    ["look"] => :outdoors(:look)
+    ["all"] => :outdoors(:note_all)
+    ["next" | "n"] => :outdoors(:next)
+    ["stay", ..] => :outdoors(:stay(number_of(words)))
+    ["away", ..] => :outdoors(:away(number_of(words)))
     else => note_of(line, today)
   }
 }

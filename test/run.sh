@@ -6,5 +6,5 @@ expect_text() {
   grep -qF -- "$2" "$1" || { echo "expected '$2' in $1, but got: $(cat "$1")"; exit 1; }
 }
 
-echo '2020-05-01 rain, low swallows' | "$PROGRAM" > out
+echo '2020-05-01 rain, low swallows' | "$PROGRAM" --notes > out
 expect_text out 'Diary, 2020-05-01: rain, low swallows.'
