@@ -1,4 +1,5 @@
 // The diary and the sayings together. Every change to either goes through `write`.
+import json { Json }
 import time { Date }
 import ./diary { Diary, Entry }
 import ./rule { Rule, fits }
@@ -8,6 +9,8 @@ import ./search
 // A saying is never removed, so its position identifies it.
 pub type Almanac { pub readonly diary: Diary = Diary {}, pub readonly sayings: List<Saying> = [] }
   claim every method { changed_fairly(old @sayings, @sayings, @diary) }
+
+pub Almanac is Json
 
 // The only way to gain an exception is to be improved by it.
 spec fn changed_fairly(before: [Saying], after: [Saying], diary: Diary) -> Bool {

@@ -1,4 +1,5 @@
 // One almanac, and the conversation that fills it.
+import json { Json }
 import printf
 import time { Date }
 import ./almanac { Almanac }
@@ -14,6 +15,8 @@ import ./voice
 
 // A book with no orchard holds someone's own notes.
 pub data Book { almanac: Almanac = Almanac(), orchard: Orchard? = none }
+pub Book is Json { is_saved = true }
+
 pub type Flow = carry_on | stop
 
 const help = """

@@ -1,5 +1,8 @@
 // These tests run the real main on a simulated machine.
-import server/scenarios { run_command }
+import server/scenarios {
+  becomes_true, check_all_or_nothing, check_concurrent, read_file, run_command, start_command,
+  write_file,
+}
 
 fn with_tool(scene: fn()) { scenarios.run(main, autostart: false, scene) }
 
@@ -10,5 +13,61 @@ test "she answers each line until quit" with scenarios {
     expect run.stdout.ends_with(
       "Diary, 1969-07-20: fair, ringed moon.\n\n\"Mind the gate on your way out.\"\n\n"
     )
+  })
+}
+
+test "a later session carries on as if there had been no break" with scenarios {
+  with_tool(() => {
+    _ = run_command("--seed 3", input: "stay 30")
+    expect run_command("", input: "stay 30").stdout.contains("31 March 1931")
+    _ = run_command("--seed 3 --book unbroken", input: "stay 60")
+    expect read_file("orchard.json") == read_file("unbroken")
+  })
+}
+
+test "a book that's damaged, or of the wrong kind, is refused and left alone" with scenarios {
+  (flags, file, complaint) = each(
+    ("", "notes.json", "open it with --notes"),
+    ("--notes", "orchard.json", "open it without --notes"),
+    ("--seed 4", "orchard.json", "another orchard"),
+    ("--notes", "torn", "can't be read"),
+  )
+  with_tool(() => {
+    _ = (run_command("--notes"), run_command("--seed 3"))
+    write_file("torn", `{"almanac":`)
+    before = read_file(file)
+    run = run_command("{flags} --book {file}", input: "heavy dew")
+    expect run.exit_code == 1 and run.stdout == "" and run.stderr.contains(complaint)
+    expect read_file(file) == before
+  })
+}
+
+test "an open session sees what another has written, and a kill loses nothing" with scenarios {
+  with_tool(() => {
+    first = start_command("--notes")
+    expect becomes_true(1s, () => first.stdout().contains("What have you seen?"))
+    _ = run_command("--notes", input: "1969-07-20 fair")
+    first.type_text("1969-07-20 dew\n")
+    expect becomes_true(1s, () => first.stdout().contains("1969-07-20: fair, heavy dew"))
+    first.signal(:kill)
+    expect run_command("--notes", input: "diary").stdout.contains("1969-07-20: fair, heavy dew")
+  })
+}
+
+test "two sessions at once both get their notes in" with scenarios {
+  with_tool(
+    () => check_concurrent(
+      "--notes",
+      "--notes",
+      first_input: "1969-07-20 fair",
+      second_input: "1969-07-21 rain",
+    )
+  )
+}
+
+test "whatever fails, the book is the old one or the new one" with scenarios {
+  with_tool(() => {
+    _ = run_command("--notes", input: "1969-07-20 fair")
+    check_all_or_nothing("--notes", input: "1969-07-21 rain, low swallows")
   })
 }
