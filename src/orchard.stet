@@ -10,7 +10,7 @@ pub data Orchard { seed: u64, today: Date = Date { year: 1931, month: 3, day: 1 
 
 // How often a law has its way, a sign shows by itself, and a law's signs show together.
 const law_chance = 0.92
-const sign_chance = 0.1
+const sign_chance = 0.06
 const omen_chance = 0.15
 
 // These hold in every orchard. The first that applies wins.

@@ -94,23 +94,37 @@ pub fn clause(omen: Omen) -> Text {
   }
 }
 
-// A couplet, and a line for each exception. `style` varies the words, and never their sense.
-pub fn compose(rule: Rule, style: Size) -> List<Text> {
+// Varies a verse's words, and never their sense.
+pub data Style { opening: Size = 0, promise: Size = 0, retraction: Size = 0 }
+
+// Takes each choice of words in turn, so that an almanac repeats itself as little as it can.
+pub fn style_after(earlier: [Rule], rule: Rule) -> Style {
+  rhyming = earlier.filter(other => wording(other.sign).1 == wording(rule.sign).1)
+  Style {
+    opening: earlier.count(other => other.partner is none),
+    promise: rhyming.count(other => other.weather == rule.weather),
+    retraction: rhyming.size,
+  }
+}
+
+// A couplet, and a line for each exception.
+pub fn compose(rule: Rule, style: Style) -> List<Text> {
   claim result.size == 2 + rule.exceptions.size
 
   (ending, rhyme) = wording(rule.sign)
   condition = if rule.partner is some(partner) {
     "When {clause(partner)} and {ending},"
   } else {
-    "{openings[style % openings.size]}: when {ending},"
+    "{openings[style.opening % openings.size]}: when {ending},"
   }
 
-  forecast = forecasts(rule.weather)[style % 2]
-  promise = promises(rhyme, rule.weather)[style % 2]
+  forecast = forecasts(rule.weather)[style.promise % 2]
+  promise = promises(rhyme, rule.weather)[style.promise % 2]
   var lines: List<Text> = [condition, "{forecast}, {promise}."]
   for position, exception in rule.exceptions {
     link = if position == 0 { "though" } else { "too" }
-    lines.push("If {clause(exception)}, {link}, {retractions(rhyme)[position % 3]}.")
+    retraction = retractions(rhyme)[(style.retraction + position) % 3]
+    lines.push("If {clause(exception)}, {link}, {retraction}.")
   }
 
   lines

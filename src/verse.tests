@@ -55,7 +55,7 @@ fn rhymes(first: Str, second: Str) -> Bool {
   a != b and rhyming_words.any(group => group.words().has(a) and group.words().has(b))
 }
 
-fn expect_faithful(rule: Rule, style: Size) {
+fn expect_faithful(rule: Rule, style: Style) {
   lines = compose(rule, style)
   var conditions = Set.of([Omen.sign(rule.sign)])
   if rule.partner is some(partner) { conditions.add(partner) }
@@ -72,7 +72,8 @@ fn expect_faithful(rule: Rule, style: Size) {
 test "every couplet rhymes, and names its rule's omens and weather and no others" {
   sign = each(Sign.all)
   for weather in Weather.all {
-    for style in 0..openings.size {
+    for choice in 0..openings.size {
+      style = Style { opening: choice, promise: choice }
       expect_faithful(Rule { sign, weather }, style)
       for partner in all_omens { expect_faithful(Rule { sign, partner, weather }, style) }
     }
@@ -80,9 +81,9 @@ test "every couplet rhymes, and names its rule's omens and weather and no others
 }
 
 test "every added line rhymes, and names its exception and nothing else" {
-  // Skipping up to two puts each omen with each of the three retractions.
-  exceptions = all_omens[each(0..3)..] + all_omens
-  expect_faithful(Rule { sign: each(Sign.all), weather: :rain, exceptions }, 0)
+  style = Style { retraction: each(0..3) }
+  exceptions = [each(all_omens)] + all_omens
+  expect_faithful(Rule { sign: each(Sign.all), weather: :rain, exceptions }, style)
 }
 
 test "a saying with an exception" {
@@ -93,9 +94,16 @@ test "a saying with an exception" {
     exceptions: [:sign(:north_wind)],
   }
 
-  expect compose(rule, 0) == [
+  expect compose(rule, Style {}) == [
     "When the swallows fly low and the moon wears a ring,",
     "There'll be rain by tomorrow, and stockings to wring.",
     "If the north wind does blow, though, it won't mean a thing.",
   ]
+}
+
+test "two sayings with the same rhyme and weather get different words" {
+  moon = Rule { sign: :ringed_moon, weather: :rain, exceptions: [:season(:summer)] }
+  frogs = Rule { ..moon, sign: :loud_frogs }
+  first = compose(moon, style_after([], moon))
+  expect compose(frogs, style_after([moon], frogs)).all(line => not first.has(line))
 }

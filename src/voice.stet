@@ -17,7 +17,7 @@ const boasts: List<Text> = ["Didn't I tell you?", "Just as I said.", "There, now
 const defences: List<Text> = [
   "One bruised peach doesn't spoil the tree.",
   "The saying's sound. It's the sky that got it wrong.",
-  "I'll not fell a tree for one bad apple, nor one bad peach.",
+  "I'll not fell a tree for one bad summer.",
   "Even the church clock is out now and then.",
 ]
 
@@ -26,7 +26,9 @@ pub fn tally_text(tally: Tally) -> Text {
 }
 
 pub fn verse_of(almanac: Almanac, position: Size) -> List<Text> {
-  verse.compose(almanac.sayings[position].rule, position)
+  rule = almanac.sayings[position].rule
+  earlier = almanac.sayings[..position].map(saying => saying.rule)
+  verse.compose(rule, verse.style_after(earlier, rule))
 }
 
 pub fn record_of(almanac: Almanac, position: Size) -> Text {
@@ -40,18 +42,25 @@ pub fn react(edit reply: Reply, almanac: Almanac, event: Event) {
   rule = almanac.sayings[event.position].rule
   tally = rule.tally(almanac.diary)
   (name, record) = ("No. {event.position + 1}", tally_text(tally))
-  reply.say(match event.outcome {
-    :made => "{pick(inspirations, event.position)} \"A new saying! {name}: {record}.\""
-    :confirmed =>
-      "{name} foretold {rule.weather.label()}. \"{pick(boasts, tally.hits)} That's {record}.\""
-    :defended => "{name} foretold {rule.weather.label()}, and missed. She finds no exception, but stands by it. \"{pick(defences, tally.trials())} It has {record}.\""
-    :amended(before) => "{name} missed. She goes back through the diary, and stabs a finger. \"There's the catch! It had {tally_text(before)}. With one more line it has {record}.\""
-    :retired_for_record =>
-      "She rules a line through {name}. \"{record}. That's no saying, that's gossip.\""
-    :retired_for_run => "She rules a line through {name}. \"Wrong {fatal_run} times running. It has had its day, at {record}.\""
-    :revived => "She inks {name} back in. \"I was hasty. It has {record} now.\""
-  })
+  foretold = "{name} foretold {rule.weather.label()}"
+  (action, speech): (Text, Text) = match event.outcome {
+    :made => (pick(inspirations, event.position), "A new saying! {name}: {record}.")
+    :confirmed => ("{foretold}.", "{pick(boasts, tally.hits)} That's {record}.")
+    :defended => (
+      "{foretold}, and missed. She finds no exception, but stands by it.",
+      "{pick(defences, tally.trials())} It has {record}.",
+    )
+    :amended(before) => (
+      "{foretold}, and missed. She searches the diary, and stabs a finger at it.",
+      "There's the catch! It had {tally_text(before)}. With one more line it has {record}.",
+    )
+    :retired_for_record => ("She retires {name}.", "{record}. That's no saying, that's gossip.")
+    :retired_for_run =>
+      ("She retires {name}.", "Wrong {fatal_run} times running. It has had its day, at {record}.")
+    :revived => ("She inks {name} back in.", "I was hasty. It has {record} now.")
+  }
 
+  reply.say("{action} \"{speech}\"")
   if event.outcome is not :confirmed | :defended { reply.quote(verse_of(almanac, event.position)) }
 }
 
