@@ -38,6 +38,11 @@ fn affected_eves(diary: Diary, date: Date, entry: Entry) -> List<Date> {
 
 // Replaces a day's entry, and returns what the grower makes of that.
 pub fn Almanac.write(edit self, date: Date, entry: Entry) -> List<Event> {
+  claim @diary.page(date) == entry
+  claim every other: Date {
+    other == date or @diary.entries.get(other) == (old @diary).entries.get(other)
+  }
+
   eves = affected_eves(@diary, date, entry)
   verdicts = @sayings.map(saying => Map.of(eves, eve => (eve, saying.rule.verdict(@diary, eve))))
   @diary.put(date, entry)
