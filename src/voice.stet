@@ -68,7 +68,7 @@ pub fn forecast(edit reply: Reply, almanac: Almanac, today: Date) {
   positions = almanac.forecast(today)
   best = positions.first() else return reply.say(
     if almanac.diary.page(today).signs.is_empty() {
-      "\"Tell me today's signs, and we'll see about tomorrow.\""
+      "\"With no signs down for today, I've nothing to go on.\""
     } else if almanac.sayings.is_empty() {
       "\"I've no sayings yet. Bring me a few weeks of mornings.\""
     } else {

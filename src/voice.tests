@@ -27,3 +27,7 @@ test "she gives the record from before and after an amendment" {
   expect reply.text.replace("\n", " ")
     .contains("had 4 hits, 3 misses. With one more line it has 4 hits, 1 miss.")
 }
+
+test "a day with no signs gets no forecast" {
+  expect forecast_on(21) == `"With no signs down for today, I've nothing to go on."`
+}
