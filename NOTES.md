@@ -1,8 +1,10 @@
 # Notes
 
 ## Open questions
-- **What is a better record?** Taken to be a strictly higher share of hits over the whole diary. An exception must also excuse more misses than it gives up hits.
-- **Does a tally count the days before its saying was made?** Yes, since it has to match the diary exactly.
+- **What is a better record?** Taken to be a strictly higher share of hits over the whole diary. An exception must also excuse the miss at hand, at least two misses in all, and more than twice as many as the hits that it gives up, and must leave four hits. Once added, it stays.
+- **Does a tally count the days before its saying was made?** Yes, since it has to match the diary exactly. A retired saying's goes on being counted too.
+- **May people bring signs of their own?** No. She knows 18, by several names each, since each needs a clause that scans and rhymes.
+- **Where is the orchard?** In the north: spring is March to May, in your own notes too.
 
 ## Rules that must always hold
 1. A saying's hits and misses match the diary exactly, even after I correct the diary.
@@ -11,3 +13,14 @@
 4. An exception is added only when a saying has failed, and only if it improves the saying's record.
 5. She forecasts only by sayings that she hasn't retired, and that fit today's signs.
 6. What she says she has written down isn't lost, and simulated weather never gets into my own notes.
+
+## Other rules
+- A day has one weather, which tests the signs of the day before. An entry with no weather tests nothing, and a sign that wasn't noted counts as not seen.
+- A note adds its signs to the day, and replaces the weather if it names one. A line that she can't wholly follow, or that's dated after today, is refused and changes nothing.
+- In the orchard she takes your word for what you saw.
+- A saying has one sign, or a sign with another or with a season. An exception is a sign or a season.
+- She makes a saying when a combination comes true and has four hits, is right 72% of the time and clearly beats guessing, both overall and on the days that her other sayings for that weather don't cover.
+- After a miss she amends a saying if she can. Otherwise she retires it if it's right less than 60% of the time or has missed four times running, and defends it if not. A correction to the diary can do the same.
+- A retired saying comes back after three hits running, if it's as good as a new one must be.
+- When sayings disagree, she goes by the highest (hits + 1) / (hits + misses + 2), and then by the oldest.
+- One `stay` is at most 366 days, since each day recounts the diary. It can be repeated.
