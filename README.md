@@ -29,7 +29,7 @@ An old peach grower turns your daily observations into rhymed weather sayings. S
 ## What's proved
 - A tally's hits and misses are exactly the diary's days that fit the rule and were followed by its weather, or by other weather. A day with no entry counts as neither.
 - Writing a day's entry changes no other day.
-- A saying starts with no exceptions. Its rule changes only after a miss, only in its exceptions, and only to a higher share of hits in the diary as it then stands. An exception excuses more misses than it gives up hits.
+- A saying starts with no exceptions. Its rule changes only in its exceptions, and only to a higher share of hits in the diary as it then stands. When she reviews a saying, she amends it only if it has missed, and the exception that she finds excuses more misses than it gives up hits.
 - A forecast draws on every saying that isn't retired and fits the day, and on no other.
 - The orchard's commands change nothing in a book of your own notes, and neither kind of book opens as the other.
 - An answer is printed only after the book has been saved.
