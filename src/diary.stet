@@ -21,6 +21,9 @@ pub fn Diary.weather_after(self, eve: Date) -> Weather? {
     if date.day_number() == eve.day_number() + 1 { result == later.weather }
   }
 
+  // No other day's weather stands in for a day with no entry.
+  claim result is none or any date, _ in @entries { date.day_number() == eve.day_number() + 1 }
+
   morrow = try eve.plus_days(1)
   entry = try @entries.get(morrow)
   entry.weather

@@ -44,6 +44,10 @@ pub fn Omen.label(self) -> Text {
 }
 
 pub fn season_of(date: Date) -> Season {
+  claim (result == :spring) == (3 <= date.month <= 5)
+  claim (result == :summer) == (6 <= date.month <= 8)
+  claim (result == :autumn) == (9 <= date.month <= 11)
+
   match date.month {
     3..=5 => :spring
     6..=8 => :summer

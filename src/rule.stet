@@ -24,6 +24,20 @@ spec fn has_morrow(diary: Diary, eve: Date) -> Bool {
   eve.plus_days(1) is some(morrow) and diary.entries.has(morrow)
 }
 
+// The weather that followed `eve`, if the rule spoke that day and both days were written down.
+spec fn tested_by(diary: Diary, rule: Rule, eve: Date) -> Weather? {
+  entry = try diary.entries.get(eve)
+  if fits(rule, eve, entry) { diary.weather_after(eve) } else { none }
+}
+
+pub spec fn is_hit(diary: Diary, rule: Rule, eve: Date) -> Bool {
+  tested_by(diary, rule, eve) == rule.weather
+}
+
+pub spec fn is_miss(diary: Diary, rule: Rule, eve: Date) -> Bool {
+  tested_by(diary, rule, eve) is some(came) and came != rule.weather
+}
+
 pub spec fn hits_in(diary: Diary, rule: Rule) -> Int {
   diary.entries.count(
     (eve, entry) => fits(rule, eve, entry) and diary.weather_after(eve) == rule.weather
@@ -52,6 +66,9 @@ fn Rule.judge(self, diary: Diary, eve: Date, entry: Entry) -> Verdict {
 
 // How the forecast that this rule makes on `eve` turned out.
 pub fn Rule.verdict(self, diary: Diary, eve: Date) -> Verdict {
+  claim (result == :hit) == is_hit(diary, self, eve)
+  claim (result == :miss) == is_miss(diary, self, eve)
+
   // A day with no entry neither makes a forecast nor tests one.
   claim if not diary.entries.has(eve) { result == :neither }
   claim if not has_morrow(diary, eve) { result == :neither }
@@ -86,6 +103,12 @@ pub fn Tally.trials(self) -> Int { @hits + @misses }
 
 // The days whose forecasts were hits or misses, oldest first.
 pub fn Rule.tried_on(self, diary: Diary) -> List<Date> {
+  claim every eve: Date {
+    result.has(eve) == (is_hit(diary, self, eve) or is_miss(diary, self, eve))
+  }
+
+  claim every position in 1..result.size { result[position - 1] < result[position] }
+
   diary.entries
     .filter_map((eve, entry) => if @judge(diary, eve, entry) is :neither { none } else { eve })
     .sorted()
