@@ -3,20 +3,29 @@ import json { Json }
 import time { Date }
 import ./diary { Diary, Entry }
 import ./rule { Rule, fits }
-import ./saying { Milestone, Outcome, Saying, is_fair_change }
-import ./search
+import ./saying { Milestone, Outcome, Saying }
+import ./search { is_amendment }
 
 // A saying is never removed, so its position identifies it.
 pub type Almanac { pub readonly diary: Diary = Diary {}, pub readonly sayings: List<Saying> = [] }
-  claim every method { changed_fairly(old @sayings, @sayings, @diary) }
+  claim every method { changed_fairly(old @sayings, @sayings, old @diary, @diary) }
 
 pub Almanac is Json
 
-// The only way to gain an exception is to be improved by it.
-spec fn changed_fairly(before: [Saying], after: [Saying], diary: Diary) -> Bool {
+// A rule is as it was, or else it's amended for a miss that's in `diary` and wasn't in `earlier`.
+spec fn is_fair_change(before: Rule, after: Rule, earlier: Diary, diary: Diary) -> Bool {
+  after == before or any eve: Date {
+    before.verdict(diary, eve) == :miss
+      and before.verdict(earlier, eve) != :miss
+      and is_amendment(before, after, diary, eve)
+  }
+}
+
+// The only way to gain an exception is to fail and be improved by it, and none is ever lost.
+spec fn changed_fairly(before: [Saying], after: [Saying], earlier: Diary, diary: Diary) -> Bool {
   before.size <= after.size and every position in 0..after.size {
     if position < before.size {
-      is_fair_change(before[position].rule, after[position].rule, diary)
+      is_fair_change(before[position].rule, after[position].rule, earlier, diary)
     } else {
       after[position].rule.exceptions.is_empty()
     }
@@ -49,6 +58,12 @@ pub fn Almanac.write(edit self, date: Date, entry: Entry) -> List<Event> {
 
   var events = List<Event>()
   for position, edit saying in @sayings {
+    invariant @sayings.size == (old @sayings).size
+    invariant every at in position..@sayings.size { @sayings[at] == (old @sayings)[at] }
+    invariant every at in 0..position {
+      is_fair_change((old @sayings)[at].rule, @sayings[at].rule, old @diary, @diary)
+    }
+
     retried = eves.filter(eve => verdicts[position].get(eve) != saying.rule.verdict(@diary, eve))
     if saying.review(@diary, date, retried) is some(outcome) {
       events.push(Event { position, outcome })
@@ -56,6 +71,8 @@ pub fn Almanac.write(edit self, date: Date, entry: Entry) -> List<Event> {
   }
 
   for eve in eves {
+    invariant changed_fairly(old @sayings, @sayings, old @diary, @diary)
+
     event = revive(edit @sayings, @diary, date, eve)
       else coin(edit @sayings, @diary, date, eve)
       else continue

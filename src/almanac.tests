@@ -33,6 +33,19 @@ test "she defends a saying once, and amends it when the same omen spoils it agai
   expect almanac.sayings[0].rule.exceptions == [:sign(:north_wind)]
 }
 
+test "an exception stays when another is added, and when its misses are rubbed out" {
+  var almanac = taught()
+  misty = Spell { signs: [:ringed_moon, :hill_mist], then: :fair }
+  _ = almanac.live([windy, windy, misty, misty])
+  for number in 48..52 { _ = almanac.write(day(number), Entry {}) }
+  expect almanac.sayings[0].rule.exceptions == [:sign(:north_wind), :sign(:hill_mist)]
+  expect almanac.sayings[0].history == [
+    Milestone { date: day(47), change: :made },
+    Milestone { date: day(51), change: :amended(:sign(:north_wind)) },
+    Milestone { date: day(55), change: :amended(:sign(:hill_mist)) },
+  ]
+}
+
 test "a saying that she can't mend is retired, and comes back if it earns its place" {
   var almanac = taught()
   expect almanac.live([dry, dry, dry]) == [:defended, :defended, :retired_for_record]

@@ -30,11 +30,11 @@ spec fn tested_by(diary: Diary, rule: Rule, eve: Date) -> Weather? {
   if fits(rule, eve, entry) { diary.weather_after(eve) } else { none }
 }
 
-pub spec fn is_hit(diary: Diary, rule: Rule, eve: Date) -> Bool {
+spec fn is_hit(diary: Diary, rule: Rule, eve: Date) -> Bool {
   tested_by(diary, rule, eve) == rule.weather
 }
 
-pub spec fn is_miss(diary: Diary, rule: Rule, eve: Date) -> Bool {
+spec fn is_miss(diary: Diary, rule: Rule, eve: Date) -> Bool {
   tested_by(diary, rule, eve) is some(came) and came != rule.weather
 }
 

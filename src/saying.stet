@@ -3,7 +3,7 @@ import time { Date }
 import ./diary { Diary }
 import ./lore { Omen }
 import ./rule { Rule, Tally, Verdict }
-import ./search { improves }
+import ./search { is_amendment }
 
 // She retires a saying that's right less often than this, or that misses this many times running.
 const keep_percent = 60
@@ -49,16 +49,11 @@ pub fn Saying.revive(edit self, date: Date) {
   @history.push(Milestone { date, change: :revived })
 }
 
-// A rule is as it was, or else it had failed and now has a better record.
-pub spec fn is_fair_change(before: Rule, after: Rule, diary: Diary) -> Bool {
-  after == before
-    or (after == Rule { ..before, exceptions: after.exceptions } and improves(before, after, diary))
-}
-
 // Takes stock after the entry for `date` has changed this saying's verdicts on `eves`.
 pub fn Saying.review(edit self, diary: Diary, date: Date, eves: [Date]) -> Outcome? {
-  claim is_fair_change(old @rule, @rule, diary)
-  claim @rule == old @rule or any eve in eves { (old @rule).verdict(diary, eve) == :miss }
+  claim @rule == old @rule or any eve in eves {
+    (old @rule).verdict(diary, eve) == :miss and is_amendment(old @rule, @rule, diary, eve)
+  }
 
   if @is_retired or eves.is_empty() { return none }
 

@@ -2,7 +2,7 @@
 import time { Date }
 import ./diary { Diary }
 import ./lore { Omen, Weather, all_omens }
-import ./rule { Rule, Tally, hits_in, misses_in }
+import ./rule { Rule, Tally, fits, hits_in, misses_in }
 
 // What it takes to make a saying. The last is how far its hits have to be above those of a blind
 // guess, in standard deviations.
@@ -14,9 +14,33 @@ const min_surprise = 2.3
 const min_excused = 2
 
 // Whether `after` is right more of the time than `before`.
-pub spec fn improves(before: Rule, after: Rule, diary: Diary) -> Bool {
+spec fn improves(before: Rule, after: Rule, diary: Diary) -> Bool {
   hits_in(diary, after) * misses_in(diary, before)
     > hits_in(diary, before) * misses_in(diary, after)
+}
+
+// Whether `after` is `before` with one more exception, which follows all those that it had.
+spec fn adds_exception(before: Rule, after: Rule) -> Bool {
+  after == Rule { ..before, exceptions: after.exceptions }
+    and after.exceptions.size == before.exceptions.size + 1
+    and every position, exception in before.exceptions { after.exceptions[position] == exception }
+}
+
+// She can't flatter a saying by throwing away most of its trials. Here and in the other claims,
+// the figures are copied from NOTES.md, so that a slip in a constant can't change them too.
+spec fn excuses_enough(before: Rule, after: Rule, diary: Diary) -> Bool {
+  excused = misses_in(diary, before) - misses_in(diary, after)
+  given_up = hits_in(diary, before) - hits_in(diary, after)
+  excused >= 2 and excused > 2 * given_up and hits_in(diary, after) >= 4
+}
+
+// Whether `after` is a fair answer to a miss on `eve`.
+pub spec fn is_amendment(before: Rule, after: Rule, diary: Diary, eve: Date) -> Bool {
+  opaque
+  adds_exception(before, after)
+    and not fits(after, eve, diary.page(eve))
+    and improves(before, after, diary)
+    and excuses_enough(before, after, diary)
 }
 
 fn omens_on(diary: Diary, date: Date) -> List<Omen> {
@@ -107,14 +131,7 @@ fn is_worth_a_line(before: Tally, after: Tally) -> Bool {
 
 // Adds the exception that best explains why `rule` failed on `eve`, if any improves its record.
 pub fn amend(rule: Rule, diary: Diary, eve: Date) -> Rule? {
-  claim if result is some(amended) { improves(rule, amended, diary) }
-  claim if result is some(amended) { amended == Rule { ..rule, exceptions: amended.exceptions } }
-
-  // She can't flatter a saying by throwing away as many of its hits as of its misses.
-  claim if result is some(amended) {
-    misses_in(diary, rule) - misses_in(diary, amended)
-      > hits_in(diary, rule) - hits_in(diary, amended)
-  }
+  claim if result is some(amended) { is_amendment(rule, amended, diary, eve) }
 
   before = rule.tally(diary)
   var best: Rule? = none, best_lead = before.hits - before.misses
