@@ -75,6 +75,17 @@ test "correcting an old entry puts the saying on trial" {
   expect almanac.sayings[0].rule.tally(almanac.diary) == Tally { hits: 3, misses: 1 }
 }
 
+test "when one entry brings two misses, she looks for an exception to each" {
+  var almanac = taught()
+  _ = almanac.live([windy])
+  _ = almanac.write(day(50), Entry { signs: [:ringed_moon] })
+  _ = almanac.write(day(52), Entry { weather: :fair })
+
+  // Filling the gap makes a miss of day 50, which has no excuse, and of day 51, which has.
+  expect almanac.write(day(51), Entry { signs: windy.signs, weather: :fair })
+    == [Event { position: 0, outcome: :amended(Tally { hits: 4, misses: 3 }) }]
+}
+
 test "a saying is retired once all the days behind it are rubbed out" {
   var almanac = taught()
   for number in [40, 43, 44] { expect almanac.write(day(number), Entry {}).is_empty() }

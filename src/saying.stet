@@ -3,7 +3,7 @@ import time { Date }
 import ./diary { Diary }
 import ./lore { Omen }
 import ./rule { Rule, Tally, Verdict }
-import ./search { is_amendment }
+import ./search { has_amendment, is_amendment }
 
 // She retires a saying that's right less often than this, or that misses this many times running.
 const keep_percent = 60
@@ -55,11 +55,19 @@ pub fn Saying.review(edit self, diary: Diary, date: Date, eves: [Date]) -> Outco
     (old @rule).verdict(diary, eve) == :miss and is_amendment(old @rule, @rule, diary, eve)
   }
 
+  // She never passes over an exception that would answer a miss.
+  claim if not old @is_retired and @rule == old @rule {
+    every eve in eves {
+      if @rule.verdict(diary, eve) == :miss { not has_amendment(@rule, diary, eve) }
+    }
+  }
+
   if @is_retired or eves.is_empty() { return none }
 
   tally = @rule.tally(diary)
-  missed: Date? = eves.first_where(eve => @rule.verdict(diary, eve) is :miss)
-  if missed is some(eve) and search.amend(@rule, diary, eve) is some(amended) {
+  missed = eves.filter(eve => @rule.verdict(diary, eve) is :miss)
+  for eve in missed {
+    amended = search.amend(@rule, diary, eve) else continue
     exception = amended.exceptions.last() else panic("an amended rule has an exception")
     @history.push(Milestone { date, change: :amended(exception) })
     @rule = amended
@@ -71,7 +79,7 @@ pub fn Saying.review(edit self, diary: Diary, date: Date, eves: [Date]) -> Outco
     return :retired_for_record
   }
 
-  if missed is none {
+  if missed.is_empty() {
     return if eves.any(eve => @rule.verdict(diary, eve) is :hit) { :confirmed } else { none }
   }
 

@@ -43,7 +43,16 @@ pub spec fn is_amendment(before: Rule, after: Rule, diary: Diary, eve: Date) -> 
     and excuses_enough(before, after, diary)
 }
 
+pub spec fn has_amendment(rule: Rule, diary: Diary, eve: Date) -> Bool {
+  opaque
+  any amended: Rule { is_amendment(rule, amended, diary, eve) }
+}
+
 fn omens_on(diary: Diary, date: Date) -> List<Omen> {
+  claim every omen: Omen {
+    result.has(omen) == (diary.entries.get(date) is some(entry) and entry.shows(date, omen))
+  }
+
   entry = diary.entries.get(date) else return []
   all_omens.filter(omen => entry.shows(date, omen))
 }
@@ -132,11 +141,37 @@ fn is_worth_a_line(before: Tally, after: Tally) -> Bool {
 // Adds the exception that best explains why `rule` failed on `eve`, if any improves its record.
 pub fn amend(rule: Rule, diary: Diary, eve: Date) -> Rule? {
   claim if result is some(amended) { is_amendment(rule, amended, diary, eve) }
+  claim if result is none and rule.verdict(diary, eve) == :miss {
+    not has_amendment(rule, diary, eve)
+  }
 
   before = rule.tally(diary)
   var best: Rule? = none, best_lead = before.hits - before.misses
-  for omen in omens_on(diary, eve) {
+  omens = omens_on(diary, eve)
+  prove every other: Rule {
+    if rule.verdict(diary, eve) == :miss and is_amendment(rule, other, diary, eve) {
+      omens.has(other.exceptions[rule.exceptions.size])
+    }
+  } by {
+    exception_was_seen(rule, other, diary, eve)
+  }
+
+  for position, omen in omens {
+    invariant if best is none {
+      best_lead == before.hits - before.misses and every other: Rule {
+        if is_amendment(rule, other, diary, eve) {
+          not omens[..position].has(other.exceptions[rule.exceptions.size])
+        }
+      }
+    }
+
     amended = Rule { ..rule, exceptions: rule.exceptions + [omen] }
+    prove every other: Rule {
+      if adds_exception(rule, other) and other.exceptions[rule.exceptions.size] == omen {
+        other == amended
+      }
+    }
+
     after = amended.tally(diary)
     if is_worth_a_line(before, after) and after.hits - after.misses > best_lead {
       (best, best_lead) = (amended, after.hits - after.misses)
@@ -144,4 +179,12 @@ pub fn amend(rule: Rule, diary: Diary, eve: Date) -> Rule? {
   }
 
   best
+}
+
+// Only an omen of the day that was missed can excuse it, so `amend` needn't try any others.
+proof fn exception_was_seen(rule: Rule, amended: Rule, diary: Diary, eve: Date) {
+  require rule.verdict(diary, eve) == :miss, is_amendment(rule, amended, diary, eve)
+  claim amended.exceptions.size > rule.exceptions.size
+  claim diary.entries.get(eve) is some(entry)
+    and entry.shows(eve, amended.exceptions[rule.exceptions.size])
 }
