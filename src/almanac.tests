@@ -61,6 +61,12 @@ test "a good record doesn't save a saying that keeps failing" {
     == [:defended, :defended, :defended, :retired_for_run]
 }
 
+test "rubbing out the hit that broke a run of misses retires the saying" {
+  var almanac = taught()
+  _ = almanac.live([Spell { ..wet, times: 10 }, dry, dry, wet, dry, dry])
+  expect almanac.write(day(72), Entry {}) == [Event { position: 0, outcome: :retired_for_run }]
+}
+
 test "a miss is answered for once, however often its days are added to" {
   var almanac = taught()
   expect almanac.live([dry]) == [:defended]

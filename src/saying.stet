@@ -79,11 +79,11 @@ pub fn Saying.review(edit self, diary: Diary, date: Date, eves: [Date]) -> Outco
     return :retired_for_record
   }
 
-  if missed.is_empty() {
-    return if eves.any(eve => @rule.verdict(diary, eve) is :hit) { :confirmed } else { none }
+  if @has_run_of(:miss, fatal_run, diary) {
+    @retire(date)
+    return :retired_for_run
   }
 
-  if not @has_run_of(:miss, fatal_run, diary) { return :defended }
-  @retire(date)
-  :retired_for_run
+  if not missed.is_empty() { return :defended }
+  if eves.any(eve => @rule.verdict(diary, eve) is :hit) { :confirmed } else { none }
 }
