@@ -1,6 +1,7 @@
 # Notes
 
 ## Open questions
+- **May a narrower saying replace a retired one at once?** For now, yes, since a retired saying covers no days. If "ringed moon" is retired for four misses running, one hit can bring in "spring and ringed moon" with the very same record. That gets round the three hits that a return takes, and keeps the old saying out.
 - **What is a better record?** Taken to be a strictly higher share of hits over the whole diary. An exception must also excuse the miss at hand, at least two misses in all, and more than twice as many as the hits that it gives up, and must leave four hits. Once added, it stays.
 - **Does a tally count the days before its saying was made?** Yes, since it has to match the diary exactly. A retired saying's goes on being counted too.
 - **May people bring signs of their own?** No. She knows 18, by several names each, since each needs a clause that scans and rhymes.
@@ -19,8 +20,8 @@
 - A note adds its signs to the day, and replaces the weather if it names one. A line that she can't wholly follow, or that's dated after today, is refused and changes nothing.
 - In the orchard she takes your word for what you saw.
 - A saying has one sign, or a sign with another or with a season. An exception is a sign or a season.
-- She makes a saying when a combination comes true and has four hits, is right 72% of the time and clearly beats guessing, both overall and on the days that her other sayings for that weather don't cover.
-- After a miss she amends a saying if she can. Otherwise she retires it if it's right less than 60% of the time or has missed four times running, and defends it if not. A correction to the diary can do the same.
+- She makes a saying when a combination comes true and has four hits, is right 72% of the time and clearly beats guessing, both overall and on the days that her unretired sayings for that weather don't cover. One day's signs bring in one saying at most: a retired one if any is due back, or else the best new one.
+- After a miss she amends a saying if she can. Otherwise she retires it if it's right less than 60% of the time or has missed four times running, and defends it if not. A correction that changes its hits or misses does the same, but amends it only for a new miss. One with no hits left is retired.
 - A retired saying comes back after three hits running, if it's as good as a new one must be.
 - When sayings disagree, she goes by the highest (hits + 1) / (hits + misses + 2), and then by the oldest.
 - One `stay` is at most 366 days, since each day recounts the diary. It can be repeated.

@@ -3,12 +3,15 @@ import json { Json }
 import time { Date }
 import ./diary { Diary, Entry }
 import ./rule { Rule, fits }
-import ./saying { Milestone, Outcome, Saying }
-import ./search { is_amendment }
+import ./saying {
+  Milestone, Outcome, Saying, deserves_retiring, has_recovered, recovery_is_worth_keeping,
+}
+import ./search { is_amendment, is_good_enough }
 
 // A saying is never removed, so its position identifies it.
 pub type Almanac { pub readonly diary: Diary = Diary {}, pub readonly sayings: List<Saying> = [] }
   claim every method { changed_fairly(old @sayings, @sayings, old @diary, @diary) }
+  claim every method { judged_fairly(old @sayings, @sayings, old @diary, @diary) }
 
 pub Almanac is Json
 
@@ -28,6 +31,32 @@ spec fn changed_fairly(before: [Saying], after: [Saying], earlier: Diary, diary:
       is_fair_change(before[position].rule, after[position].rule, earlier, diary)
     } else {
       after[position].rule.exceptions.is_empty()
+    }
+  }
+}
+
+spec fn is_fair_standing(before: Saying, after: Saying, earlier: Diary, diary: Diary) -> Bool {
+  match (before.is_retired, after.is_retired) {
+    (false, true) => deserves_retiring(after.rule, diary)
+    (true, false) => has_recovered(after.rule, diary)
+    (true, true) => after.rule == before.rule
+
+    // A failing saying is spared only if it has just been amended, or none of its days has changed.
+    (false, false) => not deserves_retiring(after.rule, diary)
+      or after.rule != before.rule
+      or every eve: Date {
+        after.rule.verdict(diary, eve) == after.rule.verdict(earlier, eve)
+      }
+  }
+}
+
+// Sayings are made, kept, retired and brought back on their records.
+spec fn judged_fairly(before: [Saying], after: [Saying], earlier: Diary, diary: Diary) -> Bool {
+  every position in 0..after.size {
+    if position < before.size {
+      is_fair_standing(before[position], after[position], earlier, diary)
+    } else {
+      not after[position].is_retired and is_good_enough(after[position].rule, diary)
     }
   }
 }
@@ -55,6 +84,11 @@ pub fn Almanac.write(edit self, date: Date, entry: Entry) -> List<Event> {
   eves = affected_eves(@diary, date, entry)
   verdicts = @sayings.map(saying => Map.of(eves, eve => (eve, saying.rule.verdict(@diary, eve))))
   @diary.put(date, entry)
+  prove every rule: Rule {
+    every eve: Date {
+      eves.has(eve) or rule.verdict(@diary, eve) == rule.verdict(old @diary, eve)
+    }
+  }
 
   var events = List<Event>()
   for position, edit saying in @sayings {
@@ -64,7 +98,15 @@ pub fn Almanac.write(edit self, date: Date, entry: Entry) -> List<Event> {
       is_fair_change((old @sayings)[at].rule, @sayings[at].rule, old @diary, @diary)
     }
 
+    invariant every at in 0..position {
+      is_fair_standing((old @sayings)[at], @sayings[at], old @diary, @diary)
+    }
+
     retried = eves.filter(eve => verdicts[position].get(eve) != saying.rule.verdict(@diary, eve))
+    prove every eve: Date {
+      retried.has(eve) == (saying.rule.verdict(@diary, eve) != saying.rule.verdict(old @diary, eve))
+    }
+
     if saying.review(@diary, date, retried) is some(outcome) {
       events.push(Event { position, outcome })
     }
@@ -72,6 +114,7 @@ pub fn Almanac.write(edit self, date: Date, entry: Entry) -> List<Event> {
 
   for eve in eves {
     invariant changed_fairly(old @sayings, @sayings, old @diary, @diary)
+    invariant judged_fairly(old @sayings, @sayings, old @diary, @diary)
 
     event = revive(edit @sayings, @diary, date, eve)
       else coin(edit @sayings, @diary, date, eve)
@@ -88,11 +131,21 @@ fn standing_rules(sayings: [Saying]) -> List<Rule> {
 
 // Brings back a retired saying that was right about `eve`, if it's as good as a new one must be.
 fn revive(edit sayings: List<Saying>, diary: Diary, date: Date, eve: Date) -> Event? {
+  claim sayings.size == (old sayings).size
+  claim every position, saying in sayings {
+    saying == (old sayings)[position]
+      or (saying.rule == (old sayings)[position].rule
+        and not saying.is_retired
+        and has_recovered(saying.rule, diary)
+        and not deserves_retiring(saying.rule, diary))
+  }
+
   standing = standing_rules(sayings)
   position = try sayings.find_where(saying => {
     saying.may_return(diary, eve) and search.merit(saying.rule, standing, diary) is not none
   })
 
+  proof recovery_is_worth_keeping(sayings[position].rule, diary)
   sayings[position].revive(date)
   Event { position, outcome: :revived }
 }

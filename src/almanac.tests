@@ -61,6 +61,38 @@ test "a good record doesn't save a saying that keeps failing" {
     == [:defended, :defended, :defended, :retired_for_run]
 }
 
+test "she keeps a saying that's right 60% of the time, and not one that's right 58%" {
+  var almanac = taught()
+  expect almanac.live([wet, dry, dry, wet, dry, dry]).last() == :defended
+  expect almanac.sayings[0].rule.tally(almanac.diary) == Tally { hits: 6, misses: 4 }
+  expect almanac.live([wet, dry]) == [:confirmed, :retired_for_record]
+}
+
+test "however good its record, a retired saying comes back only after three hits running" {
+  // Neither sign means rain alone, so no other saying can take this one's place.
+  hit = Spell { signs: [:ringed_moon, :low_swallows], then: :rain }
+  miss = Spell { ..hit, then: :fair }
+  var almanac = Almanac()
+  for sign in hit.signs {
+    _ = almanac.live([Spell { signs: [sign], then: :fair, times: 10 }])
+  }
+
+  _ = almanac.live([Spell { ..hit, times: 14 }, Spell { ..miss, times: 4 }])
+  expect almanac.live([hit, hit, miss, hit, hit]).is_empty()
+  expect almanac.live([hit]) == [:revived]
+  expect almanac.sayings[0].history.map(milestone => (milestone.date, milestone.change))
+    == [(day(47), :made), (day(75), :retired), (day(87), :revived)]
+}
+
+// NOTES.md asks whether it should be so.
+test "a narrower saying can take a retired one's place, and then keeps it from coming back" {
+  var almanac = taught()
+  _ = almanac.live([Spell { ..wet, times: 10 }, Spell { ..dry, times: 4 }, wet])
+  expect almanac.sayings.map(saying => (saying.rule.partner, saying.is_retired))
+    == [(none, true), (:season(:spring), false)]
+  expect almanac.live([wet, dry, wet, wet, wet]).is_empty()
+}
+
 test "rubbing out the hit that broke a run of misses retires the saying" {
   var almanac = taught()
   _ = almanac.live([Spell { ..wet, times: 10 }, dry, dry, wet, dry, dry])

@@ -2,8 +2,8 @@
 import time { Date }
 import ./diary { Diary }
 import ./lore { Omen }
-import ./rule { Rule, Tally, Verdict }
-import ./search { has_amendment, is_amendment }
+import ./rule { Rule, Tally, Verdict, hits_in, misses_in }
+import ./search { has_amendment, is_amendment, is_good_enough }
 
 // She retires a saying that's right less often than this, or that misses this many times running.
 const keep_percent = 60
@@ -26,11 +26,42 @@ pub type Outcome =
   | retired_for_run
   | revived
 
+spec fn ends_in_run(rule: Rule, diary: Diary, verdict: Verdict, length: Int) -> Bool {
+  eves = rule.tried_on(diary)
+  eves.size >= length and every position, eve in eves {
+    if position >= eves.size - length { rule.verdict(diary, eve) == verdict }
+  }
+}
+
+pub spec fn deserves_retiring(rule: Rule, diary: Diary) -> Bool {
+  opaque
+  hits = hits_in(diary, rule)
+  hits == 0
+    or hits * 100 < (hits + misses_in(diary, rule)) * 60
+    or ends_in_run(rule, diary, :miss, 4)
+}
+
+pub spec fn has_recovered(rule: Rule, diary: Diary) -> Bool {
+  opaque
+  ends_in_run(rule, diary, :hit, 3) and is_good_enough(rule, diary)
+}
+
+// She never brings a saying back that she would at once have to retire.
+pub proof fn recovery_is_worth_keeping(rule: Rule, diary: Diary) {
+  require has_recovered(rule, diary)
+  claim not deserves_retiring(rule, diary)
+
+  eves = rule.tried_on(diary)
+  prove rule.verdict(diary, eves[eves.size - 1]) == :hit
+}
+
 fn is_worth_keeping(tally: Tally) -> Bool {
   tally.hits > 0 and tally.hits * 100 >= tally.trials() * keep_percent
 }
 
 fn Saying.has_run_of(self, verdict: Verdict, length: Size, diary: Diary) -> Bool {
+  claim result == ends_in_run(@rule, diary, verdict, length)
+
   eves = @rule.tried_on(diary)
   eves.size >= length and eves.last_items(length).all(eve => @rule.verdict(diary, eve) == verdict)
 }
@@ -61,6 +92,11 @@ pub fn Saying.review(edit self, diary: Diary, date: Date, eves: [Date]) -> Outco
       if @rule.verdict(diary, eve) == :miss { not has_amendment(@rule, diary, eve) }
     }
   }
+
+  claim @is_retired
+    == (old @is_retired
+      or (not eves.is_empty() and @rule == old @rule and deserves_retiring(@rule, diary)))
+  claim if old @is_retired { self == old self }
 
   if @is_retired or eves.is_empty() { return none }
 

@@ -13,6 +13,13 @@ const min_surprise = 2.3
 // One miss that an omen would excuse may be chance.
 const min_excused = 2
 
+// The record that a new saying needs. Here and in the other claims, the figures are copied from
+// NOTES.md, so that a slip in a constant can't change them too.
+pub spec fn is_good_enough(rule: Rule, diary: Diary) -> Bool {
+  hits = hits_in(diary, rule)
+  hits >= 4 and hits * 100 >= (hits + misses_in(diary, rule)) * 72
+}
+
 // Whether `after` is right more of the time than `before`.
 spec fn improves(before: Rule, after: Rule, diary: Diary) -> Bool {
   hits_in(diary, after) * misses_in(diary, before)
@@ -26,8 +33,7 @@ spec fn adds_exception(before: Rule, after: Rule) -> Bool {
     and every position, exception in before.exceptions { after.exceptions[position] == exception }
 }
 
-// She can't flatter a saying by throwing away most of its trials. Here and in the other claims,
-// the figures are copied from NOTES.md, so that a slip in a constant can't change them too.
+// She can't flatter a saying by throwing away most of its trials.
 spec fn excuses_enough(before: Rule, after: Rule, diary: Diary) -> Bool {
   excused = misses_in(diary, before) - misses_in(diary, after)
   given_up = hits_in(diary, before) - hits_in(diary, after)
@@ -108,6 +114,8 @@ fn tally_alone(rule: Rule, standing: [Rule], diary: Diary) -> Tally {
 // What a rule would add to the `standing` ones, or none if it doesn't earn a place. It needs a good
 // record both overall and on the days that they don't cover.
 pub fn merit(rule: Rule, standing: [Rule], diary: Diary) -> F64? {
+  claim if result is not none { is_good_enough(rule, diary) }
+
   chance = share_of_days(diary, rule.weather)
   _ = try surprise(rule.tally(diary), chance)
   surprise(tally_alone(rule, standing, diary), chance)
@@ -116,7 +124,7 @@ pub fn merit(rule: Rule, standing: [Rule], diary: Diary) -> F64? {
 // The best combination of the omens on `eve` that foretold the next day's weather, and that isn't
 // `known` already.
 pub fn discover(diary: Diary, eve: Date, standing: [Rule], known: [Rule]) -> Rule? {
-  claim if result is some(rule) { rule.exceptions.is_empty() }
+  claim if result is some(rule) { rule.exceptions.is_empty() and is_good_enough(rule, diary) }
 
   weather = try diary.weather_after(eve)
   var best: Rule? = none, best_merit = 0.0

@@ -25,6 +25,38 @@ test "three hits make no saying, and nor does weather that never changes" {
   expect discover(each(few, sodden, Diary {}), day(0), [], []) is none
 }
 
+test "a saying has to be right 72% of the time" {
+  (hits, misses, is_enough) = each((18, 7, true), (23, 9, false), (5, 2, false))
+  diary = diary_of([
+    Spell { signs: [:ringed_moon], then: :rain, times: hits },
+    Spell { signs: [:ringed_moon], then: :fair, times: misses },
+    Spell { ..quiet, times: 100 },
+  ])
+  expect (discover(diary, day(0), [], []) == moon_rain) == is_enough
+}
+
+// Four hits are 2.45 standard deviations above a guess of 4 in 10, and 2.24 above one of 4 in 9.
+test "a saying has to clearly beat guessing" {
+  (fair_days, is_enough) = each((6, true), (5, false))
+  diary = diary_of([
+    Spell { signs: [:ringed_moon], then: :rain, times: 4 },
+    Spell { ..quiet, times: fair_days },
+  ])
+  expect (discover(diary, day(0), [], []) == moon_rain) == is_enough
+}
+
+test "a saying has to earn its place on days that no other for its weather covers" {
+  (alone, is_enough) = each((4, true), (3, false))
+  diary = diary_of([
+    Spell { signs: [:ringed_moon, :red_dawn], then: :rain, times: 5 },
+    Spell { signs: [:ringed_moon], then: :rain, times: alone },
+    quiet,
+  ])
+  dawn = Rule { sign: :red_dawn, weather: :rain }
+  expect (merit(moon_rain, [dawn], diary) is not none) == is_enough
+  expect merit(moon_rain, [Rule { ..dawn, weather: :frost }], diary) is not none
+}
+
 test "the exception is the omen of the failed day that excuses the most" {
   diary = diary_of([
     Spell { signs: [:ringed_moon, :heavy_dew, :north_wind], then: :fair, times: 2 },
