@@ -107,9 +107,40 @@ pub fn style_after(earlier: [Rule], rule: Rule) -> Style {
   }
 }
 
+spec fn states_conditions(line: Str, rule: Rule) -> Bool {
+  ending = clause(:sign(rule.sign))
+  if rule.partner is some(partner) {
+    line == "When {clause(partner)} and {ending},"
+  } else {
+    any opening in openings { line == "{opening}: when {ending}," }
+  }
+}
+
+spec fn states_exception(line: Str, exception: Omen, rhyme: Rhyme) -> Bool {
+  any retraction in retractions(rhyme) {
+    line == "If {clause(exception)}, though, {retraction}."
+      or line == "If {clause(exception)}, too, {retraction}."
+  }
+}
+
+// Whether the lines are made of this rule's phrases alone. What the phrases mean is left to tests.
+pub spec fn states(lines: [Text], rule: Rule) -> Bool {
+  opaque
+  rhyme = wording(rule.sign).1
+  lines.size == 2 + rule.exceptions.size
+    and states_conditions(lines[0], rule)
+    and (any choice in 0..2 {
+      lines[1] == "{forecasts(rule.weather)[choice]}, {promises(rhyme, rule.weather)[choice]}."
+    })
+    and every position, exception in rule.exceptions {
+      states_exception(lines[2 + position], exception, rhyme)
+    }
+}
+
 // A couplet, and a line for each exception.
 pub fn compose(rule: Rule, style: Style) -> List<Text> {
   claim result.size == 2 + rule.exceptions.size
+  claim states(result, rule)
 
   (ending, rhyme) = wording(rule.sign)
   condition = if rule.partner is some(partner) {

@@ -1,4 +1,5 @@
 // Reads verses back as a listener would, by their words, with none of the composer's tables.
+import ./listener
 import ./lore { all_omens }
 
 table telltales(omen: Omen) -> Str {
@@ -57,6 +58,8 @@ fn rhymes(first: Str, second: Str) -> Bool {
 
 fn expect_faithful(rule: Rule, style: Style) {
   lines = compose(rule, style)
+  expect listener.rule_in(lines) == rule
+
   var conditions = Set.of([Omen.sign(rule.sign)])
   if rule.partner is some(partner) { conditions.add(partner) }
   expect omens_in(lines[0]) == conditions and weather_in(lines[0]).is_empty()
@@ -84,6 +87,30 @@ test "every added line rhymes, and names its exception and nothing else" {
   style = Style { retraction: each(0..3) }
   exceptions = [each(all_omens)] + all_omens
   expect_faithful(Rule { sign: each(Sign.all), weather: :rain, exceptions }, style)
+}
+
+test "any verse is heard as its own rule" (rule: Rule, style: Style) {
+  expect listener.rule_in(compose(rule, style)) == rule
+}
+
+test "the listener notices a slip that turns a line's sense" {
+  rule = Rule {
+    sign: :heavy_dew,
+    partner: :sign(:ringed_moon),
+    weather: :rain,
+    exceptions: [:season(:winter)],
+  }
+
+  (right, wrong) = each(
+    ("will not do", "will then do"),
+    ("wears a ring", "wears no ring"),
+    ("ring and", "ring or"),
+    ("When", "Unless"),
+    ("be rain", "be no rain"),
+    ("to soak you right through", "or a day or two"),
+  )
+  lines = compose(rule, Style { retraction: 2 })
+  expect listener.rule_in(lines.map(line => line.replace(right, wrong))) is none
 }
 
 test "a saying with an exception" {
