@@ -31,15 +31,34 @@ pub fn diary_of(spells: [Spell]) -> Diary {
   diary
 }
 
+fn almanac_of(spells: [Spell]) -> Almanac {
+  var almanac = Almanac()
+  for number, entry in entries_of(spells) { _ = almanac.write(day(number), entry) }
+  almanac
+}
+
 // Has one saying: a ringed moon means rain, except in a north wind.
 pub fn amended_almanac() -> Almanac {
-  var almanac = Almanac()
-  entries = entries_of([
+  almanac_of([
     Spell { signs: [], then: :fair, times: 10 },
     Spell { signs: [:ringed_moon], then: :rain, times: 4 },
     Spell { signs: [:ringed_moon, :north_wind], then: :fair, times: 2 },
     Spell { signs: [:ringed_moon], then: :frost },
   ])
-  for number, entry in entries { _ = almanac.write(day(number), entry) }
+}
+
+// Has five sayings, of which the first is retired. Day 110 has the signs of them all.
+pub fn crowded_almanac() -> Almanac {
+  var almanac = almanac_of([
+    Spell { signs: [], then: :fair, times: 20 },
+    Spell { signs: [:red_dawn], then: :rain, times: 4 },
+    Spell { signs: [:red_dawn], then: :fair, times: 3 },
+    Spell { signs: [:ringed_moon], then: :rain, times: 4 },
+    Spell { signs: [:bright_stars], then: :frost, times: 5 },
+    Spell { signs: [:low_swallows], then: :rain, times: 12 },
+    Spell { signs: [:low_swallows], then: :fair },
+    Spell { signs: [:flying_geese], then: :frost, times: 4 },
+  ])
+  _ = almanac.write(day(110), Entry { signs: almanac.sayings.map(saying => saying.rule.sign) })
   almanac
 }

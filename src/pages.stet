@@ -5,7 +5,7 @@ import ./diary { Diary }
 import ./reply { Reply }
 import ./rule { Rule, Verdict }
 import ./saying { Change }
-import ./voice { record_of, tally_text, verse_of }
+import ./voice { is_under_its_number, record_of, tally_text, verse_of }
 
 pub fn entry_text(diary: Diary, date: Date) -> Text {
   entry = diary.entries.get(date) else return "{date}: no entry"
@@ -22,6 +22,8 @@ pub fn latest_entries(edit reply: Reply, diary: Diary, count: Size) {
 }
 
 fn one_saying(edit reply: Reply, almanac: Almanac, position: Size) {
+  claim before Reply.quote(_, lines) { is_under_its_number(lines, almanac, position) }
+
   standing = if almanac.sayings[position].is_retired { " (retired)" } else { "" }
   reply.say("No. {position + 1}{standing}: {record_of(almanac, position)}")
   reply.quote(verse_of(almanac, position))
@@ -54,6 +56,8 @@ fn change_text(change: Change) -> Text {
 
 // A saying's rule and history, and every day behind its tally.
 pub fn evidence(edit reply: Reply, almanac: Almanac, position: Size) {
+  claim before Reply.quote(_, lines) { is_under_its_number(lines, almanac, position) }
+
   saying = almanac.sayings[position]
   one_saying(edit reply, almanac, position)
   reply.say("The rule: {rule_text(saying.rule)}.")

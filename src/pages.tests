@@ -1,4 +1,35 @@
-import ./helpers { amended_almanac }
+import ./helpers { amended_almanac, crowded_almanac }
+
+test "each saying has its own tally and verse, and the retired ones come last" {
+  var reply = Reply {}
+  all_sayings(edit reply, crowded_almanac())
+  expect reply.text.trim_end() == """
+    No. 2: 4 hits, 0 misses
+
+        As I live and grow fruit: when the moon wears a ring,
+        There'll be rain by tomorrow, and stockings to wring.
+
+    No. 3: 5 hits, 0 misses
+
+        Now remember this well: when the stars glitter bright,
+        There'll be frost by tomorrow, and all the boughs white.
+
+    No. 4: 12 hits, 1 miss
+
+        By the stone in the peach: when the swallows fly low,
+        There'll be rain by tomorrow, so hang up your hoe.
+
+    No. 5: 4 hits, 0 misses
+
+        Take an old woman's word: when the geese are in flight,
+        Then tomorrow brings frost, with a terrible bite.
+
+    No. 1 (retired): 4 hits, 3 misses
+
+        Take an old woman's word: when the dawn rises red,
+        There'll be rain by tomorrow, so keep to the shed.
+    """
+}
 
 test "the evidence lists each day behind a tally" {
   var reply = Reply {}

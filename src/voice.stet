@@ -4,7 +4,7 @@ import ./almanac { Almanac, Event }
 import ./reply { Reply }
 import ./rule { Tally }
 import ./saying { fatal_run }
-import ./verse
+import ./verse { states }
 
 const inspirations: List<Text> = [
   "She runs a thumb down the diary, and starts to hum.",
@@ -25,7 +25,16 @@ pub fn tally_text(tally: Tally) -> Text {
   "{tally.hits.with_noun("hit", "hits")}, {tally.misses.with_noun("miss", "misses")}"
 }
 
+// Whether `lines` state this saying's rule, and the words just before them named that saying.
+pub spec fn is_under_its_number(lines: [Text], almanac: Almanac, position: Size) -> Bool {
+  states(lines, almanac.sayings[position].rule)
+    and last Reply.say(_, prose) returned _
+    and prose.contains("No. {position + 1}")
+}
+
 pub fn verse_of(almanac: Almanac, position: Size) -> List<Text> {
+  claim states(result, almanac.sayings[position].rule)
+
   rule = almanac.sayings[position].rule
   earlier = almanac.sayings[..position].map(saying => saying.rule)
   verse.compose(rule, verse.style_after(earlier, rule))
@@ -39,6 +48,8 @@ fn pick(phrases: [Text], turn: Int) -> Text { phrases[turn % phrases.size] }
 
 // Call this before the almanac changes again, since it quotes the tally as it now stands.
 pub fn react(edit reply: Reply, almanac: Almanac, event: Event) {
+  claim before Reply.quote(_, lines) { is_under_its_number(lines, almanac, event.position) }
+
   rule = almanac.sayings[event.position].rule
   tally = rule.tally(almanac.diary)
   (name, record) = ("No. {event.position + 1}", tally_text(tally))
@@ -65,6 +76,10 @@ pub fn react(edit reply: Reply, almanac: Almanac, event: Event) {
 }
 
 pub fn forecast(edit reply: Reply, almanac: Almanac, today: Date) {
+  claim before Reply.quote(_, lines) {
+    almanac.forecast(today).first() is some(leader) and is_under_its_number(lines, almanac, leader)
+  }
+
   positions = almanac.forecast(today)
   best = positions.first() else return reply.say(
     if almanac.diary.page(today).signs.is_empty() {

@@ -1,4 +1,4 @@
-import ./helpers { amended_almanac, day }
+import ./helpers { amended_almanac, crowded_almanac, day }
 
 fn forecast_on(number: Int) -> Text {
   var reply = Reply {}
@@ -13,6 +13,21 @@ test "she forecasts by quoting a saying" {
         Take an old woman's word: when the moon wears a ring,
         There'll be rain by tomorrow, and stockings to wring.
         If the north wind does blow, though, it won't mean a thing.
+    """
+}
+
+test "each other saying that fits gives its own opinion and tally, and the older wins a tie" {
+  var reply = Reply {}
+  forecast(edit reply, crowded_almanac(), day(110))
+  expect reply.text.trim_end() == """
+    "Look for rain tomorrow. No. 4 says so, and it has 12 hits, 1 miss."
+
+        By the stone in the peach: when the swallows fly low,
+        There'll be rain by tomorrow, so hang up your hoe.
+
+    No. 3 says frost, but she overrules it (5 hits, 0 misses).
+    No. 2 agrees (4 hits, 0 misses).
+    No. 5 says frost, but she overrules it (4 hits, 0 misses).
     """
 }
 
