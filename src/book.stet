@@ -128,8 +128,26 @@ fn invalid_text(invalid: Invalid) -> Text {
   }
 }
 
-// Answers one line. A line that she can't follow changes nothing.
+// Answers one line.
 pub fn Book.respond(edit self, edit reply: Reply, line: Str, real_today: Date) -> Flow {
+  claim (@orchard is none) == (old @orchard is none)
+
+  // A line that's blank, or that she can't follow, changes nothing.
+  claim command.parse returned some(_) or identical(self, old self)
+
+  // In someone's own notes, a note is written on its day, and no day changes unless it's named.
+  claim if old @orchard is none
+      and command.parse(line, real_today) returns some(:write(date, remarks)) {
+    @almanac.diary.page(date) == note.apply(remarks, (old @almanac).diary.page(date))
+  }
+
+  claim if old @orchard is none and command.parse(line, real_today) returns some(order) {
+    every date: Date {
+      order.names(date)
+        or @almanac.diary.entries.get(date) == (old @almanac).diary.entries.get(date)
+    }
+  }
+
   today = @orchard?.today else real_today
   order = command.parse(line, today) catch problem {
     reply.say(match problem {

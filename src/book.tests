@@ -87,6 +87,23 @@ test "a stay is the same as noting everything each morning" {
   expect patient == hasty
 }
 
+test "in the orchard she keeps what you noted, though the morning showed otherwise" {
+  var book = Book.in_orchard(3)
+  _ = book.ask("away 305")
+  morning = Orchard { seed: 3, today: Date { year: 1932, month: 1, day: 1 } }.morning()
+  weather = if morning.weather == :rain { "fair" } else { "rain" }
+  noted = "1932-01-01: {weather}, low swallows"
+  expect book.ask("{weather}, low swallows").contains(noted)
+  _ = book.ask(each("all", "look", "next", "stay 3", "away 3"))
+  expect book.ask("diary").contains(noted)
+}
+
+test "the orchard refuses a day that hasn't come there, whatever the real date" {
+  var book = Book.in_orchard(3)
+  expect book.ask(each("1931-03-02 rain", "forget 1931-03-02")).contains("It's only 1931-03-01.")
+  expect book == Book.in_orchard(3)
+}
+
 test "days away get no entry, so the forecast before them is never judged" {
   var book = Book.in_orchard(3)
   _ = book.ask("stay 60")

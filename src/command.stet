@@ -21,6 +21,10 @@ pub type Outing = look | note_all | next | stay(days: Size) | away(days: Size)
 
 pub type Invalid = date | future(today: Date) | number(command: Text)
 
+pub spec fn Command.names(self, day: Date) -> Bool {
+  self is :write(date, _) | :forget(date) and date == day
+}
+
 fn date_of(word: Str, today: Date) -> Date {
   date = match word {
     "today" => today
@@ -53,6 +57,8 @@ fn note_of(line: Str, today: Date) -> Command {
 
 // Returns none for a blank line.
 pub fn parse(typed: Str, today: Date) -> Command? {
+  claim if succeeds and result is some(:write(date, _) | :forget(date)) { date <= today }
+
   line = typed.trim().lower_ascii()
   words = line.words().list()
   match words {

@@ -98,6 +98,16 @@ pub fn parse(text: Str) -> List<Remark> {
 }
 
 pub fn apply(remarks: [Remark], take entry: Entry) -> Entry {
+  // A sign stays unless it's struck out, and none is added that wasn't seen.
+  claim every sign: Sign {
+    is_noted = (old entry).signs.has(sign) or remarks.has(:seen(:sign(sign)))
+    if result.signs.has(sign) {
+      is_noted
+    } else {
+      not is_noted or remarks.has(:unseen(:sign(sign)))
+    }
+  }
+
   for remark in remarks {
     match remark {
       :seen(:sign(sign)) => entry.signs.push_unique(sign)

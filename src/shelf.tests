@@ -1,0 +1,13 @@
+test "any book reads back as it was saved" (book: Book) {
+  expect decode(encode(book), Book { orchard: book.orchard }) == book
+}
+
+// People already have books in this form, so a change of names or layout has to go on reading it.
+test "a book that the first version saved still opens" {
+  saved = `{"almanac":{"diary":{"entries":{"1931-03-01":{"signs":["red_sunset"],"weather":"rain"},`
+    + `"1931-03-02":{"signs":["heavy_dew"]}}},"sayings":[{"rule":{"sign":"red_sunset",`
+    + `"partner":{"season":"spring"},"weather":"fair","exceptions":[{"sign":"ringed_moon"}]},`
+    + `"is_retired":true,"history":[{"date":"1931-03-01","change":"made"},{"date":"1931-03-02",`
+    + `"change":{"amended":{"sign":"ringed_moon"}}}]}]},"orchard":{"seed":3,"today":"1931-03-02"}}`
+  expect encode(decode(saved.bytes, Book.in_orchard(1))).utf8() == saved
+}
