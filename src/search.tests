@@ -19,6 +19,22 @@ test "she prefers one sign to a pair that's no better, and doesn't repeat hersel
   expect discover(diary, day(0), [moon_rain], [moon_rain]) is none
 }
 
+test "of several combinations that would do, she takes the best" {
+  diary = diary_of([
+    Spell { signs: [:ringed_moon, :low_swallows], then: :rain, times: 9 },
+    Spell { signs: [:ringed_moon], then: :fair, times: 2 },
+    quiet,
+  ])
+  expect merit(moon_rain, [], diary) is not none
+  expect discover(diary, day(0), [], []) == Rule { sign: :low_swallows, weather: :rain }
+}
+
+test "a couplet isn't made afresh without its exceptions" {
+  diary = diary_of([Spell { signs: [:ringed_moon], then: :rain, times: 4 }, quiet])
+  retired = Rule { ..moon_rain, exceptions: [:sign(:north_wind)] }
+  expect discover(diary, day(0), [], [retired]) != moon_rain
+}
+
 test "three hits make no saying, and nor does weather that never changes" {
   few = diary_of([Spell { signs: [:ringed_moon], then: :rain, times: 3 }, quiet])
   sodden = diary_of([Spell { signs: [:ringed_moon], then: :rain, times: 30 }])
@@ -58,13 +74,14 @@ test "a saying has to earn its place on days that no other for its weather cover
 }
 
 test "the exception is the omen of the failed day that excuses the most" {
+  best: lore.Sign = each(:north_wind, :heavy_dew)
   diary = diary_of([
     Spell { signs: [:ringed_moon, :heavy_dew, :north_wind], then: :fair, times: 2 },
-    Spell { signs: [:ringed_moon, :north_wind], then: :frost },
+    Spell { signs: [:ringed_moon, best], then: :frost },
     Spell { signs: [:ringed_moon, :hill_mist], then: :fair, times: 4 },
     Spell { signs: [:ringed_moon], then: :rain, times: 6 },
   ])
-  expect amend(moon_rain, diary, day(0))?.exceptions == [:sign(:north_wind)]
+  expect amend(moon_rain, diary, day(0))?.exceptions == [:sign(best)]
 }
 
 test "a season can be an exception" {
