@@ -24,6 +24,16 @@ test "today's signs bring a forecast" {
   expect book.ask("a ringed moon").starts_with(`Diary, 2026-07-01: ringed moon. "Look for rain`)
 }
 
+test "she forecasts when asked, and says when a note has tested a saying" {
+  var book = Book { almanac: amended_almanac() }
+  _ = book.ask("yesterday ringed moon")
+  expect book.ask("forecast") == `"With no signs down for today, I've nothing to go on."`
+  expect book.ask("today rain, ringed moon").starts_with(
+    `Diary, 2026-07-01: rain, ringed moon. No. 1 foretold rain. "Just as I said. That's 5 hits, 1 miss."`
+  )
+  expect book.ask("forecast").starts_with(`"Look for rain tomorrow. No. 1 says so`)
+}
+
 test "a line that she can't follow is explained, and changes nothing" {
   (line, complaint) = each(
     ("rain, swallows", "Do you mean low swallows or high swallows?"),
@@ -85,6 +95,24 @@ test "a stay is the same as noting everything each morning" {
   for _ in 0..60 { _ = (patient.ask("all"), patient.ask("next")) }
   expect hasty.ask("stay 60").contains("A new saying!")
   expect patient == hasty
+}
+
+test "a stay reports the news and the score that its mornings would have brought" {
+  var patient = Book.in_orchard(1), hasty = Book.in_orchard(1)
+  var mornings = "", forecasts = 0, right = 0
+  for _ in 0..300 {
+    foretold = patient.ask("all")
+    mornings.add(patient.ask("next"))
+    came = patient.orchard?.morning().weather else panic("the orchard has weather every day")
+    if foretold.contains("Look for") { forecasts += 1 }
+    if foretold.contains("Look for {came.name}") { right += 1 }
+  }
+
+  report = hasty.ask("stay 300")
+  expect report.contains("In 300 days she made {forecasts} forecasts, and {right} came true.")
+  for news in ["A new saying!", "There's the catch!", "She retires"] {
+    expect report.count(news) == mornings.count(news) and report.contains(news)
+  }
 }
 
 test "in the orchard she keeps what you noted, though the morning showed otherwise" {

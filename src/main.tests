@@ -16,6 +16,13 @@ test "she answers each line until quit" with scenarios {
   })
 }
 
+// The simulated clock starts on the morning of 1 March 2027.
+test "one's own notes go by the real calendar" with scenarios {
+  with_tool(() => {
+    expect run_command("--notes", input: "rain").stdout.contains("Diary, 2027-03-01: rain.")
+  })
+}
+
 test "a later session carries on as if there had been no break" with scenarios {
   with_tool(() => {
     _ = run_command("--seed 3", input: "stay 30")

@@ -7,6 +7,15 @@ test "she understands a sign by its name, its verse and its scenery" {
   for phrase in phrases { expect entry_of(phrase) == Entry { signs: [sign] } }
 }
 
+test "she understands each weather by its names" {
+  (weather, names) = each(
+    (Weather.frost, "frost,frosty,hard frost,light frost"),
+    (Weather.rain, "rain,rainy,raining,rained,wet,heavy rain,light rain,showers,drizzle"),
+    (Weather.fair, "fair,a fair day,fair weather,fine,sunny"),
+  )
+  for name in names.split(',') { expect entry_of(name) == Entry { weather } }
+}
+
 test "a note in one's own words" {
   expect entry_of("Rainy; swallows flying LOW and a ring around the moon, low swallows.")
     == Entry { signs: [:low_swallows, :ringed_moon], weather: :rain }

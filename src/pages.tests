@@ -52,6 +52,23 @@ test "the evidence lists each day behind a tally" {
     """
 }
 
+test "a rule in prose needs both its omens, and any one exception lifts it" {
+  rule = Rule {
+    sign: :red_sunset,
+    partner: :season(:summer),
+    weather: :fair,
+    exceptions: [:sign(:hill_mist), :sign(:south_wind)],
+  }
+
+  expect rule_text(rule)
+    == "fair weather the day after summer and red sunset, except with hill mist or south wind"
+}
+
+test change_text {
+  :retired => "retired"
+  :revived => "brought back"
+}
+
 test "the diary shows its latest entries" {
   var reply = Reply {}
   latest_entries(edit reply, amended_almanac().diary, 2)
