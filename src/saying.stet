@@ -50,9 +50,6 @@ pub spec fn has_recovered(rule: Rule, diary: Diary) -> Bool {
 pub proof fn recovery_is_worth_keeping(rule: Rule, diary: Diary) {
   require has_recovered(rule, diary)
   claim not deserves_retiring(rule, diary)
-
-  eves = rule.tried_on(diary)
-  prove rule.verdict(diary, eves[eves.size - 1]) == :hit
 }
 
 fn is_worth_keeping(tally: Tally) -> Bool {

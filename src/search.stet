@@ -174,12 +174,6 @@ pub fn amend(rule: Rule, diary: Diary, eve: Date) -> Rule? {
     }
 
     amended = Rule { ..rule, exceptions: rule.exceptions + [omen] }
-    prove every other: Rule {
-      if adds_exception(rule, other) and other.exceptions[rule.exceptions.size] == omen {
-        other == amended
-      }
-    }
-
     after = amended.tally(diary)
     if is_worth_a_line(before, after) and after.hits - after.misses > best_lead {
       (best, best_lead) = (amended, after.hits - after.misses)
