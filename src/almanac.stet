@@ -6,7 +6,7 @@ import ./rule { Rule, fits }
 import ./saying {
   Milestone, Outcome, Saying, deserves_retiring, has_recovered, recovery_is_worth_keeping,
 }
-import ./search { is_amendment, is_good_enough }
+import ./search { has_amendment, is_amendment, is_good_enough }
 
 // A saying is never removed, so its position identifies it.
 pub type Almanac { pub readonly diary: Diary = Diary {}, pub readonly sayings: List<Saying> = [] }
@@ -15,12 +15,14 @@ pub type Almanac { pub readonly diary: Diary = Diary {}, pub readonly sayings: L
 
 pub Almanac is Json
 
-// A rule is as it was, or else it's amended for a miss that's in `diary` and wasn't in `earlier`.
+spec fn is_new_miss(rule: Rule, eve: Date, earlier: Diary, diary: Diary) -> Bool {
+  rule.verdict(diary, eve) == :miss and rule.verdict(earlier, eve) != :miss
+}
+
+// A rule is as it was, or else it's amended for a new miss.
 spec fn is_fair_change(before: Rule, after: Rule, earlier: Diary, diary: Diary) -> Bool {
   after == before or any eve: Date {
-    before.verdict(diary, eve) == :miss
-      and before.verdict(earlier, eve) != :miss
-      and is_amendment(before, after, diary, eve)
+    is_new_miss(before, eve, earlier, diary) and is_amendment(before, after, diary, eve)
   }
 }
 
@@ -35,7 +37,18 @@ spec fn changed_fairly(before: [Saying], after: [Saying], earlier: Diary, diary:
   }
 }
 
+spec fn can_be_amended(rule: Rule, earlier: Diary, diary: Diary) -> Bool {
+  any eve: Date {
+    is_new_miss(rule, eve, earlier, diary) and has_amendment(rule, diary, eve)
+  }
+}
+
 spec fn is_fair_standing(before: Saying, after: Saying, earlier: Diary, diary: Diary) -> Bool {
+  // She neither defends nor retires a saying that she could have amended.
+  if not before.is_retired and can_be_amended(before.rule, earlier, diary) {
+    return after.rule != before.rule and not after.is_retired
+  }
+
   match (before.is_retired, after.is_retired) {
     (false, true) => deserves_retiring(after.rule, diary)
     (true, false) => has_recovered(after.rule, diary)
