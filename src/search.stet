@@ -82,9 +82,13 @@ fn share_of_days(diary: Diary, weather: Weather) -> F64 {
     / F64(diary.entries.count((_, entry) => entry.weather is not none))
 }
 
+fn is_too_poor(tally: Tally) -> Bool {
+  tally.hits < min_hits or tally.hits * 100 < tally.trials() * min_percent
+}
+
 // How far a record is from a guess that's right by `chance`, or none if it's too poor for a saying.
 fn surprise(tally: Tally, chance: F64) -> F64? {
-  if tally.hits < min_hits or tally.hits * 100 < tally.trials() * min_percent { return none }
+  if is_too_poor(tally) { return none }
   if chance >= 1.0 { return none }
 
   expected = F64(tally.trials()) * chance
@@ -116,8 +120,11 @@ fn tally_alone(rule: Rule, standing: [Rule], diary: Diary) -> Tally {
 pub fn merit(rule: Rule, standing: [Rule], diary: Diary) -> F64? {
   claim if result is not none { is_good_enough(rule, diary) }
 
+  tally = rule.tally(diary)
+  if is_too_poor(tally) { return none }  // Most are, and the chance takes two more counts.
+
   chance = share_of_days(diary, rule.weather)
-  _ = try surprise(rule.tally(diary), chance)
+  _ = try surprise(tally, chance)
   surprise(tally_alone(rule, standing, diary), chance)
 }
 
