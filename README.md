@@ -26,17 +26,27 @@ An old peach grower turns your daily observations into rhymed weather sayings. S
 | `all`, `look`, `next` | in the orchard: note every sign, look again, or come back tomorrow |
 | `stay 60`, `away 5` | in the orchard: let days pass with everything noted, or with no entries |
 
-## What's proved
-- A tally's hits and misses are exactly the diary's days that fit the rule and were followed by its weather, or by other weather. A day with no entry counts as neither.
-- Writing a day's entry changes no other day.
-- A saying starts with no exceptions. Its rule changes only in its exceptions, and only to a higher share of hits in the diary as it then stands. When she reviews a saying, she amends it only if it has missed, and the exception that she finds excuses more misses than it gives up hits.
-- A forecast draws on every saying that isn't retired and fits the day, and on no other.
-- The orchard's commands change nothing in a book of your own notes, and neither kind of book opens as the other.
-- An answer is printed only after the book has been saved.
+## What's proved, and where each proof stops
+**Tallies.** A tally's hits and misses are exactly the diary's days that fit the rule and were followed by its weather, or by other weather. A day with no entry counts as neither. The seasons go by the months in NOTES.md.
+- Only tested: that the tallies and days that she prints are those that were counted, and are the right saying's.
 
-## What's only tested
-- That the verse states its rule's conditions and no others, and rhymes. The tests read back every possible couplet, and every exception with every ending.
-- That the printed tallies are those that were counted. They're recounted from the printed diary.
-- Which season a date is in, and how typed notes are understood.
-- Which sayings she makes, trusts most, retires and brings back, and the orchard's weather.
-- That a book reads back as it was saved, and survives a kill, a power cut and two sessions at once.
+**Exceptions.** A saying starts with none. Writing a day never removes a saying, and either leaves its rule alone or adds one exception after those that it had. She adds one only for a miss that this writing brought about. It excuses that miss, raises the share of hits in the diary as it then stands, and meets the figures in NOTES.md. If an unretired saying has such an exception to be found, she adds one.
+- Only tested: that she chooses the best of several.
+
+**Making, retiring and bringing back.** When a day is written, she retires a saying only if it has no hits, is right less than 60% of the time or has missed four times running. She keeps such a saying only if she has just amended it, or if none of its hits and misses changed. A saying that she makes or brings back has at least four hits and is right at least 72% of the time, and one that she brings back has hit three times running.
+- Only tested: that she does make a saying or bring one back when it's due, which she chooses, that it beats guessing and adds to her other sayings, and its history.
+
+**Verse.** A verse is put together from the phrases for its rule's omens and weather, with a line for each exception in turn. Each verse that she quotes, in `sayings`, `why`, a forecast or her news, is that of a saying whose number is in the words just before it.
+- Only tested: that the phrases mean what they should, and rhyme, that `sayings` lists them all, and that `why N` shows No. N. A listener with its own phrasebook hears back every possible couplet, and every exception with every ending.
+
+**Forecasts.** A forecast draws on every saying that isn't retired and fits the day, and on no other. The verse that she quotes is the leading one's.
+- Only tested: that the day is today, which saying leads, and the words round the verse, such as the weather to look for and which other sayings agree.
+
+**The diary.** Writing a day's entry changes no other day, and no line is taken as a note for a day after today. A note loses no sign unless it strikes it out, and adds none that it doesn't name. A line that she can't follow changes nothing. In a book of your own notes, a note is written on its day, a day changes only when a line is about that day, and the orchard's commands change nothing. Neither kind of book opens as the other, or turns into it.
+- Only tested: how typed words are understood, how a note changes a day's weather, and that the orchard's commands keep what you've noted there.
+
+**Saving.** An answer is printed only after a save has succeeded.
+- Only tested: that what's saved is the changed book, that it reads back the same, and that it survives a kill, a power cut and two sessions at once.
+- Checked at run time: that a book's file has the right form. Its sayings are then taken on trust, so the proofs don't cover one that was edited by hand.
+
+The orchard's weather is only tested too. For what she prints, src/audit.tests spends two years in each of three orchards, and checks each day's verses, tallies, news and forecast against a diary of its own.
