@@ -43,7 +43,7 @@ An old peach grower turns your daily observations into rhymed weather sayings. S
 - Only tested: that the day is today, which saying leads, and the words round the verse, such as the weather to look for and which other sayings agree.
 
 **The diary.** Writing a day's entry changes no other day, and no line is taken as a note for a day after today. A note loses no sign unless it strikes it out, and adds none that it doesn't name. A line that she can't follow changes nothing. In a book of your own notes, a note is written on its day, a day changes only when a line is about that day, and the orchard's commands change nothing. Neither kind of book opens as the other, or turns into it.
-- Only tested: how typed words are understood, how a note changes a day's weather, and that the orchard's commands keep what you've noted there.
+- Only tested: how typed words are understood, which day is today, how a note changes a day's weather, and that the orchard's commands keep what you've noted there.
 
 **Saving.** An answer is printed only after a save has succeeded.
 - Only tested: that what's saved is the changed book, that it reads back the same, and that it survives a kill, a power cut and two sessions at once.

@@ -30,6 +30,10 @@ fn one_saying(edit reply: Reply, almanac: Almanac, position: Size) {
 }
 
 pub fn all_sayings(edit reply: Reply, almanac: Almanac) {
+  claim before Reply.quote(_, lines) {
+    any position in 0..almanac.sayings.size { is_under_its_number(lines, almanac, position) }
+  }
+
   if almanac.sayings.is_empty() { return reply.say("The almanac has no sayings yet.") }
   for is_retired in [false, true] {
     for position, saying in almanac.sayings {
