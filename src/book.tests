@@ -57,6 +57,17 @@ test "any line gets an answer, unless it's blank" (line: Text) {
   expect book.ask(line).is_empty() == line.is_blank()
 }
 
+test "a line that looks blank is blank" {
+  var book = Book {}
+  expect book.ask(each("\u{85}", "\u{a0}", " \u{200b} ")).is_empty()
+}
+
+test "a no-break space is a space" {
+  var book = Book {}
+  expect book.ask("yesterday\u{a0}rain,\u{a0}low\u{a0}swallows\u{a0}")
+    == "Diary, 2026-06-30: rain, low swallows."
+}
+
 type DayNumber = Int where 18 <= it <= 36
 type Correction = moon | no_moon | wind | no_wind | weather(Weather) | forget
 
