@@ -1,5 +1,6 @@
 // Turns a typed line into a command. Any line that isn't another command is a note.
 import time { Date }
+import unicode
 import ./note { Remark }
 
 const default_entries = 14
@@ -49,7 +50,7 @@ fn number_of(words: [Str]) -> Size {
 }
 
 fn note_of(line: Str, today: Date) -> Command {
-  first = line[..line.find_in(ascii_set(" \t,:;")) else line.size]
+  first = line[..line.find_in(ascii_set(" ,:;")) else line.size]
   is_dated = first is "today" | "yesterday" or (first.get(0) is some(byte) and byte.is_digit())
   if not is_dated { return :write(today, note.parse(line)) }
   :write(date_of(first, today), note.parse(line[first.size..]))
@@ -59,10 +60,11 @@ fn note_of(line: Str, today: Date) -> Command {
 pub fn parse(typed: Str, today: Date) -> Command? {
   claim if succeeds and result is some(:write(date, _) | :forget(date)) { date <= today }
 
-  line = typed.trim().lower_ascii()
+  if typed.is_blank() { return none }
+
+  line = unicode.words(typed).join(" ").lower_ascii()
   words = line.words().list()
   match words {
-    [] => none
     ["forget", word] => :forget(date_of(word, today))
     ["forget", ..] => fail Invalid.date
     ["forecast"] => :forecast
