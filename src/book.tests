@@ -19,6 +19,13 @@ test "notes add to a day, and can be corrected" {
   expect book.ask("diary") == "The diary is empty."
 }
 
+test "today's rain isn't written over yesterday's weather" {
+  var book = Book {}
+  _ = book.ask("yesterday fair")
+  _ = book.ask("yesterday ringed moon, rain today")
+  expect book.ask("diary") == "2026-06-30: fair"
+}
+
 test "today's signs bring a forecast" {
   var book = Book { almanac: amended_almanac() }
   expect book.ask("a ringed moon").starts_with(`Diary, 2026-07-01: ringed moon. "Look for rain`)
