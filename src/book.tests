@@ -1,5 +1,5 @@
 import ./helpers { amended_almanac, day }
-import ./lore { Weather }
+import ./lore { Sign, Weather }
 
 const today = Date { year: 2026, month: 7, day: 1 }
 
@@ -24,6 +24,28 @@ test "today's rain isn't written over yesterday's weather" {
   _ = book.ask("yesterday fair")
   _ = book.ask("yesterday ringed moon, rain today")
   expect book.ask("diary") == "2026-06-30: fair"
+}
+
+// She may refuse such a line, but a part that names its own day mustn't be put down to another.
+test "nothing is written on a day other than the one that it was said of" {
+  heading = each("", "today", "yesterday", "2026-06-30 still air,", "2026-07-01:", "2026-04-30")
+  (before, after, meant) = each(
+    ("today ", "", "2026-07-01"),
+    ("Today's ", "", "2026-07-01"),
+    ("this morning's ", "", "2026-07-01"),
+    ("", " today.", "2026-07-01"),
+    ("", " this morning", "2026-07-01"),
+    ("", " this evening", "2026-07-01"),
+    ("", " yesterday", "2026-06-30"),
+    ("yesterday's ", "", "2026-06-30"),
+    ("", " tomorrow", "2026-07-02"),
+    ("", " on 2026-06-01", "2026-06-01"),
+  )
+  for thing in Sign.all.map(sign => sign.label()) + Weather.all.map(weather => "{weather.name}") {
+    var book = Book {}
+    _ = book.ask("{heading} {before}{thing}{after}")
+    for date, _ in book.almanac.diary.entries { expect "{date}" == meant }
+  }
 }
 
 test "today's signs bring a forecast" {
