@@ -124,6 +124,7 @@ fn invalid_text(invalid: Invalid) -> Text {
   match invalid {
     :date => "\"Give me a real day, written like 2026-04-30, or say today or yesterday.\""
     :future(today) => "\"It's only {today}. I don't write down days that haven't come.\""
+    :two_days => "\"One day to a line: an earlier day's can't say 'today' or 'this'.\" She writes nothing down."
     :number(name) => "\"That wants a counting number, as in `{name} 3`.\""
   }
 }

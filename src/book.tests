@@ -24,6 +24,7 @@ test "today's rain isn't written over yesterday's weather" {
   _ = book.ask("yesterday fair")
   _ = book.ask("yesterday ringed moon, rain today")
   expect book.ask("diary") == "2026-06-30: fair"
+  expect book.ask("2026-07-01 rain today, mist this morning").contains("07-01: rain, hill mist.")
 }
 
 // She may refuse such a line, but a part that names its own day mustn't be put down to another.
@@ -68,6 +69,7 @@ test "a line that she can't follow is explained, and changes nothing" {
     ("rain, swallows", "Do you mean low swallows or high swallows?"),
     ("rain, flying pigs", "can't make out 'flying pigs'"),
     ("rain, frost", "One weather to a day"),
+    ("yesterday fair, mist this morning", "One day to a line"),
     ("2026-07-02 rain", "days that haven't come"),
     ("2026-02-30 rain", "a real day"),
     ("30/4/2026 rain", "a real day"),

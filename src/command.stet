@@ -20,7 +20,7 @@ pub type Command =
 // What can be done only in the simulated orchard.
 pub type Outing = look | note_all | next | stay(days: Size) | away(days: Size)
 
-pub type Invalid = date | future(today: Date) | number(command: Text)
+pub type Invalid = date | future(today: Date) | two_days | number(command: Text)
 
 pub spec fn Command.names(self, day: Date) -> Bool {
   self is :write(date, _) | :forget(date) and date == day
@@ -53,7 +53,10 @@ fn note_of(line: Str, today: Date) -> Command {
   first = line[..line.find_in(ascii_set(" ,:;")) else line.size]
   is_dated = first is "today" | "yesterday" or (first.get(0) is some(byte) and byte.is_digit())
   if not is_dated { return :write(today, note.parse(line)) }
-  :write(date_of(first, today), note.parse(line[first.size..]))
+
+  (date, rest) = (date_of(first, today), line[first.size..])
+  if date != today and note.speaks_of_today(rest) { fail Invalid.two_days }
+  :write(date, note.parse(rest))
 }
 
 // Returns none for a blank line.

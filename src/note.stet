@@ -97,6 +97,11 @@ pub fn parse(text: Str) -> List<Remark> {
   remarks
 }
 
+// Whether any of the text is said to be of today, as "rain today" and "mist this morning" are.
+pub fn speaks_of_today(text: Str) -> Bool {
+  text.split_in(phrase_gaps).any(part => mentions(words_of(part), "today this"))
+}
+
 pub fn apply(remarks: [Remark], take entry: Entry) -> Entry {
   // A sign stays unless it's struck out, and none is added that wasn't seen.
   claim every sign: Sign {
