@@ -36,3 +36,7 @@ test "she doesn't guess" {
     each("cows standing", "smoke rising", "full moon", "east wind", "frogs not loud", "no", "é")
   expect parse(text) fails :phrase(_, _)
 }
+
+test "a wind that has gone, or that blows to the north, isn't a north wind" {
+  expect parse(each("the north wind has gone", "wind blowing to the north")) fails :phrase(_, _)
+}
