@@ -40,3 +40,24 @@ test "she doesn't guess" {
 test "a wind that has gone, or that blows to the north, isn't a north wind" {
   expect parse(each("the north wind has gone", "wind blowing to the north")) fails :phrase(_, _)
 }
+
+// New scenery or verse teaches her new words, so this tries every sign.
+test "a sign that's said to be over isn't taken as seen" {
+  sign = each(Sign.all)
+  ending =
+    each("gone", "has gone", "gone down", "has stopped", "has dropped", "has lifted", "no more")
+  expect parse("{sign.label()} {ending}") fails :phrase(_, _)
+}
+
+test "a wind is named for where it comes from, and never for where it goes" {
+  (quarter, wind) = each(("north", Sign.north_wind), ("south", Sign.south_wind))
+  for going in ["wind blowing", "winds blow", "a breeze blowing to the", "wind to the"] {
+    expect parse("{going} {quarter}") fails :phrase(_, _)
+  }
+
+  for coming in ["wind from the", "wind in the", "a breeze blowing from the"] {
+    expect entry_of("{coming} {quarter}") == Entry { signs: [wind] }
+  }
+
+  expect entry_of("a {quarter} wind blowing") == Entry { signs: [wind] }
+}
