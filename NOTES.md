@@ -18,6 +18,7 @@
 ## Other rules
 - A day has one weather, which tests the signs of the day before. An entry with no weather tests nothing, and a sign that wasn't noted counts as not seen.
 - A note adds its signs to the day, and replaces the weather if it names one. A line that she can't wholly follow, or that's dated after today, is refused and changes nothing. So is a line for an earlier day that says "today" or "this", as in "this morning".
+- A wind is named for where it comes from, so she refuses "wind blowing north".
 - In the orchard she takes your word for what you saw.
 - A saying has one sign, or a sign with another or with a season. An exception is a sign or a season.
 - She makes a saying when a combination comes true and has four hits, is right 72% of the time and clearly beats guessing, both overall and on the days that her unretired sayings for that weather don't cover. One day's signs bring in one saying at most: a retired one if any is due back, or else the best new one.

@@ -22,7 +22,7 @@ table vocabulary(sign: Sign) -> (Str, Str, Str) {
   :south_wind    => ("wind winds breeze southerly", "south southerly", "warm blowing")
   :high_swallows => ("swallows swallow", "high soaring", "flying flew wheeling")
   :red_sunset    => ("sunset dusk evening night", "red crimson", "sky")
-  :north_wind    => ("wind winds breeze northerly", "north northerly", "cold blowing")
+  :north_wind    => ("wind winds breeze northerly", "north northerly", "cold blowing from")
   :hill_mist     => ("mist misty fog foggy", "", "hills morning")
   :loud_frogs    => ("frogs frog", "", "croak singing noisy")
   :flying_geese  => ("geese goose", "", "flying passing overhead")
@@ -43,9 +43,20 @@ fn words_of(text: Str) -> List<Text> {
 
 fn mentions(words: [Text], group: Str) -> Bool { words.any(word => group.words().has(word)) }
 
+// A wind that has "gone round to the north" is a north wind. One that has just "gone", or that's
+// "blowing north", is not, though each of those words is harmless elsewhere.
+fn speaks_of_going(words: [Text]) -> Bool {
+  if words.has("round") { return false }
+  for at in 1..words.size {
+    if words[at - 1] is "blow" | "blowing" | "to" and words[at] is "north" | "south" { return true }
+  }
+
+  words.has("gone")
+}
+
 fn describes(words: [Text], sign: Sign) -> Bool {
   (subjects, manners, extras) = vocabulary(sign)
-  if not mentions(words, subjects) { return false }
+  if not mentions(words, subjects) or speaks_of_going(words) { return false }
   if not manners.is_empty() and not mentions(words, manners) { return false }
 
   sights = scenery.sights(sign).join(" ").replace(".", "")
