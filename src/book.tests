@@ -49,6 +49,13 @@ test "nothing is written on a day other than the one that it was said of" {
   }
 }
 
+test "a light frost isn't lost because it wasn't a hard one" {
+  var book = Book {}
+  _ = book.ask("frost")
+  _ = book.ask("light frost, not a hard frost")
+  expect book.ask("diary") == "2026-07-01: frost"
+}
+
 test "today's signs bring a forecast" {
   var book = Book { almanac: amended_almanac() }
   expect book.ask("a ringed moon").starts_with(`Diary, 2026-07-01: ringed moon. "Look for rain`)
