@@ -142,6 +142,12 @@ pub fn Book.respond(edit self, edit reply: Reply, line: Str, real_today: Date) -
     @almanac.diary.page(date) == note.apply(remarks, (old @almanac).diary.page(date))
   }
 
+  // A note that she accepts is true of its day in every part.
+  claim if old @orchard is none
+      and command.parse(line, real_today) returns some(:write(date, remarks)) {
+    every remark in remarks { remark.is_true_of(@almanac.diary.page(date)) }
+  }
+
   claim if old @orchard is none and command.parse(line, real_today) returns some(order) {
     every date: Date {
       order.names(date)

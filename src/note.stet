@@ -113,6 +113,15 @@ pub fn speaks_of_today(text: Str) -> Bool {
   text.split_in(phrase_gaps).any(part => mentions(words_of(part), "today this"))
 }
 
+pub spec fn Remark.is_true_of(self, entry: Entry) -> Bool {
+  match self {
+    :seen(:sign(sign)) => entry.signs.has(sign)
+    :seen(:weather(weather)) => entry.weather == weather
+    :unseen(:sign(sign)) => not entry.signs.has(sign)
+    :unseen(:weather(weather)) => entry.weather != weather
+  }
+}
+
 pub fn apply(remarks: [Remark], take entry: Entry) -> Entry {
   // A sign stays unless it's struck out, and none is added that wasn't seen.
   claim every sign: Sign {
