@@ -17,7 +17,7 @@
 
 ## Other rules
 - A day has one weather, which tests the signs of the day before. An entry with no weather tests nothing, and a sign that wasn't noted counts as not seen.
-- A note adds its signs to the day, and replaces the weather if it names one. A line that she can't wholly follow, or that's dated after today, is refused and changes nothing. So is a line for an earlier day that says "today" or "this", as in "this morning".
+- A note adds its signs to the day, and replaces the weather if it names one. A line that she can't wholly follow, that both notes and strikes out one thing, or that's dated after today, is refused and changes nothing. So is a line for an earlier day that says "today" or "this", as in "this morning".
 - A wind is named for where it comes from, so she refuses "wind blowing north".
 - In the orchard she takes your word for what you saw.
 - A saying has one sign, or a sign with another or with a season. An exception is a sign or a season.

@@ -114,7 +114,14 @@ fn Book.obey(edit self, edit reply: Reply, order: Command, today: Date) {
 }
 
 fn unclear_text(unclear: Unclear) -> Text {
-  :phrase(phrase, near) = unclear else return "\"One weather to a day: frost, rain or fair.\""
+  match unclear {
+    :phrase(phrase, near) => unknown_text(phrase, near)
+    :two_weathers => "\"One weather to a day: frost, rain or fair.\""
+    :seen_and_unseen => "\"That notes a thing and strikes it out too. Which is it?\""
+  }
+}
+
+fn unknown_text(phrase: Str, near: [Sign]) -> Text {
   question = "\"I can't make out '{printf.replace_control_chars(phrase)}'."
   if near.is_empty() { return "{question}\" (Try `signs` or `help`.)" }
   "{question} Do you mean {near.map(sign => sign.label()).join(" or ")}?\" (Put commas between things.)"

@@ -62,6 +62,7 @@ fn note_of(line: Str, today: Date) -> Command {
 // Returns none for a blank line.
 pub fn parse(typed: Str, today: Date) -> Command? {
   claim if succeeds and result is some(:write(date, _) | :forget(date)) { date <= today }
+  claim if succeeds and result is some(:write(_, remarks)) { note.agree(remarks) }
 
   if typed.is_blank() { return none }
 

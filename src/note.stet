@@ -6,7 +6,7 @@ import ./verse
 
 pub type Observation = sign(Sign) | weather(Weather)
 pub type Remark = seen(Observation) | unseen(Observation)
-pub type Unclear = phrase(Text, near: List<Sign>) | two_weathers
+pub type Unclear = phrase(Text, near: List<Sign>) | two_weathers | seen_and_unseen
 
 // A phrase for a sign needs a word from the first group, and from the second if it has any. The
 // rest have to be harmless, so that "cows standing" is never taken for lying cows. Those are the
@@ -91,18 +91,35 @@ fn remark_of(phrase: [Text]) -> Remark {
   }
 }
 
+fn Remark.contradicts(self, other: Remark) -> Bool {
+  match (self, other) {
+    (:seen(one), :unseen(another)) => one == another
+    (:seen(:weather(one)), :seen(:weather(another))) => one != another
+    else => false
+  }
+}
+
+pub spec fn agree(remarks: [Remark]) -> Bool {
+  every one in remarks {
+    every other in remarks { not one.contradicts(other) }
+  }
+}
+
 // Fails unless all of the text is understood, so that half a note is never written down.
 pub fn parse(text: Str) -> List<Remark> {
+  claim if succeeds { agree(result) }
+
   var remarks = List<Remark>()
   for part in text.split_in(phrase_gaps) {
     words = words_of(part)
     for phrase in words.split_where(word => word == "and" or word == "but") {
-      if not phrase.is_empty() { remarks.push(remark_of(phrase)) }
+      if not phrase.is_empty() { remarks.push_unique(remark_of(phrase)) }
     }
   }
 
-  if Weather.all.count(weather => remarks.has(:seen(:weather(weather)))) > 1 {
-    fail Unclear.two_weathers
+  for one in remarks {
+    other = remarks.first_where(remark => one.contradicts(remark)) else continue
+    fail if other is :seen(_) { Unclear.two_weathers } else { Unclear.seen_and_unseen }
   }
 
   remarks
@@ -131,6 +148,10 @@ pub fn apply(remarks: [Remark], take entry: Entry) -> Entry {
     } else {
       not is_noted or remarks.has(:unseen(:sign(sign)))
     }
+  }
+
+  claim if agree(remarks) {
+    every remark in remarks { remark.is_true_of(result) }
   }
 
   for remark in remarks {
