@@ -93,6 +93,12 @@ test "a narrower saying can take a retired one's place, and then keeps it from c
   expect almanac.live([wet, dry, wet, wet, wet]).is_empty()
 }
 
+test "adding to an old day doesn't make a saying that has just missed four times running" {
+  var almanac = taught()
+  _ = almanac.live([Spell { ..wet, times: 10 }, Spell { ..dry, times: 4 }])
+  expect almanac.write(day(40), Entry { signs: [:ringed_moon, :heavy_dew] }).is_empty()
+}
+
 test "rubbing out the hit that broke a run of misses retires the saying" {
   var almanac = taught()
   _ = almanac.live([Spell { ..wet, times: 10 }, dry, dry, wet, dry, dry])
