@@ -69,7 +69,9 @@ spec fn judged_fairly(before: [Saying], after: [Saying], earlier: Diary, diary: 
     if position < before.size {
       is_fair_standing(before[position], after[position], earlier, diary)
     } else {
-      not after[position].is_retired and is_good_enough(after[position].rule, diary)
+      not after[position].is_retired
+        and is_good_enough(after[position].rule, diary)
+        and not deserves_retiring(after[position].rule, diary)
     }
   }
 }
