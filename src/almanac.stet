@@ -4,7 +4,7 @@ import time { Date }
 import ./diary { Diary, Entry }
 import ./rule { Rule, fits }
 import ./saying {
-  Milestone, Outcome, Saying, deserves_retiring, has_recovered, recovery_is_worth_keeping,
+  Milestone, Outcome, Saying, deserves_retiring, has_recovered, newcomer_is_worth_keeping,
 }
 import ./search { has_amendment, is_amendment, is_good_enough }
 
@@ -160,7 +160,7 @@ fn revive(edit sayings: List<Saying>, diary: Diary, date: Date, eve: Date) -> Ev
     saying.may_return(diary, eve) and search.merit(saying.rule, standing, diary) is not none
   })
 
-  proof recovery_is_worth_keeping(sayings[position].rule, diary)
+  proof newcomer_is_worth_keeping(sayings[position].rule, diary)
   sayings[position].revive(date)
   Event { position, outcome: :revived }
 }
@@ -168,6 +168,7 @@ fn revive(edit sayings: List<Saying>, diary: Diary, date: Date, eve: Date) -> Ev
 fn coin(edit sayings: List<Saying>, diary: Diary, date: Date, eve: Date) -> Event? {
   rule =
     try search.discover(diary, eve, standing_rules(sayings), sayings.map(saying => saying.rule))
+  proof newcomer_is_worth_keeping(rule, diary)
   sayings.push(Saying { rule, history: [Milestone { date, change: :made }] })
   Event { position: sayings.size - 1, outcome: :made }
 }

@@ -113,3 +113,18 @@ pub fn Rule.tried_on(self, diary: Diary) -> List<Date> {
     .filter_map((eve, entry) => if @judge(diary, eve, entry) is :neither { none } else { eve })
     .sorted()
 }
+
+pub spec fn ends_in_run(rule: Rule, diary: Diary, verdict: Verdict, length: Int) -> Bool {
+  eves = rule.tried_on(diary)
+  eves.size >= length and every position, eve in eves {
+    if position >= eves.size - length { rule.verdict(diary, eve) == verdict }
+  }
+}
+
+// Whether its latest `length` trials all had this verdict.
+pub fn Rule.has_run_of(self, verdict: Verdict, length: Size, diary: Diary) -> Bool {
+  claim result == ends_in_run(self, diary, verdict, length)
+
+  eves = @tried_on(diary)
+  eves.size >= length and eves.last_items(length).all(eve => @verdict(diary, eve) == verdict)
+}

@@ -2,12 +2,11 @@
 import time { Date }
 import ./diary { Diary }
 import ./lore { Omen }
-import ./rule { Rule, Tally, Verdict, hits_in, misses_in }
-import ./search { has_amendment, is_amendment, is_good_enough }
+import ./rule { Rule, Tally, ends_in_run, hits_in, misses_in }
+import ./search { fatal_run, has_amendment, is_amendment, is_good_enough }
 
-// She retires a saying that's right less often than this, or that misses this many times running.
+// She retires a saying that's right less often than this.
 const keep_percent = 60
-pub const fatal_run = 4
 
 // A retired saying has to hit this many times running before she'll think of it again.
 const revival_run = 3
@@ -26,13 +25,6 @@ pub type Outcome =
   | retired_for_run
   | revived
 
-spec fn ends_in_run(rule: Rule, diary: Diary, verdict: Verdict, length: Int) -> Bool {
-  eves = rule.tried_on(diary)
-  eves.size >= length and every position, eve in eves {
-    if position >= eves.size - length { rule.verdict(diary, eve) == verdict }
-  }
-}
-
 pub spec fn deserves_retiring(rule: Rule, diary: Diary) -> Bool {
   opaque
   hits = hits_in(diary, rule)
@@ -46,9 +38,9 @@ pub spec fn has_recovered(rule: Rule, diary: Diary) -> Bool {
   ends_in_run(rule, diary, :hit, 3) and is_good_enough(rule, diary)
 }
 
-// She never brings a saying back that she would at once have to retire.
-pub proof fn recovery_is_worth_keeping(rule: Rule, diary: Diary) {
-  require has_recovered(rule, diary)
+// She never makes or brings back a saying that she would at once have to retire.
+pub proof fn newcomer_is_worth_keeping(rule: Rule, diary: Diary) {
+  require is_good_enough(rule, diary)
   claim not deserves_retiring(rule, diary)
 }
 
@@ -56,15 +48,8 @@ fn is_worth_keeping(tally: Tally) -> Bool {
   tally.hits > 0 and tally.hits * 100 >= tally.trials() * keep_percent
 }
 
-fn Saying.has_run_of(self, verdict: Verdict, length: Size, diary: Diary) -> Bool {
-  claim result == ends_in_run(@rule, diary, verdict, length)
-
-  eves = @rule.tried_on(diary)
-  eves.size >= length and eves.last_items(length).all(eve => @rule.verdict(diary, eve) == verdict)
-}
-
 pub fn Saying.may_return(self, diary: Diary, eve: Date) -> Bool {
-  @is_retired and @rule.verdict(diary, eve) is :hit and @has_run_of(:hit, revival_run, diary)
+  @is_retired and @rule.verdict(diary, eve) is :hit and @rule.has_run_of(:hit, revival_run, diary)
 }
 
 fn Saying.retire(edit self, date: Date) {
@@ -112,7 +97,7 @@ pub fn Saying.review(edit self, diary: Diary, date: Date, eves: [Date]) -> Outco
     return :retired_for_record
   }
 
-  if @has_run_of(:miss, fatal_run, diary) {
+  if @rule.has_run_of(:miss, fatal_run, diary) {
     @retire(date)
     return :retired_for_run
   }

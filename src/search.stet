@@ -2,13 +2,16 @@
 import time { Date }
 import ./diary { Diary }
 import ./lore { Omen, Weather, all_omens }
-import ./rule { Rule, Tally, fits, hits_in, misses_in }
+import ./rule { Rule, Tally, ends_in_run, fits, hits_in, misses_in }
 
 // What it takes to make a saying. The last is how far its hits have to be above those of a blind
 // guess, in standard deviations.
 const min_hits = 4
 const min_percent = 72
 const min_surprise = 2.3
+
+// Whatever its record, a saying that has missed this many times running is neither made nor kept.
+pub const fatal_run = 4
 
 // One miss that an omen would excuse may be chance.
 const min_excused = 2
@@ -17,7 +20,9 @@ const min_excused = 2
 // NOTES.md, so that a slip in a constant can't change them too.
 pub spec fn is_good_enough(rule: Rule, diary: Diary) -> Bool {
   hits = hits_in(diary, rule)
-  hits >= 4 and hits * 100 >= (hits + misses_in(diary, rule)) * 72
+  hits >= 4
+    and hits * 100 >= (hits + misses_in(diary, rule)) * 72
+    and not ends_in_run(rule, diary, :miss, 4)
 }
 
 // Whether `after` is right more of the time than `before`.
@@ -122,6 +127,7 @@ pub fn merit(rule: Rule, standing: [Rule], diary: Diary) -> F64? {
 
   tally = rule.tally(diary)
   if is_too_poor(tally) { return none }  // Most are, and the chance takes two more counts.
+  if rule.has_run_of(:miss, fatal_run, diary) { return none }
 
   chance = share_of_days(diary, rule.weather)
   _ = try surprise(tally, chance)

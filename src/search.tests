@@ -44,11 +44,21 @@ test "three hits make no saying, and nor does weather that never changes" {
 test "a saying has to be right 72% of the time" {
   (hits, misses, is_enough) = each((18, 7, true), (23, 9, false), (5, 2, false))
   diary = diary_of([
+    Spell { signs: [:ringed_moon], then: :fair, times: misses },
     Spell { signs: [:ringed_moon], then: :rain, times: hits },
+    Spell { ..quiet, times: 100 },
+  ])
+  expect (discover(diary, day(2 * misses), [], []) == moon_rain) == is_enough
+}
+
+test "a saying can be made after three misses running, but not after four" {
+  (misses, is_enough) = each((3, true), (4, false))
+  diary = diary_of([
+    Spell { signs: [:ringed_moon], then: :rain, times: 18 },
     Spell { signs: [:ringed_moon], then: :fair, times: misses },
     Spell { ..quiet, times: 100 },
   ])
-  expect (discover(diary, day(0), [], []) == moon_rain) == is_enough
+  expect discover(diary, day(0), [], []) == if is_enough { moon_rain } else { none }
 }
 
 // Four hits are 2.45 standard deviations above a guess of 4 in 10, and 2.24 above one of 4 in 9.

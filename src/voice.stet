@@ -3,7 +3,7 @@ import time { Date }
 import ./almanac { Almanac, Event }
 import ./reply { Reply }
 import ./rule { Tally }
-import ./saying { fatal_run }
+import ./search { fatal_run }
 import ./verse { states }
 
 const inspirations: List<Text> = [
