@@ -84,6 +84,13 @@ test "however good its record, a retired saying comes back only after three hits
     == [(day(47), :made), (day(75), :retired), (day(87), :revived)]
 }
 
+test "a saying comes back when the misses that it was retired for are rubbed out" {
+  var almanac = taught()
+  _ = almanac.live([dry, dry, dry])
+  for number in [49, 51, 53] { _ = almanac.write(day(number), Entry {}) }
+  expect almanac.forecast(day(46)) == [0]
+}
+
 // NOTES.md asks whether it should be so.
 test "a narrower saying can take a retired one's place, and then keeps it from coming back" {
   var almanac = taught()
