@@ -91,6 +91,43 @@ test "a saying comes back when the misses that it was retired for are rubbed out
   expect almanac.forecast(day(46)) == [0]
 }
 
+type Trial = Int where 0 <= it < 9
+type Slip = rain | fair | no_weather | no_signs
+
+// The recount shares nothing with the program. Neither sign means rain alone, so there's no other
+// saying to stand in this one's way, and rain is rare enough that any such record beats guessing.
+test "no correction leaves a saying retired when its record says that it's due back" (
+  slips: List<(Trial, Slip)>,
+) {
+  hit = Spell { signs: [:ringed_moon, :low_swallows], then: :rain }
+  var almanac = Almanac()
+  for sign in hit.signs {
+    _ = almanac.live([Spell { signs: [sign], then: :fair, times: 15 }])
+  }
+
+  _ = almanac.live([Spell { ..hit, times: 5 }, Spell { ..hit, then: :fair, times: 4 }])
+  for (trial, slip) in slips {
+    (eve, morrow) = (day(60 + 2 * trial), day(61 + 2 * trial))
+    _ = match slip {
+      :rain => almanac.write(morrow, Entry { weather: :rain })
+      :fair => almanac.write(morrow, Entry { weather: :fair })
+      :no_weather => almanac.write(morrow, Entry {})
+      :no_signs => almanac.write(eve, Entry {})
+    }
+
+    var trials = List<Bool>()
+    for number in 60..78 by 2 {
+      if almanac.diary.page(day(number)).signs.is_empty() { continue }
+      if almanac.diary.page(day(number + 1)).weather is some(came) { trials.push(came == :rain) }
+    }
+
+    hits = trials.count(was_hit => was_hit)
+    if hits >= 4 and hits * 100 >= trials.size * 72 and not trials.last_items(3).has(false) {
+      expect not almanac.sayings[0].is_retired
+    }
+  }
+}
+
 // NOTES.md asks whether it should be so.
 test "a narrower saying can take a retired one's place, and then keeps it from coming back" {
   var almanac = taught()
