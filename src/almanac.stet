@@ -2,7 +2,7 @@
 import json { Json }
 import time { Date }
 import ./diary { Diary, Entry }
-import ./rule { Rule, fits }
+import ./rule { Rule, Verdict, fits }
 import ./saying {
   Milestone, Outcome, Saying, deserves_retiring, has_recovered, newcomer_is_worth_keeping,
 }
@@ -131,7 +131,7 @@ pub fn Almanac.write(edit self, date: Date, entry: Entry) -> List<Event> {
     invariant changed_fairly(old @sayings, @sayings, old @diary, @diary)
     invariant judged_fairly(old @sayings, @sayings, old @diary, @diary)
 
-    event = revive(edit @sayings, @diary, date, eve)
+    event = revive(edit @sayings, @diary, date, eve, verdicts)
       else coin(edit @sayings, @diary, date, eve)
       else continue
     events.push(event)
@@ -144,8 +144,15 @@ fn standing_rules(sayings: [Saying]) -> List<Rule> {
   sayings.filter_map(saying => if saying.is_retired { none } else { saying.rule })
 }
 
-// Brings back a retired saying that was right about `eve`, if it's as good as a new one must be.
-fn revive(edit sayings: List<Saying>, diary: Diary, date: Date, eve: Date) -> Event? {
+// Brings back a retired saying that `eve` bears on, if it's as good as a new one must be. `earlier`
+// has each saying's verdicts from before the diary changed.
+fn revive(
+  edit sayings: List<Saying>,
+  diary: Diary,
+  date: Date,
+  eve: Date,
+  earlier: [Map<Date, Verdict>],
+) -> Event? {
   claim sayings.size == (old sayings).size
   claim every position, saying in sayings {
     saying == (old sayings)[position]
@@ -156,13 +163,17 @@ fn revive(edit sayings: List<Saying>, diary: Diary, date: Date, eve: Date) -> Ev
   }
 
   standing = standing_rules(sayings)
-  position = try sayings.find_where(saying => {
-    saying.may_return(diary, eve) and search.merit(saying.rule, standing, diary) is not none
-  })
+  for position, verdicts in earlier {
+    edit saying = sayings[position]
+    if not saying.may_return(diary, eve, verdicts.get(eve)) { continue }
+    if search.merit(saying.rule, standing, diary) is none { continue }
 
-  proof newcomer_is_worth_keeping(sayings[position].rule, diary)
-  sayings[position].revive(date)
-  Event { position, outcome: :revived }
+    proof newcomer_is_worth_keeping(saying.rule, diary)
+    saying.revive(date)
+    return Event { position, outcome: :revived }
+  }
+
+  none
 }
 
 fn coin(edit sayings: List<Saying>, diary: Diary, date: Date, eve: Date) -> Event? {

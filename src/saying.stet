@@ -2,7 +2,7 @@
 import time { Date }
 import ./diary { Diary }
 import ./lore { Omen }
-import ./rule { Rule, Tally, ends_in_run, hits_in, misses_in }
+import ./rule { Rule, Tally, Verdict, ends_in_run, hits_in, misses_in }
 import ./search { fatal_run, has_amendment, is_amendment, is_good_enough }
 
 // She retires a saying that's right less often than this.
@@ -48,8 +48,12 @@ fn is_worth_keeping(tally: Tally) -> Bool {
   tally.hits > 0 and tally.hits * 100 >= tally.trials() * keep_percent
 }
 
-pub fn Saying.may_return(self, diary: Diary, eve: Date) -> Bool {
-  @is_retired and @rule.verdict(diary, eve) is :hit and @rule.has_run_of(:hit, revival_run, diary)
+// She thinks again of a retired saying if `eve` is a hit, or no longer has the verdict that it
+// `had`.
+pub fn Saying.may_return(self, diary: Diary, eve: Date, had: Verdict?) -> Bool {
+  if not @is_retired { return false }
+  verdict = @rule.verdict(diary, eve)
+  (verdict is :hit or had != verdict) and @rule.has_run_of(:hit, revival_run, diary)
 }
 
 fn Saying.retire(edit self, date: Date) {
