@@ -163,6 +163,13 @@ test "correcting an old entry puts the saying on trial" {
   expect almanac.sayings[0].rule.tally(almanac.diary) == Tally { hits: 3, misses: 1 }
 }
 
+test "a saying isn't retired before it was made" {
+  var almanac = taught()
+  for number in [43, 41] { _ = almanac.write(day(number), Entry { weather: :fair }) }
+  expect almanac.sayings[0].history
+    == [Milestone { date: day(47), change: :made }, Milestone { date: day(47), change: :retired }]
+}
+
 test "when one entry brings two misses, she looks for an exception to each" {
   var almanac = taught()
   _ = almanac.live([windy])
