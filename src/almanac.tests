@@ -1,4 +1,5 @@
 import ./helpers { Spell, day, entries_of }
+import ./lore { Weather }
 import ./rule { Tally }
 
 const wet = Spell { signs: [:ringed_moon], then: :rain }
@@ -168,6 +169,25 @@ test "a saying isn't retired before it was made" {
   for number in [43, 41] { _ = almanac.write(day(number), Entry { weather: :fair }) }
   expect almanac.sayings[0].history
     == [Milestone { date: day(47), change: :made }, Milestone { date: day(47), change: :retired }]
+}
+
+type DayNumber = Int where 40 <= it < 56
+
+test "in whatever order days are written, a history runs forward and is never backdated" (
+  writings: List<(DayNumber, Bool, Weather?)>,
+) {
+  var almanac = taught()
+  for (number, has_moon, weather) in writings {
+    earlier = almanac.sayings.map(saying => saying.history.size)
+    _ = almanac.write(day(number), Entry { signs: if has_moon { wet.signs } else { [] }, weather })
+    for position, saying in almanac.sayings {
+      dates = saying.history.map(milestone => milestone.date)
+      expect dates.is_sorted()
+      for date in dates[earlier.get(position) else 0..] {
+        expect almanac.diary.entries.all((written, _) => written <= date)
+      }
+    }
+  }
 }
 
 test "when one entry brings two misses, she looks for an exception to each" {
