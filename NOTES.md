@@ -24,5 +24,6 @@
 - She makes a saying when a combination comes true and has four hits, is right 72% of the time and clearly beats guessing, both overall and on the days that her unretired sayings for that weather don't cover. It mustn't have just missed four times running. One day's signs bring in one saying at most: a retired one if any is due back, or else the best new one.
 - After a miss she amends a saying if she can. Otherwise she retires it if it's right less than 60% of the time or has missed four times running, and defends it if not. A correction that changes its hits or misses does the same, but amends it only for a new miss. One with no hits left is retired.
 - A retired saying comes back after three hits running, if it's as good as a new one must be. She looks when it hits, and when a correction changes its hits or misses.
+- A change to a saying is dated by the latest day that she has heard of, even if it came of correcting an earlier one.
 - When sayings disagree, she goes by the highest (hits + 1) / (hits + misses + 2), and then by the oldest.
 - One `stay` is at most 366 days, since each day recounts the diary. It can be repeated.

@@ -89,6 +89,20 @@ fn affected_eves(diary: Diary, date: Date, entry: Entry) -> List<Date> {
   eves
 }
 
+// The latest day that she has heard of, counting `date`. A change to a saying is dated by this, so
+// that correcting an old entry can't backdate it.
+fn Almanac.latest_day(self, date: Date) -> Date {
+  var latest = date
+  for written, _ in @diary.entries { latest = max(latest, written) }
+
+  // A day may have been rubbed out since it changed a saying.
+  for saying in @sayings {
+    for milestone in saying.history { latest = max(latest, milestone.date) }
+  }
+
+  latest
+}
+
 // Replaces a day's entry, and returns what the grower makes of that.
 pub fn Almanac.write(edit self, date: Date, entry: Entry) -> List<Event> {
   claim @diary.page(date) == entry
@@ -96,6 +110,7 @@ pub fn Almanac.write(edit self, date: Date, entry: Entry) -> List<Event> {
     other == date or @diary.entries.get(other) == (old @diary).entries.get(other)
   }
 
+  now = @latest_day(date)
   eves = affected_eves(@diary, date, entry)
   verdicts = @sayings.map(saying => Map.of(eves, eve => (eve, saying.rule.verdict(@diary, eve))))
   @diary.put(date, entry)
@@ -122,7 +137,7 @@ pub fn Almanac.write(edit self, date: Date, entry: Entry) -> List<Event> {
       retried.has(eve) == (saying.rule.verdict(@diary, eve) != saying.rule.verdict(old @diary, eve))
     }
 
-    if saying.review(@diary, date, retried) is some(outcome) {
+    if saying.review(@diary, now, retried) is some(outcome) {
       events.push(Event { position, outcome })
     }
   }
@@ -131,8 +146,8 @@ pub fn Almanac.write(edit self, date: Date, entry: Entry) -> List<Event> {
     invariant changed_fairly(old @sayings, @sayings, old @diary, @diary)
     invariant judged_fairly(old @sayings, @sayings, old @diary, @diary)
 
-    event = revive(edit @sayings, @diary, date, eve, verdicts)
-      else coin(edit @sayings, @diary, date, eve)
+    event = revive(edit @sayings, @diary, now, eve, verdicts)
+      else coin(edit @sayings, @diary, now, eve)
       else continue
     events.push(event)
   }

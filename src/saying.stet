@@ -66,7 +66,7 @@ pub fn Saying.revive(edit self, date: Date) {
   @history.push(Milestone { date, change: :revived })
 }
 
-// Takes stock after the entry for `date` has changed this saying's verdicts on `eves`.
+// Takes stock on `date`, after an entry has changed this saying's verdicts on `eves`.
 pub fn Saying.review(edit self, diary: Diary, date: Date, eves: [Date]) -> Outcome? {
   claim @rule == old @rule or any eve in eves {
     (old @rule).verdict(diary, eve) == :miss and is_amendment(old @rule, @rule, diary, eve)
