@@ -33,17 +33,17 @@ An old peach grower turns your daily observations into rhymed weather sayings. S
 **Exceptions.** A saying starts with none. Writing a day never removes a saying, and either leaves its rule alone or adds one exception after those that it had. She adds one only for a miss that this writing brought about. It excuses that miss, raises the share of hits in the diary as it then stands, and meets the figures in NOTES.md. If an unretired saying has such an exception to be found, she adds one.
 - Only tested: that she chooses the best of several.
 
-**Making, retiring and bringing back.** When a day is written, she retires a saying only if it has no hits, is right less than 60% of the time or has missed four times running. She keeps such a saying only if she has just amended it, or if none of its hits and misses changed. A saying that she makes or brings back has at least four hits and is right at least 72% of the time, and one that she brings back has hit three times running.
+**Making, retiring and bringing back.** When a day is written, she retires a saying only if it has no hits, is right less than 60% of the time or has missed four times running. She keeps such a saying only if she has just amended it, or if none of its hits and misses changed. A saying that she makes or brings back has at least four hits, is right at least 72% of the time and hasn't just missed four times running, and one that she brings back has hit three times running.
 - Only tested: that she does make a saying or bring one back when it's due, which she chooses, that it beats guessing and adds to her other sayings, and its history.
 
 **Verse.** A verse is put together from the phrases for its rule's omens and weather, with a line for each exception in turn. Each verse that she quotes, in `sayings`, `why`, a forecast or her news, is that of a saying whose number is in the words just before it.
-- Only tested: that the phrases mean what they should, and rhyme, that `sayings` lists them all, and that `why N` shows No. N. A listener with its own phrasebook hears back every possible couplet, and every exception with every ending.
+- Only tested: that the phrases mean what they should, and rhyme, that `sayings` lists them all, that the number is the whole of the one printed (No. 1, and not No. 12), and that `why N` shows No. N. A listener with its own phrasebook hears back every possible couplet, and every exception with every ending.
 
 **Forecasts.** A forecast draws on every saying that isn't retired and fits the day, and on no other. The verse that she quotes is the leading one's.
 - Only tested: that the day is today, which saying leads, and the words round the verse, such as the weather to look for and which other sayings agree.
 
-**The diary.** Writing a day's entry changes no other day, and no line is taken as a note for a day after today. A note loses no sign unless it strikes it out, and adds none that it doesn't name. A line that she can't follow changes nothing. In a book of your own notes, a note is written on its day, a day changes only when a line is about that day, and the orchard's commands change nothing. Neither kind of book opens as the other, or turns into it.
-- Only tested: how typed words are understood, which day is today, how a note changes a day's weather, and that the orchard's commands keep what you've noted there.
+**The diary.** Writing a day's entry changes no other day, and no line is taken as a note for a day after today. A note loses no sign unless it strikes it out, and adds none that it doesn't name. A line that she can't follow changes nothing. In a book of your own notes, a note that she accepts is written on its day, which then has all that the note saw and nothing that it struck out. There, a day changes only when a line is about that day, and the orchard's commands change nothing. Neither kind of book opens as the other, or turns into it.
+- Only tested: how typed words are understood, which day a line is about, that a note leaves the weather alone unless it names it, and that the orchard's commands keep what you've noted there.
 
 **Saving.** An answer is printed only after a save has succeeded.
 - Only tested: that what's saved is the changed book, that it reads back the same, and that it survives a kill, a power cut and two sessions at once.
