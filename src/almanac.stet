@@ -194,6 +194,8 @@ fn revive(
 fn coin(edit sayings: List<Saying>, diary: Diary, date: Date, eve: Date) -> Event? {
   rule =
     try search.discover(diary, eve, standing_rules(sayings), sayings.map(saying => saying.rule))
+
+  // The search asks more of a new saying than it takes to keep one.
   proof newcomer_is_worth_keeping(rule, diary)
   sayings.push(Saying { rule, history: [Milestone { date, change: :made }] })
   Event { position: sayings.size - 1, outcome: :made }
