@@ -132,6 +132,8 @@ fn invalid_text(invalid: Invalid) -> Text {
     :date => "\"Give me a real day, written like 2026-04-30, or say today or yesterday.\""
     :future(today) => "\"It's only {today}. I don't write down days that haven't come.\""
     :two_days => "\"One day to a line: an earlier day's can't say 'today' or 'this'.\" She writes nothing down."
+    :last_night => "\"Last night lies across two days. Put that evening's signs under `yesterday`, "
+      + "and an overnight frost or rain under today.\" She writes nothing down."
     :number(name) => "\"That wants a counting number, as in `{name} 3`.\""
   }
 }
@@ -145,17 +147,17 @@ pub fn Book.respond(edit self, edit reply: Reply, line: Str, real_today: Date) -
 
   // In someone's own notes, a note is written on its day, and no day changes unless it's named.
   claim if old @orchard is none
-      and command.parse(line, real_today) returns some(:write(date, remarks)) {
+      and command.parse(line, real_today, true) returns some(:write(date, remarks)) {
     @almanac.diary.page(date) == note.apply(remarks, (old @almanac).diary.page(date))
   }
 
   // A note that she accepts is true of its day in every part.
   claim if old @orchard is none
-      and command.parse(line, real_today) returns some(:write(date, remarks)) {
+      and command.parse(line, real_today, true) returns some(:write(date, remarks)) {
     every remark in remarks { remark.is_true_of(@almanac.diary.page(date)) }
   }
 
-  claim if old @orchard is none and command.parse(line, real_today) returns some(order) {
+  claim if old @orchard is none and command.parse(line, real_today, true) returns some(order) {
     every date: Date {
       order.names(date)
         or @almanac.diary.entries.get(date) == (old @almanac).diary.entries.get(date)
@@ -163,7 +165,7 @@ pub fn Book.respond(edit self, edit reply: Reply, line: Str, real_today: Date) -
   }
 
   today = @orchard?.today else real_today
-  order = command.parse(line, today) catch problem {
+  order = command.parse(line, today, is_own_notes: @orchard is none) catch problem {
     reply.say(match problem {
       Unclear(unclear) => "{unclear_text(unclear)} She writes nothing down."
       Invalid(invalid) => invalid_text(invalid)

@@ -49,6 +49,37 @@ test "nothing is written on a day other than the one that it was said of" {
   }
 }
 
+test "in one's own notes, last night is refused with advice" {
+  var book = Book {}
+  line = each(
+    "red sunset last night",
+    "last night's red sunset",
+    "frost last night",
+    "Last\u{a0}Night\u{2019}s red sunset",
+    "rain, stars bright last-night.",
+    "yesterday red sunset last night",
+    "no red sunset last night",
+    "forget last night",
+  )
+  expect book.ask(line).contains(
+    "Put that evening's signs under `yesterday`, and an overnight frost or rain under today."
+  )
+  expect book == Book {}
+}
+
+test "an evening's signs go on the day that the line is for" {
+  var book = Book {}
+  expect book.ask("yesterday red sunset") == "Diary, 2026-06-30: red sunset."
+  expect book.ask("red sky at night").starts_with("Diary, 2026-07-01: red sunset.")
+  expect book.ask("the last stars are bright").contains("07-01: red sunset, bright stars.")
+}
+
+test "in the orchard, last night's sunset is one of the morning's signs" {
+  var book = Book.in_orchard(3)
+  _ = book.ask(each("red sunset last night", "last night's red sunset"))
+  expect book.almanac.diary.page(Date { year: 1931, month: 3, day: 1 }).signs == [:red_sunset]
+}
+
 test "a light frost isn't lost because it wasn't a hard one" {
   var book = Book {}
   _ = book.ask("frost")

@@ -20,7 +20,7 @@ pub type Command =
 // What can be done only in the simulated orchard.
 pub type Outing = look | note_all | next | stay(days: Size) | away(days: Size)
 
-pub type Invalid = date | future(today: Date) | two_days | number(command: Text)
+pub type Invalid = date | future(today: Date) | two_days | last_night | number(command: Text)
 
 pub spec fn Command.names(self, day: Date) -> Bool {
   self is :write(date, _) | :forget(date) and date == day
@@ -60,13 +60,17 @@ fn note_of(line: Str, today: Date) -> Command {
 }
 
 // Returns none for a blank line.
-pub fn parse(typed: Str, today: Date) -> Command? {
+pub fn parse(typed: Str, today: Date, is_own_notes: Bool) -> Command? {
   claim if succeeds and result is some(:write(date, _) | :forget(date)) { date <= today }
   claim if succeeds and result is some(:write(_, remarks)) { note.agree(remarks) }
 
   if typed.is_blank() { return none }
 
   line = unicode.words(typed).join(" ").lower_ascii()
+
+  // In the orchard, she tells of last night's sunset herself, as one of the morning's signs.
+  if is_own_notes and note.speaks_of_last_night(line) { fail Invalid.last_night }
+
   words = line.words().list()
   match words {
     ["forget", word] => :forget(date_of(word, today))

@@ -130,6 +130,18 @@ pub fn speaks_of_today(text: Str) -> Bool {
   text.split_in(phrase_gaps).any(part => mentions(words_of(part), "today this"))
 }
 
+// Whether the text says "last night" or "last night's", with any kind of apostrophe.
+pub fn speaks_of_last_night(text: Str) -> Bool {
+  for part in text.split_in(phrase_gaps) {
+    words = words_of(part)
+    for at in 1..words.size {
+      if words[at - 1] == "last" and words[at].starts_with("night") { return true }
+    }
+  }
+
+  false
+}
+
 pub spec fn Remark.is_true_of(self, entry: Entry) -> Bool {
   match self {
     :seen(:sign(sign)) => entry.signs.has(sign)
