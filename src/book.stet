@@ -118,6 +118,7 @@ fn unclear_text(unclear: Unclear) -> Text {
     :phrase(phrase, near) => unknown_text(phrase, near)
     :two_weathers => "\"One weather to a day: frost, rain or fair.\""
     :seen_and_unseen => "\"That notes a thing and strikes it out too. Which is it?\""
+    :reach_of_no => "\"How far does that 'no' reach? Give me a comma, or a second 'no'.\""
   }
 }
 

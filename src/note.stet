@@ -6,7 +6,7 @@ import ./verse
 
 pub type Observation = sign(Sign) | weather(Weather)
 pub type Remark = seen(Observation) | unseen(Observation)
-pub type Unclear = phrase(Text, near: List<Sign>) | two_weathers | seen_and_unseen
+pub type Unclear = phrase(Text, near: List<Sign>) | two_weathers | seen_and_unseen | reach_of_no
 
 // A phrase for a sign needs a word from the first group, and from the second if it has any. The
 // rest have to be harmless, so that "cows standing" is never taken for lying cows. Those are the
@@ -91,6 +91,16 @@ fn remark_of(phrase: [Text]) -> Remark {
   }
 }
 
+// Reads phrases that are joined by "and". In "no dew and mist", the "no" may or may not reach the
+// mist, so each phrase needs its own if any has one.
+fn joined_remarks(words: [Text]) -> List<Remark> {
+  phrases = words.split_where(word => word == "and").filter(phrase => not phrase.is_empty())
+  remarks = phrases.map(phrase => remark_of(phrase))
+  denials = phrases.count(phrase => phrase[0] is "no" | "not")
+  if 0 < denials < phrases.size { fail Unclear.reach_of_no }
+  remarks
+}
+
 fn Remark.contradicts(self, other: Remark) -> Bool {
   match (self, other) {
     (:seen(one), :unseen(another)) => one == another
@@ -112,8 +122,8 @@ pub fn parse(text: Str) -> List<Remark> {
   var remarks = List<Remark>()
   for part in text.split_in(phrase_gaps) {
     words = words_of(part)
-    for phrase in words.split_where(word => word == "and" or word == "but") {
-      if not phrase.is_empty() { remarks.push_unique(remark_of(phrase)) }
+    for clause in words.split_where(word => word == "but") {
+      for remark in joined_remarks(clause) { remarks.push_unique(remark) }
     }
   }
 

@@ -29,6 +29,35 @@ test "what wasn't seen is struck out, and the rest is kept" {
   expect apply(parse("not fair"), entry) == Entry { ..entry, weather: none }
 }
 
+test "a 'no' that's joined by 'and' to a phrase without one is refused" {
+  text = each(
+    "no dew and mist",
+    "not fair and mist",
+    "mist and no dew",
+    "no wind and mist",
+    "no dew and no rain and mist",
+    "no dew and and mist",
+    "rain, geese but no dew and mist",
+  )
+  expect parse(text) fails :reach_of_no
+}
+
+test "a comma, a 'but' or a second 'no' makes it plain" {
+  entry = Entry { signs: [:heavy_dew, :hill_mist, :north_wind] }
+  for text in [
+    "no dew, mist",
+    "no dew but mist",
+    "no dew, and mist",
+    "mist and north wind but no dew",
+  ] {
+    expect apply(parse(text), entry).signs == [:hill_mist, :north_wind]
+  }
+
+  for text in ["no dew and no mist", "not dewy and no mist"] {
+    expect apply(parse(text), entry).signs == [:north_wind]
+  }
+}
+
 test "she doesn't guess" {
   expect parse("rain, swallows") fails :phrase("swallows", [:low_swallows, :high_swallows])
   expect parse("frost and rain") fails :two_weathers
