@@ -108,6 +108,8 @@ test "a line that she can't follow is explained, and changes nothing" {
     ("rain, flying pigs", "can't make out 'flying pigs'"),
     ("rain, frost", "One weather to a day"),
     ("no dew, heavy dew", "notes a thing and strikes it out"),
+    ("south wind, no wind", "notes a thing and strikes it out"),
+    ("no wind, north wind", "notes a thing and strikes it out"),
     ("no dew and mist", "a comma, or a second 'no'"),
     ("yesterday fair, mist this morning", "One day to a line"),
     ("2026-07-02 rain", "days that haven't come"),

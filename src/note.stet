@@ -83,11 +83,15 @@ fn observation_of(phrase: [Text]) -> Observation {
   :sign(sign)
 }
 
-fn remark_of(phrase: [Text]) -> Remark {
+fn remarks_of(phrase: [Text]) -> List<Remark> {
   match phrase {
-    ["no", "wind"] => :seen(:sign(:still_air))
-    ["no" | "not", _, ..] => :unseen(observation_of(phrase[1..]))
-    else => :seen(observation_of(phrase))
+    ["no", "wind"] => [
+      :seen(:sign(:still_air)),
+      :unseen(:sign(:north_wind)),
+      :unseen(:sign(:south_wind)),
+    ]
+    ["no" | "not", _, ..] => [:unseen(observation_of(phrase[1..]))]
+    else => [:seen(observation_of(phrase))]
   }
 }
 
@@ -95,7 +99,7 @@ fn remark_of(phrase: [Text]) -> Remark {
 // mist, so each phrase needs its own if any has one.
 fn joined_remarks(words: [Text]) -> List<Remark> {
   phrases = words.split_where(word => word == "and").filter(phrase => not phrase.is_empty())
-  remarks = phrases.map(phrase => remark_of(phrase))
+  remarks = phrases.flat_map(phrase => remarks_of(phrase))
   denials = phrases.count(phrase => phrase[0] is "no" | "not")
   if 0 < denials < phrases.size { fail Unclear.reach_of_no }
   remarks

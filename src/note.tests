@@ -58,6 +58,12 @@ test "a comma, a 'but' or a second 'no' makes it plain" {
   }
 }
 
+test "'no wind' strikes out both winds, and 'still air' strikes out nothing" {
+  entry = entry_of(each("north wind", "south wind", "north wind, south wind"))
+  expect apply(parse("no wind"), entry).signs == [:still_air]
+  expect apply(parse("still air"), entry).signs == entry.signs + [:still_air]
+}
+
 test "she doesn't guess" {
   expect parse("rain, swallows") fails :phrase("swallows", [:low_swallows, :high_swallows])
   expect parse("frost and rain") fails :two_weathers
