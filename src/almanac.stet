@@ -6,7 +6,7 @@ import ./rule { Rule, Verdict, fits }
 import ./saying {
   Milestone, Outcome, Saying, deserves_retiring, has_recovered, newcomer_is_worth_keeping,
 }
-import ./search { has_amendment, is_amendment, is_good_enough }
+import ./search { has_amendment, is_amendment, is_good_enough, jumps_queue }
 
 // A saying is never removed, so its position identifies it.
 pub type Almanac { pub readonly diary: Diary = Diary {}, pub readonly sayings: List<Saying> = [] }
@@ -72,6 +72,9 @@ spec fn judged_fairly(before: [Saying], after: [Saying], earlier: Diary, diary: 
       not after[position].is_retired
         and is_good_enough(after[position].rule, diary)
         and not deserves_retiring(after[position].rule, diary)
+        and every other in after {
+          if other.is_retired { not jumps_queue(after[position].rule, other.rule, diary) }
+        }
     }
   }
 }
@@ -159,6 +162,10 @@ fn standing_rules(sayings: [Saying]) -> List<Rule> {
   sayings.filter_map(saying => if saying.is_retired { none } else { saying.rule })
 }
 
+fn retired_rules(sayings: [Saying]) -> List<Rule> {
+  sayings.filter_map(saying => if saying.is_retired { saying.rule } else { none })
+}
+
 // Brings back a retired saying that `eve` bears on, if it's as good as a new one must be. `earlier`
 // has each saying's verdicts from before the diary changed.
 fn revive(
@@ -192,8 +199,7 @@ fn revive(
 }
 
 fn coin(edit sayings: List<Saying>, diary: Diary, date: Date, eve: Date) -> Event? {
-  rule =
-    try search.discover(diary, eve, standing_rules(sayings), sayings.map(saying => saying.rule))
+  rule = try search.discover(diary, eve, standing_rules(sayings), retired_rules(sayings))
 
   // The search asks more of a new saying than it takes to keep one.
   proof newcomer_is_worth_keeping(rule, diary)

@@ -129,13 +129,12 @@ test "no correction leaves a saying retired when its record says that it's due b
   }
 }
 
-// NOTES.md asks whether it should be so.
-test "a narrower saying can take a retired one's place, and then keeps it from coming back" {
+test "a narrower saying can't take a retired one's place while it waits for three hits" {
   var almanac = taught()
   _ = almanac.live([Spell { ..wet, times: 10 }, Spell { ..dry, times: 4 }, wet])
-  expect almanac.sayings.map(saying => (saying.rule.partner, saying.is_retired))
-    == [(none, true), (:season(:spring), false)]
-  expect almanac.live([wet, dry, wet, wet, wet]).is_empty()
+  expect almanac.sayings.map(saying => (saying.rule.partner, saying.is_retired)) == [(none, true)]
+  expect almanac.live([wet, dry, wet, wet, wet]) == [:revived]
+  expect almanac.sayings.size == 1
 }
 
 test "adding to an old day doesn't make a saying that has just missed four times running" {

@@ -3,13 +3,10 @@ import time { Date }
 import ./diary { Diary }
 import ./lore { Omen }
 import ./rule { Rule, Tally, Verdict, ends_in_run, hits_in, misses_in }
-import ./search { fatal_run, has_amendment, is_amendment, is_good_enough }
+import ./search { fatal_run, has_amendment, is_amendment, is_good_enough, revival_run }
 
 // She retires a saying that's right less often than this.
 const keep_percent = 60
-
-// A retired saying has to hit this many times running before she'll think of it again.
-const revival_run = 3
 
 pub type Change = made | amended(Omen) | retired | revived
 pub data Milestone { date: Date, change: Change }

@@ -1,7 +1,7 @@
 // How the grower searches her diary: for a new saying, and for an exception to one that has failed.
 import time { Date }
 import ./diary { Diary }
-import ./lore { Omen, Weather, all_omens }
+import ./lore { Omen, Sign, Weather, all_omens }
 import ./rule { Rule, Tally, ends_in_run, fits, hits_in, misses_in }
 
 // What it takes to make a saying. The last is how far its hits have to be above those of a blind
@@ -12,6 +12,10 @@ const min_surprise = 2.3
 
 // Whatever its record, a saying that has missed this many times running is neither made nor kept.
 pub const fatal_run = 4
+
+// A retired saying has to hit this many times running before she'll think of it again, and so does
+// a near copy of it.
+pub const revival_run = 3
 
 // One miss that an omen would excuse may be chance.
 const min_excused = 2
@@ -134,16 +138,44 @@ pub fn merit(rule: Rule, standing: [Rule], diary: Diary) -> F64? {
   surprise(tally_alone(rule, standing, diary), chance)
 }
 
-// The best combination of the omens on `eve` that foretold the next day's weather, and that isn't
-// `known` already.
-pub fn discover(diary: Diary, eve: Date, standing: [Rule], known: [Rule]) -> Rule? {
+spec fn couplet_has(rule: Rule, sign: Sign) -> Bool {
+  rule.sign == sign or rule.partner == :sign(sign)
+}
+
+// Whether making `rule` would get round the three hits that `retired` needs to come back.
+pub spec fn jumps_queue(rule: Rule, retired: Rule, diary: Diary) -> Bool {
+  rule.weather == retired.weather
+    and (any sign: Sign { couplet_has(rule, sign) and couplet_has(retired, sign) })
+    and not ends_in_run(rule, diary, :hit, 3)
+}
+
+fn is_near_copy(rule: Rule, other: Rule) -> Bool {
+  shares_sign = rule.sign == other.sign
+    or rule.partner == :sign(other.sign)
+    or other.partner == :sign(rule.sign)
+    or (rule.partner is some(:sign(_)) and rule.partner == other.partner)
+  rule.weather == other.weather and shares_sign
+}
+
+// The best combination of the omens on `eve` that foretold the next day's weather, and that she has
+// no saying for already.
+pub fn discover(diary: Diary, eve: Date, standing: [Rule], retired: [Rule]) -> Rule? {
   claim if result is some(rule) { rule.exceptions.is_empty() and is_good_enough(rule, diary) }
+  claim if result is some(rule) {
+    every other in retired { not jumps_queue(rule, other, diary) }
+  }
 
   weather = try diary.weather_after(eve)
+  known = standing + retired
   var best: Rule? = none, best_merit = 0.0
   for rule in combinations(omens_on(diary, eve), weather) {
     if known.any(other => Rule { ..other, exceptions: [] } == rule) { continue }
     added = merit(rule, standing, diary) else continue
+    if retired.any(other => is_near_copy(rule, other))
+        and not rule.has_run_of(:hit, revival_run, diary) {
+      continue
+    }
+
     if added > best_merit { (best, best_merit) = (rule, added) }
   }
 

@@ -16,7 +16,7 @@ test "she finds a pair whose signs mean little apart" {
 test "she prefers one sign to a pair that's no better, and doesn't repeat herself" {
   diary = diary_of([Spell { signs: [:ringed_moon], then: :rain, times: 4 }, quiet])
   expect discover(diary, day(0), [], []) == moon_rain
-  expect discover(diary, day(0), [moon_rain], [moon_rain]) is none
+  expect discover(diary, day(0), [moon_rain], []) is none
 }
 
 test "of several combinations that would do, she takes the best" {
@@ -33,6 +33,54 @@ test "a couplet isn't made afresh without its exceptions" {
   diary = diary_of([Spell { signs: [:ringed_moon], then: :rain, times: 4 }, quiet])
   retired = Rule { ..moon_rain, exceptions: [:sign(:north_wind)] }
   expect discover(diary, day(0), [], [retired]) != moon_rain
+}
+
+// Ringed moon and low swallows mean rain only together, and have hit `run` times running.
+fn diary_of_pair(run: Int) -> Diary {
+  hit = Spell { signs: [:ringed_moon, :low_swallows], then: :rain }
+  diary_of([
+    Spell { ..hit, times: 6 },
+    Spell { ..hit, then: :fair },
+    Spell { ..hit, times: run },
+    Spell { signs: [:low_swallows], then: :fair, times: 9 },
+    Spell { signs: [:ringed_moon], then: :fair, times: 9 },
+  ])
+}
+
+const pair_rain = Rule { sign: :low_swallows, partner: :sign(:ringed_moon), weather: :rain }
+
+test "a near copy of a retired saying needs three hits running" {
+  shared: Sign = each(:ringed_moon, :low_swallows)
+  retired = each(
+    Rule { sign: shared, weather: :rain },
+    Rule { sign: shared, partner: :season(:winter), weather: :rain },
+    Rule { sign: :red_dawn, partner: :sign(shared), weather: :rain },
+  )
+  expect discover(diary_of_pair(2), day(0), [], [retired]) is none
+  expect discover(diary_of_pair(3), day(0), [], [retired]) == pair_rain
+}
+
+test "other weather, or only a season or an exception in common, makes no near copy" {
+  spring_moon = Rule { ..moon_rain, partner: :season(:spring) }
+  retired = each(
+    Rule { ..moon_rain, weather: :frost },
+    Rule { ..spring_moon, sign: :red_dawn },
+    Rule { sign: :red_dawn, weather: :rain, exceptions: [:sign(:ringed_moon)] },
+  )
+  expect discover(diary_of_pair(2), day(0), [], [retired]) == pair_rain
+  expect not is_near_copy(spring_moon, retired)
+}
+
+test "she passes over a near copy for the next best" {
+  diary = diary_of([
+    Spell { signs: [:ringed_moon, :low_swallows], then: :rain, times: 6 },
+    Spell { signs: [:ringed_moon], then: :rain, times: 6 },
+    Spell { signs: [:ringed_moon, :low_swallows], then: :fair },
+    Spell { ..quiet, times: 30 },
+  ])
+  expect discover(diary, day(0), [], []) == moon_rain
+  expect discover(diary, day(0), [], [Rule { ..moon_rain, partner: :season(:winter) }])
+    == Rule { sign: :low_swallows, weather: :rain }
 }
 
 test "three hits make no saying, and nor does weather that never changes" {
