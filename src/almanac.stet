@@ -5,6 +5,7 @@ import ./diary { Diary, Entry }
 import ./rule { Rule, Verdict, fits }
 import ./saying {
   Milestone, Outcome, Saying, deserves_retiring, has_recovered, newcomer_is_worth_keeping,
+  was_retired_by_mistake,
 }
 import ./search { has_amendment, is_amendment, is_good_enough, jumps_queue }
 
@@ -49,17 +50,20 @@ spec fn is_fair_standing(before: Saying, after: Saying, earlier: Diary, diary: D
     return after.rule != before.rule and not after.is_retired
   }
 
+  is_retried = any eve: Date {
+    after.rule.verdict(diary, eve) != before.rule.verdict(earlier, eve)
+  }
+
+  is_cleared = is_retried and was_retired_by_mistake(after.rule, before.retired_on(), diary)
   match (before.is_retired, after.is_retired) {
     (false, true) => deserves_retiring(after.rule, diary)
-    (true, false) => has_recovered(after.rule, diary)
-    (true, true) => after.rule == before.rule
+    (true, false) =>
+      not deserves_retiring(after.rule, diary) and (is_cleared or has_recovered(after.rule, diary))
+    (true, true) => after.rule == before.rule and not is_cleared
 
     // A failing saying is spared only if it has just been amended, or none of its days has changed.
-    (false, false) => not deserves_retiring(after.rule, diary)
-      or after.rule != before.rule
-      or every eve: Date {
-        after.rule.verdict(diary, eve) == after.rule.verdict(earlier, eve)
-      }
+    (false, false) =>
+      not deserves_retiring(after.rule, diary) or after.rule != before.rule or not is_retried
   }
 }
 

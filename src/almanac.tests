@@ -92,6 +92,16 @@ test "a saying comes back when the misses that it was retired for are rubbed out
   expect almanac.forecast(day(46)) == [0]
 }
 
+test "one correction lifts every retirement that it brought about" {
+  var almanac = taught()
+  swallows = Spell { signs: [:low_swallows], then: :rain, times: 4 }
+  both = Spell { signs: [:ringed_moon, :low_swallows], then: :fair }
+  _ = almanac.live([swallows, dry, dry, Spell { ..swallows, then: :fair, times: 2 }, both])
+  expect almanac.sayings.map(saying => saying.is_retired) == [true, true]
+  expect almanac.write(day(65), Entry { weather: :rain })
+    == [Event { position: 0, outcome: :revived }, Event { position: 1, outcome: :revived }]
+}
+
 type Trial = Int where 0 <= it < 9
 type Slip = rain | fair | no_weather | no_signs
 

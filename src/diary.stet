@@ -32,6 +32,15 @@ pub fn Diary.weather_after(self, eve: Date) -> Weather? {
 // A day's entry, or a blank one if it has none.
 pub fn Diary.page(self, date: Date) -> Entry { @entries.get(date) else Entry {} }
 
+// The diary without the days after `last`.
+pub fn Diary.up_to(self, last: Date) -> Diary {
+  claim every date: Date {
+    result.entries.get(date) == if date <= last { @entries.get(date) } else { none }
+  }
+
+  Diary { entries: @entries.filter((date, _) => date <= last) }
+}
+
 // A blank entry leaves the day with none.
 pub fn Diary.put(edit self, date: Date, entry: Entry) {
   if entry == Entry {} { _ = @entries.swap_remove(date) } else { @entries[date] = entry }

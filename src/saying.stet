@@ -35,6 +35,13 @@ pub spec fn has_recovered(rule: Rule, diary: Diary) -> Bool {
   ends_in_run(rule, diary, :hit, 3) and is_good_enough(rule, diary)
 }
 
+// Whether there are no grounds to retire `rule`, and were none on the day that it was `retired`.
+pub spec fn was_retired_by_mistake(rule: Rule, retired: Date?, diary: Diary) -> Bool {
+  retired is some(date)
+    and not deserves_retiring(rule, diary.up_to(date))
+    and not deserves_retiring(rule, diary)
+}
+
 // She never makes or brings back a saying that she would at once have to retire.
 pub proof fn newcomer_is_worth_keeping(rule: Rule, diary: Diary) {
   require is_good_enough(rule, diary)
@@ -43,6 +50,25 @@ pub proof fn newcomer_is_worth_keeping(rule: Rule, diary: Diary) {
 
 fn is_worth_keeping(tally: Tally) -> Bool {
   tally.hits > 0 and tally.hits * 100 >= tally.trials() * keep_percent
+}
+
+fn grounds_to_retire(rule: Rule, diary: Diary) -> Outcome? {
+  claim (result is not none) == deserves_retiring(rule, diary)
+
+  if not is_worth_keeping(rule.tally(diary)) { return :retired_for_record }
+  if rule.has_run_of(:miss, fatal_run, diary) { :retired_for_run } else { none }
+}
+
+// The day of its latest retirement.
+pub fn Saying.retired_on(self) -> Date? {
+  @history.last_where(milestone => milestone.change is :retired)?.date
+}
+
+fn Saying.is_cleared(self, diary: Diary) -> Bool {
+  claim result == was_retired_by_mistake(@rule, @retired_on(), diary)
+
+  retired = @retired_on() else return false
+  grounds_to_retire(@rule, diary) is none and grounds_to_retire(@rule, diary.up_to(retired)) is none
 }
 
 // She thinks again of a retired saying if `eve` is a hit, or no longer has the verdict that it
@@ -77,30 +103,35 @@ pub fn Saying.review(edit self, diary: Diary, date: Date, eves: [Date]) -> Outco
   }
 
   claim @is_retired
-    == (old @is_retired
-      or (not eves.is_empty() and @rule == old @rule and deserves_retiring(@rule, diary)))
-  claim if old @is_retired { self == old self }
+    == if old @is_retired {
+      eves.is_empty() or not was_retired_by_mistake(@rule, (old self).retired_on(), diary)
+    } else {
+      not eves.is_empty() and @rule == old @rule and deserves_retiring(@rule, diary)
+    }
 
-  if @is_retired or eves.is_empty() { return none }
+  claim if old @is_retired { @rule == old @rule }
+  claim if old @is_retired and @is_retired { self == old self }
 
-  tally = @rule.tally(diary)
+  if eves.is_empty() { return none }
+  if @is_retired {
+    if not @is_cleared(diary) { return none }
+    @revive(date)
+    return :revived
+  }
+
   missed = eves.filter(eve => @rule.verdict(diary, eve) is :miss)
   for eve in missed {
     amended = search.amend(@rule, diary, eve) else continue
     exception = amended.exceptions.last() else panic("an amended rule has an exception")
+    before = @rule.tally(diary)
     @history.push(Milestone { date, change: :amended(exception) })
     @rule = amended
-    return :amended(tally)
+    return :amended(before)
   }
 
-  if not is_worth_keeping(tally) {
+  if grounds_to_retire(@rule, diary) is some(grounds) {
     @retire(date)
-    return :retired_for_record
-  }
-
-  if @rule.has_run_of(:miss, fatal_run, diary) {
-    @retire(date)
-    return :retired_for_run
+    return grounds
   }
 
   if not missed.is_empty() { return :defended }
