@@ -2,10 +2,11 @@
 import json { Json }
 import time { Date }
 import ./diary { Diary, Entry }
-import ./rule { Rule, Verdict, fits }
+import ./lore { Omen }
+import ./rule { Rule, fits, is_excused }
 import ./saying {
   Milestone, Outcome, Saying, deserves_retiring, has_recovered, newcomer_is_worth_keeping,
-  was_retired_by_mistake,
+  was_retired_by_mistake, weighed,
 }
 import ./search { has_amendment, is_amendment, is_good_enough, jumps_queue }
 
@@ -16,18 +17,33 @@ pub type Almanac { pub readonly diary: Diary = Diary {}, pub readonly sayings: L
 
 pub Almanac is Json
 
-spec fn is_new_miss(rule: Rule, eve: Date, earlier: Diary, diary: Diary) -> Bool {
-  rule.verdict(diary, eve) == :miss and rule.verdict(earlier, eve) != :miss
-}
-
-// A rule is as it was, or else it's amended for a new miss.
-spec fn is_fair_change(before: Rule, after: Rule, earlier: Diary, diary: Diary) -> Bool {
-  after == before or any eve: Date {
-    is_new_miss(before, eve, earlier, diary) and is_amendment(before, after, diary, eve)
+// Whether `exception` no longer excuses some day that it did.
+spec fn has_lost_grounds(rule: Rule, exception: Omen, earlier: Diary, diary: Diary) -> Bool {
+  any eve: Date {
+    is_excused(rule, exception, earlier, eve) and not is_excused(rule, exception, diary, eve)
   }
 }
 
-// The only way to gain an exception is to fail and be improved by it, and none is ever lost.
+// What's left of a rule when each exception that has lost grounds has been weighed again.
+spec fn kept_of(rule: Rule, earlier: Diary, diary: Diary) -> Rule {
+  doubted = rule.exceptions.filter(exception => has_lost_grounds(rule, exception, earlier, diary))
+  weighed(rule, rule.exceptions.size, doubted, diary)
+}
+
+spec fn is_new_miss(before: Rule, kept: Rule, eve: Date, earlier: Diary, diary: Diary) -> Bool {
+  kept.verdict(diary, eve) == :miss and before.verdict(earlier, eve) != :miss
+}
+
+// A rule is what she kept of it, or else that's amended for a new miss.
+spec fn is_fair_change(before: Rule, after: Rule, earlier: Diary, diary: Diary) -> Bool {
+  kept = kept_of(before, earlier, diary)
+  after == kept or any eve: Date {
+    is_new_miss(before, kept, eve, earlier, diary) and is_amendment(kept, after, diary, eve)
+  }
+}
+
+// The only way to gain an exception is to fail and be improved by it, and the only way to lose one
+// is to be corrected and no longer be improved by it.
 spec fn changed_fairly(before: [Saying], after: [Saying], earlier: Diary, diary: Diary) -> Bool {
   before.size <= after.size and every position in 0..after.size {
     if position < before.size {
@@ -38,32 +54,33 @@ spec fn changed_fairly(before: [Saying], after: [Saying], earlier: Diary, diary:
   }
 }
 
-spec fn can_be_amended(rule: Rule, earlier: Diary, diary: Diary) -> Bool {
+spec fn can_be_amended(before: Rule, kept: Rule, earlier: Diary, diary: Diary) -> Bool {
   any eve: Date {
-    is_new_miss(rule, eve, earlier, diary) and has_amendment(rule, diary, eve)
+    is_new_miss(before, kept, eve, earlier, diary) and has_amendment(kept, diary, eve)
   }
 }
 
 spec fn is_fair_standing(before: Saying, after: Saying, earlier: Diary, diary: Diary) -> Bool {
   // She neither defends nor retires a saying that she could have amended.
-  if not before.is_retired and can_be_amended(before.rule, earlier, diary) {
-    return after.rule != before.rule and not after.is_retired
+  kept = kept_of(before.rule, earlier, diary)
+  if not before.is_retired and can_be_amended(before.rule, kept, earlier, diary) {
+    return after.rule != kept and not after.is_retired
   }
 
   is_retried = any eve: Date {
-    after.rule.verdict(diary, eve) != before.rule.verdict(earlier, eve)
+    kept.verdict(diary, eve) != before.rule.verdict(earlier, eve)
   }
 
-  is_cleared = is_retried and was_retired_by_mistake(after.rule, before.retired_on(), diary)
+  is_cleared = is_retried and was_retired_by_mistake(kept, before.retired_on(), diary)
   match (before.is_retired, after.is_retired) {
     (false, true) => deserves_retiring(after.rule, diary)
     (true, false) =>
       not deserves_retiring(after.rule, diary) and (is_cleared or has_recovered(after.rule, diary))
-    (true, true) => after.rule == before.rule and not is_cleared
+    (true, true) => after.rule == kept and not is_cleared
 
     // A failing saying is spared only if it has just been amended, or none of its days has changed.
     (false, false) =>
-      not deserves_retiring(after.rule, diary) or after.rule != before.rule or not is_retried
+      not deserves_retiring(after.rule, diary) or after.rule != kept or not is_retried
   }
 }
 
@@ -110,6 +127,30 @@ fn Almanac.latest_day(self, date: Date) -> Date {
   latest
 }
 
+// The exceptions that excused one of `eves` in the `earlier` diary, and no longer do.
+fn doubted_exceptions(rule: Rule, eves: [Date], earlier: Diary, diary: Diary) -> List<Omen> {
+  rule.exceptions.filter(exception => {
+    eves.any(
+      eve => rule.excuses(exception, earlier, eve) and not rule.excuses(exception, diary, eve)
+    )
+  })
+}
+
+// The days whose verdicts have changed, now that the diary has for `eves` and `before` is `kept`.
+fn retried_days(
+  before: Rule,
+  kept: Rule,
+  eves: [Date],
+  earlier: Diary,
+  diary: Diary,
+) -> List<Date> {
+  retried = eves.filter(eve => kept.verdict(diary, eve) != before.verdict(earlier, eve))
+  if kept == before { return retried }
+
+  others = diary.entries.keys().sorted().filter(eve => not eves.has(eve))
+  retried + others.filter(eve => kept.verdict(diary, eve) != before.verdict(diary, eve))
+}
+
 // Replaces a day's entry, and returns what the grower makes of that.
 pub fn Almanac.write(edit self, date: Date, entry: Entry) -> List<Event> {
   claim @diary.page(date) == entry
@@ -119,7 +160,7 @@ pub fn Almanac.write(edit self, date: Date, entry: Entry) -> List<Event> {
 
   now = @latest_day(date)
   eves = affected_eves(@diary, date, entry)
-  verdicts = @sayings.map(saying => Map.of(eves, eve => (eve, saying.rule.verdict(@diary, eve))))
+  earlier = @diary.around(date)  // This is all that `eves` depend on, and is cheap to copy.
   @diary.put(date, entry)
   prove every rule: Rule {
     every eve: Date {
@@ -127,7 +168,7 @@ pub fn Almanac.write(edit self, date: Date, entry: Entry) -> List<Event> {
     }
   }
 
-  var events = List<Event>()
+  var events = List<Event>(), changes = List<List<Date>>()
   for position, edit saying in @sayings {
     invariant @sayings.size == (old @sayings).size
     invariant every at in position..@sayings.size { @sayings[at] == (old @sayings)[at] }
@@ -139,21 +180,30 @@ pub fn Almanac.write(edit self, date: Date, entry: Entry) -> List<Event> {
       is_fair_standing((old @sayings)[at], @sayings[at], old @diary, @diary)
     }
 
-    retried = eves.filter(eve => verdicts[position].get(eve) != saying.rule.verdict(@diary, eve))
+    before = saying.rule
+    doubted = doubted_exceptions(before, eves, earlier, @diary)
+    if saying.shorten(@diary, now, doubted) is some(outcome) {
+      events.push(Event { position, outcome })
+    }
+
+    retried = retried_days(before, saying.rule, eves, earlier, @diary)
     prove every eve: Date {
-      retried.has(eve) == (saying.rule.verdict(@diary, eve) != saying.rule.verdict(old @diary, eve))
+      retried.has(eve) == (saying.rule.verdict(@diary, eve) != before.verdict(old @diary, eve))
     }
 
     if saying.review(@diary, now, retried) is some(outcome) {
       events.push(Event { position, outcome })
     }
+
+    // What a struck exception changed on other days is put down to the days at hand.
+    changes.push(if retried.all(eve => eves.has(eve)) { retried } else { eves })
   }
 
   for eve in eves {
     invariant changed_fairly(old @sayings, @sayings, old @diary, @diary)
     invariant judged_fairly(old @sayings, @sayings, old @diary, @diary)
 
-    event = revive(edit @sayings, @diary, now, eve, verdicts)
+    event = revive(edit @sayings, @diary, now, eve, changes)
       else coin(edit @sayings, @diary, now, eve)
       else continue
     events.push(event)
@@ -170,14 +220,14 @@ fn retired_rules(sayings: [Saying]) -> List<Rule> {
   sayings.filter_map(saying => if saying.is_retired { saying.rule } else { none })
 }
 
-// Brings back a retired saying that `eve` bears on, if it's as good as a new one must be. `earlier`
-// has each saying's verdicts from before the diary changed.
+// Brings back a retired saying that `eve` bears on, if it's as good as a new one must be. `changes`
+// has, for each saying, the days that have just changed its record.
 fn revive(
   edit sayings: List<Saying>,
   diary: Diary,
   date: Date,
   eve: Date,
-  earlier: [Map<Date, Verdict>],
+  changes: [List<Date>],
 ) -> Event? {
   claim sayings.size == (old sayings).size
   claim every position, saying in sayings {
@@ -189,9 +239,9 @@ fn revive(
   }
 
   standing = standing_rules(sayings)
-  for position, verdicts in earlier {
+  for position, changed in changes {
     edit saying = sayings[position]
-    if not saying.may_return(diary, eve, verdicts.get(eve)) { continue }
+    if not saying.may_return(diary, eve, changed.has(eve)) { continue }
     if search.merit(saying.rule, standing, diary) is none { continue }
 
     proof newcomer_is_worth_keeping(saying.rule, diary)

@@ -34,17 +34,53 @@ test "she defends a saying once, and amends it when the same omen spoils it agai
   expect almanac.sayings[0].rule.exceptions == [:sign(:north_wind)]
 }
 
-test "an exception stays when another is added, and when its misses are rubbed out" {
+test "an exception stays when another is added, and goes when its misses are rubbed out" {
   var almanac = taught()
   misty = Spell { signs: [:ringed_moon, :hill_mist], then: :fair }
   _ = almanac.live([windy, windy, misty, misty])
-  for number in 48..52 { _ = almanac.write(day(number), Entry {}) }
   expect almanac.sayings[0].rule.exceptions == [:sign(:north_wind), :sign(:hill_mist)]
+  for number in 48..52 { _ = almanac.write(day(number), Entry {}) }
+  expect almanac.sayings[0].rule.exceptions == [:sign(:hill_mist)]
   expect almanac.sayings[0].history == [
     Milestone { date: day(47), change: :made },
     Milestone { date: day(51), change: :amended(:sign(:north_wind)) },
     Milestone { date: day(55), change: :amended(:sign(:hill_mist)) },
+    Milestone { date: day(55), change: :rid_of(:sign(:north_wind)) },
   ]
+}
+
+test "of two exceptions that excuse the same days, the newer is struck out" {
+  var almanac = taught()
+  misty = Spell { signs: [:ringed_moon, :hill_mist], then: :fair }
+  _ = almanac.live([windy, windy, misty, misty])
+  for number in 48..56 by 2 {
+    expect almanac.write(day(number), Entry { signs: [:ringed_moon, :north_wind, :hill_mist] })
+      .is_empty()
+  }
+
+  _ = almanac.write(day(48), Entry {})
+  expect almanac.sayings[0].rule.exceptions == [:sign(:north_wind)]
+}
+
+test "new days strike out no exception, and a correction does unless the share is strictly higher" {
+  (hits, stays) = each((3, true), (4, false), (9, false))
+  var almanac = taught()
+  _ = almanac.live([windy, windy, dry, Spell { ..windy, then: :rain, times: hits }])
+  expect almanac.sayings[0].rule.exceptions == [:sign(:north_wind)]
+
+  // That leaves 4 hits and 1 miss with it, and 4 + `hits` and 2 without.
+  _ = almanac.write(day(49), Entry {})
+  expect almanac.sayings[0].rule.exceptions.has(:sign(:north_wind)) == stays
+}
+
+test "a retired saying loses an exception too, and comes back if that clears it" {
+  var almanac = taught()
+  _ = almanac.live([windy, windy, Spell { ..dry, times: 3 }])
+  expect almanac.sayings[0].is_retired
+  (first, second) = each((Entry {}, Entry {}), (Entry {}, Entry { weather: :rain }))
+  _ = (almanac.write(day(49), first), almanac.write(day(51), second))
+  expect almanac.sayings[0].rule.exceptions.is_empty()
+  expect almanac.sayings[0].is_retired == (second.weather is none)
 }
 
 test "a saying that she can't mend is retired, and comes back if it earns its place" {

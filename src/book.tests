@@ -160,17 +160,19 @@ test "after any corrections, the printed tally can be recounted from the printed
     })
   }
 
+  answer = book.ask("why 1")
+  has_exception = answer.count("amended for") > answer.count("rid of")
   var hits = 0, misses = 0
   for number in 18..=36 {
     eve = book.ask("{day(number)}")
     morrow = book.ask("{day(number + 1)}")
-    if not eve.contains("moon") or eve.contains("wind") { continue }
+    if not eve.contains("moon") or (has_exception and eve.contains("wind")) { continue }
     if morrow.contains("rain") { hits += 1 }
     if morrow.contains("fair") or morrow.contains("frost") { misses += 1 }
   }
 
-  answer = book.ask("why 1")
-  expect answer.contains("The rule: rain the day after ringed moon, except with north wind.")
+  ending = if has_exception { ", except with north wind" } else { "" }
+  expect answer.contains("The rule: rain the day after ringed moon{ending}.")
   expect answer.contains(": {hits.with_noun("hit", "hits")}, {misses} miss")
 }
 

@@ -41,6 +41,23 @@ pub fn Diary.up_to(self, last: Date) -> Diary {
   Diary { entries: @entries.filter((date, _) => date <= last) }
 }
 
+// The diary with only `date`, and the days on either side of it.
+pub fn Diary.around(self, date: Date) -> Diary {
+  claim every day: Date {
+    if -1 <= day.day_number() - date.day_number() <= 1 {
+      result.entries.get(day) == @entries.get(day)
+    }
+  }
+
+  var entries = Map<Date, Entry>()
+  for offset in [-1, 0, 1] {
+    day = date.plus_days(offset) else continue
+    if @entries.get(day) is some(entry) { entries[day] = entry }
+  }
+
+  Diary { entries }
+}
+
 // A blank entry leaves the day with none.
 pub fn Diary.put(edit self, date: Date, entry: Entry) {
   if entry == Entry {} { _ = @entries.swap_remove(date) } else { @entries[date] = entry }

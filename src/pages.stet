@@ -53,6 +53,7 @@ fn change_text(change: Change) -> Text {
   match change {
     :made => "made"
     :amended(omen) => "amended for {omen.label()}"
+    :rid_of(omen) => "rid of its exception for {omen.label()}"
     :retired => "retired"
     :revived => "brought back"
   }

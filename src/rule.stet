@@ -77,6 +77,18 @@ pub fn Rule.verdict(self, diary: Diary, eve: Date) -> Verdict {
   @judge(diary, eve, entry)
 }
 
+pub spec fn is_excused(rule: Rule, exception: Omen, diary: Diary, eve: Date) -> Bool {
+  is_miss(diary, Rule { ..rule, exceptions: [] }, eve) and is_so(exception, eve, diary.page(eve))
+}
+
+// Whether the couplet alone misses on `eve`, and that day has the exception's sign or season.
+pub fn Rule.excuses(self, exception: Omen, diary: Diary, eve: Date) -> Bool {
+  claim result == is_excused(self, exception, diary, eve)
+
+  couplet = Rule { ..self, exceptions: [] }
+  couplet.verdict(diary, eve) is :miss and diary.page(eve).shows(eve, exception)
+}
+
 pub fn Rule.tally(self, diary: Diary) -> Tally {
   claim result.hits == hits_in(diary, self)
   claim result.misses == misses_in(diary, self)
@@ -100,6 +112,11 @@ pub fn Rule.tally(self, diary: Diary) -> Tally {
 }
 
 pub fn Tally.trials(self) -> Int { @hits + @misses }
+
+// Whether it has a strictly higher share of hits. A tally with no trials has no share.
+pub fn Tally.is_better_than(self, other: Tally) -> Bool {
+  i128(@hits) * other.misses > i128(other.hits) * @misses
+}
 
 // The days whose forecasts were hits or misses, oldest first.
 pub fn Rule.tried_on(self, diary: Diary) -> List<Date> {

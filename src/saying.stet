@@ -1,14 +1,14 @@
-// The life of one saying: how she defends, amends and retires it.
+// The life of one saying: how she defends, amends, shortens and retires it.
 import time { Date }
 import ./diary { Diary }
 import ./lore { Omen }
-import ./rule { Rule, Tally, Verdict, ends_in_run, hits_in, misses_in }
-import ./search { fatal_run, has_amendment, is_amendment, is_good_enough, revival_run }
+import ./rule { Rule, Tally, ends_in_run, hits_in, misses_in }
+import ./search { fatal_run, has_amendment, improves, is_amendment, is_good_enough, revival_run }
 
 // She retires a saying that's right less often than this.
 const keep_percent = 60
 
-pub type Change = made | amended(Omen) | retired | revived
+pub type Change = made | amended(Omen) | retired | revived | rid_of(Omen)
 pub data Milestone { date: Date, change: Change }
 pub data Saying { rule: Rule, is_retired: Bool = false, history: List<Milestone> = [] }
 
@@ -18,6 +18,7 @@ pub type Outcome =
   | confirmed
   | defended
   | amended(before: Tally)
+  | shortened(struck: List<Omen>, left: Rule)
   | retired_for_record
   | retired_for_run
   | revived
@@ -71,12 +72,10 @@ fn Saying.is_cleared(self, diary: Diary) -> Bool {
   grounds_to_retire(@rule, diary) is none and grounds_to_retire(@rule, diary.up_to(retired)) is none
 }
 
-// She thinks again of a retired saying if `eve` is a hit, or no longer has the verdict that it
-// `had`.
-pub fn Saying.may_return(self, diary: Diary, eve: Date, had: Verdict?) -> Bool {
+// She thinks again of a retired saying if `eve` is a hit, or has changed its record.
+pub fn Saying.may_return(self, diary: Diary, eve: Date, has_changed: Bool) -> Bool {
   if not @is_retired { return false }
-  verdict = @rule.verdict(diary, eve)
-  (verdict is :hit or had != verdict) and @rule.has_run_of(:hit, revival_run, diary)
+  (has_changed or @rule.verdict(diary, eve) is :hit) and @rule.has_run_of(:hit, revival_run, diary)
 }
 
 fn Saying.retire(edit self, date: Date) {
@@ -87,6 +86,36 @@ fn Saying.retire(edit self, date: Date) {
 pub fn Saying.revive(edit self, date: Date) {
   @is_retired = false
   @history.push(Milestone { date, change: :revived })
+}
+
+// What's left of `rule` when she has weighed those of its first `count` exceptions that are
+// `doubted`, the newest first. Each stays only if the record is better with it than without it.
+pub spec fn weighed(rule: Rule, count: Int, doubted: [Omen], diary: Diary) -> Rule {
+  if count <= 0 or count > rule.exceptions.size { return rule }
+  without = Rule { ..rule, exceptions: rule.exceptions[..count - 1] + rule.exceptions[count..] }
+  stays = not doubted.has(rule.exceptions[count - 1]) or improves(without, rule, diary)
+  weighed(if stays { rule } else { without }, count - 1, doubted, diary)
+}
+
+// Strikes out on `date` each of the `doubted` exceptions that no longer improves its record.
+pub fn Saying.shorten(edit self, diary: Diary, date: Date, doubted: [Omen]) -> Outcome? {
+  claim @rule == weighed(old @rule, (old @rule).exceptions.size, doubted, diary)
+  claim @is_retired == old @is_retired and @retired_on() == (old self).retired_on()
+
+  var struck = List<Omen>()
+  for position in reverse 0..@rule.exceptions.size {
+    if not doubted.has(@rule.exceptions[position]) { continue }
+
+    var without = @rule
+    exception = without.exceptions.remove(position)
+    if @rule.tally(diary).is_better_than(without.tally(diary)) { continue }
+
+    @rule = without
+    @history.push(Milestone { date, change: :rid_of(exception) })
+    struck.push(exception)
+  }
+
+  if struck.is_empty() { none } else { :shortened(struck, @rule) }
 }
 
 // Takes stock on `date`, after an entry has changed this saying's verdicts on `eves`.

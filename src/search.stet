@@ -30,7 +30,7 @@ pub spec fn is_good_enough(rule: Rule, diary: Diary) -> Bool {
 }
 
 // Whether `after` is right more of the time than `before`.
-spec fn improves(before: Rule, after: Rule, diary: Diary) -> Bool {
+pub spec fn improves(before: Rule, after: Rule, diary: Diary) -> Bool {
   hits_in(diary, after) * misses_in(diary, before)
     > hits_in(diary, before) * misses_in(diary, after)
 }
@@ -188,7 +188,7 @@ fn is_worth_a_line(before: Tally, after: Tally) -> Bool {
   excused >= min_excused
     and excused > 2 * given_up
     and after.hits >= min_hits
-    and i128(after.hits) * before.misses > i128(before.hits) * after.misses
+    and after.is_better_than(before)
 }
 
 // Adds the exception that best explains why `rule` failed on `eve`, if any improves its record.

@@ -2,7 +2,7 @@
 import time { Date }
 import ./almanac { Almanac, Event }
 import ./reply { Reply }
-import ./rule { Tally }
+import ./rule { Rule, Tally }
 import ./search { fatal_run }
 import ./verse { states }
 
@@ -25,19 +25,29 @@ pub fn tally_text(tally: Tally) -> Text {
   "{tally.hits.with_noun("hit", "hits")}, {tally.misses.with_noun("miss", "misses")}"
 }
 
-// Whether `lines` state this saying's rule, and the words just before them named that saying.
-pub spec fn is_under_its_number(lines: [Text], almanac: Almanac, position: Size) -> Bool {
-  states(lines, almanac.sayings[position].rule)
+// Whether `lines` state `rule`, and the words just before them named the saying at `position`.
+spec fn is_under_number(lines: [Text], rule: Rule, position: Size) -> Bool {
+  states(lines, rule)
     and last Reply.say(_, prose) returned _
     and prose.contains("No. {position + 1}")
+}
+
+pub spec fn is_under_its_number(lines: [Text], almanac: Almanac, position: Size) -> Bool {
+  is_under_number(lines, almanac.sayings[position].rule, position)
+}
+
+// Casts `rule` in the style of the saying at `position`.
+fn verse_at(almanac: Almanac, position: Size, rule: Rule) -> List<Text> {
+  claim states(result, rule)
+
+  earlier = almanac.sayings[..position].map(saying => saying.rule)
+  verse.compose(rule, verse.style_after(earlier, rule))
 }
 
 pub fn verse_of(almanac: Almanac, position: Size) -> List<Text> {
   claim states(result, almanac.sayings[position].rule)
 
-  rule = almanac.sayings[position].rule
-  earlier = almanac.sayings[..position].map(saying => saying.rule)
-  verse.compose(rule, verse.style_after(earlier, rule))
+  verse_at(almanac, position, almanac.sayings[position].rule)
 }
 
 pub fn record_of(almanac: Almanac, position: Size) -> Text {
@@ -48,9 +58,21 @@ fn pick(phrases: [Text], turn: Int) -> Text { phrases[turn % phrases.size] }
 
 // Call this before the almanac changes again, since it quotes the tally as it now stands.
 pub fn react(edit reply: Reply, almanac: Almanac, event: Event) {
-  claim before Reply.quote(_, lines) { is_under_its_number(lines, almanac, event.position) }
+  claim before Reply.quote(_, lines) {
+    if event.outcome is :shortened(_, left) {
+      is_under_number(lines, left, event.position)
+    } else {
+      is_under_its_number(lines, almanac, event.position)
+    }
+  }
 
-  rule = almanac.sayings[event.position].rule
+  // A saying that she has shortened may have been amended since, which is news of its own.
+  rule = if event.outcome is :shortened(_, left) {
+    left
+  } else {
+    almanac.sayings[event.position].rule
+  }
+
   tally = rule.tally(almanac.diary)
   (name, record) = ("No. {event.position + 1}", tally_text(tally))
   foretold = "{name} foretold {rule.weather.label()}"
@@ -65,6 +87,10 @@ pub fn react(edit reply: Reply, almanac: Almanac, event: Event) {
       "{foretold}, and missed. She searches the diary, and stabs a finger at it.",
       "There's the catch! It had {tally_text(before)}. With one more line it has {record}.",
     )
+    :shortened(struck, _) => (
+      "She rids {name} of {struck.map(omen => "its exception for {omen.label()}").join(" and ")}.",
+      "Dead wood, and off it comes. That leaves {record}.",
+    )
     :retired_for_record => ("She retires {name}.", "{record}. That's no saying, that's gossip.")
     :retired_for_run =>
       ("She retires {name}.", "Wrong {fatal_run} times running. It has had its day, at {record}.")
@@ -72,7 +98,9 @@ pub fn react(edit reply: Reply, almanac: Almanac, event: Event) {
   }
 
   reply.say("{action} \"{speech}\"")
-  if event.outcome is not :confirmed | :defended { reply.quote(verse_of(almanac, event.position)) }
+  if event.outcome is not :confirmed | :defended {
+    reply.quote(verse_at(almanac, event.position, rule))
+  }
 }
 
 pub fn forecast(edit reply: Reply, almanac: Almanac, today: Date) {

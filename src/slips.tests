@@ -1,0 +1,166 @@
+// Mistyped days in one's own notes, and what comes of correcting them.
+import time { Date }
+import ./book { Book }
+import ./reply { Reply }
+
+// The answer to the last of these lines, unwrapped.
+fn tell(edit book: Book, lines: [Str]) -> Text {
+  var reply = Reply {}
+  for line in lines {
+    reply = Reply {}
+    _ = book.respond(edit reply, line, Date { year: 2026, month: 7, day: 1 })
+  }
+
+  reply.text.words().list().join(" ")
+}
+
+// The heading of the book's only saying.
+fn standing(edit book: Book) -> Text {
+  expect book.almanac.sayings.size == 1
+  tell(edit book, ["sayings"]).cut_text(" Take an old woman's word").0
+}
+
+// Has one saying, that a ringed moon means rain.
+fn april() -> Book {
+  var book = Book {}
+  for number in 1..=30 {
+    noted = ["fair", "fair, ringed moon", "rain"][number % 3]
+    _ = tell(edit book, ["2026-04-{number.zero_pad(2)} {noted}"])
+  }
+
+  expect standing(edit book) == "No. 1: 10 hits, 0 misses"
+  book
+}
+
+// Four misses running have retired it.
+fn dry_may() -> Book {
+  var book = april()
+  for number in 1..=4 { _ = tell(edit book, ["2026-05-0{number} fair, ringed moon"]) }
+  _ = tell(edit book, ["2026-05-05 fair"])
+  expect standing(edit book) == "No. 1 (retired): 10 hits, 4 misses"
+  book
+}
+
+test "a saying that was rightly retired waits for three hits, and no near copy is made" {
+  var book = dry_may()
+  _ = tell(edit book, ["2026-05-05 ringed moon", "2026-05-06 rain, ringed moon"])
+  expect standing(edit book) == "No. 1 (retired): 11 hits, 4 misses"
+  _ = tell(edit book, ["2026-05-07 rain, ringed moon"])
+  expect standing(edit book) == "No. 1 (retired): 12 hits, 4 misses"
+  _ = tell(edit book, ["2026-05-08 rain"])
+  expect standing(edit book) == "No. 1: 13 hits, 4 misses"
+}
+
+test "correcting the miss that retired a saying brings it back at once" {
+  (line, record) =
+    each(("2026-05-05 rain", "11 hits, 3 misses"), ("forget 2026-05-05", "10 hits, 3 misses"))
+  var book = dry_may()
+  expect tell(edit book, [line])
+    .contains("She inks No. 1 back in. \"I was hasty. It has {record} now.")
+  expect standing(edit book) == "No. 1: {record}"
+  expect tell(edit book, ["why 1"]).contains("it was retired. On 2026-05-05 it was brought back.")
+}
+
+test "a retirement stands while the misses behind it do" {
+  var book = dry_may()
+  _ = tell(edit book, [
+    "2026-05-05 ringed moon",
+    "2026-05-06 rain, ringed moon",
+    "2026-04-01 no ringed moon",
+  ])
+  expect standing(edit book) == "No. 1 (retired): 10 hits, 4 misses"
+}
+
+test "a mistaken retirement isn't lifted until the whole diary is clear too" {
+  var book = dry_may()
+  _ = tell(edit book, ["2026-05-05 ringed moon", "2026-05-06 fair, ringed moon", "2026-05-02 rain"])
+  expect standing(edit book) == "No. 1 (retired): 11 hits, 4 misses"
+  _ = tell(edit book, ["2026-05-07 rain"])
+  expect standing(edit book) == "No. 1: 12 hits, 4 misses"
+}
+
+test "she looks back at the latest retirement, and not at an earlier one" {
+  var book = dry_may()
+  _ = tell(edit book, ["2026-05-05 rain, ringed moon", "2026-05-06 rain"])
+  for number in 6..=9 {
+    _ = tell(edit book, [
+      "2026-05-0{number} ringed moon",
+      "2026-05-{(number + 1).zero_pad(2)} fair",
+    ])
+  }
+
+  _ = tell(edit book, ["2026-05-10 ringed moon", "2026-05-11 rain"])
+  expect standing(edit book) == "No. 1 (retired): 13 hits, 7 misses"
+}
+
+// Two misses in a south wind have brought an exception.
+fn windy_may() -> Book {
+  var book = april()
+  for number in 1..=4 {
+    noted = if number % 2 == 1 { "fair, ringed moon, south wind" } else { "fair" }
+    _ = tell(edit book, ["2026-05-0{number} {noted}"])
+  }
+
+  expect book.almanac.sayings[0].rule.exceptions == [:sign(:south_wind)]
+  book
+}
+
+test "an exception goes when the weather that it excused is corrected" {
+  var book = windy_may()
+  expect tell(edit book, ["2026-05-02 rain"]) == "Diary, 2026-05-02: rain."
+  expect standing(edit book) == "No. 1: 10 hits, 0 misses"
+
+  couplet = "Take an old woman's word: when the moon wears a ring, "
+    + "There'll be rain by tomorrow, and stockings to wring."
+  expect tell(edit book, ["2026-05-04 rain"]).contains(
+    "She rids No. 1 of its exception for south wind. "
+      + "\"Dead wood, and off it comes. That leaves 12 hits, 0 misses.\" {couplet} No. 1 foretold rain."
+  )
+  expect tell(edit book, ["sayings"]) == "No. 1: 12 hits, 0 misses {couplet}"
+  expect tell(edit book, ["why 1"]).contains(
+    "On 2026-04-11 it was made. On 2026-05-04 it was amended for south wind. "
+      + "On 2026-05-04 it was rid of its exception for south wind."
+  )
+}
+
+test "an exception goes when its sign is struck from the days that it excused" {
+  var book = windy_may()
+  expect not tell(edit book, ["2026-05-01 no south wind"]).contains("She rids")
+  expect standing(edit book) == "No. 1: 10 hits, 1 miss"
+  expect tell(edit book, ["2026-05-03 no south wind"]).contains("She rids No. 1")
+  expect standing(edit book) == "No. 1: 10 hits, 2 misses"
+  expect book.almanac.sayings[0].rule.exceptions.is_empty()
+}
+
+test "a struck exception can be earned again" {
+  var book = windy_may()
+  _ = tell(edit book, ["2026-05-02 rain", "2026-05-04 rain", "2026-05-02 fair"])
+  expect book.almanac.sayings[0].rule.exceptions.is_empty()
+  _ = tell(edit book, [
+    "2026-05-05 fair, ringed moon, south wind",
+    "2026-05-04 fair",
+    "2026-05-06 fair",
+  ])
+  expect book.almanac.sayings[0].rule.exceptions == [:sign(:south_wind)]
+}
+
+test "she quotes the shorter verse before she answers a miss that the exception had excused" {
+  var book = april()
+  _ = tell(edit book, ["2026-05-01 ringed moon", "2026-05-02 fair"])
+  for number in 2..=4 {
+    _ = tell(edit book, [
+      "2026-05-0{number} ringed moon, south wind, mist",
+      "2026-05-0{number + 1} fair",
+    ])
+  }
+
+  for number in 10..=30 {
+    _ = tell(edit book, ["2026-05-{number} rain, ringed moon, south wind"])
+  }
+
+  answer = tell(edit book, ["forget 2026-05-05"])
+  expect answer.contains("That leaves 30 hits, 3 misses.")
+  expect answer.contains("stockings to wring. No. 1 foretold rain, and missed. She searches")
+  expect answer.contains("It had 30 hits, 3 misses. With one more line it has 30 hits, 1 miss.")
+  expect book.almanac.sayings[0].rule.exceptions == [:sign(:hill_mist)]
+}
