@@ -2,8 +2,8 @@
 import json { Json }
 import time { Date }
 import ./diary { Diary, Entry }
-import ./lore { Omen }
-import ./rule { Rule, fits, is_excused }
+import ./revision { Revision, adding_raises_no_doubt, doubted_of, only_adds }
+import ./rule { Rule, fits }
 import ./saying {
   Milestone, Outcome, Saying, deserves_retiring, has_recovered, newcomer_is_worth_keeping,
   was_retired_by_mistake, weighed,
@@ -17,17 +17,10 @@ pub type Almanac { pub readonly diary: Diary = Diary {}, pub readonly sayings: L
 
 pub Almanac is Json
 
-// Whether `exception` no longer excuses some day that it did.
-spec fn has_lost_grounds(rule: Rule, exception: Omen, earlier: Diary, diary: Diary) -> Bool {
-  any eve: Date {
-    is_excused(rule, exception, earlier, eve) and not is_excused(rule, exception, diary, eve)
-  }
-}
-
 // What's left of a rule when each exception that has lost grounds has been weighed again.
 spec fn kept_of(rule: Rule, earlier: Diary, diary: Diary) -> Rule {
-  doubted = rule.exceptions.filter(exception => has_lost_grounds(rule, exception, earlier, diary))
-  weighed(rule, rule.exceptions.size, doubted, diary)
+  opaque
+  weighed(rule, rule.exceptions.size, doubted_of(rule, earlier, diary), diary)
 }
 
 spec fn is_new_miss(before: Rule, kept: Rule, eve: Date, earlier: Diary, diary: Diary) -> Bool {
@@ -52,6 +45,15 @@ spec fn changed_fairly(before: [Saying], after: [Saying], earlier: Diary, diary:
       after[position].rule.exceptions.is_empty()
     }
   }
+}
+
+// New days, and additions to old ones, never cost a saying an exception.
+pub proof fn only_corrections_strike(before: Rule, after: Rule, earlier: Diary, diary: Diary) {
+  require is_fair_change(before, after, earlier, diary), only_adds(earlier, diary)
+  claim every exception in before.exceptions { after.exceptions.has(exception) }
+
+  adding_raises_no_doubt(before, earlier, diary)
+  prove kept_of(before, earlier, diary) == before
 }
 
 spec fn can_be_amended(before: Rule, kept: Rule, earlier: Diary, diary: Diary) -> Bool {
@@ -127,28 +129,34 @@ fn Almanac.latest_day(self, date: Date) -> Date {
   latest
 }
 
-// The exceptions that excused one of `eves` in the `earlier` diary, and no longer do.
-fn doubted_exceptions(rule: Rule, eves: [Date], earlier: Diary, diary: Diary) -> List<Omen> {
-  rule.exceptions.filter(exception => {
-    eves.any(
-      eve => rule.excuses(exception, earlier, eve) and not rule.excuses(exception, diary, eve)
-    )
-  })
-}
-
-// The days whose verdicts have changed, now that the diary has for `eves` and `before` is `kept`.
-fn retried_days(
-  before: Rule,
-  kept: Rule,
-  eves: [Date],
-  earlier: Diary,
+// Weighs a saying's exceptions and then judges it, on `date`. Returns what became of it, and the
+// days whose verdicts have changed.
+fn reconsider(
+  edit saying: Saying,
+  revision: Revision,
   diary: Diary,
-) -> List<Date> {
-  retried = eves.filter(eve => kept.verdict(diary, eve) != before.verdict(earlier, eve))
-  if kept == before { return retried }
+  date: Date,
+) -> (List<Outcome>, List<Date>) {
+  proved require revision.leads_to(diary)
+  claim is_fair_change((old saying).rule, saying.rule, revision.earlier, diary)
+  claim is_fair_standing(old saying, saying, revision.earlier, diary)
 
-  others = diary.entries.keys().sorted().filter(eve => not eves.has(eve))
-  retried + others.filter(eve => kept.verdict(diary, eve) != before.verdict(diary, eve))
+  before = saying.rule
+  var outcomes = List<Outcome>()
+  if saying.shorten(diary, date, revision.doubted(before, diary)) is some(outcome) {
+    outcomes.push(outcome)
+  }
+
+  prove saying.rule == kept_of(before, revision.earlier, diary)
+
+  retried = revision.retried(before, saying.rule, diary)
+  spec kept = saying.rule
+  prove if not retried.is_empty() {
+    kept.verdict(diary, retried[0]) != before.verdict(revision.earlier, retried[0])
+  }
+
+  if saying.review(diary, date, retried) is some(outcome) { outcomes.push(outcome) }
+  (outcomes, retried)
 }
 
 // Replaces a day's entry, and returns what the grower makes of that.
@@ -160,13 +168,9 @@ pub fn Almanac.write(edit self, date: Date, entry: Entry) -> List<Event> {
 
   now = @latest_day(date)
   eves = affected_eves(@diary, date, entry)
-  earlier = @diary.around(date)  // This is all that `eves` depend on, and is cheap to copy.
+  revision = Revision { eves, excerpt: @diary.around(date), earlier: proof_only(@diary) }
   @diary.put(date, entry)
-  prove every rule: Rule {
-    every eve: Date {
-      eves.has(eve) or rule.verdict(@diary, eve) == rule.verdict(old @diary, eve)
-    }
-  }
+  prove revision.leads_to(@diary)
 
   var events = List<Event>(), changes = List<List<Date>>()
   for position, edit saying in @sayings {
@@ -180,20 +184,8 @@ pub fn Almanac.write(edit self, date: Date, entry: Entry) -> List<Event> {
       is_fair_standing((old @sayings)[at], @sayings[at], old @diary, @diary)
     }
 
-    before = saying.rule
-    doubted = doubted_exceptions(before, eves, earlier, @diary)
-    if saying.shorten(@diary, now, doubted) is some(outcome) {
-      events.push(Event { position, outcome })
-    }
-
-    retried = retried_days(before, saying.rule, eves, earlier, @diary)
-    prove every eve: Date {
-      retried.has(eve) == (saying.rule.verdict(@diary, eve) != before.verdict(old @diary, eve))
-    }
-
-    if saying.review(@diary, now, retried) is some(outcome) {
-      events.push(Event { position, outcome })
-    }
+    (outcomes, retried) = reconsider(edit saying, revision, @diary, now)
+    for outcome in outcomes { events.push(Event { position, outcome }) }
 
     // What a struck exception changed on other days is put down to the days at hand.
     changes.push(if retried.all(eve => eves.has(eve)) { retried } else { eves })
@@ -217,6 +209,10 @@ fn standing_rules(sayings: [Saying]) -> List<Rule> {
 }
 
 fn retired_rules(sayings: [Saying]) -> List<Rule> {
+  claim every saying in sayings {
+    if saying.is_retired { result.has(saying.rule) }
+  }
+
   sayings.filter_map(saying => if saying.is_retired { saying.rule } else { none })
 }
 

@@ -91,6 +91,8 @@ pub fn Saying.revive(edit self, date: Date) {
 // What's left of `rule` when she has weighed those of its first `count` exceptions that are
 // `doubted`, the newest first. Each stays only if the record is better with it than without it.
 pub spec fn weighed(rule: Rule, count: Int, doubted: [Omen], diary: Diary) -> Rule {
+  claim if doubted.is_empty() { result == rule }
+
   if count <= 0 or count > rule.exceptions.size { return rule }
   without = Rule { ..rule, exceptions: rule.exceptions[..count - 1] + rule.exceptions[count..] }
   stays = not doubted.has(rule.exceptions[count - 1]) or improves(without, rule, diary)
@@ -100,6 +102,12 @@ pub spec fn weighed(rule: Rule, count: Int, doubted: [Omen], diary: Diary) -> Ru
 // Strikes out on `date` each of the `doubted` exceptions that no longer improves its record.
 pub fn Saying.shorten(edit self, diary: Diary, date: Date, doubted: [Omen]) -> Outcome? {
   claim @rule == weighed(old @rule, (old @rule).exceptions.size, doubted, diary)
+  claim if result is some(outcome) {
+    outcome is :shortened(_, left) and left == @rule
+  } else {
+    self == old self
+  }
+
   claim @is_retired == old @is_retired and @retired_on() == (old self).retired_on()
 
   var struck = List<Omen>()
