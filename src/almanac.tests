@@ -1,5 +1,5 @@
 import ./helpers { Spell, day, entries_of }
-import ./lore { Weather }
+import ./lore { Omen, Weather }
 import ./rule { Tally }
 
 const wet = Spell { signs: [:ringed_moon], then: :rain }
@@ -126,6 +126,84 @@ test "a saying comes back when the misses that it was retired for are rubbed out
   _ = almanac.live([dry, dry, dry])
   for number in [49, 51, 53] { _ = almanac.write(day(number), Entry {}) }
   expect almanac.forecast(day(46)) == [0]
+}
+
+test "a rightly retired saying comes back if a struck exception had hidden three hits running" {
+  hit = Spell { signs: [:ringed_moon, :low_swallows], then: :rain }
+  gusty = Spell { signs: hit.signs + [:north_wind], then: :fair, times: 2 }
+  var almanac = Almanac()
+  for sign in hit.signs {
+    _ = almanac.live([Spell { signs: [sign], then: :fair, times: 10 }])
+  }
+
+  _ = almanac.live([Spell { ..hit, times: 14 }, gusty, Spell { ..hit, then: :fair, times: 4 }])
+  expect almanac.live([Spell { ..gusty, then: :rain, times: 4 }]).is_empty()
+
+  // Day 68 was excused and is now untried, so all that changes for the saying is on other days.
+  expect almanac.write(day(69), Entry {}).map(event => event.outcome)
+    is [:shortened(_, _), :revived]
+}
+
+test "a saying is retired if a struck exception had hidden a fourth miss running" {
+  var almanac = taught()
+  _ = almanac.live([
+    windy,
+    windy,
+    Spell { ..wet, times: 4 },
+    Spell { ..windy, then: :rain, times: 6 },
+  ])
+  _ = almanac.live([Spell { ..dry, times: 3 }, windy])
+  _ = almanac.write(day(49), Entry { weather: :rain })
+  expect almanac.sayings[0].history.last_items(2).map(milestone => milestone.change)
+    == [:rid_of(:sign(:north_wind)), :retired]
+}
+
+type Morning {
+  number: DayNumber,
+  has_moon: Bool,
+  has_wind: Bool,
+  has_mist: Bool,
+  weather: Weather?,
+}
+
+test "whatever is corrected, her news and her history account for a saying as it stands" (
+  mornings: List<Morning>,
+) {
+  var almanac = taught()
+  _ = almanac.live([
+    windy,
+    windy,
+    Spell { signs: [:ringed_moon, :hill_mist], then: :fair, times: 2 },
+  ])
+  for morning in mornings {
+    var entry = Entry { weather: morning.weather }
+    if morning.has_moon { entry.signs.push(:ringed_moon) }
+    if morning.has_wind { entry.signs.push(:north_wind) }
+    if morning.has_mist { entry.signs.push(:hill_mist) }
+
+    was = almanac.sayings[0]
+    news = almanac.write(day(morning.number), entry).filter(event => event.position == 0)
+    now = almanac.sayings[0]
+    var exceptions = copy was.rule.exceptions, is_retired = was.is_retired, rid = List<Omen>()
+    for milestone in now.history[was.history.size..] {
+      match milestone.change {
+        :made => panic("it was made already")
+        :amended(omen) => exceptions.push(omen)
+        :rid_of(omen) => {
+          expect exceptions.has(omen)
+          exceptions.retain(other => other != omen)
+          rid.push(omen)
+        }
+        :retired => is_retired = true
+        :revived => is_retired = false
+      }
+    }
+
+    expect (exceptions, is_retired) == (now.rule.exceptions, now.is_retired)
+    left = Rule { ..was.rule, exceptions: was.rule.exceptions.filter(omen => not rid.has(omen)) }
+    expect news.map(event => event.outcome).filter(outcome => outcome is :shortened(_, _))
+      == if rid.is_empty() { [] } else { [Outcome.shortened(rid, left)] }
+  }
 }
 
 test "one correction lifts every retirement that it brought about" {

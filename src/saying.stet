@@ -62,6 +62,14 @@ fn grounds_to_retire(rule: Rule, diary: Diary) -> Outcome? {
 
 // The day of its latest retirement.
 pub fn Saying.retired_on(self) -> Date? {
+  claim (result is none) == every milestone in @history { milestone.change is not :retired }
+  claim if result is some(date) {
+    any at, milestone in @history {
+      milestone == Milestone { date, change: :retired }
+        and every later in @history[at + 1..] { later.change is not :retired }
+    }
+  }
+
   @history.last_where(milestone => milestone.change is :retired)?.date
 }
 
