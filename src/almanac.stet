@@ -53,7 +53,6 @@ pub proof fn only_corrections_strike(before: Rule, after: Rule, earlier: Diary, 
   claim every exception in before.exceptions { after.exceptions.has(exception) }
 
   adding_raises_no_doubt(before, earlier, diary)
-  prove kept_of(before, earlier, diary) == before
 }
 
 spec fn can_be_amended(before: Rule, kept: Rule, earlier: Diary, diary: Diary) -> Bool {
@@ -240,6 +239,7 @@ fn revive(
     if not saying.may_return(diary, eve, changed.has(eve)) { continue }
     if search.merit(saying.rule, standing, diary) is none { continue }
 
+    // Coming back takes more than it does to be kept.
     proof newcomer_is_worth_keeping(saying.rule, diary)
     saying.revive(date)
     return Event { position, outcome: :revived }

@@ -61,8 +61,6 @@ proof fn adding_keeps_excuse(rule: Rule, exception: Omen, earlier: Diary, diary:
   if eve.plus_days(1) is some(morrow) {
     prove diary.page(morrow).weather == earlier.page(morrow).weather
   }
-
-  prove diary.weather_after(eve) == earlier.weather_after(eve)
 }
 
 pub proof fn adding_raises_no_doubt(rule: Rule, earlier: Diary, diary: Diary) {
@@ -76,8 +74,6 @@ pub proof fn adding_raises_no_doubt(rule: Rule, earlier: Diary, diary: Diary) {
   } by {
     adding_keeps_excuse(rule, exception, earlier, diary, eve)
   }
-
-  filter_none(rule.exceptions, exception => has_lost_grounds(rule, exception, earlier, diary))
 }
 
 fn Revision.takes_grounds(self, rule: Rule, exception: Omen, diary: Diary) -> Bool {
@@ -101,11 +97,6 @@ pub fn Revision.doubted(self, rule: Rule, diary: Diary) -> List<Omen> {
   proved require @leads_to(diary)
   claim result == doubted_of(rule, @earlier, diary)
 
-  proof filter_same(
-    rule.exceptions,
-    exception => @takes_grounds(rule, exception, diary),
-    exception => has_lost_grounds(rule, exception, @earlier, diary),
-  )
   rule.exceptions.filter(exception => @takes_grounds(rule, exception, diary))
 }
 
@@ -118,8 +109,6 @@ pub fn Revision.retried(self, before: Rule, kept: Rule, diary: Diary) -> List<Da
 
   prove every eve: Date {
     before.verdict(@earlier, eve) == before.verdict(@source(eve, diary), eve)
-  } by {
-    judged_alike(before, eve, @source(eve, diary), @earlier)
   }
 
   at_hand = @eves.filter(eve => kept.verdict(diary, eve) != before.verdict(@excerpt, eve))
