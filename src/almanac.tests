@@ -216,6 +216,18 @@ test "one correction lifts every retirement that it brought about" {
     == [Event { position: 0, outcome: :revived }, Event { position: 1, outcome: :revived }]
 }
 
+test "she lifts a retirement before she looks for a saying to take its place" {
+  var almanac = taught()
+  both = Spell { signs: [:ringed_moon, :low_swallows], then: :rain, times: 10 }
+  _ = almanac.live([both, Spell { ..both, then: :fair, times: 4 }])
+
+  // Low swallows would now make a saying, if nothing else covered their days.
+  expect almanac.write(day(75), Entry { weather: :rain })
+    == [Event { position: 0, outcome: :revived }]
+  expect search.discover(almanac.diary, day(74), [], [almanac.sayings[0].rule])?.sign
+    == :low_swallows
+}
+
 type Trial = Int where 0 <= it < 9
 type Slip = rain | fair | no_weather | no_signs
 
