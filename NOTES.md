@@ -17,10 +17,9 @@
 ## Other rules
 - A day has one weather, which tests the signs of the day before. An entry with no weather tests nothing, and a sign that wasn't noted counts as not seen.
 - A note adds its signs to the day, and replaces the weather if it names one. A line that she can't wholly follow, that both notes and strikes out one thing, or that's dated after today, is refused. So is a line for an earlier day that says "today" or "this", as in "this morning".
-- In your own notes, a line that says "last night" or "last night's" is refused.
-- A line in which "and" joins a "no" or "not" phrase to one without its own is refused. `no wind` notes still air and strikes out both winds, and `still air` strikes out nothing.
-- She knows 18 signs, by several names each, and takes no others. Spring is March to May.
+- She knows 18 signs, by several names each, and takes no others.
 - A wind is named for where it comes from, so she refuses "wind blowing north".
+- A book that was edited by hand is taken on trust. A saying there that's marked as retired, with no retirement in its history, has none to be lifted.
 - In the orchard she takes your word for what you saw.
 - A saying has one sign, or a sign with another or with a season. An exception is a sign or a season.
 - A tally counts the days before its saying was made, and a retired saying's goes on being counted. A better record is a strictly higher share of hits over the whole diary.
@@ -28,7 +27,7 @@
 - A new saying must have hit three times running if a retired one foretells the same weather and their couplets share a sign. A season or an exception in common doesn't count. Until then she passes it over for the next best.
 - After a miss she amends a saying if she can. Otherwise she retires it if it's right less than 60% of the time or has missed four times running, and defends it if not. A correction that changes its hits or misses does the same, but amends it only for a new miss. One with no hits left is retired.
 - A new exception must excuse the miss at hand, at least two misses in all, and more than twice as many as the hits that it gives up, and must leave four hits.
-- An exception excuses a day if the couplet alone misses on it, and the day has the exception's sign or season. When a line makes that untrue of some day, she weighs the exception again with the others in place, and strikes it out unless the record is better with it. She weighs the newest first, and those of retired sayings too. The saying is then judged as after any correction, by the hits and misses that changed. A struck exception may be earned again.
+- An exception excuses a day if the couplet alone misses on it, and the day has the exception's sign or season. When a line makes that untrue of some day, she weighs the exception again with the others in place, and strikes it out unless the record is better with it. She weighs the newest first, and those of retired sayings too. The saying is then judged as after any correction, by the hits and misses that changed, and not at all if none did. A struck exception may be earned again.
 - When a line changes a retired saying's hits or misses, she brings it back if there are no grounds to retire it, either in the whole diary or in the weather up to and including the day of its latest retirement. She does so for every such saying, and then looks for one to bring in as usual.
 - Otherwise a retired saying comes back after three hits running, if it's as good as a new one must be. She looks when it hits, and when a correction changes its hits or misses.
 - A change to a saying is dated by the latest day that she has heard of, even if it came of correcting an earlier one.

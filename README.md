@@ -26,24 +26,34 @@ An old peach grower turns your daily observations into rhymed weather sayings. S
 | `all`, `look`, `next` | in the orchard: note every sign, look again, or come back tomorrow |
 | `stay 60`, `away 5` | in the orchard: let days pass with everything noted, or with no entries |
 
+When you correct a slip, she strikes out an exception that no longer helps, and lifts a retirement that has lost its grounds.
+
+## Limits
+- The seasons are northern, in your own notes too: spring is March to May, summer June to August, autumn September to November, and winter the rest.
+- In your own notes, she refuses a line that says "last night" or "last night's". Put that evening's signs under `yesterday`, and an overnight frost or rain under today. `red sky at night` is today's. In the orchard, last night's sunset is one of the morning's signs.
+- She refuses a line in which "and" joins a "no" or "not" phrase to one without its own, such as `no dew and mist`. Write `no dew, mist` or `no dew and no mist`.
+- `no wind` notes still air and strikes out both winds. `still air` strikes out nothing.
+
 ## What's proved, and where each proof stops
-**Tallies.** A tally's hits and misses are exactly the diary's days that fit the rule and were followed by its weather, or by other weather. A day with no entry counts as neither. The seasons go by the months in NOTES.md.
+**Tallies.** A tally's hits and misses are exactly the diary's days that fit the rule and were followed by its weather, or by other weather. A day with no entry counts as neither. The seasons go by the months above.
 - Only tested: that the tallies and days that she prints are those that were counted, and are the right saying's.
 
-**Exceptions.** A saying starts with none. Writing a day never removes a saying, and either leaves its rule alone or adds one exception after those that it had. She adds one only for a miss that this writing brought about. It excuses that miss, raises the share of hits in the diary as it then stands, and meets the figures in NOTES.md. If an unretired saying has such an exception to be found, she adds one.
-- Only tested: that she chooses the best of several.
+**Exceptions.** A saying starts with none. Writing a day never removes a saying or changes its couplet. She weighs again just those exceptions that no longer excuse some day that they did, the newest first, and strikes out each unless the share of hits is strictly higher with it. New days, and additions to old ones, never strike one out. She may then add one exception after those that are left, and only for a miss that the saying didn't have before this writing. It excuses that miss, raises the share of hits in the diary as it then stands, and meets the figures in NOTES.md. If an unretired saying has such an exception to be found, she adds one.
+- Only tested: that she chooses the best of several, and that her news and a saying's history name the ones that she struck out.
 
-**Making, retiring and bringing back.** When a day is written, she retires a saying only if it has no hits, is right less than 60% of the time or has missed four times running. She keeps such a saying only if she has just amended it, or if none of its hits and misses changed. A saying that she makes or brings back has at least four hits, is right at least 72% of the time and hasn't just missed four times running, and one that she brings back has hit three times running.
-- Only tested: that she does make a saying or bring one back when it's due, which she chooses, that it beats guessing and adds to her other sayings, and its history.
+**Making, retiring and bringing back.** When a day is written, she retires a saying only if it has no hits, is right less than 60% of the time or has missed four times running. She keeps such a saying only if she has just amended it, or if none of its hits and misses changed. A saying that she makes has at least four hits, is right at least 72% of the time and hasn't just missed four times running. If it foretells the same weather as a retired one and their couplets share a sign, it has hit three times running.
 
-**Verse.** A verse is put together from the phrases for its rule's omens and weather, with a line for each exception in turn. Each verse that she quotes, in `sayings`, `why`, a forecast or her news, is that of a saying whose number is in the words just before it.
-- Only tested: that the phrases mean what they should, and rhyme, that `sayings` lists them all, that the number is the whole of the one printed (No. 1, and not No. 12), and that `why N` shows No. N. A listener with its own phrasebook hears back every possible couplet, and every exception with every ending.
+When a retired saying's hits or misses change, she brings it back if neither the whole diary nor the days up to its latest retirement give grounds to retire it. Any other that she brings back has hit three times running and has a new saying's figures. She never brings back one that she would at once have to retire.
+- Only tested: that she does make a saying, or bring one back for three hits, when it's due, which she chooses, that she lifts retirements first, that it beats guessing and adds to her other sayings, and its history.
+
+**Verse.** A verse is put together from the phrases for its rule's omens and weather, with a line for each exception in turn. Each verse that she quotes, in `sayings`, `why`, a forecast or her news, is that of a saying whose number is in the words just before it. The one case apart is the shorter verse after she strikes out an exception, which is proved only to state the rule that her news carries, under that news's number.
+- Only tested: that the shorter verse is that saying's, that the phrases mean what they should, and rhyme, that `sayings` lists them all, that the number is the whole of the one printed (No. 1, and not No. 12), and that `why N` shows No. N. A listener with its own phrasebook hears back every possible couplet, and every exception with every ending.
 
 **Forecasts.** A forecast draws on every saying that isn't retired and fits the day, and on no other. The verse that she quotes is the leading one's.
 - Only tested: that the day is today, which saying leads, and the words round the verse, such as the weather to look for and which other sayings agree.
 
 **The diary.** Writing a day's entry changes no other day, and no line is taken as a note for a day after today. A note loses no sign unless it strikes it out, and adds none that it doesn't name. A line that she can't follow changes nothing. In a book of your own notes, a note that she accepts is written on its day, which then has all that the note saw and nothing that it struck out. There, a day changes only when a line is about that day, and the orchard's commands change nothing. Neither kind of book opens as the other, or turns into it.
-- Only tested: how typed words are understood, which day a line is about, that a note leaves the weather alone unless it names it, and that the orchard's commands keep what you've noted there.
+- Only tested: how typed words are understood and which lines are refused, which day a line is about, that a note leaves the weather alone unless it names it, and that the orchard's commands keep what you've noted there.
 
 **Saving.** An answer is printed only after a save has succeeded.
 - Only tested: that what's saved is the changed book, that it reads back the same, and that it survives a kill, a power cut and two sessions at once.
