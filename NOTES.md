@@ -28,7 +28,7 @@
 - After a miss she amends a saying if she can. Otherwise she retires it if it's right less than 60% of the time or has missed four times running, and defends it if not. A correction that changes its hits or misses does the same, but amends it only for a new miss. One with no hits left is retired.
 - A new exception must excuse the miss at hand, at least two misses in all, and more than twice as many as the hits that it gives up, and must leave four hits.
 - An exception excuses a day if the couplet alone misses on it, and the day has the exception's sign or season. When a line makes that untrue of some day, she weighs the exception again with the others in place, and strikes it out unless the record is better with it. She weighs the newest first, and those of retired sayings too. The saying is then judged as after any correction, by the hits and misses that changed, and not at all if none did. A struck exception may be earned again.
-- When a line changes a retired saying's hits or misses, she brings it back if there are no grounds to retire it, either in the whole diary or in the weather up to and including the day of its latest retirement. She does so for every such saying, and then looks for one to bring in as usual.
+- When a line changes a retired saying's hits or misses, she brings it back if neither the whole diary, nor its weather up to and including the day of the latest retirement, gives grounds to retire it. She does so for every such saying, and then looks for one to bring in as usual.
 - Otherwise a retired saying comes back after three hits running, if it's as good as a new one must be. She looks when it hits, and when a correction changes its hits or misses.
 - A change to a saying is dated by the latest day that she has heard of, even if it came of correcting an earlier one.
 - When sayings disagree, she goes by the highest (hits + 1) / (hits + misses + 2), and then by the oldest.
