@@ -1,23 +1,32 @@
 # Notes
 
 ## Open questions
-- **Is `mist and no dew` refused too?** For now, yes: a "no" phrase is joined by "and" to one without, and the ticket gives no order. The alternative is to refuse it only when the "no" comes first. `no dew & mist` still notes mist, since "&" and "+" count as commas.
-- **Is a miss new if a struck exception had been excusing it?** For now, yes, so she looks for another exception to it on the same line, before she defends or retires the saying. The alternative is to amend only for a miss on the days that the line touched.
+- **May a name have "or" in it?** For now, yes, since the ticket doesn't list it. But a sign called `dew or mist` reads like two of hers in a verse or a rule, though only its own name notes it. The alternative is to refuse "or" as she does "and".
 
 ## Rules that must always hold
 1. A saying's hits and misses match the diary exactly, even after I correct the diary.
 2. A day with no entry counts as neither a hit nor a miss.
-3. The verse states the same conditions as the rule behind it.
+3. The verse states the same conditions as the rule behind it, with my signs as with hers.
 4. An exception is added only when a saying has failed, and only if it improves the saying's record. It's struck out only after a correction, and only if it no longer does.
 5. She forecasts only by sayings that she hasn't retired, and that fit today's signs.
 6. What she says she has written down isn't lost, and simulated weather never gets into my own notes.
 7. She never brings back a saying that she would at once have to retire.
 8. A refused line changes nothing.
+9. Teaching never changes what a note that she already accepts means, and no phrase ever means two things.
+10. Learning or unlearning changes no day and no saying, and leaves none with a sign that she no longer knows.
 
 ## Other rules
 - A day has one weather, which tests the signs of the day before. An entry with no weather tests nothing, and a sign that wasn't noted counts as not seen.
 - A note adds its signs to the day, and replaces the weather if it names one. A line that she can't wholly follow, that both notes and strikes out one thing, or that's dated after today, is refused. So is a line for an earlier day that says "today" or "this", as in "this morning".
-- She knows 18 signs, by several names each, and takes no others.
+- She knows 18 signs, by several names each, and takes no others but those that I teach her in my own notes.
+- A sign of mine is like any of hers, on any day and under every rule here. In ties, and in a rule's wording, her signs come first, then mine in the order taught. One that's unlearned and learned again goes last.
+- She prints a name as it was taught, in lower case, with one space for each hyphen or run of spaces. Its verse has it word for word, and she supplies the rhyme.
+- A phrase matches a name if it has the same words in order, leaving out small words such as "a" and "the". She reads its words as in any note, so an "'s" is dropped. Nothing looser matches, in a note or after `unlearn`.
+- She refuses a name that she already understands, that would change the meaning of a line that she accepts (`wind`, because of `no wind`), that's a season ("springtime" too, as her verse calls it) or only small words, that has no, not, and, but, means, last, this, today or yesterday in it, or that begins with a command's word, leaving out small words. The orchard's commands count.
+- After "means" comes one phrase that she takes for a weather or a sign, without "no" or "not". The diary records the thing meant. If that phrase was itself another name, unlearning it leaves the new one alone.
+- Another name can always be unlearned. A sign of mine goes, with its other names, only if no day has it and no saying, even a retired one, has it in its rule or history. What she knew from the start stays.
+- The `learn` lines of `signs`, and then the diary's lines, give the same diary in a new book.
+- A "no" reaches only forwards. She refuses a line only where "and", "&" or "+" leads from a "no" or "not" phrase to one without.
 - A wind is named for where it comes from, so she refuses "wind blowing north".
 - A book that was edited by hand is taken on trust. A saying there that's marked as retired, with no retirement in its history, has none to be lifted.
 - In the orchard she takes your word for what you saw.
@@ -27,7 +36,7 @@
 - A new saying must have hit three times running if a retired one foretells the same weather and their couplets share a sign. A season or an exception in common doesn't count. Until then she passes it over for the next best.
 - After a miss she amends a saying if she can. Otherwise she retires it if it's right less than 60% of the time or has missed four times running, and defends it if not. A correction that changes its hits or misses does the same, but amends it only for a new miss. One with no hits left is retired.
 - A new exception must excuse the miss at hand, at least two misses in all, and more than twice as many as the hits that it gives up, and must leave four hits.
-- An exception excuses a day if the couplet alone misses on it, and the day has the exception's sign or season. When a line makes that untrue of some day, she weighs the exception again with the others in place, and strikes it out unless the record is better with it. She weighs the newest first, and those of retired sayings too. The saying is then judged as after any correction, by the hits and misses that changed, and not at all if none did. A struck exception may be earned again.
+- An exception excuses a day if the couplet alone misses on it, and the day has the exception's sign or season. When a line makes that untrue of some day, she weighs the exception again with the others in place, and strikes it out unless the record is better with it. She weighs the newest first, and those of retired sayings too. The saying is then judged as after any correction, by the hits and misses that changed, and not at all if none did. A miss that the exception had excused is new. A struck exception may be earned again.
 - When a line changes a retired saying's hits or misses, she brings it back if neither the whole diary, nor its weather up to and including the day of the latest retirement, gives grounds to retire it. She does so for every such saying, and then looks for one to bring in as usual.
 - Otherwise a retired saying comes back after three hits running, if it's as good as a new one must be. She looks when it hits, and when a correction changes its hits or misses.
 - A change to a saying is dated by the latest day that she has heard of, even if it came of correcting an earlier one.
