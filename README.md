@@ -31,7 +31,7 @@ When you correct a slip, she strikes out an exception that no longer helps, and 
 ## Limits
 - The seasons are northern, in your own notes too: spring is March to May, summer June to August, autumn September to November, and winter the rest.
 - In your own notes, she refuses a line that says "last night" or "last night's". Put that evening's signs under `yesterday`, and an overnight frost or rain under today. `red sky at night` is today's. In the orchard, last night's sunset is one of the morning's signs.
-- She refuses a line in which "and" joins a "no" or "not" phrase to one without its own, such as `no dew and mist`. Write `no dew, mist` or `no dew and no mist`.
+- She refuses a line in which "and", "&" or "+" leads from a "no" or "not" phrase to one without its own, such as `no dew and mist`. Write `no dew, mist`, `mist and no dew` or `no dew and no mist`.
 - `no wind` notes still air and strikes out both winds. `still air` strikes out nothing.
 
 ## What's proved, and where each proof stops

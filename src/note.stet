@@ -34,10 +34,10 @@ table vocabulary(sign: Sign) -> (Str, Str, Str) {
 
 const small_words = "a an the my is are was were in on at of with this very today"
 const word_gaps = ascii_set(" \t-_\"")
-const phrase_gaps = ascii_set(",;.:!&+")
+const phrase_gaps = ascii_set(",;.:!")
 
 fn words_of(text: Str) -> List<Text> {
-  plain = text.lower_ascii().replace("'s", "")
+  plain = text.lower_ascii().replace("'s", "").replace("&", " and ").replace("+", " and ")
   plain.split_in(word_gaps).filter(word => not word.is_empty()).map(word => "{word}")
 }
 
@@ -95,13 +95,17 @@ fn remarks_of(phrase: [Text]) -> List<Remark> {
   }
 }
 
+fn is_denial(phrase: [Text]) -> Bool { phrase is ["no" | "not", ..] }
+
 // Reads phrases that are joined by "and". In "no dew and mist", the "no" may or may not reach the
-// mist, so each phrase needs its own if any has one.
+// mist, so every phrase after it needs its own. It never reaches backwards.
 fn joined_remarks(words: [Text]) -> List<Remark> {
   phrases = words.split_where(word => word == "and").filter(phrase => not phrase.is_empty())
   remarks = phrases.flat_map(phrase => remarks_of(phrase))
-  denials = phrases.count(phrase => phrase[0] is "no" | "not")
-  if 0 < denials < phrases.size { fail Unclear.reach_of_no }
+  for at in 1..phrases.size {
+    if is_denial(phrases[at - 1]) and not is_denial(phrases[at]) { fail Unclear.reach_of_no }
+  }
+
   remarks
 }
 

@@ -29,11 +29,14 @@ test "what wasn't seen is struck out, and the rest is kept" {
   expect apply(parse("not fair"), entry) == Entry { ..entry, weather: none }
 }
 
-test "a 'no' that's joined by 'and' to a phrase without one is refused" {
+test "a 'no' that leads by 'and' to a phrase without one is refused" {
   text = each(
     "no dew and mist",
     "not fair and mist",
-    "mist and no dew",
+    "no dew & mist",
+    "no dew + mist",
+    "no dew&mist",
+    "frogs and no dew and mist",
     "no wind and mist",
     "no dew and no rain and mist",
     "no dew and and mist",
@@ -48,14 +51,27 @@ test "a comma, a 'but' or a second 'no' makes it plain" {
     "no dew, mist",
     "no dew but mist",
     "no dew, and mist",
+    "no dew, & mist",
     "mist and north wind but no dew",
   ] {
     expect apply(parse(text), entry).signs == [:hill_mist, :north_wind]
   }
 
-  for text in ["no dew and no mist", "not dewy and no mist"] {
+  for text in [
+    "no dew and no mist",
+    "no dew & no mist",
+    "no dew + no mist",
+    "not dewy and no mist",
+  ] {
     expect apply(parse(text), entry).signs == [:north_wind]
   }
+}
+
+test "a 'no' doesn't reach backwards" {
+  link = each("and", "&", "+")
+  expect apply(parse("rain {link} no wind"), entry_of("north wind"))
+    == Entry { signs: [:still_air], weather: :rain }
+  expect apply(parse("mist {link} no dew"), entry_of("dew")).signs == [:hill_mist]
 }
 
 test "'no wind' strikes out both winds, and 'still air' strikes out nothing" {
