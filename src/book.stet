@@ -5,7 +5,7 @@ import time { Date }
 import ./almanac { Almanac }
 import ./command { Command, Invalid, Outing }
 import ./diary { Entry }
-import ./lore { Sign }
+import ./lore { Sign, her_signs }
 import ./note { Remark, Unclear }
 import ./orchard { Orchard }
 import ./pages
@@ -101,7 +101,7 @@ fn Book.obey(edit self, edit reply: Reply, order: Command, today: Date) {
     :why(number) => reply.say("\"I've no saying No. {number}.\"")
     :diary(count) => pages.latest_entries(edit reply, @almanac.diary, count)
     :signs => {
-      reply.say("Signs: {Sign.all.map(sign => sign.label()).join(", ")}.")
+      reply.say("Signs: {her_signs.map(sign => sign.label()).join(", ")}.")
       reply.say("Weather: frost, rain or fair.")
     }
     :help => {

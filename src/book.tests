@@ -1,5 +1,5 @@
 import ./helpers { amended_almanac, day }
-import ./lore { Sign, Weather }
+import ./lore { Weather }
 
 const today = Date { year: 2026, month: 7, day: 1 }
 
@@ -42,7 +42,7 @@ test "nothing is written on a day other than the one that it was said of" {
     ("", " tomorrow", "2026-07-02"),
     ("", " on 2026-06-01", "2026-06-01"),
   )
-  for thing in Sign.all.map(sign => sign.label()) + Weather.all.map(weather => "{weather.name}") {
+  for thing in her_signs.map(sign => sign.label()) + Weather.all.map(weather => "{weather.name}") {
     var book = Book {}
     _ = book.ask("{heading} {before}{thing}{after}")
     for date, _ in book.almanac.diary.entries { expect "{date}" == meant }

@@ -2,12 +2,20 @@
 import time { Date }
 import ./almanac { Almanac }
 import ./diary { Diary, Entry }
-import ./lore { Sign, Weather }
+import ./lore { Sign, Taught, Weather }
 
 // Day 0 is the first of spring.
 pub fn day(number: Int) -> Date {
   Date { year: 2026, month: 3, day: 1 }.plus_days(number) else panic("a test's day is in range")
 }
+
+// Signs that someone might teach her, in the order taught. Their names take many shapes.
+pub const my_signs: List<Sign> = [
+  :taught(Taught { rank: 0, name: "rooks" }),
+  :taught(Taught { rank: 1, name: "a sundog" }),
+  :taught(Taught { rank: 2, name: "closed pine cones" }),
+  :taught(Taught { rank: 3, name: "my shoulder feeling tiresome" }),
+]
 
 // Some signs, the weather that followed them, and how many times that happened.
 pub data Spell { signs: List<Sign>, then: Weather, times: Int = 1 }

@@ -1,9 +1,10 @@
 // Hears a verse, and works out the rule that it states. It knows whole phrases by their sense, and
 // shares no table with the composer. So add new words here only when they mean what the list says.
+import ./helpers { my_signs }
 import ./lore { Omen, Weather }
 import ./rule { Rule }
 
-table omen_meant(clause: Str) -> Omen? {
+table her_omen_meant(clause: Str) -> Omen? {
   "the springtime is here"    => :season(:spring)
   "the summer is here"        => :season(:summer)
   "the autumn is here"        => :season(:autumn)
@@ -27,6 +28,14 @@ table omen_meant(clause: Str) -> Omen? {
   "the cat grooms her head"   => :sign(:washing_cat)
   "a knee aches anew"         => :sign(:aching_knee)
   else                        => none
+}
+
+// Both frames mean "this sign was seen".
+fn omen_meant(clause: Str) -> Omen? {
+  name = clause.strip_prefix("you've noted ")
+    else clause.strip_prefix("you have ")?.strip_suffix(" to show")
+    else return her_omen_meant(clause)
+  :sign(try my_signs.first_where(sign => sign is :taught(own) and own.name == name))
 }
 
 table morrow_meant(forecast: Str) -> Weather? {

@@ -23,18 +23,68 @@ pub type Sign =
   | hiding_bees
   | washing_cat
   | aching_knee
+  | taught(Taught)
+
+// A sign that the diary's keeper has taught her. One that was taught later has a higher rank.
+pub data Taught { rank: Int, name: Text }
+
+// The signs that she knows from the start.
+pub const her_signs: List<Sign> = [
+  :ringed_moon,
+  :low_swallows,
+  :bright_stars,
+  :still_air,
+  :red_dawn,
+  :heavy_dew,
+  :sinking_smoke,
+  :south_wind,
+  :high_swallows,
+  :red_sunset,
+  :north_wind,
+  :hill_mist,
+  :loud_frogs,
+  :flying_geese,
+  :lying_cows,
+  :hiding_bees,
+  :washing_cat,
+  :aching_knee,
+]
+
+claim every sign: Sign { her_signs.has(sign) == (sign is not :taught(_)) }
 
 // Something that is or isn't so on a given day.
 pub type Omen = sign(Sign) | season(Season)
 
-pub const all_omens: List<Omen> =
-  Season.all.map(season => Omen.season(season)) + Sign.all.map(sign => Omen.sign(sign))
+pub const her_omens: List<Omen> =
+  Season.all.map(season => Omen.season(season)) + her_signs.map(sign => Omen.sign(sign))
 
 pub fn Weather.label(self) -> Str {
   if self is :fair { "fair weather" } else { @name }
 }
 
-pub fn Sign.label(self) -> Text { @name.replace("_", " ") }
+pub fn Sign.label(self) -> Text {
+  match self {
+    :ringed_moon => "ringed moon"
+    :low_swallows => "low swallows"
+    :bright_stars => "bright stars"
+    :still_air => "still air"
+    :red_dawn => "red dawn"
+    :heavy_dew => "heavy dew"
+    :sinking_smoke => "sinking smoke"
+    :south_wind => "south wind"
+    :high_swallows => "high swallows"
+    :red_sunset => "red sunset"
+    :north_wind => "north wind"
+    :hill_mist => "hill mist"
+    :loud_frogs => "loud frogs"
+    :flying_geese => "flying geese"
+    :lying_cows => "lying cows"
+    :hiding_bees => "hiding bees"
+    :washing_cat => "washing cat"
+    :aching_knee => "aching knee"
+    :taught(taught) => taught.name
+  }
+}
 
 pub fn Omen.label(self) -> Text {
   match self {

@@ -1,6 +1,6 @@
 // Reads what someone has seen, such as "rain, low swallows and a ring round the moon".
 import ./diary { Entry }
-import ./lore { Sign, Weather }
+import ./lore { Sign, Weather, her_signs }
 import ./scenery
 import ./verse
 
@@ -30,6 +30,7 @@ table vocabulary(sign: Sign) -> (Str, Str, Str) {
   :hiding_bees   => ("bees bee", "", "hiding hive staying home sulking")
   :washing_cat   => ("cat cats", "", "grooming its his")
   :aching_knee   => ("knee knees joints", "", "ache achy sore")
+  :taught(_)     => ("", "", "")
 }
 
 const small_words = "a an the my is are was were in on at of with this very today"
@@ -75,9 +76,9 @@ table weather_named(phrase: Str) -> Weather? {
 fn observation_of(phrase: [Text]) -> Observation {
   words = phrase.filter(word => not small_words.words().has(word))
   if weather_named(words.join(" ")) is some(weather) { return :weather(weather) }
-  [sign] = Sign.all.filter(each_sign => describes(words, each_sign)) else fail Unclear.phrase(
+  [sign] = her_signs.filter(each_sign => describes(words, each_sign)) else fail Unclear.phrase(
     phrase.join(" "),
-    Sign.all.filter(near => mentions(words, vocabulary(near).0)),
+    her_signs.filter(near => mentions(words, vocabulary(near).0)),
   )
 
   :sign(sign)

@@ -1,7 +1,7 @@
 fn entry_of(text: Str) -> Entry { apply(parse(text), Entry {}) }
 
 test "she understands a sign by its name, its verse and its scenery" {
-  sign = each(Sign.all)
+  sign = each(her_signs)
   sights = scenery.sights(sign)
   phrases: List<Text> = [sign.label(), verse.clause(:sign(sign)), sights[0], sights[1]]
   for phrase in phrases { expect entry_of(phrase) == Entry { signs: [sign] } }
@@ -94,7 +94,7 @@ test "a wind that has gone, or that blows to the north, isn't a north wind" {
 
 // New scenery or verse teaches her new words, so this tries every sign.
 test "a sign that's said to be over isn't taken as seen" {
-  sign = each(Sign.all)
+  sign = each(her_signs)
   ending =
     each("gone", "has gone", "gone down", "has stopped", "has dropped", "has lifted", "no more")
   expect parse("{sign.label()} {ending}") fails :phrase(_, _)

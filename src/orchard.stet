@@ -3,7 +3,7 @@
 import random
 import time { Date }
 import ./diary { Entry }
-import ./lore { Omen, Season, Sign, Weather, season_of }
+import ./lore { Omen, Season, Sign, Weather, her_signs, season_of }
 import ./rule { Rule }
 
 pub data Orchard { seed: u64, today: Date = Date { year: 1931, month: 3, day: 1 } }
@@ -102,7 +102,7 @@ fn Orchard.signs_on(self, date: Date) -> List<Sign> {
     if law.partner is some(:sign(partner)) { drawn.push(partner) }
   }
 
-  for sign in Sign.all {
+  for sign in her_signs {
     if dice.chance(sign_chance) { drawn.push(sign) }
   }
 

@@ -22,6 +22,7 @@ pub table sights(sign: Sign) -> [Str; 2] {
   :hiding_bees   => ["The bees are keeping to their hives.", "The bees sulk indoors."]
   :washing_cat   => ["The cat is washing behind her ears.", "The cat washes her face on the step."]
   :aching_knee   => ["She rubs her aching knee.", "She grumbles that her knee aches."]
+  :taught(_)     => panic("the orchard has only her own signs")
 }
 
 table skies(weather: Weather) -> [Str; 3] {

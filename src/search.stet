@@ -1,7 +1,7 @@
 // How the grower searches her diary: for a new saying, and for an exception to one that has failed.
 import time { Date }
 import ./diary { Diary }
-import ./lore { Omen, Sign, Weather, all_omens }
+import ./lore { Omen, Sign, Weather, her_omens }
 import ./rule { Rule, Tally, ends_in_run, fits, hits_in, misses_in }
 
 // What it takes to make a saying. The last is how far its hits have to be above those of a blind
@@ -63,13 +63,17 @@ pub spec fn has_amendment(rule: Rule, diary: Diary, eve: Date) -> Bool {
   any amended: Rule { is_amendment(rule, amended, diary, eve) }
 }
 
+// The seasons and her own signs come first, and then the others in the order taught. That order
+// settles ties, and the wording of a pair.
 fn omens_on(diary: Diary, date: Date) -> List<Omen> {
   claim every omen: Omen {
     result.has(omen) == (diary.entries.get(date) is some(entry) and entry.shows(date, omen))
   }
 
   entry = diary.entries.get(date) else return []
-  all_omens.filter(omen => entry.shows(date, omen))
+  taught = entry.signs.filter_map(sign => if sign is :taught(own) { own } else { none })
+  her_omens.filter(omen => entry.shows(date, omen))
+    + taught.sorted_by(own => own.rank).map(own => Omen.sign(:taught(own)))
 }
 
 // Each sign alone, and with each omen that's listed before it, so that a pair has only one rule.

@@ -1,4 +1,4 @@
-import ./helpers { Spell, day, diary_of }
+import ./helpers { Spell, day, diary_of, my_signs }
 
 const moon_rain = Rule { sign: :ringed_moon, weather: :rain }
 const quiet = Spell { signs: [], then: :fair, times: 12 }
@@ -167,4 +167,40 @@ test "an exception that leaves the share of hits as it was isn't added" {
     Spell { signs: [:ringed_moon], then: :rain, times: 4 },
   ])
   expect amend(moon_rain, diary, day(0)) is none
+}
+
+// Each pair is in the order that she should prefer, and a day may have noted them in either.
+const ranked_pairs: List<(Sign, Sign)> = [(:aching_knee, my_signs[0]), (my_signs[0], my_signs[1])]
+
+test "in a tie, her signs come first, and then mine in the order taught" {
+  (first, second) = each(ranked_pairs)
+  signs: List<Sign> = each([first, second], [second, first])
+  tied = diary_of([Spell { signs, then: :rain, times: 4 }, quiet])
+  expect discover(tied, day(0), [], []) == Rule { sign: first, weather: :rain }
+
+  spoiled = diary_of([
+    Spell { signs: signs + [:ringed_moon], then: :fair, times: 2 },
+    Spell { signs: [:ringed_moon], then: :rain, times: 6 },
+  ])
+  expect amend(moon_rain, spoiled, day(0))?.exceptions == [:sign(first)]
+}
+
+test "a pair is worded in that order too" {
+  (first, second) = each(ranked_pairs)
+  diary = diary_of([
+    Spell { signs: each([first, second], [second, first]), then: :rain, times: 5 },
+    Spell { signs: [first], then: :fair, times: 5 },
+    Spell { signs: [second], then: :fair, times: 5 },
+  ])
+  expect discover(diary, day(0), [], [])
+    == Rule { sign: second, partner: :sign(first), weather: :rain }
+}
+
+test "a sign of mine can be paired with a season" {
+  diary = diary_of([
+    Spell { signs: [my_signs[0]], then: :fair, times: 46 },
+    Spell { signs: [my_signs[0]], then: :rain, times: 5 },
+  ])
+  expect discover(diary, day(100), [], [])
+    == Rule { sign: my_signs[0], partner: :season(:summer), weather: :rain }
 }

@@ -1,5 +1,6 @@
 // Casts a rule as verse. Every line has four beats, and every clause two, so that any clauses can
-// be put together. A verse is never stored, so it can't drift from its rule.
+// be put together. Only a taught sign's name makes a line run long. A verse is never stored, so it
+// can't drift from its rule.
 import ./lore { Omen, Sign, Weather }
 import ./rule { Rule }
 
@@ -7,7 +8,7 @@ import ./rule { Rule }
 type Rhyme = low | high | ring | bright | red | hill | play | dew | ground
 
 // A couplet's first line ends with its sign's clause, which sets the rhyme for the whole saying.
-table wording(sign: Sign) -> (Str, Rhyme) {
+table wording(sign: Sign) -> (Text, Rhyme) {
   :ringed_moon   => ("the moon wears a ring", :ring)
   :low_swallows  => ("the swallows fly low", :low)
   :bright_stars  => ("the stars glitter bright", :bright)
@@ -26,6 +27,7 @@ table wording(sign: Sign) -> (Str, Rhyme) {
   :hiding_bees   => ("the bees hide away", :play)
   :washing_cat   => ("the cat grooms her head", :red)
   :aching_knee   => ("a knee aches anew", :dew)
+  :taught(own)   => ("you have {own.name} to show", :low)
 }
 
 // From here on, no words may name a sign or a season, or the verse would say more than its rule.
@@ -86,8 +88,10 @@ const openings: List<Text> = [
   "By the stone in the peach",
 ]
 
+// An omen's clause where it doesn't have to rhyme.
 pub fn clause(omen: Omen) -> Text {
   match omen {
+    :sign(:taught(own)) => "you've noted {own.name}"
     :sign(sign) => wording(sign).0
     :season(:spring) => "the springtime is here"
     :season(season) => "the {season.name} is here"
@@ -108,7 +112,7 @@ pub fn style_after(earlier: [Rule], rule: Rule) -> Style {
 }
 
 spec fn states_conditions(line: Str, rule: Rule) -> Bool {
-  ending = clause(:sign(rule.sign))
+  ending = wording(rule.sign).0
   if rule.partner is some(partner) {
     line == "When {clause(partner)} and {ending},"
   } else {

@@ -1,6 +1,10 @@
 // Reads verses back as a listener would, by their words, with none of the composer's tables.
+import ./helpers { my_signs }
 import ./listener
-import ./lore { all_omens }
+import ./lore { her_omens, her_signs }
+
+const all_signs: List<Sign> = her_signs + my_signs
+const all_omens: List<Omen> = her_omens + my_signs.map(sign => Omen.sign(sign))
 
 table telltales(omen: Omen) -> Str {
   :season(:spring)      => "springtime"
@@ -25,6 +29,7 @@ table telltales(omen: Omen) -> Str {
   :sign(:hiding_bees)   => "bees"
   :sign(:washing_cat)   => "cat"
   :sign(:aching_knee)   => "knee"
+  :sign(:taught(own))   => own.name
 }
 
 fn omens_in(line: Str) -> Set<Omen> {
@@ -36,7 +41,7 @@ fn weather_in(line: Str) -> List<Weather> {
 }
 
 const rhyming_words: List<Text> = [
-  "low blow row grow hoe flow mow go so know",
+  "low blow row grow hoe flow mow go so know show",
   "high nigh die dry pie sky apply awry by",
   "ring sing sting cling wring swing king thing wing string",
   "bright flight white bite tight blight delight right slight light",
@@ -73,7 +78,7 @@ fn expect_faithful(rule: Rule, style: Style) {
 }
 
 test "every couplet rhymes, and names its rule's omens and weather and no others" {
-  sign = each(Sign.all)
+  sign = each(all_signs)
   for weather in Weather.all {
     for choice in 0..openings.size {
       style = Style { opening: choice, promise: choice }
@@ -86,10 +91,26 @@ test "every couplet rhymes, and names its rule's omens and weather and no others
 test "every added line rhymes, and names its exception and nothing else" {
   style = Style { retraction: each(0..3) }
   exceptions = [each(all_omens)] + all_omens
-  expect_faithful(Rule { sign: each(Sign.all), weather: :rain, exceptions }, style)
+  expect_faithful(Rule { sign: each(all_signs), weather: :rain, exceptions }, style)
 }
 
-test "any verse is heard as its own rule" (rule: Rule, style: Style) {
+// A generated name could be any text, which she'd refuse to learn, so one of mine stands in for it.
+fn learnable(sign: Sign) -> Sign {
+  if sign is :taught(own) { my_signs[own.rank.floor_mod(my_signs.size)] } else { sign }
+}
+
+fn learnable_omen(omen: Omen) -> Omen {
+  if omen is :sign(sign) { :sign(learnable(sign)) } else { omen }
+}
+
+test "any verse is heard as its own rule" (generated: Rule, style: Style) {
+  rule = Rule {
+    sign: learnable(generated.sign),
+    partner: generated.partner.map(omen => learnable_omen(omen)),
+    weather: generated.weather,
+    exceptions: generated.exceptions.map(omen => learnable_omen(omen)),
+  }
+
   expect listener.rule_in(compose(rule, style)) == rule
 }
 
@@ -125,6 +146,21 @@ test "a saying with an exception" {
     "When the swallows fly low and the moon wears a ring,",
     "There'll be rain by tomorrow, and stockings to wring.",
     "If the north wind does blow, though, it won't mean a thing.",
+  ]
+}
+
+test "a saying made of taught signs" {
+  rule = Rule {
+    sign: my_signs[1],
+    partner: :sign(my_signs[0]),
+    weather: :rain,
+    exceptions: [:sign(my_signs[2])],
+  }
+
+  expect compose(rule, Style {}) == [
+    "When you've noted rooks and you have a sundog to show,",
+    "There'll be rain by tomorrow, so hang up your hoe.",
+    "If you've noted closed pine cones, though, it needn't be so.",
   ]
 }
 
