@@ -3,18 +3,25 @@ import json { Json }
 import printf
 import time { Date }
 import ./almanac { Almanac }
-import ./command { Command, Invalid, Outing }
+import ./command { Command, Invalid, Outing, Teaching }
 import ./diary { Entry }
+import ./lexicon { Lexicon }
 import ./lore { Sign, her_signs }
 import ./note { Remark, Unclear }
 import ./orchard { Orchard }
 import ./pages
 import ./reply { Reply }
+import ./teaching
 import ./visit
 import ./voice
 
 // A book with no orchard holds someone's own notes.
-pub data Book { almanac: Almanac = Almanac(), orchard: Orchard? = none }
+pub data Book {
+  almanac: Almanac = Almanac(),
+  orchard: Orchard? = none,
+  lexicon: Lexicon = Lexicon {},
+}
+
 pub Book is Json { is_saved = true }
 
 pub type Flow = carry_on | stop
@@ -87,6 +94,20 @@ fn Book.go_out(edit self, edit reply: Reply, outing: Outing) {
   }
 }
 
+fn Book.teach(edit self, edit reply: Reply, order: Teaching) {
+  if @orchard is not none {
+    return reply.say("\"That's for your own notes. Here in the orchard, I know what there is.\"")
+  }
+
+  answer = match order {
+    :sign(name) => teaching.learned_text(teaching.learn_sign(edit @lexicon, name))
+  } catch refusal {
+    teaching.refusal_text(refusal)
+  }
+
+  reply.say(answer)
+}
+
 fn Book.obey(edit self, edit reply: Reply, order: Command, today: Date) {
   match order {
     :write(date, remarks) => {
@@ -103,12 +124,16 @@ fn Book.obey(edit self, edit reply: Reply, order: Command, today: Date) {
     :signs => {
       reply.say("Signs: {her_signs.map(sign => sign.label()).join(", ")}.")
       reply.say("Weather: frost, rain or fair.")
+
+      // These lines aren't wrapped, so that they can be typed into another book.
+      for _, lesson in @lexicon.lessons { reply.line(teaching.lesson_line(lesson)) }
     }
     :help => {
       reply.line(help)
       if @orchard is not none { reply.line(orchard_help) }
     }
     :outdoors(outing) => @go_out(edit reply, outing)
+    :teach(lesson) => @teach(edit reply, lesson)
     :quit => reply.say("\"Mind the gate on your way out.\"")
   }
 }
@@ -148,17 +173,18 @@ pub fn Book.respond(edit self, edit reply: Reply, line: Str, real_today: Date) -
 
   // In someone's own notes, a note is written on its day, and no day changes unless it's named.
   claim if old @orchard is none
-      and command.parse(line, real_today, true) returns some(:write(date, remarks)) {
+      and command.parse(line, real_today, true, old @lexicon) returns some(:write(date, remarks)) {
     @almanac.diary.page(date) == note.apply(remarks, (old @almanac).diary.page(date))
   }
 
   // A note that she accepts is true of its day in every part.
   claim if old @orchard is none
-      and command.parse(line, real_today, true) returns some(:write(date, remarks)) {
+      and command.parse(line, real_today, true, old @lexicon) returns some(:write(date, remarks)) {
     every remark in remarks { remark.is_true_of(@almanac.diary.page(date)) }
   }
 
-  claim if old @orchard is none and command.parse(line, real_today, true) returns some(order) {
+  claim if old @orchard is none
+      and command.parse(line, real_today, true, old @lexicon) returns some(order) {
     every date: Date {
       order.names(date)
         or @almanac.diary.entries.get(date) == (old @almanac).diary.entries.get(date)
@@ -166,7 +192,12 @@ pub fn Book.respond(edit self, edit reply: Reply, line: Str, real_today: Date) -
   }
 
   today = @orchard?.today else real_today
-  order = command.parse(line, today, is_own_notes: @orchard is none) catch problem {
+  order = command.parse(
+    line,
+    today,
+    is_own_notes: @orchard is none,
+    lexicon: @lexicon,
+  ) catch problem {
     reply.say(match problem {
       Unclear(unclear) => "{unclear_text(unclear)} She writes nothing down."
       Invalid(invalid) => invalid_text(invalid)

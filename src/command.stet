@@ -1,9 +1,14 @@
 // Turns a typed line into a command. Any line that isn't another command is a note.
 import time { Date }
 import unicode
+import ./lexicon { Lexicon }
 import ./note { Remark }
 
 const default_entries = 14
+
+// Every word that begins a command. No name may begin with one, or it couldn't be noted alone.
+pub const command_words = "forget forecast sayings almanac why diary signs help quit exit "
+  + "look all next n stay away learn unlearn"
 
 pub type Command =
   | write(Date, List<Remark>)
@@ -16,9 +21,13 @@ pub type Command =
   | help
   | quit
   | outdoors(Outing)
+  | teach(Teaching)
 
 // What can be done only in the simulated orchard.
 pub type Outing = look | note_all | next | stay(days: Size) | away(days: Size)
+
+// What can be done only in someone's own notes. A name is as it was typed, but in lower case.
+pub type Teaching = sign(name: Text)
 
 pub type Invalid = date | future(today: Date) | two_days | last_night | number(command: Text)
 
@@ -49,29 +58,30 @@ fn number_of(words: [Str]) -> Size {
   fail Invalid.number(words[0])
 }
 
-fn note_of(line: Str, today: Date) -> Command {
+fn note_of(line: Str, today: Date, lexicon: Lexicon) -> Command {
   first = line[..line.find_in(ascii_set(" ,:;")) else line.size]
   is_dated = first is "today" | "yesterday" or (first.get(0) is some(byte) and byte.is_digit())
-  if not is_dated { return :write(today, note.parse(line)) }
+  if not is_dated { return :write(today, note.parse(line, lexicon)) }
 
   (date, rest) = (date_of(first, today), line[first.size..])
   if date != today and note.speaks_of_today(rest) { fail Invalid.two_days }
-  :write(date, note.parse(rest))
+  :write(date, note.parse(rest, lexicon))
 }
 
 // Returns none for a blank line.
-pub fn parse(typed: Str, today: Date, is_own_notes: Bool) -> Command? {
+pub fn parse(typed: Str, today: Date, is_own_notes: Bool, lexicon: Lexicon) -> Command? {
   claim if succeeds and result is some(:write(date, _) | :forget(date)) { date <= today }
   claim if succeeds and result is some(:write(_, remarks)) { note.agree(remarks) }
 
   if typed.is_blank() { return none }
 
   line = unicode.words(typed).join(" ").lower_ascii()
+  words = line.words().list()
+  if words is ["learn", ..] { return :teach(:sign(words[1..].join(" "))) }
 
   // In the orchard, she tells of last night's sunset herself, as one of the morning's signs.
   if is_own_notes and note.speaks_of_last_night(line) { fail Invalid.last_night }
 
-  words = line.words().list()
   match words {
     ["forget", word] => :forget(date_of(word, today))
     ["forget", ..] => fail Invalid.date
@@ -88,6 +98,6 @@ pub fn parse(typed: Str, today: Date, is_own_notes: Bool) -> Command? {
     ["next" | "n"] => :outdoors(:next)
     ["stay", ..] => :outdoors(:stay(number_of(words)))
     ["away", ..] => :outdoors(:away(number_of(words)))
-    else => note_of(line, today)
+    else => note_of(line, today, lexicon)
   }
 }

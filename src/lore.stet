@@ -52,6 +52,9 @@ pub const her_signs: List<Sign> = [
 
 claim every sign: Sign { her_signs.has(sign) == (sign is not :taught(_)) }
 
+// Something that a diary can record.
+pub type Observation = sign(Sign) | weather(Weather)
+
 // Something that is or isn't so on a given day.
 pub type Omen = sign(Sign) | season(Season)
 
@@ -90,6 +93,14 @@ pub fn Omen.label(self) -> Text {
   match self {
     :sign(sign) => sign.label()
     :season(season) => season.name
+  }
+}
+
+// As the diary prints it.
+pub fn Observation.label(self) -> Text {
+  match self {
+    :sign(sign) => sign.label()
+    :weather(weather) => weather.name
   }
 }
 

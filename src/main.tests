@@ -32,6 +32,19 @@ test "a later session carries on as if there had been no break" with scenarios {
   })
 }
 
+test "a later session knows the signs that I've taught her" with scenarios {
+  with_tool(() => {
+    var april = "learn A Rainbow\n"
+    for number in 1..=30 {
+      april.add("2026-04-{number.zero_pad(2)} {["fair", "fair, rainbow", "rain"][number % 3]}\n")
+    }
+
+    _ = run_command("--notes", input: april)
+    expect run_command("--notes", input: "the rainbow").stdout
+      .contains("Diary, 2027-03-01: a rainbow.\n\"Look for rain tomorrow. No. 1 says so")
+  })
+}
+
 test "a book that's damaged, or of the wrong kind, is refused and left alone" with scenarios {
   (flags, file, complaint) = each(
     ("", "notes.json", "open it with --notes"),

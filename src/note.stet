@@ -1,10 +1,10 @@
 // Reads what someone has seen, such as "rain, low swallows and a ring round the moon".
 import ./diary { Entry }
-import ./lore { Sign, Weather, her_signs }
+import ./lexicon { Lexicon }
+import ./lore { Observation, Sign, Weather, her_signs }
 import ./scenery
 import ./verse
 
-pub type Observation = sign(Sign) | weather(Weather)
 pub type Remark = seen(Observation) | unseen(Observation)
 pub type Unclear = phrase(Text, near: List<Sign>) | two_weathers | seen_and_unseen | reach_of_no
 
@@ -73,26 +73,39 @@ table weather_named(phrase: Str) -> Weather? {
   else => none
 }
 
-fn observation_of(phrase: [Text]) -> Observation {
-  words = phrase.filter(word => not small_words.words().has(word))
-  if weather_named(words.join(" ")) is some(weather) { return :weather(weather) }
-  [sign] = her_signs.filter(each_sign => describes(words, each_sign)) else fail Unclear.phrase(
-    phrase.join(" "),
-    her_signs.filter(near => mentions(words, vocabulary(near).0)),
-  )
+// The words of a phrase that she goes by.
+pub fn gist_of(phrase: [Text]) -> List<Text> {
+  phrase.filter(word => not small_words.words().has(word))
+}
 
+// What she takes a phrase with this gist for, without being taught.
+pub fn her_meaning_of(gist: [Text]) -> Observation? {
+  if weather_named(gist.join(" ")) is some(weather) { return :weather(weather) }
+  [sign] = her_signs.filter(each_sign => describes(gist, each_sign)) else return none
   :sign(sign)
 }
 
-fn remarks_of(phrase: [Text]) -> List<Remark> {
+pub fn meaning_of(gist: List<Text>, lexicon: Lexicon) -> Observation? {
+  her_meaning_of(gist) else lexicon.lessons.get(gist)?.meaning()
+}
+
+fn observation_of(phrase: [Text], lexicon: Lexicon) -> Observation {
+  gist = gist_of(phrase)
+  meaning_of(gist, lexicon) else fail Unclear.phrase(
+    phrase.join(" "),
+    her_signs.filter(near => mentions(gist, vocabulary(near).0)),
+  )
+}
+
+fn remarks_of(phrase: [Text], lexicon: Lexicon) -> List<Remark> {
   match phrase {
     ["no", "wind"] => [
       :seen(:sign(:still_air)),
       :unseen(:sign(:north_wind)),
       :unseen(:sign(:south_wind)),
     ]
-    ["no" | "not", _, ..] => [:unseen(observation_of(phrase[1..]))]
-    else => [:seen(observation_of(phrase))]
+    ["no" | "not", _, ..] => [:unseen(observation_of(phrase[1..], lexicon))]
+    else => [:seen(observation_of(phrase, lexicon))]
   }
 }
 
@@ -100,9 +113,9 @@ fn is_denial(phrase: [Text]) -> Bool { phrase is ["no" | "not", ..] }
 
 // Reads phrases that are joined by "and". In "no dew and mist", the "no" may or may not reach the
 // mist, so every phrase after it needs its own. It never reaches backwards.
-fn joined_remarks(words: [Text]) -> List<Remark> {
+fn joined_remarks(words: [Text], lexicon: Lexicon) -> List<Remark> {
   phrases = words.split_where(word => word == "and").filter(phrase => not phrase.is_empty())
-  remarks = phrases.flat_map(phrase => remarks_of(phrase))
+  remarks = phrases.flat_map(phrase => remarks_of(phrase, lexicon))
   for at in 1..phrases.size {
     if is_denial(phrases[at - 1]) and not is_denial(phrases[at]) { fail Unclear.reach_of_no }
   }
@@ -125,14 +138,14 @@ pub spec fn agree(remarks: [Remark]) -> Bool {
 }
 
 // Fails unless all of the text is understood, so that half a note is never written down.
-pub fn parse(text: Str) -> List<Remark> {
+pub fn parse(text: Str, lexicon: Lexicon = Lexicon {}) -> List<Remark> {
   claim if succeeds { agree(result) }
 
   var remarks = List<Remark>()
   for part in text.split_in(phrase_gaps) {
     words = words_of(part)
     for clause in words.split_where(word => word == "but") {
-      for remark in joined_remarks(clause) { remarks.push_unique(remark) }
+      for remark in joined_remarks(clause, lexicon) { remarks.push_unique(remark) }
     }
   }
 

@@ -9,5 +9,6 @@ test "a book that the first version saved still opens" {
     + `"partner":{"season":"spring"},"weather":"fair","exceptions":[{"sign":"ringed_moon"}]},`
     + `"is_retired":true,"history":[{"date":"1931-03-01","change":"made"},{"date":"1931-03-02",`
     + `"change":{"amended":{"sign":"ringed_moon"}}}]}]},"orchard":{"seed":3,"today":"1931-03-02"}}`
-  expect encode(decode(saved.bytes, Book.in_orchard(1))).utf8() == saved
+  expect encode(decode(saved.bytes, Book.in_orchard(1))).utf8()
+    == "{saved[..saved.size - 1]}" + `,"lexicon":{"lessons":[]}}`
 }

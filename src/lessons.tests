@@ -1,0 +1,204 @@
+// Teaching her signs and names in one's own notes.
+import time { Date }
+import ./book { Book }
+import ./reply { Reply }
+
+// The answer to a line, as it's printed.
+fn answer(edit book: Book, line: Str) -> Text {
+  var reply = Reply {}
+  _ = book.respond(edit reply, line, Date { year: 2026, month: 7, day: 1 })
+  reply.text.trim_end()
+}
+
+// The answer to the last of these lines, unwrapped.
+fn tell(edit book: Book, lines: [Str]) -> Text {
+  var last = ""
+  for line in lines { last = answer(edit book, line) }
+  last.words().list().join(" ")
+}
+
+fn book_after(lines: [Str]) -> Book {
+  var book = Book {}
+  _ = tell(edit book, lines)
+  book
+}
+
+fn expect_refused(book: Book, line: Str, complaint: Str) {
+  var after = book
+  expect tell(edit after, [line]).contains(complaint)
+  expect after == book
+}
+
+// What `signs` prints after her own.
+fn listing(edit book: Book) -> List<Text> {
+  printed = answer(edit book, "signs")
+  rest = printed.cut_text("Weather: frost, rain or fair.").1 else panic("`signs` lists the weather")
+  rest.trim().lines().map(line => "{line}")
+}
+
+// The 1st and every third day to the 28th have `eve`, and the day after each has `morrow`.
+fn write_april(edit book: Book, eve: Str, morrow: Str = "rain", other: Str = "fair") {
+  for number in 1..=30 {
+    _ = answer(edit book, "2026-04-{number.zero_pad(2)} {[other, eve, morrow][number % 3]}")
+  }
+}
+
+fn expect_one_saying(edit book: Book, rule: Str, made: Str, verse: Str) {
+  expect tell(edit book, ["sayings"]) == "No. 1: 10 hits, 0 misses {verse}"
+  expect tell(edit book, ["why 1"]).contains("The rule: {rule}. On {made} it was made. Hits")
+}
+
+test "she makes a saying of a sign that I've taught her, and forecasts by it" {
+  expect_refused(Book {}, "rainbow", "can't make out 'rainbow'")
+  var book = book_after(["learn A Rainbow"])
+  write_april(edit book, "fair, rainbow")
+  expect answer(edit book, "diary 30").starts_with("2026-04-01: fair, a rainbow\n")
+  expect_one_saying(
+    edit book,
+    "rain the day after a rainbow",
+    "2026-04-11",
+    "Take an old woman's word: when you have a rainbow to show, "
+      + "There'll be rain by tomorrow, so hang up your hoe.",
+  )
+  expect tell(edit book, ["the rainbow"])
+    .starts_with(`Diary, 2026-07-01: a rainbow. "Look for rain tomorrow. No. 1 says so`)
+}
+
+// Two misses with closed pine cones have brought an exception.
+fn piny_may() -> Book {
+  var book = book_after(["learn closed pine-cones"])
+  write_april(edit book, "fair, ringed moon")
+  for number in 1..=4 {
+    noted = if number % 2 == 1 { "fair, ringed moon, closed pine cones" } else { "fair" }
+    _ = answer(edit book, "2026-05-0{number} {noted}")
+  }
+
+  book
+}
+
+test "she finds an exception in a sign of mine, and strikes it out when I correct the diary" {
+  var book = piny_may()
+  evidence = tell(edit book, ["why 1"])
+  expect evidence.starts_with("No. 1: 10 hits, 0 misses")
+  expect evidence.contains(
+    "stockings to wring. If you've noted closed pine cones, though, it won't mean a thing. "
+      + "The rule: rain the day after ringed moon, except with closed pine cones."
+  )
+  expect tell(edit book, ["2026-05-01 no closed pine cones", "2026-05-03 no closed pine cones"])
+    .contains("She rids No. 1 of its exception for closed pine cones.")
+  expect tell(edit book, ["sayings"]).starts_with("No. 1: 10 hits, 2 misses")
+}
+
+test "a pair has her sign first, and mine in the order taught" {
+  (sign, clause) = each(("rooks", "you've noted rooks"), ("ringed moon", "the moon wears a ring"))
+  var book = book_after(["learn rooks", "learn busy ants"])
+  write_april(edit book, "fair, busy ants, {sign}", "rain, {sign}", "fair, busy ants")
+  expect_one_saying(
+    edit book,
+    "rain the day after {sign} and busy ants",
+    "2026-04-11",
+    "When {clause} and you have busy ants to show, "
+      + "There'll be rain by tomorrow, so hang up your hoe.",
+  )
+}
+
+test "a new sign can be added to past days" {
+  var book = Book {}
+  write_april(edit book, "fair")
+  _ = answer(edit book, "learn a stiff shoulder")
+  for number in 1..=28 by 3 {
+    _ = answer(edit book, "2026-04-{number.zero_pad(2)} stiff shoulder")
+  }
+
+  expect_one_saying(
+    edit book,
+    "rain the day after a stiff shoulder",
+    "2026-04-30",
+    "Take an old woman's word: when you have a stiff shoulder to show, "
+      + "There'll be rain by tomorrow, so hang up your hoe.",
+  )
+}
+
+test "a phrase matches a name by its words in order, and by nothing looser" {
+  var book = book_after(["learn a rainbow", "LEARN  closed--Pine -\u{a0}cones-"])
+  expect listing(edit book) == ["learn a rainbow", "learn closed pine cones"]
+  for line in ["double rainbow", "rainbows", "rain bow", "pine cones", "pine cones closed"] {
+    expect_refused(book, line, "can't make out '{line}'")
+  }
+
+  expect tell(edit book, ["yesterday my very closed pine-cones and RAINBOW"])
+    == "Diary, 2026-06-30: closed pine cones, a rainbow."
+}
+
+test "she says why she won't learn a name" {
+  (name, complaint) = each(
+    ("", "one to four words"),
+    ("-", "one to four words"),
+    ("3 magpies", "letters a to z"),
+    ("mare's tails", "letters a to z"),
+    ("hail, sleet", "letters a to z"),
+    ("gr\u{ea}le", "letters a to z"),
+    ("one two three four five", "one to four words"),
+    ("my shoulder feeling troublesome", "30 characters"),
+    ("the rainbow", "already take that for a rainbow."),
+    ("fog", "already take that for hill mist."),
+    ("wet", "already take that for rain."),
+    ("wind", "change what 'no wind' means"),
+    ("the wind", "change what 'no wind' means"),
+    ("spring", "a season"),
+    ("in the winter", "a season"),
+    ("springtime", "a season"),
+    ("the", "only small words"),
+    ("thunder and lightning", "can't have 'and'"),
+    ("last night", "can't have 'last'"),
+    ("the forecast", "can't begin with 'forecast'"),
+  )
+  expect_refused(book_after(["learn a rainbow"]), "learn {name}", complaint)
+}
+
+test "a name has no word that she reads a line by, and doesn't begin like a command" {
+  for word in "no not and but means last this today yesterday".words() {
+    expect_refused(Book {}, "learn hail-{word}-sleet", "can't have '{word}'")
+  }
+
+  commands = "forget forecast sayings almanac why diary signs help quit exit learn unlearn "
+    + "look all next n stay away"
+  for word in commands.words() {
+    expect_refused(Book {}, "learn my {word} hail", "can't begin with '{word}'")
+    expect book_after(["learn hail {word}"]) != Book {}
+  }
+}
+
+test "a name may share a word with her signs or a season, and may be 30 characters long" {
+  lines: List<Text> = [
+    "learn black cat",
+    "learn red moon",
+    "learn autumn crocus",
+    "learn my shoulder feeling bothersome",
+  ]
+  var book = Book {}
+  for line in lines { expect tell(edit book, [line]).contains("A new sign") }
+  expect listing(edit book) == lines
+  expect tell(edit book, ["cat, black cat"])
+    .starts_with("Diary, 2026-07-01: washing cat, black cat.")
+}
+
+fn book_of_fifty() -> Book {
+  var book = Book {}
+  for first in "abcde".chars {
+    for second in "abcdefghij".chars { _ = answer(edit book, "learn omen {first}{second}") }
+  }
+
+  expect listing(edit book).size == 50
+  book
+}
+
+test "she learns 50 signs, and no more" {
+  expect_refused(book_of_fifty(), "learn a rainbow", "50 signs")
+}
+
+test "the orchard takes no lessons" {
+  var book = Book.in_orchard(3)
+  expect_refused(book, each("learn a rainbow", "learn"), "for your own notes")
+  expect listing(edit book).is_empty()
+}

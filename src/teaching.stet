@@ -1,0 +1,88 @@
+// Which names she'll learn, and what she says of them.
+import ./command { command_words }
+import ./lexicon { Lesson, Lexicon }
+import ./lore { Observation, Season, Taught }
+import ./note
+
+const max_signs = 50
+const max_name_words = 4
+const max_name_size = 30
+
+// Each of these has a job of its own in a line.
+const reserved_words = "no not and but means last this today yesterday"
+
+pub type Refusal =
+  | malformed
+  | reserved_word(Text)
+  | only_small_words
+  | command_word(Text)
+  | season
+  | understood(Observation)
+  | wind
+  | too_many_signs
+
+// Her verse calls spring "springtime".
+fn is_season(word: Str) -> Bool { Season.from_name(word) is not none or word == "springtime" }
+
+// The name that's typed in lower case as `text`, and its gist. Fails unless she's free to learn it.
+fn new_name(text: Str, lexicon: Lexicon) -> (Text, List<Text>) {
+  words = text.replace("-", " ").words().map(word => "{word}")
+  name = words.join(" ")
+  is_spelled_plainly = name.bytes.all(byte => byte is 'a'..='z' | ' ')
+  if not (1 <= words.size <= max_name_words and name.size <= max_name_size and is_spelled_plainly) {
+    fail Refusal.malformed
+  }
+
+  if words.first_where(word => reserved_words.words().has(word)) is some(word) {
+    fail Refusal.reserved_word(word)
+  }
+
+  gist = note.gist_of(words)
+  first = gist.first() else fail Refusal.only_small_words
+  if command_words.words().has(first) { fail Refusal.command_word(first) }
+  if gist.size == 1 and is_season(first) { fail Refusal.season }
+  if note.meaning_of(gist, lexicon) is some(meaning) { fail Refusal.understood(meaning) }
+
+  // She doesn't understand "wind" alone, but "no wind" has a meaning already.
+  if gist is ["wind"] { fail Refusal.wind }
+  (name, gist)
+}
+
+pub fn learn_sign(edit lexicon: Lexicon, text: Str) -> Lesson {
+  (name, gist) = new_name(text, lexicon)
+  ranks = lexicon.signs().map(taught => taught.rank)
+  if ranks.size >= max_signs { fail Refusal.too_many_signs }
+
+  lesson = Lesson.sign(Taught { rank: (ranks.max() else 0) + 1, name })
+  lexicon.lessons[gist] = lesson
+  lesson
+}
+
+// The line that would teach it.
+pub fn lesson_line(lesson: Lesson) -> Text {
+  match lesson {
+    :sign(taught) => "learn {taught.name}"
+  }
+}
+
+pub fn learned_text(lesson: Lesson) -> Text {
+  match lesson {
+    :sign(taught) => "\"A new sign: {taught.name}. Note it, and I'll watch what comes after.\""
+  }
+}
+
+pub fn refusal_text(refusal: Refusal) -> Text {
+  reason: Text = match refusal {
+    :malformed => "A name is one to four words of the letters a to z, and {max_name_size} "
+      + "characters at most, as in `learn a rainbow`."
+    :reserved_word(word) => "A name can't have '{word}' in it. I need that word to read your lines."
+    :only_small_words => "Those are only small words, and I skip them."
+    :command_word(word) => "A name can't begin with '{word}'. That's a command."
+    :season => "That's a season, and I take those from the calendar."
+    :understood(meaning) => "I already take that for {meaning.label()}."
+    :wind => "That would change what 'no wind' means."
+    :too_many_signs => "{max_signs} signs of yours are all that I can keep in my head."
+  }
+
+  "\"{reason}\" She changes nothing."
+}
