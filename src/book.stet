@@ -101,6 +101,8 @@ fn Book.teach(edit self, edit reply: Reply, order: Teaching) {
 
   answer = match order {
     :sign(name) => teaching.learned_text(teaching.learn_sign(edit @lexicon, name))
+    :synonym(name, phrase) =>
+      teaching.learned_text(teaching.learn_synonym(edit @lexicon, name, phrase))
   } catch refusal {
     teaching.refusal_text(refusal)
   }

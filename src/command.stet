@@ -27,7 +27,7 @@ pub type Command =
 pub type Outing = look | note_all | next | stay(days: Size) | away(days: Size)
 
 // What can be done only in someone's own notes. A name is as it was typed, but in lower case.
-pub type Teaching = sign(name: Text)
+pub type Teaching = sign(name: Text) | synonym(name: Text, phrase: Text)
 
 pub type Invalid = date | future(today: Date) | two_days | last_night | number(command: Text)
 
@@ -68,6 +68,12 @@ fn note_of(line: Str, today: Date, lexicon: Lexicon) -> Command {
   :write(date, note.parse(rest, lexicon))
 }
 
+// The words after "learn".
+fn lesson_of(words: [Str]) -> Teaching {
+  at = words.find("means") else return :sign(words.join(" "))
+  :synonym(words[..at].join(" "), words[at + 1..].join(" "))
+}
+
 // Returns none for a blank line.
 pub fn parse(typed: Str, today: Date, is_own_notes: Bool, lexicon: Lexicon) -> Command? {
   claim if succeeds and result is some(:write(date, _) | :forget(date)) { date <= today }
@@ -77,7 +83,7 @@ pub fn parse(typed: Str, today: Date, is_own_notes: Bool, lexicon: Lexicon) -> C
 
   line = unicode.words(typed).join(" ").lower_ascii()
   words = line.words().list()
-  if words is ["learn", ..] { return :teach(:sign(words[1..].join(" "))) }
+  if words is ["learn", ..] { return :teach(lesson_of(words[1..])) }
 
   // In the orchard, she tells of last night's sunset herself, as one of the morning's signs.
   if is_own_notes and note.speaks_of_last_night(line) { fail Invalid.last_night }

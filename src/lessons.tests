@@ -183,6 +183,66 @@ test "a name may share a word with her signs or a season, and may be 30 characte
     .starts_with("Diary, 2026-07-01: washing cat, black cat.")
 }
 
+fn book_of_names() -> Book {
+  book_after([
+    "learn cloudy means fine",
+    "learn a rainbow",
+    "learn bow means rainbow",
+    "learn mizzle means drizzle",
+    "learn haar means fog",
+  ])
+}
+
+test "another name is listed with, and noted as, the thing that it means" {
+  var book = book_of_names()
+  expect listing(edit book) == [
+    "learn cloudy means fair",
+    "learn a rainbow",
+    "learn bow means a rainbow",
+    "learn mizzle means rain",
+    "learn haar means hill mist",
+  ]
+  expect tell(edit book, ["very cloudy, bow, haar"])
+    .starts_with("Diary, 2026-07-01: fair, a rainbow, hill mist.")
+  expect_refused(book, "cloudy, mizzle", "One weather to a day")
+  expect_refused(book, "bow, no rainbow", "notes a thing and strikes it out")
+  expect tell(edit book, ["not cloudy and no bow"]).starts_with("Diary, 2026-07-01: hill mist.")
+}
+
+test "after 'means' comes one phrase that she takes for one thing" {
+  phrase = each(
+    "",
+    "the",
+    "sleet",
+    "swallows",
+    "spring",
+    "no rain",
+    "not cloudy",
+    "no wind",
+    "rain, north wind",
+    "rain and mist",
+    "rain & mist",
+    "rain but no mist",
+    "yesterday rain",
+    "red sunset last night",
+    "bow means rainbow",
+  )
+  expect_refused(book_of_names(), "learn storm means {phrase}", "just one weather or sign")
+}
+
+test "another name has to be as free as a sign's" {
+  (line, complaint) = each(
+    ("learn means rain", "one to four words"),
+    ("learn wet means fair", "already take that for rain."),
+    ("learn the haar means fog", "already take that for hill mist."),
+    ("learn cloudy", "already take that for fair."),
+    ("learn rainbow means rain", "already take that for a rainbow."),
+    ("learn wind means north wind", "change what 'no wind' means"),
+    ("learn all grey means fair", "can't begin with 'all'"),
+  )
+  expect_refused(book_of_names(), line, complaint)
+}
+
 fn book_of_fifty() -> Book {
   var book = Book {}
   for first in "abcde".chars {
@@ -193,12 +253,18 @@ fn book_of_fifty() -> Book {
   book
 }
 
-test "she learns 50 signs, and no more" {
-  expect_refused(book_of_fifty(), "learn a rainbow", "50 signs")
+test "she learns 50 signs and no more, but other names don't count" {
+  var book = book_of_fifty()
+  expect_refused(book, "learn a rainbow", "50 signs")
+  expect tell(edit book, ["learn cloudy means fair"]).contains("So 'cloudy' means fair.")
 }
 
 test "the orchard takes no lessons" {
   var book = Book.in_orchard(3)
-  expect_refused(book, each("learn a rainbow", "learn"), "for your own notes")
+  expect_refused(
+    book,
+    each("learn a rainbow", "learn", "learn cloudy means fair"),
+    "for your own notes",
+  )
   expect listing(edit book).is_empty()
 }

@@ -1,7 +1,8 @@
 // The names that she has been taught.
 import ./lore { Observation, Taught }
 
-pub type Lesson = sign(Taught)
+// A new sign, or another name for a weather or a sign.
+pub type Lesson = sign(Taught) | synonym(name: Text, meaning: Observation)
 
 // Each lesson is kept under its gist, which is its name's words without the small ones. They're in
 // the order taught.
@@ -10,11 +11,10 @@ pub data Lexicon { lessons: Map<List<Text>, Lesson> = Map() }
 pub fn Lesson.meaning(self) -> Observation {
   match self {
     :sign(taught) => :sign(:taught(taught))
+    :synonym(_, meaning) => meaning
   }
 }
 
 pub fn Lexicon.signs(self) -> List<Taught> {
-  @lessons.map((_, lesson) => match lesson {
-    :sign(taught) => taught
-  })
+  @lessons.filter_map((_, lesson) => if lesson is :sign(taught) { taught } else { none })
 }

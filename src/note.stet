@@ -89,6 +89,13 @@ pub fn meaning_of(gist: List<Text>, lexicon: Lexicon) -> Observation? {
   her_meaning_of(gist) else lexicon.lessons.get(gist)?.meaning()
 }
 
+// The gist of a text that's just one phrase.
+pub fn sole_gist_of(text: Str) -> List<Text>? {
+  phrases = text.split_in(phrase_gaps).map(part => words_of(part))
+  [phrase] = phrases.filter(words => not words.is_empty()) else return none
+  gist_of(phrase)
+}
+
 fn observation_of(phrase: [Text], lexicon: Lexicon) -> Observation {
   gist = gist_of(phrase)
   meaning_of(gist, lexicon) else fail Unclear.phrase(

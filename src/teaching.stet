@@ -20,6 +20,7 @@ pub type Refusal =
   | understood(Observation)
   | wind
   | too_many_signs
+  | unclear_meaning
 
 // Her verse calls spring "springtime".
 fn is_season(word: Str) -> Bool { Season.from_name(word) is not none or word == "springtime" }
@@ -58,16 +59,30 @@ pub fn learn_sign(edit lexicon: Lexicon, text: Str) -> Lesson {
   lesson
 }
 
+// Gives another name to what she takes `phrase` for.
+pub fn learn_synonym(edit lexicon: Lexicon, text: Str, phrase: Str) -> Lesson {
+  (name, gist) = new_name(text, lexicon)
+  if note.speaks_of_last_night(phrase) { fail Refusal.unclear_meaning }
+  meant = note.sole_gist_of(phrase) else fail Refusal.unclear_meaning
+  meaning = note.meaning_of(meant, lexicon) else fail Refusal.unclear_meaning
+
+  lesson = Lesson.synonym(name, meaning)
+  lexicon.lessons[gist] = lesson
+  lesson
+}
+
 // The line that would teach it.
 pub fn lesson_line(lesson: Lesson) -> Text {
   match lesson {
     :sign(taught) => "learn {taught.name}"
+    :synonym(name, meaning) => "learn {name} means {meaning.label()}"
   }
 }
 
 pub fn learned_text(lesson: Lesson) -> Text {
   match lesson {
     :sign(taught) => "\"A new sign: {taught.name}. Note it, and I'll watch what comes after.\""
+    :synonym(name, meaning) => "\"So '{name}' means {meaning.label()}. I'll remember.\""
   }
 }
 
@@ -82,6 +97,8 @@ pub fn refusal_text(refusal: Refusal) -> Text {
     :understood(meaning) => "I already take that for {meaning.label()}."
     :wind => "That would change what 'no wind' means."
     :too_many_signs => "{max_signs} signs of yours are all that I can keep in my head."
+    :unclear_meaning =>
+      "After 'means', give me just one weather or sign that I know, with no 'no' or 'not'."
   }
 
   "\"{reason}\" She changes nothing."
