@@ -103,6 +103,7 @@ fn Book.teach(edit self, edit reply: Reply, order: Teaching) {
     :sign(name) => teaching.learned_text(teaching.learn_sign(edit @lexicon, name))
     :synonym(name, phrase) =>
       teaching.learned_text(teaching.learn_synonym(edit @lexicon, name, phrase))
+    :unlearn(name) => teaching.unlearned_text(teaching.unlearn(edit @lexicon, name, @almanac))
   } catch refusal {
     teaching.refusal_text(refusal)
   }

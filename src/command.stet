@@ -27,7 +27,7 @@ pub type Command =
 pub type Outing = look | note_all | next | stay(days: Size) | away(days: Size)
 
 // What can be done only in someone's own notes. A name is as it was typed, but in lower case.
-pub type Teaching = sign(name: Text) | synonym(name: Text, phrase: Text)
+pub type Teaching = sign(name: Text) | synonym(name: Text, phrase: Text) | unlearn(name: Text)
 
 pub type Invalid = date | future(today: Date) | two_days | last_night | number(command: Text)
 
@@ -84,6 +84,7 @@ pub fn parse(typed: Str, today: Date, is_own_notes: Bool, lexicon: Lexicon) -> C
   line = unicode.words(typed).join(" ").lower_ascii()
   words = line.words().list()
   if words is ["learn", ..] { return :teach(lesson_of(words[1..])) }
+  if words is ["unlearn", ..] { return :teach(:unlearn(words[1..].join(" "))) }
 
   // In the orchard, she tells of last night's sunset herself, as one of the morning's signs.
   if is_own_notes and note.speaks_of_last_night(line) { fail Invalid.last_night }

@@ -243,6 +243,75 @@ test "another name has to be as free as a sign's" {
   expect_refused(book_of_names(), line, complaint)
 }
 
+test "another name always goes, and a sign goes with its other names once no day has it" {
+  var book = book_of_names()
+  _ = tell(edit book, ["very cloudy, bow, haar"])
+  expect tell(edit book, ["unlearn haar"]) == `"I'll no longer take 'haar' for hill mist."`
+  expect tell(edit book, ["diary"]) == "2026-07-01: fair, a rainbow, hill mist"
+  expect_refused(book, "haar", "can't make out")
+  expect_refused(book, "unlearn rainbow", "on 1 day of the diary, and in no saying.")
+  expect tell(edit book, ["no bow", "unlearn rainbow"]).contains("think no more of a rainbow")
+  for line in ["bow", "rainbow"] { expect_refused(book, line, "can't make out") }
+  expect listing(edit book) == ["learn cloudy means fair", "learn mizzle means rain"]
+}
+
+test "unlearning another name leaves its sign, and a name that was taught by way of it" {
+  var book = book_of_names()
+  _ = tell(edit book, ["learn sky-arch means the bow", "bow", "Unlearn THE Bow"])
+  expect listing(edit book).filter(line => line.contains("bow"))
+    == ["learn a rainbow", "learn sky arch means a rainbow"]
+}
+
+test "a sign stays while a saying has it as an exception, or once had" {
+  var book = piny_may()
+  line = "unlearn closed pine cones"
+  expect_refused(book, line, "on 2 days of the diary, and in the rule or history of No. 1.")
+  _ = tell(edit book, ["2026-05-01 no closed pine cones", "2026-05-03 no closed pine cones"])
+  expect_refused(book, line, "on 0 days of the diary, and in the rule or history of No. 1.")
+}
+
+test "a sign stays while a retired saying has it, first or second in a pair" {
+  var book = book_after(["learn rooks", "learn busy ants"])
+  write_april(edit book, "fair, busy ants, rooks", "rain, rooks", "fair, busy ants")
+  for number in 1..=30 { _ = answer(edit book, "forget 2026-04-{number.zero_pad(2)}") }
+  expect book.almanac.sayings.map(saying => saying.is_retired) == [true]
+  expect_refused(book, each("unlearn rooks", "unlearn busy ants"), "history of No. 1.")
+}
+
+test "she names every saying that keeps a sign, and no other" {
+  var book = book_after(["learn rooks"])
+  write_april(edit book, "fair, ringed moon")
+  for (month, weather) in [("2025-01", "frost"), ("2025-07", "rain")] {
+    for number in 10..=20 { _ = answer(edit book, "{month}-{number} {weather}, rooks") }
+  }
+
+  expect_refused(
+    book,
+    "unlearn rooks",
+    "on 22 days of the diary, and in the rule or history of No. 2, No. 3.",
+  )
+}
+
+test "only what I've taught her can be unlearned" {
+  (name, complaint) = each(
+    ("low swallows", "from the start"),
+    ("fog", "from the start"),
+    ("rain", "from the start"),
+    ("thunder", "no name that you've taught me"),
+    ("rainbows", "no name that you've taught me"),
+    ("no rainbow", "no name that you've taught me"),
+    ("bow, haar", "no name that you've taught me"),
+    ("", "no name that you've taught me"),
+  )
+  expect_refused(book_of_names(), "unlearn {name}", complaint)
+}
+
+test "a sign that's learned again comes after those that stayed" {
+  var book = book_after(["learn busy ants", "learn rooks", "unlearn busy ants", "learn busy ants"])
+  write_april(edit book, "fair, busy ants, rooks", "rain, rooks", "fair, busy ants")
+  expect tell(edit book, ["why 1"]).contains("rain the day after rooks and busy ants.")
+}
+
 fn book_of_fifty() -> Book {
   var book = Book {}
   for first in "abcde".chars {
@@ -257,13 +326,15 @@ test "she learns 50 signs and no more, but other names don't count" {
   var book = book_of_fifty()
   expect_refused(book, "learn a rainbow", "50 signs")
   expect tell(edit book, ["learn cloudy means fair"]).contains("So 'cloudy' means fair.")
+  expect tell(edit book, ["unlearn omen cc", "learn a rainbow"]).contains("A new sign")
+  expect_refused(book, "learn omen cc", "50 signs")
 }
 
 test "the orchard takes no lessons" {
   var book = Book.in_orchard(3)
   expect_refused(
     book,
-    each("learn a rainbow", "learn", "learn cloudy means fair"),
+    each("learn a rainbow", "learn", "learn cloudy means fair", "unlearn a rainbow"),
     "for your own notes",
   )
   expect listing(edit book).is_empty()

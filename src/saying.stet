@@ -1,7 +1,7 @@
 // The life of one saying: how she defends, amends, shortens and retires it.
 import time { Date }
 import ./diary { Diary }
-import ./lore { Omen }
+import ./lore { Omen, Sign }
 import ./rule { Rule, Tally, ends_in_run, hits_in, misses_in }
 import ./search { fatal_run, has_amendment, improves, is_amendment, is_good_enough, revival_run }
 
@@ -71,6 +71,17 @@ pub fn Saying.retired_on(self) -> Date? {
   }
 
   @history.last_where(milestone => milestone.change is :retired)?.date
+}
+
+// Whether `sign` is anywhere in its rule or its history.
+pub fn Saying.has_sign(self, sign: Sign) -> Bool {
+  omen = Omen.sign(sign)
+  @rule.sign == sign
+    or @rule.partner == omen
+    or @rule.exceptions.has(omen)
+    or @history.any(
+      milestone => milestone.change is :amended(other) | :rid_of(other) and other == omen
+    )
 }
 
 fn Saying.is_cleared(self, diary: Diary) -> Bool {

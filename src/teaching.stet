@@ -1,7 +1,8 @@
-// Which names she'll learn, and what she says of them.
+// Which names she'll learn and unlearn, and what she says of them.
+import ./almanac { Almanac }
 import ./command { command_words }
 import ./lexicon { Lesson, Lexicon }
-import ./lore { Observation, Season, Taught }
+import ./lore { Observation, Season, Sign, Taught }
 import ./note
 
 const max_signs = 50
@@ -21,6 +22,9 @@ pub type Refusal =
   | wind
   | too_many_signs
   | unclear_meaning
+  | never_taught
+  | her_own
+  | in_use(days: Size, sayings: List<Size>)
 
 // Her verse calls spring "springtime".
 fn is_season(word: Str) -> Bool { Season.from_name(word) is not none or word == "springtime" }
@@ -71,6 +75,32 @@ pub fn learn_synonym(edit lexicon: Lexicon, text: Str, phrase: Str) -> Lesson {
   lesson
 }
 
+fn check_unused(sign: Sign, almanac: Almanac) {
+  days = almanac.diary.entries.count((_, entry) => entry.signs.has(sign))
+  var positions = List<Size>()
+  for position, saying in almanac.sayings {
+    if saying.has_sign(sign) { positions.push(position) }
+  }
+
+  if days > 0 or not positions.is_empty() { fail Refusal.in_use(days, positions) }
+}
+
+// Takes back the lesson that `text` names. A sign's other names go with it.
+pub fn unlearn(edit lexicon: Lexicon, text: Str, almanac: Almanac) -> Lesson {
+  gist = note.sole_gist_of(text) else fail Refusal.never_taught
+  if note.her_meaning_of(gist) is not none { fail Refusal.her_own }
+  lesson = lexicon.lessons.get(gist) else fail Refusal.never_taught
+  match lesson {
+    :sign(taught) => {
+      check_unused(:taught(taught), almanac)
+      lexicon.lessons.retain((_, other) => other.meaning() != lesson.meaning())
+    }
+    :synonym(_, _) => lexicon.lessons.retain((other, _) => other != gist)
+  }
+
+  lesson
+}
+
 // The line that would teach it.
 pub fn lesson_line(lesson: Lesson) -> Text {
   match lesson {
@@ -86,6 +116,19 @@ pub fn learned_text(lesson: Lesson) -> Text {
   }
 }
 
+pub fn unlearned_text(lesson: Lesson) -> Text {
+  match lesson {
+    :sign(taught) => "\"I'll think no more of {taught.name}, by that name or any other.\""
+    :synonym(name, meaning) => "\"I'll no longer take '{name}' for {meaning.label()}.\""
+  }
+}
+
+fn in_use_text(days: Size, positions: [Size]) -> Text {
+  numbers = positions.map(position => "No. {position + 1}").join(", ")
+  sayings = if positions.is_empty() { "no saying" } else { "the rule or history of {numbers}" }
+  "That sign has to stay. It's on {days.with_noun("day", "days")} of the diary, and in {sayings}."
+}
+
 pub fn refusal_text(refusal: Refusal) -> Text {
   reason: Text = match refusal {
     :malformed => "A name is one to four words of the letters a to z, and {max_name_size} "
@@ -99,6 +142,9 @@ pub fn refusal_text(refusal: Refusal) -> Text {
     :too_many_signs => "{max_signs} signs of yours are all that I can keep in my head."
     :unclear_meaning =>
       "After 'means', give me just one weather or sign that I know, with no 'no' or 'not'."
+    :never_taught => "That's no name that you've taught me. `signs` lists them."
+    :her_own => "I knew that from the start, and I can't unlearn it."
+    :in_use(days, positions) => in_use_text(days, positions)
   }
 
   "\"{reason}\" She changes nothing."
