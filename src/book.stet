@@ -39,6 +39,13 @@ const help = """
     quit                          leave
   """
 
+const notes_help = """
+  In your own notes, you can teach her:
+    learn a rainbow               a sign of your own
+    learn cloudy means fair       another name for a weather or a sign
+    unlearn NAME                  take either back
+  """
+
 const orchard_help = """
   In the orchard, she notes each morning's weather, and you note its signs:
     all                           note every sign of this morning
@@ -133,7 +140,7 @@ fn Book.obey(edit self, edit reply: Reply, order: Command, today: Date) {
     }
     :help => {
       reply.line(help)
-      if @orchard is not none { reply.line(orchard_help) }
+      reply.line(if @orchard is none { notes_help } else { orchard_help })
     }
     :outdoors(outing) => @go_out(edit reply, outing)
     :teach(lesson) => @teach(edit reply, lesson)
@@ -141,19 +148,20 @@ fn Book.obey(edit self, edit reply: Reply, order: Command, today: Date) {
   }
 }
 
-fn unclear_text(unclear: Unclear) -> Text {
+fn unclear_text(unclear: Unclear, is_own_notes: Bool) -> Text {
   match unclear {
-    :phrase(phrase, near) => unknown_text(phrase, near)
+    :phrase(phrase, near) => unknown_text(phrase, near, is_own_notes)
     :two_weathers => "\"One weather to a day: frost, rain or fair.\""
     :seen_and_unseen => "\"That notes a thing and strikes it out too. Which is it?\""
     :reach_of_no => "\"How far does that 'no' reach? Give me a comma, or a second 'no'.\""
   }
 }
 
-fn unknown_text(phrase: Str, near: [Sign]) -> Text {
+fn unknown_text(phrase: Str, near: [Sign], is_own_notes: Bool) -> Text {
   question = "\"I can't make out '{printf.replace_control_chars(phrase)}'."
-  if near.is_empty() { return "{question}\" (Try `signs` or `help`.)" }
-  "{question} Do you mean {near.map(sign => sign.label()).join(" or ")}?\" (Put commas between things.)"
+  offer = if is_own_notes { " You can teach her with `learn`." } else { "" }
+  if near.is_empty() { return "{question}\" (Try `signs` or `help`.{offer})" }
+  "{question} Do you mean {near.map(sign => sign.label()).join(" or ")}?\" (Put commas between things.{offer})"
 }
 
 fn invalid_text(invalid: Invalid) -> Text {
@@ -202,7 +210,7 @@ pub fn Book.respond(edit self, edit reply: Reply, line: Str, real_today: Date) -
     lexicon: @lexicon,
   ) catch problem {
     reply.say(match problem {
-      Unclear(unclear) => "{unclear_text(unclear)} She writes nothing down."
+      Unclear(unclear) => "{unclear_text(unclear, @orchard is none)} She writes nothing down."
       Invalid(invalid) => invalid_text(invalid)
     })
 

@@ -339,3 +339,10 @@ test "the orchard takes no lessons" {
   )
   expect listing(edit book).is_empty()
 }
+
+test "she mentions `learn` in my own notes, and not in the orchard" {
+  line = each("help", "rainbow", "red moon")
+  var own = Book {}, orchard = Book.in_orchard(3)
+  expect tell(edit own, [line]).contains("learn")
+  expect not tell(edit orchard, [line]).contains("learn")
+}
