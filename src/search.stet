@@ -99,6 +99,31 @@ fn is_too_poor(tally: Tally) -> Bool {
   tally.hits < min_hits or tally.hits * 100 < tally.trials() * min_percent
 }
 
+// Leaves out the rules that are too poor for a saying, as most are. It goes through the diary once
+// for each run of rules with the same sign, and not once for each rule.
+fn shortlist(rules: [Rule], diary: Diary) -> List<Rule> {
+  claim every rule in result { rules.has(rule) }
+
+  var kept = List<Rule>()
+  for run in rules.chunks_by(rule => rule.sign) {
+    var tallies = List.filled(run.size, Tally {})
+    for eve, entry in diary.entries {
+      if not entry.signs.has(run[0].sign) { continue }
+      came = diary.weather_after(eve) else continue
+      for at, rule in run {
+        if not rule.applies(eve, entry) { continue }
+        if came == rule.weather { tallies[at].hits += 1 } else { tallies[at].misses += 1 }
+      }
+    }
+
+    for at, rule in run {
+      if not is_too_poor(tallies[at]) { kept.push(rule) }
+    }
+  }
+
+  kept
+}
+
 // How far a record is from a guess that's right by `chance`, or none if it's too poor for a saying.
 fn surprise(tally: Tally, chance: F64) -> F64? {
   if is_too_poor(tally) { return none }
@@ -134,7 +159,7 @@ pub fn merit(rule: Rule, standing: [Rule], diary: Diary) -> F64? {
   claim if result is not none { is_good_enough(rule, diary) }
 
   tally = rule.tally(diary)
-  if is_too_poor(tally) { return none }  // Most are, and the chance takes two more counts.
+  if is_too_poor(tally) { return none }  // The chance takes two more counts.
   if rule.has_run_of(:miss, fatal_run, diary) { return none }
 
   chance = share_of_days(diary, rule.weather)
@@ -172,7 +197,7 @@ pub fn discover(diary: Diary, eve: Date, standing: [Rule], retired: [Rule]) -> R
   weather = try diary.weather_after(eve)
   known = standing + retired
   var best: Rule? = none, best_merit = 0.0
-  for rule in combinations(omens_on(diary, eve), weather) {
+  for rule in shortlist(combinations(omens_on(diary, eve), weather), diary) {
     if known.any(other => Rule { ..other, exceptions: [] } == rule) { continue }
     added = merit(rule, standing, diary) else continue
     if retired.any(other => is_near_copy(rule, other))

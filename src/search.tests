@@ -204,3 +204,19 @@ test "a sign of mine can be paired with a season" {
   expect discover(diary, day(100), [], [])
     == Rule { sign: my_signs[0], partner: :season(:summer), weather: :rain }
 }
+
+type Times = Int where 1 <= it <= 6
+type SignNumber = Int where 0 <= it < 4
+
+test "the shortlist leaves out just the rules whose own tallies are too poor" (
+  spells: List<(List<SignNumber>, Weather, Times)>,
+  weather: Weather,
+) {
+  signs: List<Sign> = [:ringed_moon, :heavy_dew, my_signs[0], my_signs[1]]
+  diary = diary_of(spells.map(((numbers, then, times)) => {
+    Spell { signs: numbers.map(number => signs[number]), then, times }
+  }))
+
+  rules = combinations([Omen.season(:spring)] + signs.map(sign => Omen.sign(sign)), weather)
+  expect shortlist(rules, diary) == rules.filter(rule => not is_too_poor(rule.tally(diary)))
+}
