@@ -1,12 +1,16 @@
 // Teaching her signs and names in one's own notes.
 import time { Date }
 import ./book { Book }
+import ./command { Command }
+import ./lore { Omen, Weather }
 import ./reply { Reply }
+
+const today = Date { year: 2026, month: 7, day: 1 }
 
 // The answer to a line, as it's printed.
 fn answer(edit book: Book, line: Str) -> Text {
   var reply = Reply {}
-  _ = book.respond(edit reply, line, Date { year: 2026, month: 7, day: 1 })
+  _ = book.respond(edit reply, line, today)
   reply.text.trim_end()
 }
 
@@ -345,4 +349,98 @@ test "she mentions `learn` in my own notes, and not in the orchard" {
   var own = Book {}, orchard = Book.in_orchard(3)
   expect tell(edit own, [line]).contains("learn")
   expect not tell(edit orchard, [line]).contains("learn")
+}
+
+// These clash with each other, and with her own words, in as many ways as they can.
+const names: List<Text> = [
+  "closed pine cones",
+  "rainbow",
+  "a rainbow",
+  "black cat",
+  "cat",
+  "wind",
+  "winds",
+  "red",
+  "red sky",
+  "red sky at night",
+  "ringed moon",
+  "fair",
+  "look",
+]
+
+type Name = Int where 0 <= it < 13
+type DayOfMay = Int where 1 <= it <= 6
+
+type Step =
+  | learn(Name)
+  | means(Name, Name)
+  | unlearn(Name)
+  | note(DayOfMay, Name, Weather)
+  | strike(DayOfMay, Name)
+  | forget(DayOfMay)
+
+fn line_of(step: Step) -> Text {
+  match step {
+    :learn(name) => "learn {names[name]}"
+    :means(name, meant) => "learn {names[name]} means {names[meant]}"
+    :unlearn(name) => "unlearn {names[name]}"
+    :note(day, name, weather) => "2026-05-0{day} {weather.name}, {names[name]}"
+    :strike(day, name) => "2026-05-0{day} no {names[name]}"
+    :forget(day) => "forget 2026-05-0{day}"
+  }
+}
+
+// What she takes a line for, or none if she refuses it.
+fn reading(book: Book, line: Str) -> Command? {
+  command.parse(line, today, true, book.lexicon) catch _ { none }
+}
+
+fn omens_in_use(book: Book) -> List<Omen> {
+  var omens = List<Omen>()
+  for _, entry in book.almanac.diary.entries { omens += entry.signs.map(sign => Omen.sign(sign)) }
+
+  for saying in book.almanac.sayings {
+    omens += [Omen.sign(saying.rule.sign)] + saying.rule.exceptions
+    if saying.rule.partner is some(partner) { omens.push(partner) }
+    for milestone in saying.history {
+      if milestone.change is :amended(omen) | :rid_of(omen) { omens.push(omen) }
+    }
+  }
+
+  omens
+}
+
+test "whatever she's taught, lines keep their meanings, and she knows every sign in the book" (
+  has_sayings: Bool,
+  steps: List<Step>,
+) {
+  var book = if has_sayings { piny_may() } else { Book {} }
+  for step in steps {
+    before = book
+    _ = answer(edit book, line_of(step))
+    if step is :learn(_) | :means(_, _) | :unlearn(_) { expect book.almanac == before.almanac }
+    if step is :learn(_) | :means(_, _) {
+      for line in names.flat_map(name => ["{name}", "no {name}", "yesterday rain and {name}"]) {
+        if reading(before, line) is some(meant) { expect reading(book, line) == meant }
+      }
+    }
+
+    for omen in Set.of(omens_in_use(book)) {
+      :sign(sign) = omen else continue
+      expect reading(book, sign.label()) == :write(today, [:seen(:sign(sign))])
+      expect reading(book, "no {sign.label()}") == :write(today, [:unseen(:sign(sign))])
+    }
+  }
+}
+
+test "the lines of `signs` and then the diary's give the same diary in a new book" (
+  steps: List<Step>,
+) {
+  var book = book_of_names(), fresh = Book {}
+  _ = answer(edit book, "2026-05-01 bow, haar, cloudy")
+  for step in steps { _ = answer(edit book, line_of(step)) }
+  (lessons, diary) = (listing(edit book), answer(edit book, "diary"))
+  for line in lessons { _ = answer(edit fresh, line) }
+  for line in diary.lines() { _ = answer(edit fresh, line) }
+  expect listing(edit fresh) == lessons and answer(edit fresh, "diary") == diary
 }

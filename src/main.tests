@@ -85,6 +85,18 @@ test "two sessions at once both get their notes in" with scenarios {
   )
 }
 
+test "two sessions that teach her at once take turns" with scenarios {
+  with_tool(() => {
+    _ = run_command("--notes", input: "learn a rainbow")
+    (first_input, second_input) = each(
+      ("learn rooks", "learn busy ants"),
+      ("learn rooks", "learn rooks means rain"),
+      ("unlearn rainbow", "1969-07-20 rainbow"),
+    )
+    check_concurrent("--notes", "--notes", first_input: first_input, second_input: second_input)
+  })
+}
+
 test "whatever fails, the book is the old one or the new one" with scenarios {
   with_tool(() => {
     _ = run_command("--notes", input: "1969-07-20 fair")

@@ -2,6 +2,11 @@ test "any book reads back as it was saved" (book: Book) {
   expect decode(encode(book), Book { orchard: book.orchard }) == book
 }
 
+test "lessons read back in the order taught" (book: Book) {
+  expect decode(encode(book), Book { orchard: book.orchard }).lexicon.lessons.keys()
+    == book.lexicon.lessons.keys()
+}
+
 // People already have books in this form, so a change of names or layout has to go on reading it.
 test "a book that the first version saved still opens" {
   saved = `{"almanac":{"diary":{"entries":{"1931-03-01":{"signs":["red_sunset"],"weather":"rain"},`
