@@ -7,11 +7,11 @@ import ./command { Command, Invalid, Outing, Teaching }
 import ./diary { Entry }
 import ./lexicon { Lexicon }
 import ./lore { Sign, her_signs }
-import ./note { Remark, Unclear }
+import ./note { Remark, Unclear, keeps_meanings }
 import ./orchard { Orchard }
 import ./pages
 import ./reply { Reply }
-import ./teaching
+import ./teaching { keeps_signs_in_use }
 import ./visit
 import ./voice
 
@@ -201,6 +201,19 @@ pub fn Book.respond(edit self, edit reply: Reply, line: Str, real_today: Date) -
         or @almanac.diary.entries.get(date) == (old @almanac).diary.entries.get(date)
     }
   }
+
+  // Only teaching changes what she knows. It changes no day and no saying, and nothing in the
+  // orchard.
+  claim if command.parse returned some(:teach(_)) {
+    identical(@almanac, old @almanac) and (old @orchard is none or identical(self, old self))
+  } else {
+    identical(@lexicon, old @lexicon)
+  }
+
+  claim keeps_signs_in_use(old @lexicon, @lexicon, old @almanac)
+
+  // Unless it's unlearned, a name keeps its meaning.
+  claim command.parse returned some(:teach(:unlearn(_))) or keeps_meanings(old @lexicon, @lexicon)
 
   today = @orchard?.today else real_today
   order = command.parse(

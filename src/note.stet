@@ -89,6 +89,13 @@ pub fn meaning_of(gist: List<Text>, lexicon: Lexicon) -> Observation? {
   her_meaning_of(gist) else lexicon.lessons.get(gist)?.meaning()
 }
 
+// Whether each phrase that she understood `before` means the same `after`.
+pub spec fn keeps_meanings(before: Lexicon, after: Lexicon) -> Bool {
+  every gist: List<Text> {
+    meaning_of(gist, before) is none or meaning_of(gist, after) == meaning_of(gist, before)
+  }
+}
+
 // The gist of a text that's just one phrase.
 pub fn sole_gist_of(text: Str) -> List<Text>? {
   phrases = text.split_in(phrase_gaps).map(part => words_of(part))
@@ -113,6 +120,14 @@ fn remarks_of(phrase: [Text], lexicon: Lexicon) -> List<Remark> {
     ]
     ["no" | "not", _, ..] => [:unseen(observation_of(phrase[1..], lexicon))]
     else => [:seen(observation_of(phrase, lexicon))]
+  }
+}
+
+// Teaching never changes what a phrase of a note does, with or without a "no".
+pub proof fn remarks_are_kept(phrase: [Text], before: Lexicon, after: Lexicon) {
+  require keeps_meanings(before, after)
+  claim if remarks_of(phrase, before) returns remarks {
+    remarks_of(phrase, after) returns again and again == remarks
   }
 }
 

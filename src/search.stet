@@ -1,7 +1,7 @@
 // How the grower searches her diary: for a new saying, and for an exception to one that has failed.
 import time { Date }
 import ./diary { Diary }
-import ./lore { Omen, Sign, Weather, her_omens }
+import ./lore { Omen, Sign, Taught, Weather, her_omens }
 import ./rule { Rule, Tally, ends_in_run, fits, hits_in, misses_in }
 
 // What it takes to make a saying. The last is how far its hits have to be above those of a blind
@@ -72,8 +72,20 @@ fn omens_on(diary: Diary, date: Date) -> List<Omen> {
 
   entry = diary.entries.get(date) else return []
   taught = entry.signs.filter_map(sign => if sign is :taught(own) { own } else { none })
-  her_omens.filter(omen => entry.shows(date, omen))
-    + taught.sorted_by(own => own.rank).map(own => Omen.sign(:taught(own)))
+  hers = her_omens.filter(omen => entry.shows(date, omen))
+  prove every omen: Omen {
+    hers.has(omen) == (entry.shows(date, omen) and omen is not :sign(:taught(_)))
+  }
+
+  prove every own: Taught { taught.has(own) == entry.signs.has(:taught(own)) }
+  ranked = taught.sorted_by(own => own.rank)
+  prove every own: Taught { ranked.has(own) == entry.signs.has(:taught(own)) }
+  mine = ranked.map(own => Omen.sign(:taught(own)))
+  prove every omen: Omen {
+    mine.has(omen) == (omen is :sign(:taught(own)) and ranked.has(own))
+  }
+
+  hers + mine
 }
 
 // Each sign alone, and with each omen that's listed before it, so that a pair has only one rule.

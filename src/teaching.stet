@@ -3,7 +3,7 @@ import ./almanac { Almanac }
 import ./command { command_words }
 import ./lexicon { Lesson, Lexicon }
 import ./lore { Observation, Season, Sign, Taught }
-import ./note
+import ./note { her_meaning_of, meaning_of }
 
 const max_signs = 50
 const max_name_words = 4
@@ -26,11 +26,27 @@ pub type Refusal =
   | her_own
   | in_use(days: Size, sayings: List<Size>)
 
+// Whether `after` has just one more name than `before`, and it's a phrase that had no meaning.
+pub spec fn adds_name(before: Lexicon, after: Lexicon, lesson: Lesson) -> Bool {
+  any gist, _ in after.lessons {
+    after.lessons.get(gist) == lesson
+      and meaning_of(gist, before) is none
+      and gist is not ["wind"]
+      and every other: List<Text> {
+        other == gist or after.lessons.get(other) == before.lessons.get(other)
+      }
+  }
+}
+
 // Her verse calls spring "springtime".
 fn is_season(word: Str) -> Bool { Season.from_name(word) is not none or word == "springtime" }
 
 // The name that's typed in lower case as `text`, and its gist. Fails unless she's free to learn it.
 fn new_name(text: Str, lexicon: Lexicon) -> (Text, List<Text>) {
+  claim if succeeds {
+    meaning_of(result.1, lexicon) is none and result.1 is not ["wind"]
+  }
+
   words = text.replace("-", " ").words().map(word => "{word}")
   name = words.join(" ")
   is_spelled_plainly = name.bytes.all(byte => byte is 'a'..='z' | ' ')
@@ -46,7 +62,7 @@ fn new_name(text: Str, lexicon: Lexicon) -> (Text, List<Text>) {
   first = gist.first() else fail Refusal.only_small_words
   if command_words.words().has(first) { fail Refusal.command_word(first) }
   if gist.size == 1 and is_season(first) { fail Refusal.season }
-  if note.meaning_of(gist, lexicon) is some(meaning) { fail Refusal.understood(meaning) }
+  if meaning_of(gist, lexicon) is some(meaning) { fail Refusal.understood(meaning) }
 
   // She doesn't understand "wind" alone, but "no wind" has a meaning already.
   if gist is ["wind"] { fail Refusal.wind }
@@ -54,6 +70,12 @@ fn new_name(text: Str, lexicon: Lexicon) -> (Text, List<Text>) {
 }
 
 pub fn learn_sign(edit lexicon: Lexicon, text: Str) -> Lesson {
+  claim if succeeds {
+    adds_name(old lexicon, lexicon, result)
+  } else {
+    identical(lexicon, old lexicon)
+  }
+
   (name, gist) = new_name(text, lexicon)
   ranks = lexicon.signs().map(taught => taught.rank)
   if ranks.size >= max_signs { fail Refusal.too_many_signs }
@@ -65,17 +87,38 @@ pub fn learn_sign(edit lexicon: Lexicon, text: Str) -> Lesson {
 
 // Gives another name to what she takes `phrase` for.
 pub fn learn_synonym(edit lexicon: Lexicon, text: Str, phrase: Str) -> Lesson {
+  claim if succeeds {
+    adds_name(old lexicon, lexicon, result)
+  } else {
+    identical(lexicon, old lexicon)
+  }
+
   (name, gist) = new_name(text, lexicon)
   if note.speaks_of_last_night(phrase) { fail Refusal.unclear_meaning }
   meant = note.sole_gist_of(phrase) else fail Refusal.unclear_meaning
-  meaning = note.meaning_of(meant, lexicon) else fail Refusal.unclear_meaning
+  meaning = meaning_of(meant, lexicon) else fail Refusal.unclear_meaning
 
   lesson = Lesson.synonym(name, meaning)
   lexicon.lessons[gist] = lesson
   lesson
 }
 
+// Whether a day has `sign`, or a saying has it in its rule or its history.
+pub spec fn is_in_use(sign: Sign, almanac: Almanac) -> Bool {
+  (any _, entry in almanac.diary.entries { entry.signs.has(sign) })
+    or any saying in almanac.sayings {
+      saying.rule.sign == sign
+        or saying.rule.partner == :sign(sign)
+        or saying.rule.exceptions.has(:sign(sign))
+        or any milestone in saying.history {
+          milestone.change == :amended(:sign(sign)) or milestone.change == :rid_of(:sign(sign))
+        }
+    }
+}
+
 fn check_unused(sign: Sign, almanac: Almanac) {
+  claim fails == is_in_use(sign, almanac)
+
   days = almanac.diary.entries.count((_, entry) => entry.signs.has(sign))
   var positions = List<Size>()
   for position, saying in almanac.sayings {
@@ -85,10 +128,28 @@ fn check_unused(sign: Sign, almanac: Almanac) {
   if days > 0 or not positions.is_empty() { fail Refusal.in_use(days, positions) }
 }
 
+// Whether each sign that's in use, and that she had been taught, is still known by its own name.
+pub spec fn keeps_signs_in_use(before: Lexicon, after: Lexicon, almanac: Almanac) -> Bool {
+  every gist, lesson in before.lessons {
+    if lesson is :sign(taught) and is_in_use(:taught(taught), almanac) {
+      after.lessons.get(gist) == lesson
+    }
+  }
+}
+
 // Takes back the lesson that `text` names. A sign's other names go with it.
 pub fn unlearn(edit lexicon: Lexicon, text: Str, almanac: Almanac) -> Lesson {
+  claim if fails { identical(lexicon, old lexicon) }
+  claim keeps_signs_in_use(old lexicon, lexicon, almanac)
+
+  // No name changes its meaning, and none outlives the sign that it stood for.
+  claim every gist, lesson in lexicon.lessons { (old lexicon).lessons.get(gist) == lesson }
+  claim if succeeds and result is :sign(taught) {
+    every _, lesson in lexicon.lessons { lesson.meaning() != :sign(:taught(taught)) }
+  }
+
   gist = note.sole_gist_of(text) else fail Refusal.never_taught
-  if note.her_meaning_of(gist) is not none { fail Refusal.her_own }
+  if her_meaning_of(gist) is not none { fail Refusal.her_own }
   lesson = lexicon.lessons.get(gist) else fail Refusal.never_taught
   match lesson {
     :sign(taught) => {
