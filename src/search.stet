@@ -77,7 +77,6 @@ fn omens_on(diary: Diary, date: Date) -> List<Omen> {
     hers.has(omen) == (entry.shows(date, omen) and omen is not :sign(:taught(_)))
   }
 
-  prove every own: Taught { taught.has(own) == entry.signs.has(:taught(own)) }
   ranked = taught.sorted_by(own => own.rank)
   prove every own: Taught { ranked.has(own) == entry.signs.has(:taught(own)) }
   mine = ranked.map(own => Omen.sign(:taught(own)))
