@@ -23,15 +23,25 @@ An old peach grower turns your daily observations into rhymed weather sayings. S
 | `no low swallows`, `forget 2026-04-30` | strike out a mistake, or a whole day |
 | `sayings`, `why 1` | read the almanac, or one saying's rule, history, hits and misses |
 | `forecast`, `diary`, `diary 30`, `signs`, `help`, `quit` | do as they say |
+| `learn a rainbow`, `learn cloudy means fair` | in your own notes: teach her a sign of your own, or another name for a weather or a sign |
+| `unlearn rainbow` | take back another name, or a sign that no day or saying has |
 | `all`, `look`, `next` | in the orchard: note every sign, look again, or come back tomorrow |
 | `stay 60`, `away 5` | in the orchard: let days pass with everything noted, or with no entries |
 
 When you correct a slip, she strikes out an exception that no longer helps, and lifts a retirement that has lost its grounds.
 
+A sign that you teach her is like any of hers, and she finds the rhyme for it:
+
+    When you've noted rooks and you have busy ants to show,
+    There'll be rain by tomorrow, so hang up your hoe.
+
+`signs` ends with a `learn` line for each name. Type those into a new book, and then the diary's lines, to get the same diary.
+
 ## Limits
 - The seasons are northern, in your own notes too: spring is March to May, summer June to August, autumn September to November, and winter the rest.
 - In your own notes, she refuses a line that says "last night" or "last night's". Put that evening's signs under `yesterday`, and an overnight frost or rain under today. `red sky at night` is today's. In the orchard, last night's sunset is one of the morning's signs.
 - She refuses a line in which "and", "&" or "+" leads from a "no" or "not" phrase to one without its own, such as `no dew and mist`. Write `no dew, mist`, `mist and no dew` or `no dew and no mist`.
+- A book takes 50 signs of yours, and any number of other names. A name is one to four words of the letters a to z, and 30 characters at most. She says why if she refuses one, and NOTES.md lists the reasons.
 - `no wind` notes still air and strikes out both winds. `still air` strikes out nothing.
 
 ## What's proved, and where each proof stops
@@ -47,7 +57,7 @@ When a retired saying's hits or misses change, she brings it back if neither the
 - Only tested: that she does make a saying, or bring one back for three hits, when it's due, which she chooses, that she lifts retirements first, that it beats guessing and adds to her other sayings, and its history.
 
 **Verse.** A verse is put together from the phrases for its rule's omens and weather, with a line for each exception in turn. Each verse that she quotes, in `sayings`, `why`, a forecast or her news, is that of a saying whose number is in the words just before it. The one case apart is the shorter verse after she strikes out an exception, which is proved only to state the rule that her news carries, under that news's number.
-- Only tested: that the shorter verse is that saying's, that the phrases mean what they should, and rhyme, that `sayings` lists them all, that the number is the whole of the one printed (No. 1, and not No. 12), and that `why N` shows No. N. A listener with its own phrasebook hears back every possible couplet, and every exception with every ending.
+- Only tested: that the shorter verse is that saying's, that the phrases mean what they should, and rhyme, that they have a taught name word for word, that `sayings` lists them all, that the number is the whole of the one printed (No. 1, and not No. 12), and that `why N` shows No. N. A listener with its own phrasebook hears back every possible couplet, and every exception with every ending, for her signs and four taught ones.
 
 **Forecasts.** A forecast draws on every saying that isn't retired and fits the day, and on no other. The verse that she quotes is the leading one's.
 - Only tested: that the day is today, which saying leads, and the words round the verse, such as the weather to look for and which other sayings agree.
@@ -55,8 +65,11 @@ When a retired saying's hits or misses change, she brings it back if neither the
 **The diary.** Writing a day's entry changes no other day, and no line is taken as a note for a day after today. A note loses no sign unless it strikes it out, and adds none that it doesn't name. A line that she can't follow changes nothing. In a book of your own notes, a note that she accepts is written on its day, which then has all that the note saw and nothing that it struck out. There, a day changes only when a line is about that day, and the orchard's commands change nothing. Neither kind of book opens as the other, or turns into it.
 - Only tested: how typed words are understood and which lines are refused, which day a line is about, that a note leaves the weather alone unless it names it, and that the orchard's commands keep what you've noted there.
 
+**Teaching.** She learns a name only if its words, without the small ones, meant nothing to her before, and aren't just "wind". After `learn`, every phrase that she understood means what it did, with or without a "no". Learning and unlearning change no day and no saying, and nothing at all in the orchard or when they're refused. No other line changes what she has been taught. A sign of yours keeps its name while a day has it, or a saying has it in its rule or history. When one goes, its other names go too, and unlearning gives no name a new meaning.
+- Only tested: which other names she refuses, that she does learn or unlearn a name when she should and takes it for the right thing, the limit of 50, that whole lines keep their meanings, that only signs that she knows get into the diary and the sayings, the order of ties, the days and sayings that a refusal gives, and the lines of `signs`.
+
 **Saving.** An answer is printed only after a save has succeeded.
 - Only tested: that what's saved is the changed book, that it reads back the same, and that it survives a kill, a power cut and two sessions at once.
-- Checked at run time: that a book's file has the right form. Its sayings are then taken on trust, so the proofs don't cover one that was edited by hand.
+- Checked at run time: that a book's file has the right form. Its sayings and names are then taken on trust, so the proofs don't cover one that was edited by hand.
 
-The orchard's weather is only tested too. For what she prints, src/audit.tests spends two years in each of three orchards, and checks each day's verses, tallies, news and forecast against a diary of its own.
+The orchard's weather is only tested too. For what she prints, src/audit.tests spends two years in each of three orchards, and checks each day's verses, tallies, news and forecast against a diary of its own. test/taught.py recounts the sayings of five years with 50 taught signs.
