@@ -1,7 +1,8 @@
 # Notes
 
 ## Open questions
-- **May a name have "or" in it?** For now, yes, since the ticket doesn't list it. But a sign called `dew or mist` reads like two of hers in a verse or a rule, though only its own name notes it. The alternative is to refuse "or" as she does "and".
+- **What if a rename makes a saying's exception one of its couplet's own signs?** "Rain after ringed moon, except with a burr" would never fit a day again. For now she strikes that exception out, and judges what's left. The alternatives are to retire the saying for having no hits, or to refuse the rename.
+- **What if a rename gives two sayings the same rule?** For now both stay, under their own numbers, and one agrees with the other in a forecast. The alternative is to retire the later one, though its record gives no grounds.
 
 ## Rules that must always hold
 1. A saying's hits and misses match the diary exactly, even after I correct the diary.
@@ -12,8 +13,10 @@
 6. What she says she has written down isn't lost, and simulated weather never gets into my own notes.
 7. She never brings back a saying that she would at once have to retire.
 8. A refused line changes nothing.
-9. Teaching never changes what a note that she already accepts means, and no phrase ever means two things.
-10. Learning or unlearning changes no day and no saying, and leaves none with a sign that she no longer knows.
+9. Learning never changes what a note that she already accepts means, and no phrase ever means two things. After a rename, my sign's names mean what it became, and every other phrase means what it did.
+10. Learning or unlearning changes no day and no saying. Neither they nor a rename leave one with a sign that she no longer knows.
+11. Giving a sign a new name changes only wording. Every tally and forecast stays as it was.
+12. After a rename, every day that had my sign has what it became, and keeps its weather and its other signs.
 
 ## Other rules
 - A day has one weather, which tests the signs of the day before. An entry with no weather tests nothing, and a sign that wasn't noted counts as not seen.
@@ -21,10 +24,15 @@
 - She knows 18 signs, by several names each, and takes no others but those that I teach her in my own notes.
 - A sign of mine is like any of hers, on any day and under every rule here. In ties, and in a rule's wording, her signs come first, then mine in the order taught. One that's unlearned and learned again goes last.
 - She prints a name as it was taught, in lower case, with one space for each hyphen or run of spaces. Its verse has it word for word, and she supplies the rhyme.
-- A phrase matches a name if it has the same words in order, leaving out small words such as "a" and "the". She reads its words as in any note, so an "'s" is dropped. Nothing looser matches, in a note or after `unlearn`.
-- She refuses a name that she already understands, that would change the meaning of a line that she accepts (`wind`, because of `no wind`), that's a season ("springtime" too, as her verse calls it) or only small words, that has no, not, and, but, means, last, this, today or yesterday in it, or that begins with a command's word, leaving out small words. The orchard's commands count.
+- A phrase matches a name if it has the same words in order, leaving out small words such as "a" and "the". She reads its words as in any note, so an "'s" is dropped. Nothing looser matches, in a note or after `unlearn` or `rename`.
+- She refuses a name that she already understands, that would change the meaning of a line that she accepts (`wind`, because of `no wind`), that's a season ("springtime" too, as her verse calls it) or only small words, that has no, not, and, but, means, last, this, today or yesterday in it, or that begins with a command's word, leaving out small words. The orchard's commands count. A name may have "or" in it.
 - After "means" comes one phrase that she takes for a weather or a sign, without "no" or "not". The diary records the thing meant. If that phrase was itself another name, unlearning it leaves the new one alone.
 - Another name can always be unlearned. A sign of mine goes, with its other names, only if no day has it and no saying, even a retired one, has it in its rule or history. What she knew from the start stays.
+- In `rename OLD to NEW`, OLD is any name for a sign of mine, and the longest such if "to" comes more than once. She refuses a sign of hers or a weather as OLD, a weather as NEW, and every rename in the orchard.
+- A new name follows the rules for names, but she may already take it for the same sign. The sign keeps its place in the order, and its other names apart from one that NEW matches. The old name becomes another name, listed last, unless NEW matches it.
+- If NEW is a phrase for a different sign, as after "means", my sign becomes that one in the diary, the sayings and their histories, and frees its place among the 50. A day, a couplet or a list of exceptions that had both has it once, and a pair is worded in the usual order. All my sign's names become other names for that one, and are listed last, in the order that they had.
+- That merging is one correction. She judges each saying whose hits or misses changed, trying its new misses for an exception from the oldest on, and brings back each such retired one that's due. She makes no new saying. The only exception that she strikes out is one that has become a sign of its own couplet.
+- A name that begins with "rename", taught before that was a command, stays in its book. It can be noted anywhere but at the start of a line, and has to be renamed or unlearned before `signs` can be copied to a new book.
 - The `learn` lines of `signs`, and then the diary's lines, give the same diary in a new book.
 - A "no" reaches only forwards. She refuses a line only where "and", "&" or "+" leads from a "no" or "not" phrase to one without.
 - A wind is named for where it comes from, so she refuses "wind blowing north".
