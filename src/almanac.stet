@@ -1,7 +1,8 @@
-// The diary and the sayings together. Every change to either goes through `write`.
+// The diary and the sayings together. Every change to either goes through `write` or `rename`.
 import json { Json }
 import time { Date }
 import ./diary { Diary, Entry }
+import ./lore { Renaming }
 import ./revision { Revision, adding_raises_no_doubt, doubted_of, only_adds }
 import ./rule { Rule, fits }
 import ./saying {
@@ -201,6 +202,12 @@ pub fn Almanac.write(edit self, date: Date, entry: Entry) -> List<Event> {
   }
 
   events
+}
+
+// Puts one sign in place of another, in every day and every saying.
+pub fn Almanac.rename(edit self, renaming: Renaming) {
+  @diary.rename(renaming)
+  for edit saying in @sayings { saying.rename(renaming) }
 }
 
 fn standing_rules(sayings: [Saying]) -> List<Rule> {

@@ -44,6 +44,7 @@ const notes_help = """
     learn a rainbow               a sign of your own
     learn cloudy means fair       another name for a weather or a sign
     unlearn NAME                  take either back
+    rename OLD to NEW             give a sign of yours a new name
   """
 
 const orchard_help = """
@@ -101,10 +102,10 @@ fn Book.go_out(edit self, edit reply: Reply, outing: Outing) {
   }
 }
 
+const not_in_orchard = "\"That's for your own notes. Here in the orchard, I know what there is.\""
+
 fn Book.teach(edit self, edit reply: Reply, order: Teaching) {
-  if @orchard is not none {
-    return reply.say("\"That's for your own notes. Here in the orchard, I know what there is.\"")
-  }
+  if @orchard is not none { return reply.say(not_in_orchard) }
 
   answer = match order {
     :sign(name) => teaching.learned_text(teaching.learn_sign(edit @lexicon, name))
@@ -116,6 +117,17 @@ fn Book.teach(edit self, edit reply: Reply, order: Teaching) {
   }
 
   reply.say(answer)
+}
+
+fn Book.rename(edit self, edit reply: Reply, words: [Text]) {
+  if @orchard is not none { return reply.say(not_in_orchard) }
+
+  renaming = teaching.rename(edit @lexicon, words) catch refusal {
+    return reply.say(teaching.refusal_text(refusal))
+  }
+
+  @almanac.rename(renaming)
+  reply.say(teaching.renamed_text(renaming))
 }
 
 fn Book.obey(edit self, edit reply: Reply, order: Command, today: Date) {
@@ -144,6 +156,7 @@ fn Book.obey(edit self, edit reply: Reply, order: Command, today: Date) {
     }
     :outdoors(outing) => @go_out(edit reply, outing)
     :teach(lesson) => @teach(edit reply, lesson)
+    :rename(words) => @rename(edit reply, words)
     :quit => reply.say("\"Mind the gate on your way out.\"")
   }
 }

@@ -8,7 +8,7 @@ const default_entries = 14
 
 // Every word that begins a command. No name may begin with one, or it couldn't be noted alone.
 pub const command_words = "forget forecast sayings almanac why diary signs help quit exit "
-  + "look all next n stay away learn unlearn"
+  + "look all next n stay away learn unlearn rename"
 
 pub type Command =
   | write(Date, List<Remark>)
@@ -22,6 +22,7 @@ pub type Command =
   | quit
   | outdoors(Outing)
   | teach(Teaching)
+  | rename(words: List<Text>)
 
 // What can be done only in the simulated orchard.
 pub type Outing = look | note_all | next | stay(days: Size) | away(days: Size)
@@ -85,6 +86,7 @@ pub fn parse(typed: Str, today: Date, is_own_notes: Bool, lexicon: Lexicon) -> C
   words = line.words().list()
   if words is ["learn", ..] { return :teach(lesson_of(words[1..])) }
   if words is ["unlearn", ..] { return :teach(:unlearn(words[1..].join(" "))) }
+  if words is ["rename", ..] { return :rename(words[1..].map(word => "{word}")) }
 
   // In the orchard, she tells of last night's sunset herself, as one of the morning's signs.
   if is_own_notes and note.speaks_of_last_night(line) { fail Invalid.last_night }

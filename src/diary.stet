@@ -1,6 +1,6 @@
 // What was seen, day by day.
 import time { Date }
-import ./lore { Omen, Sign, Weather, season_of }
+import ./lore { Omen, Renaming, Sign, Weather, season_of }
 
 // The weather is that of the entry's own day, so it tests the signs of the day before.
 pub data Entry { signs: List<Sign> = [], weather: Weather? = none }
@@ -61,4 +61,10 @@ pub fn Diary.around(self, date: Date) -> Diary {
 // A blank entry leaves the day with none.
 pub fn Diary.put(edit self, date: Date, entry: Entry) {
   if entry == Entry {} { _ = @entries.swap_remove(date) } else { @entries[date] = entry }
+}
+
+pub fn Diary.rename(edit self, renaming: Renaming) {
+  for _, edit entry in @entries {
+    entry.signs = entry.signs.map(sign => sign.renamed(renaming))
+  }
 }

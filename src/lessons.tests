@@ -8,46 +8,46 @@ import ./reply { Reply }
 const today = Date { year: 2026, month: 7, day: 1 }
 
 // The answer to a line, as it's printed.
-fn answer(edit book: Book, line: Str) -> Text {
+pub fn answer(edit book: Book, line: Str) -> Text {
   var reply = Reply {}
   _ = book.respond(edit reply, line, today)
   reply.text.trim_end()
 }
 
 // The answer to the last of these lines, unwrapped.
-fn tell(edit book: Book, lines: [Str]) -> Text {
+pub fn tell(edit book: Book, lines: [Str]) -> Text {
   var last = ""
   for line in lines { last = answer(edit book, line) }
   last.words().list().join(" ")
 }
 
-fn book_after(lines: [Str]) -> Book {
+pub fn book_after(lines: [Str]) -> Book {
   var book = Book {}
   _ = tell(edit book, lines)
   book
 }
 
-fn expect_refused(book: Book, line: Str, complaint: Str) {
+pub fn expect_refused(book: Book, line: Str, complaint: Str) {
   var after = book
   expect tell(edit after, [line]).contains(complaint)
   expect after == book
 }
 
 // What `signs` prints after her own.
-fn listing(edit book: Book) -> List<Text> {
+pub fn listing(edit book: Book) -> List<Text> {
   printed = answer(edit book, "signs")
   rest = printed.cut_text("Weather: frost, rain or fair.").1 else panic("`signs` lists the weather")
   rest.trim().lines().map(line => "{line}")
 }
 
 // The 1st and every third day to the 28th have `eve`, and the day after each has `morrow`.
-fn write_april(edit book: Book, eve: Str, morrow: Str = "rain", other: Str = "fair") {
+pub fn write_april(edit book: Book, eve: Str, morrow: Str = "rain", other: Str = "fair") {
   for number in 1..=30 {
     _ = answer(edit book, "2026-04-{number.zero_pad(2)} {[other, eve, morrow][number % 3]}")
   }
 }
 
-fn expect_one_saying(edit book: Book, rule: Str, made: Str, verse: Str) {
+pub fn expect_one_saying(edit book: Book, rule: Str, made: Str, verse: Str) {
   expect tell(edit book, ["sayings"]) == "No. 1: 10 hits, 0 misses {verse}"
   expect tell(edit book, ["why 1"]).contains("The rule: {rule}. On {made} it was made. Hits")
 }
@@ -69,7 +69,7 @@ test "she makes a saying of a sign that I've taught her, and forecasts by it" {
 }
 
 // Two misses with closed pine cones have brought an exception.
-fn piny_may() -> Book {
+pub fn piny_may() -> Book {
   var book = book_after(["learn closed pine-cones"])
   write_april(edit book, "fair, ringed moon")
   for number in 1..=4 {
@@ -165,7 +165,7 @@ test "a name has no word that she reads a line by, and doesn't begin like a comm
     expect_refused(Book {}, "learn hail-{word}-sleet", "can't have '{word}'")
   }
 
-  commands = "forget forecast sayings almanac why diary signs help quit exit learn unlearn "
+  commands = "forget forecast sayings almanac why diary signs help quit exit learn unlearn rename "
     + "look all next n stay away"
   for word in commands.words() {
     expect_refused(Book {}, "learn my {word} hail", "can't begin with '{word}'")
@@ -334,11 +334,24 @@ test "she learns 50 signs and no more, but other names don't count" {
   expect_refused(book, "learn omen cc", "50 signs")
 }
 
+test "with 50 signs, one can be given a new name, and that frees no place" {
+  var book = book_of_fifty()
+  expect tell(edit book, ["rename omen cc to rooks"]).contains("it now says rooks.")
+  expect_refused(book, "learn a rainbow", "50 signs")
+}
+
 test "the orchard takes no lessons" {
   var book = Book.in_orchard(3)
   expect_refused(
     book,
-    each("learn a rainbow", "learn", "learn cloudy means fair", "unlearn a rainbow"),
+    each(
+      "learn a rainbow",
+      "learn",
+      "learn cloudy means fair",
+      "unlearn a rainbow",
+      "rename fog to haar",
+      "rename",
+    ),
     "for your own notes",
   )
   expect listing(edit book).is_empty()

@@ -104,6 +104,17 @@ pub fn Observation.label(self) -> Text {
   }
 }
 
+// One sign's taking the place of another, wherever that one is written.
+pub data Renaming { from: Sign, to: Sign }
+
+pub fn Sign.renamed(self, renaming: Renaming) -> Sign {
+  if self == renaming.from { renaming.to } else { self }
+}
+
+pub fn Omen.renamed(self, renaming: Renaming) -> Omen {
+  if self is :sign(sign) { :sign(sign.renamed(renaming)) } else { self }
+}
+
 pub fn season_of(date: Date) -> Season {
   claim (result == :spring) == (3 <= date.month <= 5)
   claim (result == :summer) == (6 <= date.month <= 8)

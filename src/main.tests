@@ -32,15 +32,29 @@ test "a later session carries on as if there had been no break" with scenarios {
   })
 }
 
+// A month of notes in which rain always follows `sign`.
+fn april_with(sign: Str) -> Text {
+  var april = ""
+  for number in 1..=30 {
+    april.add("2026-04-{number.zero_pad(2)} {["fair", "fair, {sign}", "rain"][number % 3]}\n")
+  }
+
+  april
+}
+
 test "a later session knows the signs that I've taught her" with scenarios {
   with_tool(() => {
-    var april = "learn A Rainbow\n"
-    for number in 1..=30 {
-      april.add("2026-04-{number.zero_pad(2)} {["fair", "fair, rainbow", "rain"][number % 3]}\n")
-    }
-
-    _ = run_command("--notes", input: april)
+    _ = run_command("--notes", input: "learn A Rainbow\n{april_with("rainbow")}")
     expect run_command("--notes", input: "the rainbow").stdout
+      .contains("Diary, 2027-03-01: a rainbow.\n\"Look for rain tomorrow. No. 1 says so")
+  })
+}
+
+test "a later session knows a renamed sign by its old name too" with scenarios {
+  with_tool(() => {
+    april = april_with("rainbw")
+    _ = run_command("--notes", input: "learn a rainbw\n{april}rename rainbw to A Rainbow")
+    expect run_command("--notes", input: "rainbw").stdout
       .contains("Diary, 2027-03-01: a rainbow.\n\"Look for rain tomorrow. No. 1 says so")
   })
 }

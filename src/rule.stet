@@ -2,7 +2,7 @@
 // diary when it's wanted, so a correction can't leave one out of date.
 import time { Date }
 import ./diary { Diary, Entry }
-import ./lore { Omen, Sign, Weather, season_of }
+import ./lore { Omen, Renaming, Sign, Weather, season_of }
 
 // A day with `sign` and `partner`, and none of the `exceptions`, is followed by `weather`.
 pub data Rule { sign: Sign, partner: Omen? = none, weather: Weather, exceptions: List<Omen> = [] }
@@ -56,6 +56,15 @@ pub fn Rule.applies(self, date: Date, entry: Entry) -> Bool {
   if not entry.signs.has(@sign) { return false }
   if @partner is some(partner) and not entry.shows(date, partner) { return false }
   not @exceptions.any(exception => entry.shows(date, exception))
+}
+
+pub fn Rule.renamed(self, renaming: Renaming) -> Rule {
+  Rule {
+    sign: @sign.renamed(renaming),
+    partner: @partner.map(partner => partner.renamed(renaming)),
+    weather: @weather,
+    exceptions: @exceptions.map(exception => exception.renamed(renaming)),
+  }
 }
 
 fn Rule.judge(self, diary: Diary, eve: Date, entry: Entry) -> Verdict {

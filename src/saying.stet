@@ -1,7 +1,7 @@
 // The life of one saying: how she defends, amends, shortens and retires it.
 import time { Date }
 import ./diary { Diary }
-import ./lore { Omen, Sign }
+import ./lore { Omen, Renaming, Sign }
 import ./rule { Rule, Tally, ends_in_run, hits_in, misses_in }
 import ./search { fatal_run, has_amendment, improves, is_amendment, is_good_enough, revival_run }
 
@@ -82,6 +82,19 @@ pub fn Saying.has_sign(self, sign: Sign) -> Bool {
     or @history.any(
       milestone => milestone.change is :amended(other) | :rid_of(other) and other == omen
     )
+}
+
+fn Change.renamed(self, renaming: Renaming) -> Change {
+  match self {
+    :amended(omen) => :amended(omen.renamed(renaming))
+    :rid_of(omen) => :rid_of(omen.renamed(renaming))
+    :made | :retired | :revived => self
+  }
+}
+
+pub fn Saying.rename(edit self, renaming: Renaming) {
+  @rule = @rule.renamed(renaming)
+  for edit milestone in @history { milestone.change = milestone.change.renamed(renaming) }
 }
 
 fn Saying.is_cleared(self, diary: Diary) -> Bool {

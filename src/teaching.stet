@@ -1,8 +1,8 @@
-// Which names she'll learn and unlearn, and what she says of them.
+// Which names she'll learn, unlearn and rename, and what she says of them.
 import ./almanac { Almanac }
 import ./command { command_words }
 import ./lexicon { Lesson, Lexicon }
-import ./lore { Observation, Season, Sign, Taught }
+import ./lore { Observation, Renaming, Season, Sign, Taught }
 import ./note { her_meaning_of, meaning_of }
 
 const max_signs = 50
@@ -25,6 +25,8 @@ pub type Refusal =
   | never_taught
   | her_own
   | in_use(days: Size, sayings: List<Size>)
+  | no_to
+  | not_yours(Observation)
 
 // Whether `after` has just one more name than `before`, and it's a phrase that had no meaning.
 pub spec fn adds_name(before: Lexicon, after: Lexicon, lesson: Lesson) -> Bool {
@@ -41,10 +43,12 @@ pub spec fn adds_name(before: Lexicon, after: Lexicon, lesson: Lesson) -> Bool {
 // Her verse calls spring "springtime".
 fn is_season(word: Str) -> Bool { Season.from_name(word) is not none or word == "springtime" }
 
-// The name that's typed in lower case as `text`, and its gist. Fails unless she's free to learn it.
-fn new_name(text: Str, lexicon: Lexicon) -> (Text, List<Text>) {
-  claim if succeeds {
-    meaning_of(result.1, lexicon) is none and result.1 is not ["wind"]
+// The name that's typed in lower case as `text`, and its gist. Fails unless she's free to learn it,
+// or already takes it for the sign that's being `renamed`.
+fn new_name(text: Str, lexicon: Lexicon, renamed: Sign? = none) -> (Text, List<Text>) {
+  claim if succeeds { result.1 is not ["wind"] }
+  claim if succeeds and meaning_of(result.1, lexicon) is some(meaning) {
+    meaning is :sign(sign) and renamed == sign
   }
 
   words = text.replace("-", " ").words().map(word => "{word}")
@@ -62,7 +66,10 @@ fn new_name(text: Str, lexicon: Lexicon) -> (Text, List<Text>) {
   first = gist.first() else fail Refusal.only_small_words
   if command_words.words().has(first) { fail Refusal.command_word(first) }
   if gist.size == 1 and is_season(first) { fail Refusal.season }
-  if meaning_of(gist, lexicon) is some(meaning) { fail Refusal.understood(meaning) }
+  if meaning_of(gist, lexicon) is some(meaning)
+      and not (meaning is :sign(sign) and renamed == sign) {
+    fail Refusal.understood(meaning)
+  }
 
   // She doesn't understand "wind" alone, but "no wind" has a meaning already.
   if gist is ["wind"] { fail Refusal.wind }
@@ -85,6 +92,12 @@ pub fn learn_sign(edit lexicon: Lexicon, text: Str) -> Lesson {
   lesson
 }
 
+// What she takes `text` for, if it's just one phrase that a note could have.
+fn sole_meaning_of(text: Str, lexicon: Lexicon) -> Observation? {
+  if note.speaks_of_last_night(text) { return none }
+  meaning_of(try note.sole_gist_of(text), lexicon)
+}
+
 // Gives another name to what she takes `phrase` for.
 pub fn learn_synonym(edit lexicon: Lexicon, text: Str, phrase: Str) -> Lesson {
   claim if succeeds {
@@ -94,9 +107,7 @@ pub fn learn_synonym(edit lexicon: Lexicon, text: Str, phrase: Str) -> Lesson {
   }
 
   (name, gist) = new_name(text, lexicon)
-  if note.speaks_of_last_night(phrase) { fail Refusal.unclear_meaning }
-  meant = note.sole_gist_of(phrase) else fail Refusal.unclear_meaning
-  meaning = meaning_of(meant, lexicon) else fail Refusal.unclear_meaning
+  meaning = sole_meaning_of(phrase, lexicon) else fail Refusal.unclear_meaning
 
   lesson = Lesson.synonym(name, meaning)
   lexicon.lessons[gist] = lesson
@@ -162,6 +173,37 @@ pub fn unlearn(edit lexicon: Lexicon, text: Str, almanac: Almanac) -> Lesson {
   lesson
 }
 
+// Reads "OLD to NEW" as the taught sign that OLD names, and the text of NEW. OLD is as long as it
+// can be.
+fn split_at_to(words: [Text], lexicon: Lexicon) -> (Taught, Text) {
+  var splits = List<Size>()
+  for at, word in words {
+    // No name has more "to"s than words, so later ones needn't be tried.
+    if word == "to" and splits.size <= max_name_words { splits.push(at) }
+  }
+
+  var refusal = if splits.is_empty() { Refusal.no_to } else { Refusal.never_taught }
+  for _, at in reverse splits {
+    match sole_meaning_of(words[..at].join(" "), lexicon) {
+      some(:sign(:taught(taught))) => return (taught, words[at + 1..].join(" "))
+      some(meaning) => refusal = :not_yours(meaning)
+      none => {}
+    }
+  }
+
+  fail refusal
+}
+
+// Gives a taught sign a new name, as the `words` after "rename" ask. The almanac has to follow.
+pub fn rename(edit lexicon: Lexicon, words: [Text]) -> Renaming {
+  (taught, text) = split_at_to(words, lexicon)
+  from = Sign.taught(taught)
+  (name, gist) = new_name(text, lexicon, renamed: from)
+  renamed = Taught { ..taught, name }
+  lexicon.rename(taught, renamed, gist)
+  Renaming { from, to: :taught(renamed) }
+}
+
 // The line that would teach it.
 pub fn lesson_line(lesson: Lesson) -> Text {
   match lesson {
@@ -182,6 +224,10 @@ pub fn unlearned_text(lesson: Lesson) -> Text {
     :sign(taught) => "\"I'll think no more of {taught.name}, by that name or any other.\""
     :synonym(name, meaning) => "\"I'll no longer take '{name}' for {meaning.label()}.\""
   }
+}
+
+pub fn renamed_text(renaming: Renaming) -> Text {
+  "\"Where I wrote '{renaming.from.label()}', it now says {renaming.to.label()}.\""
 }
 
 fn in_use_text(days: Size, positions: [Size]) -> Text {
@@ -206,6 +252,8 @@ pub fn refusal_text(refusal: Refusal) -> Text {
     :never_taught => "That's no name that you've taught me. `signs` lists them."
     :her_own => "I knew that from the start, and I can't unlearn it."
     :in_use(days, positions) => in_use_text(days, positions)
+    :no_to => "Give me a sign of yours and what to call it, as in `rename rooks to noisy rooks`."
+    :not_yours(meaning) => "I take that for {meaning.label()}, and I rename only signs of yours."
   }
 
   "\"{reason}\" She changes nothing."
