@@ -115,6 +115,9 @@ fn affected_eves(diary: Diary, date: Date, entry: Entry) -> List<Date> {
   eves
 }
 
+// No day comes before this one.
+const first_day = Date { year: 0, month: 1, day: 1 }
+
 // The latest day that she has heard of, counting `date`. A change to a saying is dated by this, so
 // that correcting an old entry can't backdate it.
 fn Almanac.latest_day(self, date: Date) -> Date {
@@ -204,10 +207,39 @@ pub fn Almanac.write(edit self, date: Date, entry: Entry) -> List<Event> {
   events
 }
 
-// Puts one sign in place of another, in every day and every saying.
-pub fn Almanac.rename(edit self, renaming: Renaming) {
+// Renames a sign in a saying, as has been done in the `diary`, and judges it on `date`. Returns
+// what became of it, and the days whose verdicts have changed.
+fn reword(
+  edit saying: Saying,
+  renaming: Renaming,
+  earlier: Diary,
+  diary: Diary,
+  date: Date,
+) -> (List<Outcome>, List<Date>) {
+  before = saying.rule
+  saying.rename(renaming)
+  var outcomes = List<Outcome>()
+  retried = diary.entries.keys()
+    .filter(eve => saying.rule.verdict(diary, eve) != before.verdict(earlier, eve))
+    .sorted()
+  if saying.review(diary, date, retried) is some(outcome) { outcomes.push(outcome) }
+  (outcomes, retried)
+}
+
+// Puts one sign in place of another, in every day and every saying, and returns what the grower
+// makes of that. It's one correction, which brings no new saying.
+pub fn Almanac.rename(edit self, renaming: Renaming) -> List<Event> {
+  now = @latest_day(first_day)
+  earlier = @diary
   @diary.rename(renaming)
-  for edit saying in @sayings { saying.rename(renaming) }
+
+  var events = List<Event>()
+  for position, edit saying in @sayings {
+    (outcomes, _) = reword(edit saying, renaming, earlier, @diary, now)
+    for outcome in outcomes { events.push(Event { position, outcome }) }
+  }
+
+  events
 }
 
 fn standing_rules(sayings: [Saying]) -> List<Rule> {

@@ -44,7 +44,7 @@ const notes_help = """
     learn a rainbow               a sign of your own
     learn cloudy means fair       another name for a weather or a sign
     unlearn NAME                  take either back
-    rename OLD to NEW             give a sign of yours a new name
+    rename OLD to NEW             rename your sign, or merge it into another
   """
 
 const orchard_help = """
@@ -126,8 +126,9 @@ fn Book.rename(edit self, edit reply: Reply, words: [Text]) {
     return reply.say(teaching.refusal_text(refusal))
   }
 
-  @almanac.rename(renaming)
+  events = @almanac.rename(renaming)
   reply.say(teaching.renamed_text(renaming))
+  for event in events { voice.react(edit reply, @almanac, event) }
 }
 
 fn Book.obey(edit self, edit reply: Reply, order: Command, today: Date) {

@@ -63,8 +63,12 @@ pub fn Diary.put(edit self, date: Date, entry: Entry) {
   if entry == Entry {} { _ = @entries.swap_remove(date) } else { @entries[date] = entry }
 }
 
+// A day that had both signs is left with one.
 pub fn Diary.rename(edit self, renaming: Renaming) {
   for _, edit entry in @entries {
-    entry.signs = entry.signs.map(sign => sign.renamed(renaming))
+    if not entry.signs.has(renaming.from) { continue }
+    var signs = List<Sign>()
+    for sign in entry.signs { signs.push_unique(sign.renamed(renaming)) }
+    entry.signs = signs
   }
 }

@@ -340,6 +340,12 @@ test "with 50 signs, one can be given a new name, and that frees no place" {
   expect_refused(book, "learn a rainbow", "50 signs")
 }
 
+test "with 50 signs, merging one frees its place" {
+  var book = book_of_fifty()
+  expect tell(edit book, ["rename omen cc to fog", "learn a rainbow"]).contains("A new sign")
+  expect_refused(book, "learn rooks", "50 signs")
+}
+
 test "the orchard takes no lessons" {
   var book = Book.in_orchard(3)
   expect_refused(

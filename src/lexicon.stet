@@ -1,5 +1,5 @@
 // The names that she has been taught.
-import ./lore { Observation, Taught }
+import ./lore { Observation, Sign, Taught }
 
 // A new sign, or another name for a weather or a sign.
 pub type Lesson = sign(Taught) | synonym(name: Text, meaning: Observation)
@@ -43,4 +43,12 @@ pub fn Lexicon.rename(edit self, taught: Taught, renamed: Taught, gist: List<Tex
 
   if old_gist != gist { lessons[old_gist] = :synonym(taught.name, meaning) }
   @lessons = lessons
+}
+
+// Makes all the names of `taught` other names for `sign`. They go last, so that a book which is
+// taught these lessons in order has learned `sign` by then.
+pub fn Lexicon.merge(edit self, taught: Taught, sign: Sign) {
+  moved = @lessons.filter((_, lesson) => lesson.meaning() == :sign(:taught(taught)))
+  @lessons.retain((gist, _) => not moved.has(gist))
+  for gist, lesson in moved { @lessons[gist] = :synonym(lesson.name(), :sign(sign)) }
 }

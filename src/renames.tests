@@ -146,3 +146,106 @@ test "help lists `rename` in my own notes, and not in the orchard" {
   expect tell(edit own, ["help"]).contains("rename OLD to NEW")
   expect not tell(edit orchard, ["help"]).contains("rename")
 }
+
+test "a sign of mine becomes one of hers, and she stands by its saying" {
+  var book = book_after(["learn a burr"])
+  write_april(edit book, "fair, burr")
+  news = tell(edit book, [
+    "2026-04-01 ringed moon",
+    "2026-04-03 ringed moon",
+    "rename burr to ringed moon",
+  ])
+  expect news.starts_with(
+    `"Where I wrote 'a burr', it now says ringed moon." `
+      + "No. 1 foretold rain, and missed. She finds no exception, but stands by it."
+  )
+  expect tell(edit book, ["sayings"])
+    == "No. 1: 10 hits, 1 miss Take an old woman's word: when the moon wears a ring, "
+      + "There'll be rain by tomorrow, and stockings to wring."
+  expect tell(edit book, ["why 1"]).contains("The rule: rain the day after ringed moon.")
+  expect answer(edit book, "diary 30").starts_with("2026-04-01: fair, ringed moon\n")
+  expect listing(edit book) == ["learn a burr means ringed moon"]
+}
+
+test "a sign of mine becomes another of mine, and she retires its saying" {
+  var book = book_after(["learn rooks", "learn crows"])
+  write_april(edit book, "fair, crows")
+  for number in 3..=27 by 3 { _ = answer(edit book, "2026-04-{number.zero_pad(2)} rooks") }
+  expect tell(edit book, ["rename crows to rooks"]).contains("She retires No. 1.")
+  expect book.almanac.sayings.size == 1
+  evidence = tell(edit book, ["why 1"])
+  expect evidence.starts_with("No. 1 (retired): 10 hits, 9 misses")
+  expect evidence.contains(
+    "The rule: rain the day after rooks. On 2026-04-11 it was made. On 2026-04-30 it was retired."
+  )
+  expect listing(edit book) == ["learn rooks", "learn crows means rooks"]
+}
+
+test "any phrase for a sign will do to merge with it, though it couldn't be a name" {
+  var book = book_after(["learn a burr", "learn halo cloud means ringed moon"])
+  _ = answer(
+    edit book,
+    "rename burr to {each("halo cloud", "a pale ring round the setting moon.")}",
+  )
+  expect listing(edit book).last() == "learn a burr means ringed moon"
+}
+
+test "a merged sign's names are listed after the sign that they now mean" {
+  var book = book_after([
+    "learn crows",
+    "learn corbies means crows",
+    "learn rooks",
+    "learn haar means fog",
+    "rename corbies to rooks",
+  ])
+  expect listing(edit book) == [
+    "learn rooks",
+    "learn haar means hill mist",
+    "learn crows means rooks",
+    "learn corbies means rooks",
+  ]
+}
+
+test "a merge that changes no saying's days brings no news, and no new saying" {
+  var book = book_after(["learn rooks", "learn crows"])
+  write_april(edit book, "fair, ringed moon")
+  for number in 1..=7 {
+    _ = answer(edit book, "2026-01-0{number} frost, {["rooks", "crows"][number % 2]}")
+  }
+
+  sayings = book.almanac.sayings
+  expect tell(edit book, ["rename crows to rooks"]) == `"Where I wrote 'crows', it now says rooks."`
+  expect book.almanac.sayings == sayings
+
+  // There was one to be made.
+  expect tell(edit book, ["2026-01-08 frost"]).contains("A new saying! No. 2: 7 hits, 0 misses.")
+}
+
+test "she answers a miss that a merge brings with an exception, if she can" {
+  var book = book_after(["learn a burr"])
+  write_april(edit book, "fair, burr")
+  news = tell(edit book, [
+    "2026-04-03 ringed moon, north wind",
+    "2026-04-06 ringed moon, north wind",
+    "rename burr to ringed moon",
+  ])
+  expect news.contains("It had 10 hits, 2 misses. With one more line it has 10 hits, 0 misses.")
+  expect tell(edit book, ["why 1"]).contains("On 2026-04-30 it was amended for north wind.")
+}
+
+test "two sayings that come to the same rule both stay, under their own numbers" {
+  var book = book_after(["learn a burr"])
+  write_april(edit book, "fair, burr")
+  for number in 1..=12 {
+    _ = answer(
+      edit book,
+      "2026-05-{number.zero_pad(2)} {["fair", "fair, ringed moon", "rain"][number % 3]}",
+    )
+  }
+
+  news = tell(edit book, ["rename burr to ringed moon"])
+  expect news.contains("No. 1 foretold rain.") and news.contains("No. 2 foretold rain.")
+  forecast = tell(edit book, ["burr"])
+  expect forecast.contains("No. 1 says so, and it has 14 hits, 0 misses.")
+  expect forecast.ends_with("No. 2 agrees (14 hits, 0 misses).")
+}

@@ -194,10 +194,16 @@ fn split_at_to(words: [Text], lexicon: Lexicon) -> (Taught, Text) {
   fail refusal
 }
 
-// Gives a taught sign a new name, as the `words` after "rename" ask. The almanac has to follow.
+// Gives a taught sign a new name, or makes it another sign that she knows, as the `words` after
+// "rename" ask. The almanac has to follow.
 pub fn rename(edit lexicon: Lexicon, words: [Text]) -> Renaming {
   (taught, text) = split_at_to(words, lexicon)
   from = Sign.taught(taught)
+  if sole_meaning_of(text, lexicon) is some(:sign(to)) and to != from {
+    lexicon.merge(taught, to)
+    return Renaming { from, to }
+  }
+
   (name, gist) = new_name(text, lexicon, renamed: from)
   renamed = Taught { ..taught, name }
   lexicon.rename(taught, renamed, gist)
