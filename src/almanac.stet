@@ -219,6 +219,10 @@ fn reword(
   before = saying.rule
   saying.rename(renaming)
   var outcomes = List<Outcome>()
+  if saying.shorten(diary, date, before.clashes_after(renaming)) is some(outcome) {
+    outcomes.push(outcome)
+  }
+
   retried = diary.entries.keys()
     .filter(eve => saying.rule.verdict(diary, eve) != before.verdict(earlier, eve))
     .sorted()

@@ -104,6 +104,14 @@ pub fn Observation.label(self) -> Text {
   }
 }
 
+// Her own signs come first, and then the others in the order taught.
+pub fn Sign.comes_before(self, other: Sign) -> Bool {
+  match (self, other) {
+    (:taught(one), :taught(another)) => one.rank < another.rank
+    else => her_signs.first_where(sign => sign == self or sign == other) == self and self != other
+  }
+}
+
 // One sign's taking the place of another, wherever that one is written.
 pub data Renaming { from: Sign, to: Sign }
 

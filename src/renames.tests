@@ -249,3 +249,79 @@ test "two sayings that come to the same rule both stay, under their own numbers"
   expect forecast.contains("No. 1 says so, and it has 14 hits, 0 misses.")
   expect forecast.ends_with("No. 2 agrees (14 hits, 0 misses).")
 }
+
+// Has one saying: rain the day after rooks and busy ants.
+fn paired_april() -> Book {
+  var book = book_after(["learn crows", "learn rooks", "learn busy ants", "learn gnats"])
+  write_april(edit book, "fair, busy ants, rooks", "rain, rooks", "fair, busy ants")
+  book
+}
+
+test "a merge leaves a pair in the usual order, and a sign that's paired with itself alone" {
+  (line, couplet) = each(
+    ("rename rooks to crows", "crows and busy ants"),
+    ("rename rooks to gnats", "busy ants and gnats"),
+    ("rename busy ants to crows", "crows and rooks"),
+    ("rename busy ants to fog", "hill mist and rooks"),
+    ("rename rooks to busy ants", "busy ants"),
+    ("rename busy ants to rooks", "rooks"),
+  )
+  var book = paired_april()
+  expect tell(edit book, [line, "why 1"]).contains("The rule: rain the day after {couplet}.")
+}
+
+test "a pair that has become two of her signs is in her order" {
+  var book = paired_april()
+  (first, second) = each(("dew", "fog"), ("fog", "dew"))
+  expect tell(edit book, ["rename rooks to {first}", "rename busy ants to {second}", "why 1"])
+    .contains("The rule: rain the day after heavy dew and hill mist.")
+}
+
+test "two exceptions that become one sign are one line, with no news" {
+  var book = piny_may()
+  for number in 5..=8 {
+    noted = if number % 2 == 1 { "fair, ringed moon, dew" } else { "fair" }
+    _ = answer(edit book, "2026-05-0{number} {noted}")
+  }
+
+  expect tell(edit book, ["why 1"]).contains("except with closed pine cones or heavy dew.")
+  expect tell(edit book, ["rename closed pine cones to dew"]).ends_with(`it now says heavy dew."`)
+  expect tell(edit book, ["why 1"]).starts_with(
+    "No. 1: 10 hits, 0 misses Take an old woman's word: when the moon wears a ring, "
+      + "There'll be rain by tomorrow, and stockings to wring. "
+      + "If the grass drips with dew, though, it won't mean a thing. "
+      + "The rule: rain the day after ringed moon, except with heavy dew."
+  )
+}
+
+test "an exception that becomes the couplet's own sign is struck out, and its misses count" {
+  var book = piny_may()
+  news = tell(edit book, ["rename closed pine cones to ringed moon"])
+  expect news.contains("She rids No. 1 of its exception for ringed moon.")
+  expect news.contains("but stands by it.")
+  evidence = tell(edit book, ["why 1"])
+  expect evidence.starts_with("No. 1: 10 hits, 2 misses")
+  expect evidence.contains("The rule: rain the day after ringed moon.")
+  expect evidence.contains("On 2026-05-04 it was rid of its exception for ringed moon.")
+}
+
+test "so is one that either sign of a pair becomes" {
+  var book = paired_april()
+  for number in 1..=4 {
+    noted = if number % 2 == 1 { "fair, rooks, busy ants, dew" } else { "fair" }
+    _ = answer(edit book, "2026-05-0{number} {noted}")
+  }
+
+  (merged, kept) = each(("rooks", "busy ants"), ("busy ants", "rooks"))
+  expect tell(edit book, ["rename {merged} to dew"]).contains("its exception for heavy dew.")
+  evidence = tell(edit book, ["why 1"])
+  expect evidence.starts_with("No. 1: 10 hits, 2 misses")
+  expect evidence.contains("The rule: rain the day after heavy dew and {kept}.")
+}
+
+test "any other exception stays, as when a sign is added to old days" {
+  var book = piny_may()
+  for number in 1..=28 by 3 { _ = answer(edit book, "2026-04-{number.zero_pad(2)} dew") }
+  expect tell(edit book, ["rename closed pine cones to dew"]).contains("She retires No. 1.")
+  expect book.almanac.sayings[0].rule.exceptions == [:sign(:heavy_dew)]
+}

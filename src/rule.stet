@@ -58,13 +58,31 @@ pub fn Rule.applies(self, date: Date, entry: Entry) -> Bool {
   not @exceptions.any(exception => entry.shows(date, exception))
 }
 
+// It names no sign twice in its couplet or among its exceptions, and has a pair in the order that
+// she'd have made it in, so that she doesn't make it again.
 pub fn Rule.renamed(self, renaming: Renaming) -> Rule {
-  Rule {
-    sign: @sign.renamed(renaming),
-    partner: @partner.map(partner => partner.renamed(renaming)),
-    weather: @weather,
-    exceptions: @exceptions.map(exception => exception.renamed(renaming)),
+  var sign = @sign.renamed(renaming), partner = @partner.map(omen => omen.renamed(renaming))
+  if partner == :sign(sign) {
+    partner = none
+  } else if partner is some(:sign(other)) and sign.comes_before(other) {
+    (sign, partner) = (other, :sign(sign))
   }
+
+  var exceptions = List<Omen>()
+  for exception in @exceptions { exceptions.push_unique(exception.renamed(renaming)) }
+  Rule { sign, partner, weather: @weather, exceptions }
+}
+
+fn Rule.needs(self, omen: Omen) -> Bool { omen == :sign(@sign) or @partner == omen }
+
+// The exceptions, renamed, that `renaming` turns into signs of the couplet. No day could fit a rule
+// that kept one.
+pub fn Rule.clashes_after(self, renaming: Renaming) -> List<Omen> {
+  renamed = @renamed(renaming)
+  @exceptions
+    .filter(omen => not @needs(omen))
+    .map(omen => omen.renamed(renaming))
+    .filter(omen => renamed.needs(omen))
 }
 
 fn Rule.judge(self, diary: Diary, eve: Date, entry: Entry) -> Verdict {
