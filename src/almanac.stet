@@ -9,7 +9,7 @@ import ./saying {
   Milestone, Outcome, Saying, deserves_retiring, has_recovered, newcomer_is_worth_keeping,
   was_retired_by_mistake, weighed,
 }
-import ./search { has_amendment, is_amendment, is_good_enough, jumps_queue }
+import ./search { has_amendment, is_amendment, is_good_enough, jumps_queue, revival_run }
 
 // A saying is never removed, so its position identifies it.
 pub type Almanac { pub readonly diary: Diary = Diary {}, pub readonly sayings: List<Saying> = [] }
@@ -237,10 +237,17 @@ pub fn Almanac.rename(edit self, renaming: Renaming) -> List<Event> {
   earlier = @diary
   @diary.rename(renaming)
 
-  var events = List<Event>()
+  var events = List<Event>(), changes = List<List<Date>>()
   for position, edit saying in @sayings {
-    (outcomes, _) = reword(edit saying, renaming, earlier, @diary, now)
+    (outcomes, retried) = reword(edit saying, renaming, earlier, @diary, now)
     for outcome in outcomes { events.push(Event { position, outcome }) }
+    changes.push(retried)
+  }
+
+  for position, retried in changes {
+    if not retried.is_empty() and bring_back(edit @sayings, position, @diary, now) {
+      events.push(Event { position, outcome: :revived })
+    }
   }
 
   events
@@ -258,8 +265,24 @@ fn retired_rules(sayings: [Saying]) -> List<Rule> {
   sayings.filter_map(saying => if saying.is_retired { saying.rule } else { none })
 }
 
-// Brings back a retired saying that `eve` bears on, if it's as good as a new one must be. `changes`
-// has, for each saying, the days that have just changed its record.
+// Brings back the saying at `position` if it's retired, has hit three times running, and is as good
+// as a new one must be.
+fn bring_back(edit sayings: List<Saying>, position: Size, diary: Diary, date: Date) -> Bool {
+  rule = sayings[position].rule
+  if not sayings[position].is_retired or not rule.has_run_of(:hit, revival_run, diary) {
+    return false
+  }
+
+  if search.merit(rule, standing_rules(sayings), diary) is none { return false }
+
+  // Coming back takes more than it does to be kept.
+  proof newcomer_is_worth_keeping(rule, diary)
+  sayings[position].revive(date)
+  true
+}
+
+// Brings back the first retired saying that `eve` bears on, and that's due. `changes` has, for each
+// saying, the days that have just changed its record.
 fn revive(
   edit sayings: List<Saying>,
   diary: Diary,
@@ -276,16 +299,11 @@ fn revive(
         and not deserves_retiring(saying.rule, diary))
   }
 
-  standing = standing_rules(sayings)
   for position, changed in changes {
-    edit saying = sayings[position]
-    if not saying.may_return(diary, eve, changed.has(eve)) { continue }
-    if search.merit(saying.rule, standing, diary) is none { continue }
-
-    // Coming back takes more than it does to be kept.
-    proof newcomer_is_worth_keeping(saying.rule, diary)
-    saying.revive(date)
-    return Event { position, outcome: :revived }
+    if sayings[position].is_recalled_by(diary, eve, changed.has(eve))
+        and bring_back(edit sayings, position, diary, date) {
+      return Event { position, outcome: :revived }
+    }
   }
 
   none

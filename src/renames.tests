@@ -325,3 +325,31 @@ test "any other exception stays, as when a sign is added to old days" {
   expect tell(edit book, ["rename closed pine cones to dew"]).contains("She retires No. 1.")
   expect book.almanac.sayings[0].rule.exceptions == [:sign(:heavy_dew)]
 }
+
+// Four misses running have retired its saying, that a burr means rain.
+fn dry_may() -> Book {
+  var book = book_after(["learn a burr", "learn gnats"])
+  write_april(edit book, "fair, burr")
+  for number in 1..=4 { _ = answer(edit book, "2026-05-{2 * number + 9} fair, burr") }
+  for number in 1..=4 { _ = answer(edit book, "2026-05-{2 * number + 10} fair") }
+  expect tell(edit book, ["sayings"]).starts_with("No. 1 (retired): 10 hits, 4 misses")
+  book
+}
+
+test "a merge lifts a retirement that it leaves without grounds" {
+  var book = dry_may()
+  expect tell(edit book, ["2026-05-12 gnats", "2026-05-13 rain", "rename gnats to burr"])
+    .contains(`She inks No. 1 back in. "I was hasty. It has 11 hits, 4 misses now."`)
+}
+
+test "a merge brings back a retired saying if it gives it three hits running" {
+  var book = dry_may()
+  hits = each(2, 3)
+  for number in 1..=hits {
+    _ = tell(edit book, ["2026-06-{number}0 rain", "2026-06-{number - 1}9 gnats"])
+  }
+
+  expect tell(edit book, ["rename burr to gnats"]).contains("She inks No. 1 back in.")
+    == (hits == 3)
+  expect book.almanac.sayings.map(saying => saying.is_retired) == [hits == 2]
+}

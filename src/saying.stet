@@ -3,7 +3,7 @@ import time { Date }
 import ./diary { Diary }
 import ./lore { Omen, Renaming, Sign }
 import ./rule { Rule, Tally, ends_in_run, hits_in, misses_in }
-import ./search { fatal_run, has_amendment, improves, is_amendment, is_good_enough, revival_run }
+import ./search { fatal_run, has_amendment, improves, is_amendment, is_good_enough }
 
 // She retires a saying that's right less often than this.
 const keep_percent = 60
@@ -105,9 +105,8 @@ fn Saying.is_cleared(self, diary: Diary) -> Bool {
 }
 
 // She thinks again of a retired saying if `eve` is a hit, or has changed its record.
-pub fn Saying.may_return(self, diary: Diary, eve: Date, has_changed: Bool) -> Bool {
-  if not @is_retired { return false }
-  (has_changed or @rule.verdict(diary, eve) is :hit) and @rule.has_run_of(:hit, revival_run, diary)
+pub fn Saying.is_recalled_by(self, diary: Diary, eve: Date, has_changed: Bool) -> Bool {
+  @is_retired and (has_changed or @rule.verdict(diary, eve) is :hit)
 }
 
 fn Saying.retire(edit self, date: Date) {
