@@ -394,6 +394,7 @@ type Step =
   | learn(Name)
   | means(Name, Name)
   | unlearn(Name)
+  | rename(Name, Name)
   | note(DayOfMay, Name, Weather)
   | strike(DayOfMay, Name)
   | forget(DayOfMay)
@@ -403,6 +404,7 @@ fn line_of(step: Step) -> Text {
     :learn(name) => "learn {names[name]}"
     :means(name, meant) => "learn {names[name]} means {names[meant]}"
     :unlearn(name) => "unlearn {names[name]}"
+    :rename(name, new) => "rename {names[name]} to {names[new]}"
     :note(day, name, weather) => "2026-05-0{day} {weather.name}, {names[name]}"
     :strike(day, name) => "2026-05-0{day} no {names[name]}"
     :forget(day) => "forget 2026-05-0{day}"

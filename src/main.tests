@@ -106,6 +106,8 @@ test "two sessions that teach her at once take turns" with scenarios {
       ("learn rooks", "learn busy ants"),
       ("learn rooks", "learn rooks means rain"),
       ("unlearn rainbow", "1969-07-20 rainbow"),
+      ("rename rainbow to bow", "1969-07-20 rainbow"),
+      ("rename rainbow to bow", "rename rainbow to fog"),
     )
     check_concurrent("--notes", "--notes", first_input: first_input, second_input: second_input)
   })

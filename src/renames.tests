@@ -1,5 +1,8 @@
 // Renaming a sign of one's own.
+import random
 import ./book { Book }
+import ./helpers { day }
+import ./lore { Omen }
 import ./lessons {
   answer, book_after, expect_one_saying, expect_refused, listing, piny_may, tell, write_april,
 }
@@ -352,4 +355,79 @@ test "a merge brings back a retired saying if it gives it three hits running" {
   expect tell(edit book, ["rename burr to gnats"]).contains("She inks No. 1 back in.")
     == (hits == 3)
   expect book.almanac.sayings.map(saying => saying.is_retired) == [hits == 2]
+}
+
+// The first four are taught, the next two are hers, and the last two are free.
+const names: List<Text> = [
+  "rooks", "crows", "gnats", "hail", "heavy dew", "hill mist", "owls", "bats",
+]
+
+type Name = Int where 0 <= it < 8
+
+// Its weather has laws that make pairs and exceptions, and that change so as to retire some.
+fn lived_in(seed: u64) -> Book {
+  var book = book_after(["learn rooks", "learn crows", "learn gnats", "learn hail"])
+  var dice = random.new(seed), omens = copy names[..6], seen = List<Text>()
+  for number in 0..80 {
+    if number % 60 == 0 { dice.shuffle(edit omens) }
+    is_wet = seen.has(omens[0]) and not seen.has(omens[1]) and not seen.has(omens[2])
+    is_cold = seen.has(omens[3]) and seen.has(omens[4])
+    weather = if is_wet { "rain" } else if is_cold { "frost" } else { "fair" }
+    seen = omens.filter(omen => dice.below(10) < if omen == omens[0] { 6 } else { 3 })
+    _ = answer(edit book, "{day(number)} {weather}, {seen.join(", ")}")
+  }
+
+  book
+}
+
+// All that she prints of the diary, the sayings and each day's forecast.
+fn printed(edit book: Book) -> Text {
+  var text = tell(edit book, ["diary 99"])
+  for number in 1..=book.almanac.sayings.size { text.add(tell(edit book, ["why {number}"])) }
+  for number in 0..80 { text.add("{book.almanac.forecast(day(number))}") }
+  text
+}
+
+fn diary_words(edit book: Book) -> List<List<Text>> {
+  answer(edit book, "diary 99").lines().map(line => line.split_text(", ").map(part => "{part}"))
+}
+
+test "whatever is renamed, days keep what they had, and only a merge changes more than wording" (
+  seed: u64,
+  renames: [(Name, Name); 4],
+) {
+  var book = lived_in(seed)
+  for (name, new) in renames {
+    var before = copy book
+    news = tell(edit book, ["rename {names[name]} to {names[new]}"])
+    some(change) = news.strip_prefix("\"Where I wrote '") else {
+      expect book == before
+      continue
+    }
+
+    (was, some(now)) = change.cut('.').0.cut_text("', it now says ") else panic("she names both")
+    expect diary_words(edit book) == diary_words(edit before).map(parts => {
+      var expected = List<Text>()
+      for part in parts {
+        expected.push_unique(if part == was { "{now}" } else { part })
+      }
+
+      expected
+    })
+
+    expect book.almanac.sayings.size == before.almanac.sayings.size
+    if book.lexicon.signs().size == before.lexicon.signs().size {
+      expect printed(edit book) == printed(edit before).replace(was, now)
+      expect news.ends_with("it now says {now}.\"")
+    } else {
+      expect not printed(edit book).contains(was)
+    }
+
+    // No rule names a sign twice, as one that could never fit a day does.
+    for saying in book.almanac.sayings {
+      var omens = [Omen.sign(saying.rule.sign)] + saying.rule.exceptions
+      if saying.rule.partner is some(partner) { omens.push(partner) }
+      expect Set.of(omens).size == omens.size
+    }
+  }
 }
