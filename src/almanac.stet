@@ -1,9 +1,10 @@
 // The diary and the sayings together. Every change to either goes through `write` or `rename`.
 import json { Json }
 import time { Date }
-import ./diary { Diary, Entry }
-import ./lore { Renaming }
+import ./diary { Diary, Entry, is_renamed }
+import ./lore { Renaming, Sign }
 import ./revision { Revision, adding_raises_no_doubt, doubted_of, only_adds }
+import ./rewording { keeps_apart, new_name_is_only_wording, speak_alike }
 import ./rule { Rule, fits }
 import ./saying {
   Milestone, Outcome, Saying, deserves_retiring, has_recovered, newcomer_is_worth_keeping,
@@ -13,8 +14,8 @@ import ./search { has_amendment, is_amendment, is_good_enough, jumps_queue, revi
 
 // A saying is never removed, so its position identifies it.
 pub type Almanac { pub readonly diary: Diary = Diary {}, pub readonly sayings: List<Saying> = [] }
-  claim every method { changed_fairly(old @sayings, @sayings, old @diary, @diary) }
-  claim every method { judged_fairly(old @sayings, @sayings, old @diary, @diary) }
+  claim every method except [rename] { changed_fairly(old @sayings, @sayings, old @diary, @diary) }
+  claim every method except [rename] { judged_fairly(old @sayings, @sayings, old @diary, @diary) }
 
 pub Almanac is Json
 
@@ -29,11 +30,20 @@ spec fn is_new_miss(before: Rule, kept: Rule, eve: Date, earlier: Diary, diary: 
 }
 
 // A rule is what she kept of it, or else that's amended for a new miss.
-spec fn is_fair_change(before: Rule, after: Rule, earlier: Diary, diary: Diary) -> Bool {
-  kept = kept_of(before, earlier, diary)
+spec fn is_kept_or_amended(
+  before: Rule,
+  kept: Rule,
+  after: Rule,
+  earlier: Diary,
+  diary: Diary,
+) -> Bool {
   after == kept or any eve: Date {
     is_new_miss(before, kept, eve, earlier, diary) and is_amendment(kept, after, diary, eve)
   }
+}
+
+spec fn is_fair_change(before: Rule, after: Rule, earlier: Diary, diary: Diary) -> Bool {
+  is_kept_or_amended(before, kept_of(before, earlier, diary), after, earlier, diary)
 }
 
 // The only way to gain an exception is to fail and be improved by it, and the only way to lose one
@@ -62,9 +72,14 @@ spec fn can_be_amended(before: Rule, kept: Rule, earlier: Diary, diary: Diary) -
   }
 }
 
-spec fn is_fair_standing(before: Saying, after: Saying, earlier: Diary, diary: Diary) -> Bool {
+spec fn is_fair_judgment(
+  before: Saying,
+  kept: Rule,
+  after: Saying,
+  earlier: Diary,
+  diary: Diary,
+) -> Bool {
   // She neither defends nor retires a saying that she could have amended.
-  kept = kept_of(before.rule, earlier, diary)
   if not before.is_retired and can_be_amended(before.rule, kept, earlier, diary) {
     return after.rule != kept and not after.is_retired
   }
@@ -84,6 +99,10 @@ spec fn is_fair_standing(before: Saying, after: Saying, earlier: Diary, diary: D
     (false, false) =>
       not deserves_retiring(after.rule, diary) or after.rule != kept or not is_retried
   }
+}
+
+spec fn is_fair_standing(before: Saying, after: Saying, earlier: Diary, diary: Diary) -> Bool {
+  is_fair_judgment(before, kept_of(before.rule, earlier, diary), after, earlier, diary)
 }
 
 // Sayings are made, kept, retired and brought back on their records.
@@ -207,6 +226,39 @@ pub fn Almanac.write(edit self, date: Date, entry: Entry) -> List<Event> {
   events
 }
 
+// Whether a day has `sign`, or a saying has it in its rule or its history.
+pub spec fn is_in_use(sign: Sign, almanac: Almanac) -> Bool {
+  (any _, entry in almanac.diary.entries { entry.signs.has(sign) })
+    or any saying in almanac.sayings {
+      saying.rule.sign == sign
+        or saying.rule.partner == :sign(sign)
+        or saying.rule.exceptions.has(:sign(sign))
+        or any milestone in saying.history {
+          milestone.change == :amended(:sign(sign)) or milestone.change == :rid_of(:sign(sign))
+        }
+    }
+}
+
+// What's left of a renamed rule when the exceptions that clash with its couplet have been weighed.
+spec fn kept_after(renaming: Renaming, rule: Rule, diary: Diary) -> Rule {
+  opaque
+  renamed = rule.renamed(renaming)
+  weighed(renamed, renamed.exceptions.size, rule.clashes_after(renaming), diary)
+}
+
+// A renamed saying is amended, retired and brought back on the same terms as after a correction.
+spec fn is_fairly_renamed(
+  before: Saying,
+  after: Saying,
+  renaming: Renaming,
+  earlier: Diary,
+  diary: Diary,
+) -> Bool {
+  kept = kept_after(renaming, before.rule, diary)
+  is_kept_or_amended(before.rule, kept, after.rule, earlier, diary)
+    and is_fair_judgment(before, kept, after, earlier, diary)
+}
+
 // Renames a sign in a saying, as has been done in the `diary`, and judges it on `date`. Returns
 // what became of it, and the days whose verdicts have changed.
 fn reword(
@@ -216,16 +268,39 @@ fn reword(
   diary: Diary,
   date: Date,
 ) -> (List<Outcome>, List<Date>) {
+  proved require is_renamed(earlier, diary, renaming)
+  proved require diary.entries.keys() == earlier.entries.keys()
+  claim if keeps_apart(renaming, (old saying).rule, earlier) {
+    result.0.is_empty()
+      and result.1.is_empty()
+      and saying.is_retired == (old saying).is_retired
+      and speak_alike((old saying).rule, saying.rule, earlier, diary)
+  }
+
+  claim is_fairly_renamed(old saying, saying, renaming, earlier, diary)
+
   before = saying.rule
+  proof new_name_is_only_wording(before, renaming, earlier, diary)
   saying.rename(renaming)
   var outcomes = List<Outcome>()
   if saying.shorten(diary, date, before.clashes_after(renaming)) is some(outcome) {
     outcomes.push(outcome)
   }
 
+  prove saying.rule == kept_after(renaming, before, diary)
+
   retried = diary.entries.keys()
     .filter(eve => saying.rule.verdict(diary, eve) != before.verdict(earlier, eve))
     .sorted()
+  spec kept = saying.rule
+  prove every eve: Date {
+    retried.has(eve) == (kept.verdict(diary, eve) != before.verdict(earlier, eve))
+  }
+
+  prove if not retried.is_empty() {
+    kept.verdict(diary, retried[0]) != before.verdict(earlier, retried[0])
+  }
+
   if saying.review(diary, date, retried) is some(outcome) { outcomes.push(outcome) }
   (outcomes, retried)
 }
@@ -233,18 +308,54 @@ fn reword(
 // Puts one sign in place of another, in every day and every saying, and returns what the grower
 // makes of that. It's one correction, which brings no new saying.
 pub fn Almanac.rename(edit self, renaming: Renaming) -> List<Event> {
+  claim is_renamed(old @diary, @diary, renaming)
+  claim @sayings.size == (old @sayings).size
+  claim every position, saying in @sayings {
+    is_fairly_renamed((old @sayings)[position], saying, renaming, old @diary, @diary)
+  }
+
+  // A new name changes only wording: there's no news, and every tally and forecast is as it was.
+  spec is_new_name = renaming.to == renaming.from or not is_in_use(renaming.to, old self)
+  claim if is_new_name {
+    result.is_empty() and every position, saying in @sayings {
+      saying.is_retired == (old @sayings)[position].is_retired
+        and speak_alike((old @sayings)[position].rule, saying.rule, old @diary, @diary)
+    }
+  }
+
   now = @latest_day(first_day)
   earlier = @diary
   @diary.rename(renaming)
 
   var events = List<Event>(), changes = List<List<Date>>()
   for position, edit saying in @sayings {
+    invariant @sayings.size == (old @sayings).size and changes.size == position
+    invariant every at in position..@sayings.size { @sayings[at] == (old @sayings)[at] }
+    invariant every at in 0..position {
+      is_fairly_renamed((old @sayings)[at], @sayings[at], renaming, earlier, @diary)
+    }
+
+    invariant if is_new_name {
+      events.is_empty() and every at in 0..position {
+        changes[at].is_empty()
+          and @sayings[at].is_retired == (old @sayings)[at].is_retired
+          and speak_alike((old @sayings)[at].rule, @sayings[at].rule, earlier, @diary)
+      }
+    }
+
     (outcomes, retried) = reword(edit saying, renaming, earlier, @diary, now)
     for outcome in outcomes { events.push(Event { position, outcome }) }
     changes.push(retried)
   }
 
+  spec reworded = @sayings
   for position, retried in changes {
+    invariant if is_new_name { events.is_empty() and @sayings == reworded }
+    invariant @sayings.size == (old @sayings).size
+    invariant every at, saying in @sayings {
+      is_fairly_renamed((old @sayings)[at], saying, renaming, earlier, @diary)
+    }
+
     if not retried.is_empty() and bring_back(edit @sayings, position, @diary, now) {
       events.push(Event { position, outcome: :revived })
     }

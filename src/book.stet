@@ -4,14 +4,14 @@ import printf
 import time { Date }
 import ./almanac { Almanac }
 import ./command { Command, Invalid, Outing, Teaching }
-import ./diary { Entry }
+import ./diary { Entry, is_renamed }
 import ./lexicon { Lexicon }
 import ./lore { Sign, her_signs }
 import ./note { Remark, Unclear, keeps_meanings }
 import ./orchard { Orchard }
 import ./pages
 import ./reply { Reply }
-import ./teaching { keeps_signs_in_use }
+import ./teaching { keeps_signs_in_use, renames_meanings }
 import ./visit
 import ./voice
 
@@ -209,25 +209,41 @@ pub fn Book.respond(edit self, edit reply: Reply, line: Str, real_today: Date) -
   }
 
   claim if old @orchard is none
-      and command.parse(line, real_today, true, old @lexicon) returns some(order) {
+      and command.parse(line, real_today, true, old @lexicon) returns some(order)
+      and order is not :rename(_) {
     every date: Date {
       order.names(date)
         or @almanac.diary.entries.get(date) == (old @almanac).diary.entries.get(date)
     }
   }
 
-  // Only teaching changes what she knows. It changes no day and no saying, and nothing in the
-  // orchard.
+  // Only teaching and renaming change what she knows. Teaching changes no day and no saying, and
+  // nothing in the orchard.
   claim if command.parse returned some(:teach(_)) {
     identical(@almanac, old @almanac) and (old @orchard is none or identical(self, old self))
   } else {
-    identical(@lexicon, old @lexicon)
+    teaching.rename returned _ or identical(@lexicon, old @lexicon)
   }
 
-  claim keeps_signs_in_use(old @lexicon, @lexicon, old @almanac)
+  // A rename reaches every day and every phrase that had the sign. One that's refused, as all are
+  // in the orchard, changes nothing.
+  claim if last teaching.rename returned renaming {
+    old @orchard is none
+      and is_renamed((old @almanac).diary, @almanac.diary, renaming)
+      and renames_meanings(old @lexicon, @lexicon, renaming)
+  }
 
-  // Unless it's unlearned, a name keeps its meaning.
-  claim command.parse returned some(:teach(:unlearn(_))) or keeps_meanings(old @lexicon, @lexicon)
+  claim teaching.rename never called or command.parse returned some(:rename(_))
+  claim not (command.parse returned some(:rename(_)))
+    or teaching.rename returned _
+    or identical(self, old self)
+
+  claim teaching.rename returned _ or keeps_signs_in_use(old @lexicon, @lexicon, old @almanac)
+
+  // Unless it's unlearned, or its sign is renamed, a name keeps its meaning.
+  claim command.parse returned some(:teach(:unlearn(_)))
+    or teaching.rename returned _
+    or keeps_meanings(old @lexicon, @lexicon)
 
   today = @orchard?.today else real_today
   order = command.parse(

@@ -63,12 +63,38 @@ pub fn Diary.put(edit self, date: Date, entry: Entry) {
   if entry == Entry {} { _ = @entries.swap_remove(date) } else { @entries[date] = entry }
 }
 
-// A day that had both signs is left with one.
-pub fn Diary.rename(edit self, renaming: Renaming) {
-  for _, edit entry in @entries {
-    if not entry.signs.has(renaming.from) { continue }
-    var signs = List<Sign>()
-    for sign in entry.signs { signs.push_unique(sign.renamed(renaming)) }
-    entry.signs = signs
+// Whether a day that had the old sign has the new one in its place, and is otherwise as it was.
+pub spec fn is_entry_renamed(before: Entry, after: Entry, renaming: Renaming) -> Bool {
+  after.weather == before.weather and every sign: Sign {
+    after.signs.has(sign)
+      == if sign == renaming.to {
+        before.signs.has(sign) or before.signs.has(renaming.from)
+      } else {
+        before.signs.has(sign) and sign != renaming.from
+      }
   }
+}
+
+pub spec fn is_renamed(earlier: Diary, diary: Diary, renaming: Renaming) -> Bool {
+  every date: Date {
+    diary.entries.has(date) == earlier.entries.has(date)
+      and is_entry_renamed(earlier.page(date), diary.page(date), renaming)
+  }
+}
+
+// A day that had both signs is left with one.
+fn Entry.rename(edit self, renaming: Renaming) {
+  claim is_entry_renamed(old self, self, renaming)
+
+  if not @signs.has(renaming.from) { return }
+  var signs = List<Sign>()
+  for sign in @signs { signs.push_unique(sign.renamed(renaming)) }
+  @signs = signs
+}
+
+pub fn Diary.rename(edit self, renaming: Renaming) {
+  claim is_renamed(old self, self, renaming)
+  claim @entries.keys() == (old @entries).keys()
+
+  for _, edit entry in @entries { entry.rename(renaming) }
 }

@@ -123,6 +123,10 @@ pub fn Omen.renamed(self, renaming: Renaming) -> Omen {
   if self is :sign(sign) { :sign(sign.renamed(renaming)) } else { self }
 }
 
+pub spec fn Observation.renamed(self, renaming: Renaming) -> Observation {
+  if self == :sign(renaming.from) { :sign(renaming.to) } else { self }
+}
+
 pub fn season_of(date: Date) -> Season {
   claim (result == :spring) == (3 <= date.month <= 5)
   claim (result == :summer) == (6 <= date.month <= 8)

@@ -10,7 +10,7 @@ pub data Rule { sign: Sign, partner: Omen? = none, weather: Weather, exceptions:
 pub type Verdict = hit | miss | neither
 pub data Tally { hits: Size = 0, misses: Size = 0 }
 
-spec fn is_so(omen: Omen, date: Date, entry: Entry) -> Bool {
+pub spec fn is_so(omen: Omen, date: Date, entry: Entry) -> Bool {
   omen == :season(season_of(date)) or (omen is :sign(sign) and entry.signs.has(sign))
 }
 
@@ -61,6 +61,17 @@ pub fn Rule.applies(self, date: Date, entry: Entry) -> Bool {
 // It names no sign twice in its couplet or among its exceptions, and has a pair in the order that
 // she'd have made it in, so that she doesn't make it again.
 pub fn Rule.renamed(self, renaming: Renaming) -> Rule {
+  claim result.weather == @weather
+  claim every omen: Omen {
+    result.needs(omen)
+      == (omen == Omen.sign(@sign).renamed(renaming)
+        or (@partner is some(other) and omen == other.renamed(renaming)))
+  }
+
+  claim every omen: Omen {
+    result.exceptions.has(omen) == any other in @exceptions { omen == other.renamed(renaming) }
+  }
+
   var sign = @sign.renamed(renaming), partner = @partner.map(omen => omen.renamed(renaming))
   if partner == :sign(sign) {
     partner = none
@@ -73,11 +84,13 @@ pub fn Rule.renamed(self, renaming: Renaming) -> Rule {
   Rule { sign, partner, weather: @weather, exceptions }
 }
 
-fn Rule.needs(self, omen: Omen) -> Bool { omen == :sign(@sign) or @partner == omen }
+pub fn Rule.needs(self, omen: Omen) -> Bool { omen == :sign(@sign) or @partner == omen }
 
 // The exceptions, renamed, that `renaming` turns into signs of the couplet. No day could fit a rule
 // that kept one.
 pub fn Rule.clashes_after(self, renaming: Renaming) -> List<Omen> {
+  claim every omen in result { @renamed(renaming).needs(omen) }
+
   renamed = @renamed(renaming)
   @exceptions
     .filter(omen => not @needs(omen))

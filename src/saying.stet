@@ -93,6 +93,9 @@ fn Change.renamed(self, renaming: Renaming) -> Change {
 }
 
 pub fn Saying.rename(edit self, renaming: Renaming) {
+  claim @rule == (old @rule).renamed(renaming)
+  claim @is_retired == old @is_retired and @retired_on() == (old self).retired_on()
+
   @rule = @rule.renamed(renaming)
   for edit milestone in @history { milestone.change = milestone.change.renamed(renaming) }
 }

@@ -1,5 +1,5 @@
 // Which names she'll learn, unlearn and rename, and what she says of them.
-import ./almanac { Almanac }
+import ./almanac { Almanac, is_in_use }
 import ./command { command_words }
 import ./lexicon { Lesson, Lexicon }
 import ./lore { Observation, Renaming, Season, Sign, Taught }
@@ -114,19 +114,6 @@ pub fn learn_synonym(edit lexicon: Lexicon, text: Str, phrase: Str) -> Lesson {
   lesson
 }
 
-// Whether a day has `sign`, or a saying has it in its rule or its history.
-pub spec fn is_in_use(sign: Sign, almanac: Almanac) -> Bool {
-  (any _, entry in almanac.diary.entries { entry.signs.has(sign) })
-    or any saying in almanac.sayings {
-      saying.rule.sign == sign
-        or saying.rule.partner == :sign(sign)
-        or saying.rule.exceptions.has(:sign(sign))
-        or any milestone in saying.history {
-          milestone.change == :amended(:sign(sign)) or milestone.change == :rid_of(:sign(sign))
-        }
-    }
-}
-
 fn check_unused(sign: Sign, almanac: Almanac) {
   claim fails == is_in_use(sign, almanac)
 
@@ -194,9 +181,24 @@ fn split_at_to(words: [Text], lexicon: Lexicon) -> (Taught, Text) {
   fail refusal
 }
 
+// Whether each phrase for the old sign now means the new one, and every other means what it did.
+pub spec fn renames_meanings(before: Lexicon, after: Lexicon, renaming: Renaming) -> Bool {
+  every gist: List<Text> {
+    if meaning_of(gist, before) is some(meaning) {
+      meaning_of(gist, after) == meaning.renamed(renaming)
+    }
+  }
+}
+
 // Gives a taught sign a new name, or makes it another sign that she knows, as the `words` after
 // "rename" ask. The almanac has to follow.
 pub fn rename(edit lexicon: Lexicon, words: [Text]) -> Renaming {
+  claim if succeeds {
+    result.from is :taught(_) and renames_meanings(old lexicon, lexicon, result)
+  } else {
+    identical(lexicon, old lexicon)
+  }
+
   (taught, text) = split_at_to(words, lexicon)
   from = Sign.taught(taught)
   if sole_meaning_of(text, lexicon) is some(:sign(to)) and to != from {
