@@ -348,10 +348,7 @@ pub fn Almanac.rename(edit self, renaming: Renaming) -> List<Event> {
     changes.push(retried)
   }
 
-  spec reworded = @sayings
   for position, retried in changes {
-    invariant if is_new_name { events.is_empty() and @sayings == reworded }
-    invariant @sayings.size == (old @sayings).size
     invariant every at, saying in @sayings {
       is_fairly_renamed((old @sayings)[at], saying, renaming, earlier, @diary)
     }

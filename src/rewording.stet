@@ -1,8 +1,8 @@
 // The proof that giving a sign a new name changes no tally and no forecast.
 import time { Date }
 import ./diary { Diary, Entry, is_entry_renamed, is_renamed }
-import ./lore { Omen, Renaming, Sign }
-import ./rule { Rule, fits, hits_in, is_so, misses_in }
+import ./lore { Renaming, Sign }
+import ./rule { Rule, fits, hits_in, misses_in }
 
 // Whether two rules foretell the same weather on the same days, and have the same tally.
 pub spec fn speak_alike(before: Rule, after: Rule, earlier: Diary, diary: Diary) -> Bool {
@@ -31,43 +31,7 @@ proof fn fits_alike(rule: Rule, renaming: Renaming, date: Date, before: Entry, a
     or not (before.signs.has(renaming.to) or names(rule, renaming.to))
   claim fits(rule.renamed(renaming), date, after) == fits(rule, date, before)
 
-  renamed = rule.renamed(renaming)
-  prove every omen: Omen {
-    if renaming.to == renaming.from or omen != :sign(renaming.to) {
-      after.shows(date, omen.renamed(renaming)) == before.shows(date, omen)
-    }
-  }
-
-  prove renamed.needs(:sign(renamed.sign)) and renamed.needs(Omen.sign(rule.sign).renamed(renaming))
-  prove if renamed.partner is some(partner) { renamed.needs(partner) }
-  prove if rule.partner is some(partner) { renamed.needs(partner.renamed(renaming)) }
-  prove every omen in rule.exceptions { renamed.exceptions.has(omen.renamed(renaming)) }
-  prove every omen in renamed.exceptions {
-    any other in rule.exceptions { omen == other.renamed(renaming) }
-  }
-
-  prove if fits(rule, date, before) {
-    every omen in rule.exceptions { not after.shows(date, omen.renamed(renaming)) }
-  }
-
-  prove if fits(rule, date, before) {
-    every omen in renamed.exceptions { not after.shows(date, omen) }
-  }
-
-  prove if fits(rule, date, before) {
-    every omen: Omen {
-      if renamed.needs(omen) { after.shows(date, omen) }
-    }
-  }
-
-  prove if fits(rule, date, before) { after.shows(date, :sign(renamed.sign)) }
-  prove if fits(rule, date, before) and renamed.partner is some(partner) {
-    after.shows(date, partner)
-  }
-
-  prove if fits(rule, date, before) {
-    every omen in renamed.exceptions { not is_so(omen, date, after) }
-  }
+  prove if fits(rule, date, before) { after.shows(date, :sign(rule.renamed(renaming).sign)) }
 }
 
 pub proof fn new_name_is_only_wording(

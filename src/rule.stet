@@ -10,7 +10,7 @@ pub data Rule { sign: Sign, partner: Omen? = none, weather: Weather, exceptions:
 pub type Verdict = hit | miss | neither
 pub data Tally { hits: Size = 0, misses: Size = 0 }
 
-pub spec fn is_so(omen: Omen, date: Date, entry: Entry) -> Bool {
+spec fn is_so(omen: Omen, date: Date, entry: Entry) -> Bool {
   omen == :season(season_of(date)) or (omen is :sign(sign) and entry.signs.has(sign))
 }
 
@@ -84,7 +84,7 @@ pub fn Rule.renamed(self, renaming: Renaming) -> Rule {
   Rule { sign, partner, weather: @weather, exceptions }
 }
 
-pub fn Rule.needs(self, omen: Omen) -> Bool { omen == :sign(@sign) or @partner == omen }
+fn Rule.needs(self, omen: Omen) -> Bool { omen == :sign(@sign) or @partner == omen }
 
 // The exceptions, renamed, that `renaming` turns into signs of the couplet. No day could fit a rule
 // that kept one.
