@@ -25,6 +25,7 @@ An old peach grower turns your daily observations into rhymed weather sayings. S
 | `forecast`, `diary`, `diary 30`, `signs`, `help`, `quit` | do as they say |
 | `learn a rainbow`, `learn cloudy means fair` | in your own notes: teach her a sign of your own, or another name for a weather or a sign |
 | `unlearn rainbow` | take back another name, or a sign that no day or saying has |
+| `rename rainbw to a rainbow`, `rename burr to ringed moon` | give a sign of yours a new name, or merge it into a sign that she knows |
 | `all`, `look`, `next` | in the orchard: note every sign, look again, or come back tomorrow |
 | `stay 60`, `away 5` | in the orchard: let days pass with everything noted, or with no entries |
 
@@ -34,6 +35,8 @@ A sign that you teach her is like any of hers, and she finds the rhyme for it:
 
     When you've noted rooks and you have busy ants to show,
     There'll be rain by tomorrow, so hang up your hoe.
+
+After `rename`, the sign's old names still work. A new name changes only the wording. A merge is a correction, so she judges each saying whose hits or misses it changes. It can't be undone, since the diary no longer says which days had which sign.
 
 `signs` ends with a `learn` line for each name. Type those into a new book, and then the diary's lines, to get the same diary.
 
@@ -62,14 +65,21 @@ When a retired saying's hits or misses change, she brings it back if neither the
 **Forecasts.** A forecast draws on every saying that isn't retired and fits the day, and on no other. The verse that she quotes is the leading one's.
 - Only tested: that the day is today, which saying leads, and the words round the verse, such as the weather to look for and which other sayings agree.
 
-**The diary.** Writing a day's entry changes no other day, and no line is taken as a note for a day after today. A note loses no sign unless it strikes it out, and adds none that it doesn't name. A line that she can't follow changes nothing. In a book of your own notes, a note that she accepts is written on its day, which then has all that the note saw and nothing that it struck out. There, a day changes only when a line is about that day, and the orchard's commands change nothing. Neither kind of book opens as the other, or turns into it.
+**The diary.** Writing a day's entry changes no other day, and no line is taken as a note for a day after today. A note loses no sign unless it strikes it out, and adds none that it doesn't name. A line that she can't follow changes nothing. In a book of your own notes, a note that she accepts is written on its day, which then has all that the note saw and nothing that it struck out. There, a day changes only when a line is about that day or renames a sign, and the orchard's commands change nothing. Neither kind of book opens as the other, or turns into it.
 - Only tested: how typed words are understood and which lines are refused, which day a line is about, that a note leaves the weather alone unless it names it, and that the orchard's commands keep what you've noted there.
 
-**Teaching.** She learns a name only if its words, without the small ones, meant nothing to her before, and aren't just "wind". After `learn`, every phrase that she understood means what it did, with or without a "no". Learning and unlearning change no day and no saying, and nothing at all in the orchard or when they're refused. No other line changes what she has been taught. A sign of yours keeps its name while a day has it, or a saying has it in its rule or history. When one goes, its other names go too, and unlearning gives no name a new meaning.
+**Teaching.** She learns a name only if its words, without the small ones, meant nothing to her before, and aren't just "wind". After `learn`, every phrase that she understood means what it did, with or without a "no". Learning and unlearning change no day and no saying, and nothing at all in the orchard or when they're refused. No other line but a rename changes what she has been taught. Unless you rename it, a sign of yours keeps its name while a day has it, or a saying has it in its rule or history. When one goes, its other names go too, and unlearning gives no name a new meaning.
 - Only tested: which other names she refuses, that she does learn or unlearn a name when she should and takes it for the right thing, the limit of 50, that whole lines keep their meanings, that only signs that she knows get into the diary and the sayings, the order of ties, the days and sayings that a refusal gives, and the lines of `signs`.
+
+**Renaming.** Only a sign of yours is renamed, and never in the orchard. A rename that's refused changes nothing. Afterwards, every day that had your sign has what it became in its place, and keeps its weather and its other signs, and no day gains a sign otherwise. Every phrase for your sign means what it became, and every other that she understood means what it did.
+
+No saying is made or removed. Each has the same weather and conditions, with the one sign in place of the other, except that she may strike out an exception that's now a sign of the couplet, and may add one for a new miss. She amends, retires and brings back sayings on the same terms as when a day is written.
+
+If no day or saying had what your sign became, there's no news, and every saying keeps its tally, stays retired or not, and fits the same days.
+- Only tested: how the line is read, which renames she refuses and which are merges, that a new name is one that no day or saying had, that the same saying leads a forecast, that a day or a rule has a sign just once, that an exception which clashes with its couplet does go, the order of a pair, the histories, the news, the lines of `signs`, and that a merge frees a place.
 
 **Saving.** An answer is printed only after a save has succeeded.
 - Only tested: that what's saved is the changed book, that it reads back the same, and that it survives a kill, a power cut and two sessions at once.
 - Checked at run time: that a book's file has the right form. Its sayings and names are then taken on trust, so the proofs don't cover one that was edited by hand.
 
-The orchard's weather is only tested too. For what she prints, src/audit.tests spends two years in each of three orchards, and checks each day's verses, tallies, news and forecast against a diary of its own. test/taught.py recounts the sayings of five years with 50 taught signs.
+The orchard's weather is only tested too. For what she prints, src/audit.tests spends two years in each of three orchards, and checks each day's verses, tallies, news and forecast against a diary of its own. test/taught.py recounts the sayings of five years with 50 taught signs, before and after merging some.
