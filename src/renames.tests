@@ -2,7 +2,7 @@
 import random
 import ./book { Book }
 import ./helpers { day }
-import ./lore { Omen }
+import ./lore { Omen, Taught }
 import ./lessons {
   answer, book_after, expect_one_saying, expect_refused, listing, piny_may, tell, write_april,
 }
@@ -355,6 +355,40 @@ test "a merge brings back a retired saying if it gives it three hits running" {
   expect tell(edit book, ["rename burr to gnats"]).contains("She inks No. 1 back in.")
     == (hits == 3)
   expect book.almanac.sayings.map(saying => saying.is_retired) == [hits == 2]
+}
+
+test "one merge brings back every retired saying that it has made due" {
+  var book = book_after(["learn a burr", "learn gnats"]), number = 0
+  laws = [("dew", "rain"), ("fog", "frost")]
+  var spells = List<(Text, Text, Int)>()
+  for (sign, _) in laws { spells += [("burr", "fair", 3), ("{sign}", "fair", 6)] }
+  for (sign, weather) in laws {
+    spells += [
+      ("burr, {sign}", "{weather}", 8),
+      ("burr, {sign}", "fair", 4),
+      ("gnats, {sign}", "{weather}", 3),
+    ]
+  }
+
+  // Every eve is in a winter, so that no season tells them apart.
+  for (signs, weather, times) in spells {
+    for _ in 0..times {
+      number += 1
+      _ = tell(edit book, ["{1900 + number}-01-01 {signs}", "{1900 + number}-01-02 {weather}"])
+    }
+  }
+
+  expect book.almanac.sayings.count(saying => saying.is_retired) == 2
+  expect tell(edit book, ["rename gnats to burr"])
+      .count("back in. \"I was hasty. It has 11 hits, 4 misses")
+    == 2
+}
+
+test "a name that was taught before `rename` was a command can be noted, and renamed" {
+  var book = Book {}
+  book.lexicon.lessons[["rename", "day"]] = :sign(Taught { rank: 1, name: "rename day" })
+  expect tell(edit book, ["rain, rename day"]).starts_with("Diary, 2026-07-01: rain, rename day.")
+  expect tell(edit book, ["rename rename day to name day", "diary"]) == "2026-07-01: rain, name day"
 }
 
 // The first four are taught, the next two are hers, and the last two are free.

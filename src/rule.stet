@@ -58,8 +58,8 @@ pub fn Rule.applies(self, date: Date, entry: Entry) -> Bool {
   not @exceptions.any(exception => entry.shows(date, exception))
 }
 
-// It names no sign twice in its couplet or among its exceptions, and has a pair in the order that
-// she'd have made it in, so that she doesn't make it again.
+// The result has no sign twice in its couplet, or twice among its exceptions. A pair is put in the
+// order that the search gives it, or she could make the same saying again.
 pub fn Rule.renamed(self, renaming: Renaming) -> Rule {
   claim result.weather == @weather
   claim every omen: Omen {
