@@ -48,35 +48,48 @@ After `rename`, the sign's old names still work. A new name changes only the wor
 - `no wind` notes still air and strikes out both winds. `still air` strikes out nothing.
 
 ## What's proved, and where each proof stops
+Two jobs are only tested, and every rule below relies on them:
+- Reading a line: what its words mean, which day, sign or saying it's about, and whether it's refused.
+- What she prints, apart from the verses: tallies, lists of days, news, histories and the lines of `signs`.
+
 **Tallies.** A tally's hits and misses are exactly the diary's days that fit the rule and were followed by its weather, or by other weather. A day with no entry counts as neither. The seasons go by the months above.
-- Only tested: that the tallies and days that she prints are those that were counted, and are the right saying's.
 
-**Exceptions.** A saying starts with none. Writing a day never removes a saying or changes its couplet. She weighs again just those exceptions that no longer excuse some day that they did, the newest first, and strikes out each unless the share of hits is strictly higher with it. New days, and additions to old ones, never strike one out. She may then add one exception after those that are left, and only for a miss that the saying didn't have before this writing. It excuses that miss, raises the share of hits in the diary as it then stands, and meets the figures in NOTES.md. If an unretired saying has such an exception to be found, she adds one.
-- Only tested: that she chooses the best of several, and that her news and a saying's history name the ones that she struck out.
+**Exceptions.** A saying starts with none. Writing a day never removes a saying or changes its couplet.
 
-**Making, retiring and bringing back.** When a day is written, she retires a saying only if it has no hits, is right less than 60% of the time or has missed four times running. She keeps such a saying only if she has just amended it, or if none of its hits and misses changed. A saying that she makes has at least four hits, is right at least 72% of the time and hasn't just missed four times running. If it foretells the same weather as a retired one and their couplets share a sign, it has hit three times running.
+If a correction means that an exception no longer excuses some day, she weighs it again, the newest first. She strikes it out unless the share of hits is strictly higher with it. New days, and additions to old ones, never strike one out.
 
-When a retired saying's hits or misses change, she brings it back if neither the whole diary nor the days up to its latest retirement give grounds to retire it. Any other that she brings back has hit three times running and has a new saying's figures. She never brings back one that she would at once have to retire.
-- Only tested: that she does make a saying, or bring one back for three hits, when it's due, which she chooses, that she lifts retirements first, that it beats guessing and adds to her other sayings, and its history.
+She adds one exception at a time, at the end, and only for a new miss. It excuses that miss, raises the share of hits, and meets the figures in NOTES.md. If a saying that isn't retired has such an exception to be found, she adds one.
+- Only tested: that she chooses the best of several.
 
-**Verse.** A verse is put together from the phrases for its rule's omens and weather, with a line for each exception in turn. Each verse that she quotes, in `sayings`, `why`, a forecast or her news, is that of a saying whose number is in the words just before it. The one case apart is the shorter verse after she strikes out an exception, which is proved only to state the rule that her news carries, under that news's number.
-- Only tested: that the shorter verse is that saying's, that the phrases mean what they should, and rhyme, that they have a taught name word for word, that `sayings` lists them all, that the number is the whole of the one printed (No. 1, and not No. 12), and that `why N` shows No. N. A listener with its own phrasebook hears back every possible couplet, and every exception with every ending, for her signs and four taught ones.
+**Making, retiring and bringing back.** She retires a saying only if it's failing: it has no hits, is right less than 60% of the time or has missed four times running. When a failing saying's hits or misses change, she does retire it, unless she has just amended it. An amended saying may still be failing.
+
+A new saying has at least four hits, is right at least 72% of the time and hasn't just missed four times running. If it foretells the same weather as a retired one and their couplets share a sign, it has hit three times running.
+
+When a retired saying's hits or misses change, she brings it back if it's failing neither on the whole diary nor on the days up to its latest retirement. Any other that she brings back has hit three times running and has a new saying's figures. She never brings back one that's failing.
+- Only tested: that she makes a saying, or brings one back for three hits, whenever one is due, and which she chooses. Also that she lifts retirements first, that a new saying beats guessing and adds to her others, and the dates in a history, including that of a retirement.
+
+**Verse.** A verse is made of the phrases for its rule's signs, season and weather, with a line for each exception in turn. Each verse that she quotes belongs to a saying whose number she has just given. The shorter verse after she strikes out an exception is proved only to state the rule in her news.
+- Only tested: that the phrases mean what they should, rhyme, and have a taught name word for word. Also that the shorter verse is the right saying's, that `sayings` lists them all, that `why N` shows No. N, and that No. 1's verse isn't put under No. 12. A listener with its own phrasebook hears back every possible couplet, and every exception with every ending, for her signs and four taught ones.
 
 **Forecasts.** A forecast draws on every saying that isn't retired and fits the day, and on no other. The verse that she quotes is the leading one's.
-- Only tested: that the day is today, which saying leads, and the words round the verse, such as the weather to look for and which other sayings agree.
+- Only tested: that the day is today, which saying leads, and the words round the verse, such as the weather to look for.
 
-**The diary.** Writing a day's entry changes no other day, and no line is taken as a note for a day after today. A note loses no sign unless it strikes it out, and adds none that it doesn't name. A line that she can't follow changes nothing. In a book of your own notes, a note that she accepts is written on its day, which then has all that the note saw and nothing that it struck out. There, a day changes only when a line is about that day or renames a sign, and the orchard's commands change nothing. Neither kind of book opens as the other, or turns into it.
-- Only tested: how typed words are understood and which lines are refused, which day a line is about, that a note leaves the weather alone unless it names it, and that the orchard's commands keep what you've noted there.
+**The diary.** Writing a day's entry changes no other day, and no line is taken as a note for a day after today. A note takes a sign off its day only by striking it out, and adds none that it doesn't name. A line that she can't follow changes nothing. Neither kind of book opens as the other, or turns into it.
 
-**Teaching.** She learns a name only if its words, without the small ones, meant nothing to her before, and aren't just "wind". After `learn`, every phrase that she understood means what it did, with or without a "no". Learning and unlearning change no day and no saying, and nothing at all in the orchard or when they're refused. No other line but a rename changes what she has been taught. Unless you rename it, a sign of yours keeps its name while a day has it, or a saying has it in its rule or history. When one goes, its other names go too, and unlearning gives no name a new meaning.
-- Only tested: which other names she refuses, that she does learn or unlearn a name when she should and takes it for the right thing, the limit of 50, that whole lines keep their meanings, that only signs that she knows get into the diary and the sayings, the order of ties, the days and sayings that a refusal gives, and the lines of `signs`.
+In your own notes, a note that she accepts is written on the day that she takes it to be for. That day then has all that the note saw, and nothing that it struck out. A day changes only when a line is about that day or renames a sign, and the orchard's commands change nothing.
+- Only tested: that a note leaves the weather alone unless it names it, that `forget` empties a day, and that the orchard's commands keep what you've noted in the orchard.
 
-**Renaming.** Only a sign of yours is renamed, and never in the orchard. A rename that's refused changes nothing. Afterwards, every day that had your sign has what it became in its place, and keeps its weather and its other signs, and no day gains a sign otherwise. Every phrase for your sign means what it became, and every other that she understood means what it did.
+**Teaching.** `learn` adds one phrase, which meant nothing to her before and isn't just "wind". Every phrase that she understood means what it did, with or without a "no". Learning and unlearning change no day and no saying, and nothing at all in the orchard or when they're refused. Only `learn`, `unlearn` and `rename` change what she has been taught.
 
-No saying is made or removed. Each has the same weather and conditions, with the one sign in place of the other, except that she may strike out an exception that's now a sign of the couplet, and may add one for a new miss. She amends, retires and brings back sayings on the same terms as when a day is written.
+Unless you rename it, a sign of yours keeps its name while a day has it, or a saying has it in its rule or history. When a sign is unlearned, its other names go too. Unlearning gives no name a new meaning.
+- Only tested: that she learns or unlearns when she should, that the phrase learned is the name that you typed and means what you said, and that unlearning takes away no unrelated name. Also the limit of 50, that whole lines keep their meanings, that only signs that she knows get into the diary and the sayings, and the order of ties.
 
-If no day or saying had what your sign became, there's no news, and every saying keeps its tally, stays retired or not, and fits the same days.
-- Only tested: how the line is read, which renames she refuses and which are merges, that a new name is one that no day or saying had, that the same saying leads a forecast, that a day or a rule has a sign just once, that an exception which clashes with its couplet does go, the order of a pair, the histories, the news, the lines of `signs`, and that a merge frees a place.
+**Renaming.** Only a sign of yours is renamed, and never in the orchard. A rename that's refused changes nothing. Afterwards, every day that had your sign has what it became in its place, and keeps its weather and its other signs. No other day gains or loses anything. Every phrase for your sign means what it became, and every other that she understood means what it did.
+
+No saying is made or removed. Each keeps its weather and conditions, with the one sign in place of the other. She may strike out an exception that's now a sign of the couplet. She adds exceptions, retires sayings and brings them back by the rules above.
+
+If what your sign became was in no day and no saying, as with a new name, she has no news. Every saying keeps its tally, stays retired or not, and fits the same days.
+- Only tested: that your sign becomes what you asked for, and that she then understands the new name. Also which renames are merges, that a new name really is in no day or saying, that the same saying leads a forecast, that a day or a rule has a sign just once, that an exception which is now in its couplet does go, the order of a pair, and that a merge frees a place.
 
 **Saving.** An answer is printed only after a save has succeeded.
 - Only tested: that what's saved is the changed book, that it reads back the same, and that it survives a kill, a power cut and two sessions at once.
