@@ -36,3 +36,24 @@ These follow README.md and NOTES.md, or aren't ruled out by them, but could hurt
 - **The whole output of `signs`, piped into a new book, notes a sign that nobody saw.** `echo signs | tmp/main --notes --book a.json | tmp/main --notes --book b.json` writes `aching knee` on today in b.json, because "knee." is on a line by itself. README.md says to copy just the `learn` lines.
 - **Some phrases are taken for more than they say.** `2026-04-01 no heavy rain`, after `2026-04-01 light rain`, strikes out the day's rain. `wind gone round from the north` notes a north wind, `cat on the step` a washing cat, and `cows by the hedge` lying cows. She does print the entry each time.
 - **A book that's moved during a session is silently started afresh.** The next note goes into a new, empty book under the old name. The moved one is unharmed.
+
+## 2027-01-08, at 53c429d
+A second look, where the first review didn't go. Tried on the built program:
+- A separate model of NOTES.md's rules for making, amending, shortening, retiring and bringing back sayings, with the search's figures taken from the code. It was run against 1,000 random books, 245,000 lines in all, written forwards, backwards and shuffled, with slips and corrections. Every final rule, history, tally, list of days and order of forecasts agreed. That covers 2,726 sayings made, 1,493 amendments, 132 struck exceptions and 554 lifted retirements, but only 3 comebacks for three hits running.
+- Books of both kinds saved by three earlier versions (dfce0a6, 60aece7 and afb9da0). All read the same now.
+- Ten years of notes, with her own signs only, piped in newest first, shuffled, twice over, signs before weather, and after a note for today, and then forgotten a day at a time. Each took under 4 s. The sixtieth `stay 366` in one orchard took under 2 s.
+- A kill during an import, a save that runs out of room, and a book that's private, a folder, a pipe, a dangling link, or has one date twice. Nothing that she had printed was lost, and the private book stayed private.
+- Huge numbers and seeds, other ways to write a date, comma-separated lines, and a byte-order mark.
+
+### Bugs
+No new one found. The program hasn't changed since the review above, so its two are still open.
+
+### For the owner to decide
+These follow README.md and NOTES.md, or aren't ruled out by them, but could hurt a user.
+
+- **In a file with each date on a line of its own, every note lands on today.** Pipe in the five lines `frost`, `2026-04-01`, `fair, ringed moon`, `2026-04-02` and `rain, low swallows`. She accepts them all, and the whole diary is then `2027-01-08: rain, ringed moon, low swallows`. April has no entries, and today's frost is overwritten. She does print each entry with its date. Should a date with nothing after it be refused?
+- **One note for today, typed before old notes are piped in, lets a retired saying come back after one hit.** Write the ticket's "April with `ringed moon`", and carry it on to May 15, with `fair` after the next four ringed moons and `rain` after the fifth. Then note `ringed moon` today. No. 1 was retired on May 11 for four misses running, so she makes no forecast. Type today's line first instead, and she brings it back on May 14's single hit, and says "Look for rain tomorrow". The diaries are the same, and nothing was corrected. The retirement is dated today, so later hits count as having come before it. Over ten years of notes she brought sayings back 57 times, against 9 without that first line. Should filling in later days be able to lift a retirement?
+- **She retires a good couplet for its exception's sake.** From 2026-03-01, give every third day a ringed moon, and make each day `fair` unless it's said to rain. Five are followed by rain, and then two with `dew` aren't. Then, four times over, five with `dew` are followed by rain and one without isn't. She retires No. 1 at 5 hits, 4 misses, while `why 1` says "The couplet alone would have 25 hits, 6 misses". New days never strike out an exception, and she never makes the same couplet twice. Here she made a saying for spring only in its place. Should she weigh the exceptions before she retires a saying?
+- **A refused line in a piped file is easy to miss, and hard to find.** `2026-04-21 fair, ringd moon` loses the whole day, and `2026-04-31 rain` gets only "Give me a real day". Neither answer gives the line or its date, there's no count of refusals at the end, and the exit code is 0.
+- **`forget` doesn't say what it rubbed out.** It answers `no entry` whether the day was full or empty. So a slip in the date loses another day's notes, with nothing on the screen to type back in.
+- **Smaller things.** A curly apostrophe, as in `there’s mist on the hill`, is refused where a straight one is accepted. A saying whose other hits were all rubbed out goes on forecasting with "1 hit, 0 misses". If a second session types `next` in the orchard, the first one's signs go on a morning that it hasn't been shown.
