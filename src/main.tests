@@ -119,3 +119,56 @@ test "whatever fails, the book is the old one or the new one" with scenarios {
     check_all_or_nothing("--notes", input: "1969-07-21 rain, low swallows")
   })
 }
+
+// What one run in my own notes says to these lines, unwrapped.
+fn notes_run(lines: [Str]) -> Text {
+  run_command("--notes", input: lines.join("\n")).stdout.words().list().join(" ")
+}
+
+fn printed_diary() -> List<Text> {
+  printed = run_command("--notes", input: "diary 99").stdout
+  printed.lines().filter(line => line.starts_with("20")).map(line => "{line}")
+}
+
+const day_advice = "as in `today frost`"
+
+test "with each date on its own line, an old diary doesn't land on today" with scenarios {
+  with_tool(() => {
+    file: List<Str> = [
+      "frost", "2026-04-01", "fair, ringed moon", "2026-04-02", "rain, low swallows",
+    ]
+    said = notes_run(file)
+    expect printed_diary() == ["2027-03-01: frost"]
+    expect said.contains("Diary, 2026-04-01: no entry.") and said.count(day_advice) == 2
+
+    more = notes_run(file + ["sayings", "dew", "today dew", "mist"])
+    expect more.contains("no sayings yet") and more.count(day_advice) == 3
+    expect printed_diary() == ["2027-03-01: frost, heavy dew, hill mist"]
+  })
+}
+
+test "after an earlier day alone, she waits for a dated note that she accepts" with scenarios {
+  with_tool(() => {
+    said = notes_run([
+      "yesterday",
+      "dew",
+      "2026-04-21 ringd moon",
+      "dew",
+      "2026-04-21 ringed moon",
+      "dew",
+    ])
+    expect said.count(day_advice) == 2 and said.contains("can't make out 'ringd moon'")
+    expect printed_diary() == ["2026-04-21: ringed moon", "2027-03-01: heavy dew"]
+  })
+}
+
+test "she doesn't wait for a day in a new run, after `today`, or in the orchard" with scenarios {
+  with_tool(() => {
+    _ = notes_run(["yesterday"])
+    expect notes_run(["mist"]).contains("Diary, 2027-03-01: hill mist.")
+    expect notes_run(["today", "dew"]).contains("Diary, 2027-03-01: hill mist, heavy dew.")
+    expect run_command("--seed 3", input: "next\nyesterday\nmist").stdout
+      .lines()
+      .any(line => line.starts_with("Diary, 1931-03-02:") and line.contains("hill mist"))
+  })
+}
