@@ -3,6 +3,7 @@ import server/scenarios {
   becomes_true, check_all_or_nothing, check_concurrent, read_file, run_command, start_command,
   write_file,
 }
+import ./lore { her_signs }
 
 fn with_tool(scene: fn()) { scenarios.run(main, autostart: false, scene) }
 
@@ -170,5 +171,54 @@ test "she doesn't wait for a day in a new run, after `today`, or in the orchard"
     expect run_command("--seed 3", input: "next\nyesterday\nmist").stdout
       .lines()
       .any(line => line.starts_with("Diary, 1931-03-02:") and line.contains("hill mist"))
+  })
+}
+
+type Day = april | yesterday | today
+
+// A line of a diary. One that's `garbled` has a word that she can't make out.
+type Line = heading(Day) | dated(Day) | undated | garbled(Day) | command | new_run
+type Lines = List<Line> where it.size <= 12
+
+// Every note has a sign of its own, so the diary shows where each went.
+test "however a diary is laid out, each note is on the day that it's under, or is refused" (
+  lines: Lines,
+  is_piped: Bool,
+) with scenarios {
+  with_tool(() => {
+    var run = start_command("--notes"), is_under_earlier_day = false, model = Map<Day, Text>()
+    for number, line in lines {
+      sign = her_signs[number].label()
+      names = ["2026-04-01", "yesterday", "today"]
+      run.type_text(match line {
+        :heading(day) => "{names[Int(day)]}\n"
+        :dated(day) => "{names[Int(day)]} {sign}\n"
+        :undated => "{sign}\n"
+        :garbled(day) => "{names[Int(day)]} {sign}, pigs\n"
+        :command => ["sayings\n", "forget 2026-04-02\n", "learn rooks\n", "\n"][number % 4]
+        :new_run => "quit\n"
+      })
+
+      if not is_piped { scenarios.wait(1s) }
+      match line {
+        :heading(day) => if day is not :today { is_under_earlier_day = true }
+        :dated(day) => {
+          model.get_or_insert(day, "").add(", {sign}")
+          is_under_earlier_day = false
+        }
+        :undated => if not is_under_earlier_day { model.get_or_insert(:today, "").add(", {sign}") }
+        :garbled(_) | :command => {}
+        :new_run => {
+          expect run.wait_for_exit(1m) == 0
+          (run, is_under_earlier_day) = (start_command("--notes"), false)
+        }
+      }
+    }
+
+    run.close_input()
+    expect run.wait_for_exit(1m) == 0
+    dates = ["2026-04-01", "2027-02-28", "2027-03-01"]
+    expect printed_diary()
+      == Day.all.filter_map(day => model.get(day).map(signs => "{dates[Int(day)]}:{signs[1..]}"))
   })
 }
