@@ -1,6 +1,7 @@
 # Notes
 
 ## Open questions
+- **After an earlier day alone on a line, does `rain today` or `mist this morning` name its day?** For now only a day at the start of the line counts, since under a date in an old diary those words mean that date. The alternative is to write them on today.
 - **What if a rename makes a saying's exception one of its couplet's own signs?** "Rain after ringed moon, except with a burr" would never fit a day again. For now she strikes that exception out, and judges what's left. The alternatives are to retire the saying for having no hits, or to refuse the rename.
 - **What if a rename gives two sayings the same rule?** For now both stay, under their own numbers, and one agrees with the other in a forecast. The alternative is to retire the later one, though its record gives no grounds.
 
@@ -21,6 +22,7 @@
 ## Other rules
 - A day has one weather, which tests the signs of the day before. An entry with no weather tests nothing, and a sign that wasn't noted counts as not seen.
 - A note adds its signs to the day, and replaces the weather if it names one. A line that she can't wholly follow, that both notes and strikes out one thing, or that's dated after today, is refused. So is a line for an earlier day that says "today" or "this", as in "this morning".
+- A day alone on a line isn't a note. So once she wants each note to name its day, `today` alone shows today's entry, and she still does. A date that she refuses doesn't make her want that.
 - She knows 18 signs, by several names each, and takes no others but those that I teach her in my own notes.
 - A sign of mine is like any of hers, on any day and under every rule here. In ties, and in a rule's wording, her signs come first, then mine in the order taught. One that's unlearned and learned again goes last.
 - She prints a name as it was taught, in lower case, with one space for each hyphen or run of spaces. Its verse has it word for word, and she supplies the rhyme.

@@ -1,7 +1,7 @@
 // A doubter keeps a diary of their own in the orchard, and checks all that she says against it.
 // They take each rule from its printed verse, and share no counting or ranking with the program.
 import time { Date }
-import ./book { Book }
+import ./book { Book, Session }
 import ./diary { Entry }
 import ./helpers { day }
 import ./listener
@@ -18,8 +18,8 @@ data Heard { number: Int, rule: Rule, is_retired: Bool, hits: Int = 0, misses: I
 data Passage { prose: Text, verse: List<Text> = [] }
 
 fn ask(edit book: Book, line: Str) -> List<Passage> {
-  var reply = Reply {}, passages = List<Passage>()
-  _ = book.respond(edit reply, line, day(0))
+  var reply = Reply {}, session = Session {}, passages = List<Passage>()
+  _ = book.respond(edit reply, edit session, line, day(0))
   for paragraph in reply.text.trim_end().split_text("\n\n") {
     if paragraph.starts_with("    ") {
       passages[passages.size - 1].verse = paragraph.lines().map(row => "{row.trim()}")

@@ -26,6 +26,16 @@ pub Book is Json { is_saved = true }
 
 pub type Flow = carry_on | stop
 
+// What she keeps in mind from line to line. It ends with the run, and is never saved. While she
+// `wants_day`, she refuses a note that doesn't begin with its day.
+pub data Session { wants_day: Bool = false }
+
+// An earlier day alone on a line may be a heading, and then the notes under it aren't today's.
+fn Session.follow(edit self, order: Command, today: Date) {
+  :write(date, remarks) = order else return
+  if not remarks.is_empty() { @wants_day = false } else if date < today { @wants_day = true }
+}
+
 const help = """
   Type what you see, with commas between: rain, low swallows, ringed moon
     2026-04-30 frost, still air   write up an earlier day (or: yesterday frost)
@@ -183,34 +193,50 @@ fn invalid_text(invalid: Invalid) -> Text {
     :date => "\"Give me a real day, written like 2026-04-30, or say today or yesterday.\""
     :future(today) => "\"It's only {today}. I don't write down days that haven't come.\""
     :two_days => "\"One day to a line: an earlier day's can't say 'today' or 'this'.\" She writes nothing down."
+    :no_day =>
+      "\"Which day is that for? Put the day at the start of its line, as in `today frost`.\" "
+        + "She writes nothing down."
     :last_night => "\"Last night lies across two days. Put that evening's signs under `yesterday`, "
       + "and an overnight frost or rain under today.\" She writes nothing down."
     :number(name) => "\"That wants a counting number, as in `{name} 3`.\""
   }
 }
 
+// What she takes a line for, if these are someone's own notes and she can follow it.
+spec fn Book.own_order(self, session: Session, line: Str, today: Date) -> Command? {
+  if @orchard is not none { return none }
+  if command.parse(line, today, true, @lexicon, session.wants_day) returns order {
+    order
+  } else {
+    none
+  }
+}
+
 // Answers one line.
-pub fn Book.respond(edit self, edit reply: Reply, line: Str, real_today: Date) -> Flow {
+pub fn Book.respond(
+  edit self,
+  edit reply: Reply,
+  edit session: Session,
+  line: Str,
+  real_today: Date,
+) -> Flow {
   claim (@orchard is none) == (old @orchard is none)
 
   // A line that's blank, or that she can't follow, changes nothing.
-  claim command.parse returned some(_) or identical(self, old self)
+  claim command.parse returned some(_) or (identical(self, old self) and session == old session)
 
   // In someone's own notes, a note is written on its day, and no day changes unless it's named.
-  claim if old @orchard is none
-      and command.parse(line, real_today, true, old @lexicon) returns some(:write(date, remarks)) {
+  spec own_order = (old self).own_order(old session, line, real_today)
+  claim if own_order is some(:write(date, remarks)) {
     @almanac.diary.page(date) == note.apply(remarks, (old @almanac).diary.page(date))
   }
 
   // A note that she accepts is true of its day in every part.
-  claim if old @orchard is none
-      and command.parse(line, real_today, true, old @lexicon) returns some(:write(date, remarks)) {
+  claim if own_order is some(:write(date, remarks)) {
     every remark in remarks { remark.is_true_of(@almanac.diary.page(date)) }
   }
 
-  claim if old @orchard is none
-      and command.parse(line, real_today, true, old @lexicon) returns some(order)
-      and order is not :rename(_) {
+  claim if own_order is some(order) and order is not :rename(_) {
     every date: Date {
       order.names(date)
         or @almanac.diary.entries.get(date) == (old @almanac).diary.entries.get(date)
@@ -251,6 +277,7 @@ pub fn Book.respond(edit self, edit reply: Reply, line: Str, real_today: Date) -
     today,
     is_own_notes: @orchard is none,
     lexicon: @lexicon,
+    wants_day: session.wants_day,
   ) catch problem {
     reply.say(match problem {
       Unclear(unclear) => "{unclear_text(unclear, @orchard is none)} She writes nothing down."
@@ -260,7 +287,11 @@ pub fn Book.respond(edit self, edit reply: Reply, line: Str, real_today: Date) -
     none
   }
 
-  if order is some(understood) { @obey(edit reply, understood, today) }
+  if order is some(understood) {
+    @obey(edit reply, understood, today)
+    if @orchard is none { session.follow(understood, today) }
+  }
+
   reply.pause()
   if order is some(:quit) { :stop } else { :carry_on }
 }

@@ -3,10 +3,10 @@ import ./lore { Weather }
 
 const today = Date { year: 2026, month: 7, day: 1 }
 
-// The answer to a line, unwrapped.
+// The answer to the only line of a run, unwrapped.
 fn Book.ask(edit self, line: Str) -> Text {
-  var reply = Reply {}
-  _ = @respond(edit reply, line, today)
+  var reply = Reply {}, session = Session {}
+  _ = @respond(edit reply, edit session, line, today)
   reply.text.words().list().join(" ")
 }
 

@@ -30,7 +30,13 @@ pub type Outing = look | note_all | next | stay(days: Size) | away(days: Size)
 // What can be done only in someone's own notes. A name is as it was typed, but in lower case.
 pub type Teaching = sign(name: Text) | synonym(name: Text, phrase: Text) | unlearn(name: Text)
 
-pub type Invalid = date | future(today: Date) | two_days | last_night | number(command: Text)
+pub type Invalid =
+  | date
+  | future(today: Date)
+  | two_days
+  | no_day
+  | last_night
+  | number(command: Text)
 
 pub spec fn Command.names(self, day: Date) -> Bool {
   self is :write(date, _) | :forget(date) and date == day
@@ -59,9 +65,10 @@ fn number_of(words: [Str]) -> Size {
   fail Invalid.number(words[0])
 }
 
-fn note_of(line: Str, today: Date, lexicon: Lexicon) -> Command {
+fn note_of(line: Str, today: Date, lexicon: Lexicon, wants_day: Bool) -> Command {
   first = line[..line.find_in(ascii_set(" ,:;")) else line.size]
   is_dated = first is "today" | "yesterday" or (first.get(0) is some(byte) and byte.is_digit())
+  if not is_dated and wants_day { fail Invalid.no_day }
   if not is_dated { return :write(today, note.parse(line, lexicon)) }
 
   (date, rest) = (date_of(first, today), line[first.size..])
@@ -75,8 +82,15 @@ fn lesson_of(words: [Str]) -> Teaching {
   :synonym(words[..at].join(" "), words[at + 1..].join(" "))
 }
 
-// Returns none for a blank line.
-pub fn parse(typed: Str, today: Date, is_own_notes: Bool, lexicon: Lexicon) -> Command? {
+// Returns none for a blank line. A note that doesn't begin with its day is today's, unless she
+// `wants_day`.
+pub fn parse(
+  typed: Str,
+  today: Date,
+  is_own_notes: Bool,
+  lexicon: Lexicon,
+  wants_day: Bool,
+) -> Command? {
   claim if succeeds and result is some(:write(date, _) | :forget(date)) { date <= today }
   claim if succeeds and result is some(:write(_, remarks)) { note.agree(remarks) }
 
@@ -107,6 +121,6 @@ pub fn parse(typed: Str, today: Date, is_own_notes: Bool, lexicon: Lexicon) -> C
     ["next" | "n"] => :outdoors(:next)
     ["stay", ..] => :outdoors(:stay(number_of(words)))
     ["away", ..] => :outdoors(:away(number_of(words)))
-    else => note_of(line, today, lexicon)
+    else => note_of(line, today, lexicon, wants_day)
   }
 }

@@ -1,16 +1,16 @@
 // Teaching her signs and names in one's own notes.
 import time { Date }
-import ./book { Book }
+import ./book { Book, Session }
 import ./command { Command }
 import ./lore { Omen, Weather }
 import ./reply { Reply }
 
 const today = Date { year: 2026, month: 7, day: 1 }
 
-// The answer to a line, as it's printed.
+// The answer to the only line of a run, as it's printed.
 pub fn answer(edit book: Book, line: Str) -> Text {
-  var reply = Reply {}
-  _ = book.respond(edit reply, line, today)
+  var reply = Reply {}, session = Session {}
+  _ = book.respond(edit reply, edit session, line, today)
   reply.text.trim_end()
 }
 
@@ -413,7 +413,7 @@ fn line_of(step: Step) -> Text {
 
 // What she takes a line for, or none if she refuses it.
 fn reading(book: Book, line: Str) -> Command? {
-  command.parse(line, today, true, book.lexicon) catch _ { none }
+  command.parse(line, today, true, book.lexicon, false) catch _ { none }
 }
 
 fn omens_in_use(book: Book) -> List<Omen> {

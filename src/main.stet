@@ -5,7 +5,7 @@ import io
 import system
 import time { Date }
 import zone
-import ./book { Book, Flow }
+import ./book { Book, Flow, Session }
 import ./reply { Reply }
 import ./shelf
 
@@ -55,16 +55,17 @@ fn greet(path: Path, blank: Book, seed: u64?) {
 }
 
 // Nothing is printed until it has been saved.
-fn answer(path: Path, blank: Book, lines: [Text]) -> Flow {
+fn answer(path: Path, blank: Book, edit session: Session, lines: [Text]) -> Flow {
   claim before io.write_stdout(_) { io.update returned _ }
 
   today = real_today()
+  at_start = session
   var reply = Reply {}, flow = Flow.carry_on
   io.update(path, contents => {
     var book = shelf.decode(contents, blank)
-    reply = Reply {}
+    (reply, session) = (Reply {}, at_start)
     for line in lines {
-      flow = book.respond(edit reply, line, today)
+      flow = book.respond(edit reply, edit session, line, today)
       if flow is :stop { break }
     }
 
@@ -82,9 +83,9 @@ fn main() -> u8 {
   blank = blank_book(options)
   greet(path, blank, options.seed)
 
-  var input = io.stdin()
+  var input = io.stdin(), session = Session {}
   loop {
     lines = next_lines(edit input)
-    if lines.is_empty() or answer(path, blank, lines) is :stop { return 0 }
+    if lines.is_empty() or answer(path, blank, edit session, lines) is :stop { return 0 }
   }
 }

@@ -222,3 +222,23 @@ test "however a diary is laid out, each note is on the day that it's under, or i
       == Day.all.filter_map(day => model.get(day).map(signs => "{dates[Int(day)]}:{signs[1..]}"))
   })
 }
+
+test "under an earlier day, 'today' or 'this' within a note doesn't put it on today"
+    with scenarios {
+  with_tool(() => {
+    expect notes_run(["2026-04-01", each("rain today", "mist this morning")]).contains(day_advice)
+    expect printed_diary().is_empty()
+  })
+}
+
+test "one session's wait for a day doesn't hold up another" with scenarios {
+  with_tool(() => {
+    first = start_command("--notes")
+    first.type_text("yesterday\n")
+    expect becomes_true(1s, () => first.stdout().contains("no entry"))
+    _ = notes_run(["mist", "today frost"])
+    first.type_text("dew\n")
+    expect becomes_true(1s, () => first.stdout().contains("Which day is that for?"))
+    expect printed_diary() == ["2027-03-01: frost, hill mist"]
+  })
+}

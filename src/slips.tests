@@ -1,14 +1,14 @@
 // Mistyped days in one's own notes, and what comes of correcting them.
 import time { Date }
-import ./book { Book }
+import ./book { Book, Session }
 import ./reply { Reply }
 
 // The answer to the last of these lines, unwrapped.
 fn tell(edit book: Book, lines: [Str]) -> Text {
-  var reply = Reply {}
+  var reply = Reply {}, session = Session {}
   for line in lines {
     reply = Reply {}
-    _ = book.respond(edit reply, line, Date { year: 2026, month: 7, day: 1 })
+    _ = book.respond(edit reply, edit session, line, Date { year: 2026, month: 7, day: 1 })
   }
 
   reply.text.words().list().join(" ")
