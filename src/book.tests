@@ -67,16 +67,44 @@ test "in one's own notes, last night is refused with advice" {
   expect book == Book {}
 }
 
+test "in one's own notes, so is any other note that says 'last'" {
+  var book = Book {}
+  line = each(
+    "red sky last evening",
+    "last evening's red sunset",
+    "the last sunset was red",
+    "2026-04-02 rain, red sunset last evening",
+    "the last stars are bright",
+  )
+  expect book.ask(line).contains("under its own day, such as `yesterday`.")
+  expect book == Book {}
+}
+
+test "a note with 'last' that has another fault is told of that one" {
+  (line, complaint) = each(
+    ("rain last week", "can't make out 'rain last week'"),
+    ("rain, frost, red sky last evening", "One weather to a day"),
+    ("2026-07-02 red sky last evening", "days that haven't come"),
+    ("yesterday mist this morning, red sky last evening", "One day to a line"),
+  )
+  var book = Book {}
+  expect book.ask(line).contains(complaint)
+  expect book == Book {}
+}
+
 test "an evening's signs go on the day that the line is for" {
   var book = Book {}
   expect book.ask("yesterday red sunset") == "Diary, 2026-06-30: red sunset."
   expect book.ask("red sky at night").starts_with("Diary, 2026-07-01: red sunset.")
-  expect book.ask("the last stars are bright").contains("07-01: red sunset, bright stars.")
+
+  var other = Book {}
+  expect other.ask("yesterday evening red sunset") == "Diary, 2026-06-30: red sunset."
+  expect other.ask("this evening red sunset").starts_with("Diary, 2026-07-01: red sunset.")
 }
 
 test "in the orchard, last night's sunset is one of the morning's signs" {
   var book = Book.in_orchard(3)
-  _ = book.ask(each("red sunset last night", "last night's red sunset"))
+  _ = book.ask(each("red sunset last night", "last night's red sunset", "red sunset last evening"))
   expect book.almanac.diary.page(Date { year: 1931, month: 3, day: 1 }).signs == [:red_sunset]
 }
 
