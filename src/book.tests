@@ -1,5 +1,7 @@
 import ./helpers { amended_almanac, day }
 import ./lore { Weather }
+import ./scenery
+import ./verse
 
 const today = Date { year: 2026, month: 7, day: 1 }
 
@@ -46,6 +48,30 @@ test "nothing is written on a day other than the one that it was said of" {
     var book = Book {}
     _ = book.ask("{heading} {before}{thing}{after}")
     for date, _ in book.almanac.diary.entries { expect "{date}" == meant }
+  }
+}
+
+const other_day_words = "last yesterday tomorrow next previous prior past ago before earlier later "
+  + "eve since monday tuesday wednesday thursday friday saturday sunday week month year"
+
+// She takes each word of a sign's scenery and verse as harmless, so new ones could let these in.
+test "a phrase that points to another day never gets onto today, even by another name" {
+  set_time_limit(120s)
+  sign = each(her_signs)
+  sights = scenery.sights(sign)
+  phrases: List<Text> = [sign.label(), verse.clause(:sign(sign)), sights[0], sights[1]]
+  for phrase in phrases {
+    for word in other_day_words.words() {
+      for said in [
+        "{word} {phrase}",
+        "{phrase.trim_suffix(".")} {word} evening",
+        "{word} morning's {phrase}",
+      ] {
+        var book = Book {}
+        _ = (book.ask(said), book.ask("learn glow means {said}"), book.ask("glow"))
+        expect book.almanac.diary.page(today) == Entry {}
+      }
+    }
   }
 }
 
