@@ -23,12 +23,13 @@
 - A day has one weather, which tests the signs of the day before. An entry with no weather tests nothing, and a sign that wasn't noted counts as not seen.
 - A note adds its signs to the day, and replaces the weather if it names one. A line that she can't wholly follow, that both notes and strikes out one thing, or that's dated after today, is refused. So is a line for an earlier day that says "today" or "this", as in "this morning".
 - A day alone on a line isn't a note. So once she wants each note to name its day, `today` alone shows today's entry, and she still does. A date that she refuses doesn't make her want that.
+- "Last night" has its own advice. Any other note with "last" in it is told to go under its own day only if it has no other fault.
 - She knows 18 signs, by several names each, and takes no others but those that I teach her in my own notes.
 - A sign of mine is like any of hers, on any day and under every rule here. In ties, and in a rule's wording, her signs come first, then mine in the order taught. One that's unlearned and learned again goes last.
 - She prints a name as it was taught, in lower case, with one space for each hyphen or run of spaces. Its verse has it word for word, and she supplies the rhyme.
 - A phrase matches a name if it has the same words in order, leaving out small words such as "a" and "the". She reads its words as in any note, so an "'s" is dropped. Nothing looser matches, in a note or after `unlearn` or `rename`.
 - She refuses a name that she already understands, that would change the meaning of a line that she accepts (`wind`, because of `no wind`), that's a season ("springtime" too, as her verse calls it) or only small words, that has no, not, and, but, means, last, this, today or yesterday in it, or that begins with a command's word, leaving out small words. The orchard's commands count. A name may have "or" in it.
-- After "means" comes one phrase that she takes for a weather or a sign, without "no" or "not". The diary records the thing meant. If that phrase was itself another name, unlearning it leaves the new one alone.
+- After "means" comes one phrase that she takes for a weather or a sign, without "no", "not" or "last". The diary records the thing meant. If that phrase was itself another name, unlearning it leaves the new one alone.
 - Another name can always be unlearned. A sign of mine goes, with its other names, only if no day has it and no saying, even a retired one, has it in its rule or history. What she knew from the start stays.
 - In `rename OLD to NEW`, OLD is any name for a sign of mine, and the longest such if "to" comes more than once. She refuses a sign of hers or a weather as OLD, a weather as NEW, and every rename in the orchard.
 - A new name follows the rules for names, but she may already take it for the same sign. The sign keeps its place in the order, and its other names apart from one that NEW matches. The old name becomes another name, listed last, unless NEW matches it.

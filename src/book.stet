@@ -198,6 +198,9 @@ fn invalid_text(invalid: Invalid) -> Text {
         + "She writes nothing down."
     :last_night => "\"Last night lies across two days. Put that evening's signs under `yesterday`, "
       + "and an overnight frost or rain under today.\" She writes nothing down."
+    :last =>
+      "\"That 'last' may mean another day. Leave it out, and put what you saw under its own day, "
+        + "such as `yesterday`.\" She writes nothing down."
     :number(name) => "\"That wants a counting number, as in `{name} 3`.\""
   }
 }

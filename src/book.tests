@@ -56,7 +56,6 @@ const other_day_words = "last yesterday tomorrow next previous prior past ago be
 
 // She takes each word of a sign's scenery and verse as harmless, so new ones could let these in.
 test "a phrase that points to another day never gets onto today, even by another name" {
-  set_time_limit(120s)
   sign = each(her_signs)
   sights = scenery.sights(sign)
   phrases: List<Text> = [sign.label(), verse.clause(:sign(sign)), sights[0], sights[1]]

@@ -36,6 +36,7 @@ pub type Invalid =
   | two_days
   | no_day
   | last_night
+  | last
   | number(command: Text)
 
 pub spec fn Command.names(self, day: Date) -> Bool {
@@ -121,6 +122,10 @@ pub fn parse(
     ["next" | "n"] => :outdoors(:next)
     ["stay", ..] => :outdoors(:stay(number_of(words)))
     ["away", ..] => :outdoors(:away(number_of(words)))
-    else => note_of(line, today, lexicon, wants_day)
+    else => {
+      order = note_of(line, today, lexicon, wants_day)
+      if is_own_notes and note.says_last(line) { fail Invalid.last }
+      order
+    }
   }
 }

@@ -229,6 +229,7 @@ test "after 'means' comes one phrase that she takes for one thing" {
     "rain but no mist",
     "yesterday rain",
     "red sunset last night",
+    "red sunset last evening",
     "bow means rainbow",
   )
   expect_refused(book_of_names(), "learn storm means {phrase}", "just one weather or sign")

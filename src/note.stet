@@ -184,6 +184,11 @@ pub fn speaks_of_today(text: Str) -> Bool {
   text.split_in(phrase_gaps).any(part => mentions(words_of(part), "today this"))
 }
 
+// Whether the text has the word "last", which may put what it tells of on an earlier day.
+pub fn says_last(text: Str) -> Bool {
+  text.split_in(phrase_gaps).any(part => mentions(words_of(part), "last"))
+}
+
 // Whether the text says "last night" or "last night's", with any kind of apostrophe.
 pub fn speaks_of_last_night(text: Str) -> Bool {
   for part in text.split_in(phrase_gaps) {

@@ -128,6 +128,7 @@ test "she says why she won't rename" {
     ("rename rainbow to this rainbow", "can't have 'this'"),
     ("rename rainbow to no wind", "can't have 'no'"),
     ("rename rainbow to red sunset last night", "can't have 'last'"),
+    ("rename rainbow to red sunset last evening", "can't have 'last'"),
     ("rename rainbow to dew, mist", "letters a to z"),
     ("rename rainbow to all colours", "can't begin with 'all'"),
     ("learn rename", "can't begin with 'rename'"),

@@ -94,7 +94,7 @@ pub fn learn_sign(edit lexicon: Lexicon, text: Str) -> Lesson {
 
 // What she takes `text` for, if it's just one phrase that a note could have.
 fn sole_meaning_of(text: Str, lexicon: Lexicon) -> Observation? {
-  if note.speaks_of_last_night(text) { return none }
+  if note.says_last(text) { return none }
   meaning_of(try note.sole_gist_of(text), lexicon)
 }
 
