@@ -98,6 +98,16 @@ test "a good record doesn't save a saying that keeps failing" {
     == [:defended, :defended, :defended, :retired_for_run]
 }
 
+test "she adds no exception that would leave four misses running" {
+  var almanac = taught()
+  gusty_hit = Spell { ..windy, then: :rain }
+  _ = almanac.live([Spell { ..wet, times: 7 }, windy, wet, dry, dry, gusty_hit, dry, dry, windy])
+  (spells, outcome): (List<Spell>, Outcome) =
+    each(([windy], :retired_for_run), ([gusty_hit, windy, windy, windy], :defended))
+  expect almanac.live(spells).last() == outcome
+  expect almanac.sayings[0].rule.exceptions.is_empty()
+}
+
 test "she keeps a saying that's right 60% of the time, and not one that's right 58%" {
   var almanac = taught()
   expect almanac.live([wet, dry, dry, wet, dry, dry]).last() == :defended

@@ -237,6 +237,38 @@ test "she answers a miss that a merge brings with an exception, if she can" {
   expect tell(edit book, ["why 1"]).contains("On 2026-04-30 it was amended for north wind.")
 }
 
+// Its saying is that crows mean rain. Rooks had 29 misses in May, the first two with dew.
+fn rooks_in_may() -> Book {
+  var book = book_after(["learn rooks", "learn crows"])
+  write_april(edit book, "fair, crows")
+  for number in 1..=30 {
+    _ = answer(edit book, "2026-05-{number.zero_pad(2)} rooks, {["frost", "fair"][number % 2]}")
+  }
+
+  _ = tell(edit book, ["2026-05-01 dew", "2026-05-02 dew"])
+  book
+}
+
+test "she retires a saying that would still be failing with an exception" {
+  var book = rooks_in_may()
+  expect tell(edit book, ["rename crows to rooks"]).contains("She retires No. 1.")
+  evidence = tell(edit book, ["why 1"])
+  expect evidence.starts_with("No. 1 (retired): 10 hits, 29 misses")
+  expect evidence.contains(
+    "The rule: rain the day after rooks. On 2026-04-11 it was made. On 2026-05-30 it was retired."
+  )
+  expect not tell(edit book, ["rooks"]).contains("Look for")
+}
+
+test "she passes over such an exception for one that saves the saying" {
+  var book = rooks_in_may()
+  for number in 3..=30 { _ = answer(edit book, "2026-05-{number.zero_pad(2)} mist") }
+  evidence = tell(edit book, ["rename crows to rooks", "why 1"])
+  expect evidence.starts_with("No. 1: 10 hits, 2 misses")
+  expect evidence.contains("The rule: rain the day after rooks, except with hill mist.")
+  expect tell(edit book, ["rooks"]).contains("Look for rain tomorrow. No. 1 says so")
+}
+
 test "two sayings that come to the same rule both stay, under their own numbers" {
   var book = book_after(["learn a burr"])
   write_april(edit book, "fair, burr")

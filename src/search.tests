@@ -142,6 +142,17 @@ test "the exception is the omen of the failed day that excuses the most" {
   expect amend(moon_rain, diary, day(0))?.exceptions == [:sign(best)]
 }
 
+test "she passes over the best exception if the saying would still be failing with it" {
+  diary = diary_of([
+    Spell { signs: [:ringed_moon, :heavy_dew, :north_wind], then: :fair, times: 2 },
+    Spell { signs: [:ringed_moon, :heavy_dew], then: :fair, times: 6 },
+    Spell { signs: [:ringed_moon], then: :rain, times: 20 },
+    Spell { signs: [:ringed_moon, :north_wind], then: :fair },
+    Spell { signs: [:ringed_moon], then: :fair, times: 3 },
+  ])
+  expect amend(moon_rain, diary, day(0))?.exceptions == [:sign(:north_wind)]
+}
+
 test "a season can be an exception" {
   diary = diary_of([
     Spell { signs: [:ringed_moon], then: :rain, times: 46 },
