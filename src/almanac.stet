@@ -79,13 +79,16 @@ spec fn is_fair_judgment(
   earlier: Diary,
   diary: Diary,
 ) -> Bool {
+  is_retried = any eve: Date {
+    kept.verdict(diary, eve) != before.rule.verdict(earlier, eve)
+  }
+
+  // However she judges a saying, she never leaves it both standing and failing.
+  if is_retried and not after.is_retired and deserves_retiring(after.rule, diary) { return false }
+
   // She neither defends nor retires a saying that she could have amended.
   if not before.is_retired and can_be_amended(before.rule, kept, earlier, diary) {
     return after.rule != kept and not after.is_retired
-  }
-
-  is_retried = any eve: Date {
-    kept.verdict(diary, eve) != before.rule.verdict(earlier, eve)
   }
 
   is_cleared = is_retried and was_retired_by_mistake(kept, before.retired_on(), diary)
@@ -94,10 +97,7 @@ spec fn is_fair_judgment(
     (true, false) =>
       not deserves_retiring(after.rule, diary) and (is_cleared or has_recovered(after.rule, diary))
     (true, true) => after.rule == kept and not is_cleared
-
-    // A failing saying is spared only if it has just been amended, or none of its days has changed.
-    (false, false) =>
-      not deserves_retiring(after.rule, diary) or after.rule != kept or not is_retried
+    (false, false) => true
   }
 }
 

@@ -3,6 +3,7 @@ import random
 import ./book { Book }
 import ./helpers { day }
 import ./lore { Omen, Taught }
+import ./rule { Rule }
 import ./lessons {
   answer, book_after, expect_one_saying, expect_refused, listing, piny_may, tell, write_april,
 }
@@ -495,6 +496,37 @@ test "whatever is renamed, days keep what they had, and only a merge changes mor
       var omens = [Omen.sign(saying.rule.sign)] + saying.rule.exceptions
       if saying.rule.partner is some(partner) { omens.push(partner) }
       expect Set.of(omens).size == omens.size
+    }
+  }
+}
+
+// The days of `lived_in` that tested `rule`, oldest first, and whether each was a hit.
+fn trials_of(rule: Rule, book: Book) -> List<(Int, Bool)> {
+  var trials = List<(Int, Bool)>()
+  for number in 0..79 {
+    (eve, entry) = (day(number), book.almanac.diary.page(day(number)))
+    is_met = entry.signs.has(rule.sign)
+      and entry.shows(eve, rule.partner else :sign(rule.sign))
+      and not rule.exceptions.any(omen => entry.shows(eve, omen))
+    if is_met {
+      trials.push((number, book.almanac.diary.page(day(number + 1)).weather == rule.weather))
+    }
+  }
+
+  trials
+}
+
+test "whatever is merged, no saying that she forecasts by is failing" (
+  seed: u64,
+  renames: [(Name, Name); 4],
+) {
+  var book = lived_in(seed)
+  for (name, new) in renames {
+    _ = answer(edit book, "rename {names[name]} to {names[new]}")
+    for saying in book.almanac.sayings.filter(saying => not saying.is_retired) {
+      trials = trials_of(saying.rule, book)
+      expect trials.count(trial => trial.1) * 100 >= trials.size * 60
+      expect trials.last_items(4).any(trial => trial.1)
     }
   }
 }
