@@ -18,6 +18,7 @@
 10. Learning or unlearning changes no day and no saying. Neither they nor a rename leave one with a sign that she no longer knows.
 11. Giving a sign a new name changes only wording. Every tally and forecast stays as it was.
 12. After a rename, every day that had my sign has what it became, and keeps its weather and its other signs.
+13. A saying that she has just judged and left standing gives no grounds to retire it.
 
 ## Other rules
 - A day has one weather, which tests the signs of the day before. An entry with no weather tests nothing, and a sign that wasn't noted counts as not seen.
@@ -46,7 +47,7 @@
 - She makes a saying when a combination comes true and has four hits, is right 72% of the time and clearly beats guessing, both overall and on the days that her unretired sayings for that weather don't cover. It mustn't have just missed four times running. Each time that a day's signs or the next day's weather are written, they bring in one saying at most: a retired one if any is due back, or else the best new one.
 - A new saying must have hit three times running if a retired one foretells the same weather and their couplets share a sign. A season or an exception in common doesn't count. Until then she passes it over for the next best.
 - After a miss she amends a saying if she can. Otherwise she retires it if it's right less than 60% of the time or has missed four times running, and defends it if not. A correction that changes its hits or misses does the same, but amends it only for a new miss. One with no hits left is retired.
-- A new exception must excuse the miss at hand, at least two misses in all, and more than twice as many as the hits that it gives up, and must leave four hits.
+- A new exception must excuse the miss at hand, at least two misses in all, and more than twice as many as the hits that it gives up, and must leave four hits and no grounds to retire the saying. She passes over one that doesn't, and goes on looking in her usual order. A failing saying in an older book waits until she next judges it.
 - An exception excuses a day if the couplet alone misses on it, and the day has the exception's sign or season. When a line makes that untrue of some day, she weighs the exception again with the others in place, and strikes it out unless the record is better with it. She weighs the newest first, and those of retired sayings too. The saying is then judged as after any correction, by the hits and misses that changed, and not at all if none did. A miss that the exception had excused is new. A struck exception may be earned again.
 - When a line changes a retired saying's hits or misses, she brings it back if neither the whole diary, nor its weather up to and including the day of the latest retirement, gives grounds to retire it. She does so for every such saying, and then looks for one to bring in as usual.
 - Otherwise a retired saying comes back after three hits running, if it's as good as a new one must be. She looks when it hits, and when a correction changes its hits or misses.

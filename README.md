@@ -60,10 +60,10 @@ Two jobs are only tested, and every rule below relies on them:
 
 If a correction means that an exception no longer excuses some day, she weighs it again, the newest first. She strikes it out unless the share of hits is strictly higher with it. New days, and additions to old ones, never strike one out.
 
-She adds one exception at a time, at the end, and only for a new miss. It excuses that miss, raises the share of hits, and meets the figures in NOTES.md. If a saying that isn't retired has such an exception to be found, she adds one.
+She adds one exception at a time, at the end, and only for a new miss. It excuses that miss, raises the share of hits, leaves no grounds to retire the saying, and meets the figures in NOTES.md. If a saying that isn't retired has such an exception to be found, she adds one.
 - Only tested: that she chooses the best of several.
 
-**Making, retiring and bringing back.** She retires a saying only if it's failing: it has no hits, is right less than 60% of the time or has missed four times running. When a failing saying's hits or misses change, she does retire it, unless she has just amended it. An amended saying may still be failing.
+**Making, retiring and bringing back.** She retires a saying only if it's failing: it has no hits, is right less than 60% of the time or has missed four times running. When a saying's hits or misses change, she never leaves it standing and failing, whether or not she has amended it. One that's failing in an older book stands until they do change.
 
 A new saying has at least four hits, is right at least 72% of the time and hasn't just missed four times running. If it foretells the same weather as a retired one and their couplets share a sign, it has hit three times running.
 

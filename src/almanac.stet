@@ -7,10 +7,12 @@ import ./revision { Revision, adding_raises_no_doubt, doubted_of, only_adds }
 import ./rewording { keeps_apart, new_name_is_only_wording, speak_alike }
 import ./rule { Rule, fits }
 import ./saying {
-  Milestone, Outcome, Saying, deserves_retiring, has_recovered, newcomer_is_worth_keeping,
-  was_retired_by_mistake, weighed,
+  Milestone, Outcome, Saying, has_recovered, newcomer_is_worth_keeping, was_retired_by_mistake,
+  weighed,
 }
-import ./search { has_amendment, is_amendment, is_good_enough, jumps_queue, revival_run }
+import ./search {
+  deserves_retiring, has_amendment, is_amendment, is_good_enough, jumps_queue, revival_run,
+}
 
 // A saying is never removed, so its position identifies it.
 pub type Almanac { pub readonly diary: Diary = Diary {}, pub readonly sayings: List<Saying> = [] }

@@ -2,11 +2,11 @@
 import time { Date }
 import ./diary { Diary }
 import ./lore { Omen, Renaming, Sign }
-import ./rule { Rule, Tally, ends_in_run, hits_in, misses_in }
-import ./search { fatal_run, has_amendment, improves, is_amendment, is_good_enough }
-
-// She retires a saying that's right less often than this.
-const keep_percent = 60
+import ./rule { Rule, Tally, ends_in_run }
+import ./search {
+  deserves_retiring, fatal_run, has_amendment, improves, is_amendment, is_good_enough,
+  is_worth_keeping,
+}
 
 pub type Change = made | amended(Omen) | retired | revived | rid_of(Omen)
 pub data Milestone { date: Date, change: Change }
@@ -22,14 +22,6 @@ pub type Outcome =
   | retired_for_record
   | retired_for_run
   | revived
-
-pub spec fn deserves_retiring(rule: Rule, diary: Diary) -> Bool {
-  opaque
-  hits = hits_in(diary, rule)
-  hits == 0
-    or hits * 100 < (hits + misses_in(diary, rule)) * 60
-    or ends_in_run(rule, diary, :miss, 4)
-}
 
 pub spec fn has_recovered(rule: Rule, diary: Diary) -> Bool {
   opaque
@@ -47,10 +39,6 @@ pub spec fn was_retired_by_mistake(rule: Rule, retired: Date?, diary: Diary) -> 
 pub proof fn newcomer_is_worth_keeping(rule: Rule, diary: Diary) {
   require is_good_enough(rule, diary)
   claim not deserves_retiring(rule, diary)
-}
-
-fn is_worth_keeping(tally: Tally) -> Bool {
-  tally.hits > 0 and tally.hits * 100 >= tally.trials() * keep_percent
 }
 
 fn grounds_to_retire(rule: Rule, diary: Diary) -> Outcome? {

@@ -10,6 +10,9 @@ const min_hits = 4
 const min_percent = 72
 const min_surprise = 2.3
 
+// She retires a saying that's right less often than this.
+const keep_percent = 60
+
 // Whatever its record, a saying that has missed this many times running is neither made nor kept.
 pub const fatal_run = 4
 
@@ -27,6 +30,14 @@ pub spec fn is_good_enough(rule: Rule, diary: Diary) -> Bool {
   hits >= 4
     and hits * 100 >= (hits + misses_in(diary, rule)) * 72
     and not ends_in_run(rule, diary, :miss, 4)
+}
+
+pub spec fn deserves_retiring(rule: Rule, diary: Diary) -> Bool {
+  opaque
+  hits = hits_in(diary, rule)
+  hits == 0
+    or hits * 100 < (hits + misses_in(diary, rule)) * 60
+    or ends_in_run(rule, diary, :miss, 4)
 }
 
 // Whether `after` is right more of the time than `before`.
@@ -56,6 +67,7 @@ pub spec fn is_amendment(before: Rule, after: Rule, diary: Diary, eve: Date) -> 
     and not fits(after, eve, diary.page(eve))
     and improves(before, after, diary)
     and excuses_enough(before, after, diary)
+    and not deserves_retiring(after, diary)
 }
 
 pub spec fn has_amendment(rule: Rule, diary: Diary, eve: Date) -> Bool {
@@ -108,6 +120,10 @@ fn share_of_days(diary: Diary, weather: Weather) -> F64 {
 
 fn is_too_poor(tally: Tally) -> Bool {
   tally.hits < min_hits or tally.hits * 100 < tally.trials() * min_percent
+}
+
+pub fn is_worth_keeping(tally: Tally) -> Bool {
+  tally.hits > 0 and tally.hits * 100 >= tally.trials() * keep_percent
 }
 
 // Leaves out the rules that are too poor for a saying, as most are. It goes through the diary once
@@ -231,7 +247,8 @@ fn is_worth_a_line(before: Tally, after: Tally) -> Bool {
     and after.is_better_than(before)
 }
 
-// Adds the exception that best explains why `rule` failed on `eve`, if any improves its record.
+// Adds the exception that best explains why `rule` failed on `eve`, if any improves its record
+// and leaves no grounds to retire it.
 pub fn amend(rule: Rule, diary: Diary, eve: Date) -> Rule? {
   claim if result is some(amended) { is_amendment(rule, amended, diary, eve) }
   claim if result is none and rule.verdict(diary, eve) == :miss {
@@ -260,7 +277,10 @@ pub fn amend(rule: Rule, diary: Diary, eve: Date) -> Rule? {
 
     amended = Rule { ..rule, exceptions: rule.exceptions + [omen] }
     after = amended.tally(diary)
-    if is_worth_a_line(before, after) and after.hits - after.misses > best_lead {
+    if is_worth_a_line(before, after)
+        and after.hits - after.misses > best_lead
+        and is_worth_keeping(after)
+        and not amended.has_run_of(:miss, fatal_run, diary) {
       (best, best_lead) = (amended, after.hits - after.misses)
     }
   }
