@@ -356,10 +356,70 @@ test "so is one that either sign of a pair becomes" {
   expect evidence.contains("The rule: rain the day after heavy dew and {kept}.")
 }
 
-test "any other exception stays, as when a sign is added to old days" {
-  var book = piny_may()
-  for number in 1..=28 by 3 { _ = answer(edit book, "2026-04-{number.zero_pad(2)} dew") }
-  expect tell(edit book, ["rename closed pine cones to dew"]).contains("She retires No. 1.")
+// Its saying is that a ringed moon means rain, except with haar. April has mist until `last_misty`.
+fn haar_in_may(last_misty: Int) -> Book {
+  var book = book_after(["learn haar"])
+  write_april(edit book, "fair, ringed moon")
+  spoil(edit book, "haar", 1)
+  for number in 1..=last_misty { _ = answer(edit book, "2026-04-{number.zero_pad(2)} mist") }
+  book
+}
+
+// Gives the ringed moon two misses with `sign`, in the four days from the `first` of May.
+fn spoil(edit book: Book, sign: Str, first: Int) {
+  for number in first..first + 4 {
+    noted = if (number - first) % 2 == 0 { "fair, ringed moon, {sign}" } else { "fair" }
+    _ = answer(edit book, "2026-05-{number.zero_pad(2)} {noted}")
+  }
+}
+
+test "an exception that a merge has made harmful is struck out, and she stands by the couplet" {
+  var book = haar_in_may(30)
+  news = tell(edit book, ["rename haar to mist"])
+  expect news.contains("She rids No. 1 of its exception for hill mist.")
+  expect news.contains("but stands by it.")
+  evidence = tell(edit book, ["why 1"])
+  expect evidence.starts_with("No. 1: 10 hits, 2 misses")
+  expect evidence.contains("The rule: rain the day after ringed moon.")
+  expect evidence.contains("On 2026-05-04 it was rid of its exception for hill mist.")
+}
+
+test "an exception stays through a merge if the record is still better with it" {
+  var book = haar_in_may(1)
+  evidence = tell(edit book, ["rename haar to mist", "why 1"])
+  expect evidence.starts_with("No. 1: 9 hits, 0 misses")
+  expect evidence.contains("The rule: rain the day after ringed moon, except with hill mist.")
+}
+
+test "a retired saying's exceptions are weighed after a merge too" {
+  var book = haar_in_may(30)
+  spoil(edit book, "dew", 5)
+  for number in 10..=14 { _ = answer(edit book, "2026-05-{number} fair, ringed moon") }
+  expect book.almanac.sayings[0].is_retired
+  expect tell(edit book, ["rename haar to mist"]).contains("its exception for hill mist.")
+  expect tell(edit book, ["sayings"]).starts_with("No. 1 (retired): 10 hits, 8 misses")
+}
+
+test "a merge weighs exceptions that it doesn't rename, but only if it changes the saying's days" {
+  var book = haar_in_may(0)
+  for number in 1..=30 { _ = answer(edit book, "2026-04-{number.zero_pad(2)} haar") }
+  _ = tell(edit book, ["learn a burr", "2026-05-10 burr", "2026-05-11 rain"])
+  expect book.almanac.sayings[0].rule.exceptions.size == 1
+  (line, is_weighed) = each(
+    ("rename burr to ringed moon", true),
+    ("rename burr to dew", false),
+    ("rename haar to mist", false),
+    ("rename haar to sea fret", false),
+  )
+  _ = tell(edit book, ["2026-05-12 burr", "2026-05-13 frost"])
+  expect tell(edit book, [line]).contains("She rids No. 1") == is_weighed
+}
+
+test "an exception that becomes the couplet's own sign takes no good one with it" {
+  var book = haar_in_may(0)
+  spoil(edit book, "dew", 5)
+  news = tell(edit book, ["rename haar to ringed moon"])
+  expect news.contains("its exception for ringed moon.") and not news.contains("for heavy dew")
   expect book.almanac.sayings[0].rule.exceptions == [:sign(:heavy_dew)]
 }
 
