@@ -241,11 +241,14 @@ pub spec fn is_in_use(sign: Sign, almanac: Almanac) -> Bool {
     }
 }
 
-// What's left of a renamed rule when the exceptions that clash with its couplet have been weighed.
-spec fn kept_after(renaming: Renaming, rule: Rule, diary: Diary) -> Rule {
+// What's left of a renamed rule when the exceptions that clash with its couplet have been weighed,
+// and then, if its hits or misses have changed, all the rest.
+spec fn kept_after(renaming: Renaming, rule: Rule, earlier: Diary, diary: Diary) -> Rule {
   opaque
   renamed = rule.renamed(renaming)
-  weighed(renamed, renamed.exceptions.size, rule.clashes_after(renaming), diary)
+  left = weighed(renamed, renamed.exceptions.size, rule.clashes_after(renaming), diary)
+  is_changed = any eve: Date { left.verdict(diary, eve) != rule.verdict(earlier, eve) }
+  if is_changed { weighed(left, left.exceptions.size, left.exceptions, diary) } else { left }
 }
 
 // A renamed saying is amended, retired and brought back on the same terms as after a correction.
@@ -256,7 +259,7 @@ spec fn is_fairly_renamed(
   earlier: Diary,
   diary: Diary,
 ) -> Bool {
-  kept = kept_after(renaming, before.rule, diary)
+  kept = kept_after(renaming, before.rule, earlier, diary)
   is_kept_or_amended(before.rule, kept, after.rule, earlier, diary)
     and is_fair_judgment(before, kept, after, earlier, diary)
 }
@@ -289,7 +292,7 @@ fn reword(
     outcomes.push(outcome)
   }
 
-  prove saying.rule == kept_after(renaming, before, diary)
+  prove saying.rule == kept_after(renaming, before, earlier, diary)
 
   retried = diary.entries.keys()
     .filter(eve => saying.rule.verdict(diary, eve) != before.verdict(earlier, eve))

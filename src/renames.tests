@@ -590,3 +590,36 @@ test "whatever is merged, no saying that she forecasts by is failing" (
     }
   }
 }
+
+fn hits_and_misses(rule: Rule, book: Book) -> (Int, Int) {
+  trials = trials_of(rule, book)
+  (trials.count(trial => trial.1), trials.count(trial => not trial.1))
+}
+
+test "whatever is merged, a saying whose days it changes keeps no exception that spoils it" (
+  seed: u64,
+  renames: [(Name, Name); 4],
+) {
+  var book = lived_in(seed)
+  for (name, new) in renames {
+    before = book
+    _ = answer(edit book, "rename {names[name]} to {names[new]}")
+    for position, was in before.almanac.sayings {
+      now = book.almanac.sayings[position]
+      if trials_of(now.rule, book) == trials_of(was.rule, before) { continue }
+
+      (hits, misses) = hits_and_misses(now.rule, book)
+      expect hits > 0 or now.rule.exceptions.is_empty()
+
+      // If none came or went, each was weighed with just these others in place.
+      changes = now.history[was.history.size..].map(milestone => milestone.change)
+      if changes.any(change => change is :amended(_) | :rid_of(_)) { continue }
+      for exception in now.rule.exceptions {
+        others = now.rule.exceptions.filter(other => other != exception)
+        (hits_without, misses_without) =
+          hits_and_misses(Rule { ..now.rule, exceptions: others }, book)
+        expect hits * misses_without > hits_without * misses
+      }
+    }
+  }
+}
