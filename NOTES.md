@@ -2,8 +2,7 @@
 
 ## Open questions
 - **After an earlier day alone on a line, does `rain today` or `mist this morning` name its day?** For now only a day at the start of the line counts, since under a date in an old diary those words mean that date. The alternative is to write them on today.
-- **What if a rename makes a saying's exception one of its couplet's own signs?** "Rain after ringed moon, except with a burr" would never fit a day again. For now she strikes that exception out, and judges what's left. The alternatives are to retire the saying for having no hits, or to refuse the rename.
-- **What if a rename gives two sayings the same rule?** For now both stay, under their own numbers, and one agrees with the other in a forecast. The alternative is to retire the later one, though its record gives no grounds.
+- **When a merge makes an exception its couplet's own sign, does it go before she weighs the newer ones?** For now it does. With it in place no day fits, so strictly newest first she'd strike out every newer exception, however good, against rule 4.
 
 ## Rules that must always hold
 1. A saying's hits and misses match the diary exactly, even after I correct the diary.
@@ -19,6 +18,7 @@
 11. Giving a sign a new name changes only wording. Every tally and forecast stays as it was.
 12. After a rename, every day that had my sign has what it became, and keeps its weather and its other signs.
 13. A saying that she has just judged and left standing gives no grounds to retire it.
+14. After a merge, each exception that she weighed and kept made the record better when she weighed it.
 
 ## Other rules
 - A day has one weather, which tests the signs of the day before. An entry with no weather tests nothing, and a sign that wasn't noted counts as not seen.
@@ -35,7 +35,8 @@
 - In `rename OLD to NEW`, OLD is any name for a sign of mine, and the longest such if "to" comes more than once. She refuses a sign of hers or a weather as OLD, a weather as NEW, and every rename in the orchard.
 - A new name follows the rules for names, but she may already take it for the same sign. The sign keeps its place in the order, and its other names apart from one that NEW matches. The old name becomes another name, listed last, unless NEW matches it.
 - If NEW is a phrase for a different sign, as after "means", my sign becomes that one in the diary, the sayings and their histories, and frees its place among the 50. A day, a couplet or a list of exceptions that had both has it once, and a pair is worded in the usual order. All my sign's names become other names for that one, and are listed last, in the order that they had.
-- That merging is one correction. She judges each saying whose hits or misses changed, trying its new misses for an exception from the oldest on, and brings back each such retired one that's due. She makes no new saying. The only exception that she strikes out is one that has become a sign of its own couplet.
+- That merging is one correction. She first strikes out any exception that has become a sign of its own couplet. If the saying's hits or misses have changed, she weighs all its other exceptions as after a correction, newest first, in retired sayings too. Then she judges what's left by the hits and misses that changed, trying its new misses for an exception from the oldest on, and brings back each such retired one that's due. She makes no new saying.
+- Two sayings that come to one rule both stay, under their own numbers, and one agrees with the other in a forecast.
 - A name that begins with "rename", taught before that was a command, stays in its book. It can be noted anywhere but at the start of a line, and has to be renamed or unlearned before `signs` can be copied to a new book.
 - The `learn` lines of `signs`, and then the diary's lines, give the same diary in a new book.
 - A "no" reaches only forwards. She refuses a line only where "and", "&" or "+" leads from a "no" or "not" phrase to one without.

@@ -37,7 +37,7 @@ A sign that you teach her is like any of hers, and she finds the rhyme for it:
     When you've noted rooks and you have busy ants to show,
     There'll be rain by tomorrow, so hang up your hoe.
 
-After `rename`, the sign's old names still work. A new name changes only the wording. A merge is a correction, so she judges each saying whose hits or misses it changes. It can't be undone, since the diary no longer says which days had which sign.
+After `rename`, the sign's old names still work. A new name changes only the wording. A merge is a correction, so if it changes a saying's hits or misses, she weighs all its exceptions again and judges what's left. It can't be undone, since the diary no longer says which days had which sign.
 
 `signs` ends with a `learn` line for each name. Type those into a new book, and then the diary's lines, to get the same diary.
 
@@ -88,7 +88,7 @@ Unless you rename it, a sign of yours keeps its name while a day has it, or a sa
 
 **Renaming.** Only a sign of yours is renamed, and never in the orchard. A rename that's refused changes nothing. Afterwards, every day that had your sign has what it became in its place, and keeps its weather and its other signs. No other day gains or loses anything. Every phrase for your sign means what it became, and every other that she understood means what it did.
 
-No saying is made or removed. Each keeps its weather and conditions, with the one sign in place of the other. She may strike out an exception that's now a sign of the couplet. She adds exceptions, retires sayings and brings them back by the rules above.
+No saying is made or removed. Each keeps its weather and conditions, with the one sign in place of the other. She may strike out an exception that's now a sign of the couplet. If the saying's hits or misses have changed, she then weighs all the rest, the newest first, and keeps just those that raise the share of hits when they're weighed. She strikes out no others. She adds exceptions, retires sayings and brings them back by the rules above.
 
 If what your sign became was in no day and no saying, as with a new name, she has no news. Every saying keeps its tally, stays retired or not, and fits the same days.
 - Only tested: that your sign becomes what you asked for, and that she then understands the new name. Also which renames are merges, that a new name really is in no day or saying, that the same saying leads a forecast, that a day or a rule has a sign just once, that an exception which is now in its couplet does go, the order of a pair, and that a merge frees a place.

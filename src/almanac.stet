@@ -264,6 +264,21 @@ spec fn is_fairly_renamed(
     and is_fair_judgment(before, kept, after, earlier, diary)
 }
 
+// The days on which a rule that was `before` and is now `after` has another verdict, oldest first.
+fn changed_eves(before: Rule, after: Rule, earlier: Diary, diary: Diary) -> List<Date> {
+  proved require diary.entries.keys() == earlier.entries.keys()
+  claim every eve: Date {
+    result.has(eve) == (after.verdict(diary, eve) != before.verdict(earlier, eve))
+  }
+
+  claim result.is_empty()
+    == every eve: Date { after.verdict(diary, eve) == before.verdict(earlier, eve) }
+
+  diary.entries.keys()
+    .filter(eve => after.verdict(diary, eve) != before.verdict(earlier, eve))
+    .sorted()
+}
+
 // Renames a sign in a saying, as has been done in the `diary`, and judges it on `date`. Returns
 // what became of it, and the days whose verdicts have changed.
 fn reword(
@@ -287,25 +302,22 @@ fn reword(
   before = saying.rule
   proof new_name_is_only_wording(before, renaming, earlier, diary)
   saying.rename(renaming)
+
+  // These go first. While one is there no day fits, so even a good exception would seem useless.
   var outcomes = List<Outcome>()
   if saying.shorten(diary, date, before.clashes_after(renaming)) is some(outcome) {
     outcomes.push(outcome)
   }
 
+  left = saying.rule
+  if not changed_eves(before, left, earlier, diary).is_empty()
+      and saying.shorten(diary, date, left.exceptions) is some(outcome) {
+    outcomes.push(outcome)
+  }
+
   prove saying.rule == kept_after(renaming, before, earlier, diary)
 
-  retried = diary.entries.keys()
-    .filter(eve => saying.rule.verdict(diary, eve) != before.verdict(earlier, eve))
-    .sorted()
-  spec kept = saying.rule
-  prove every eve: Date {
-    retried.has(eve) == (kept.verdict(diary, eve) != before.verdict(earlier, eve))
-  }
-
-  prove if not retried.is_empty() {
-    kept.verdict(diary, retried[0]) != before.verdict(earlier, retried[0])
-  }
-
+  retried = changed_eves(before, saying.rule, earlier, diary)
   if saying.review(diary, date, retried) is some(outcome) { outcomes.push(outcome) }
   (outcomes, retried)
 }
