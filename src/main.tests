@@ -242,3 +242,29 @@ test "one session's wait for a day doesn't hold up another" with scenarios {
     expect printed_diary() == ["2027-03-01: frost, hill mist"]
   })
 }
+
+test "a note for today doesn't let a retired saying back after one hit" with scenarios {
+  with_tool(() => {
+    var may = ""
+    for number in 1..=15 {
+      noted = if number % 3 == 1 {
+        "fair, ringed moon"
+      } else if number == 14 {
+        "rain"
+      } else {
+        "fair"
+      }
+
+      may.add("2026-05-{number.zero_pad(2)} {noted}\n")
+    }
+
+    _ = notes_run(["ringed moon", april_with("ringed moon"), may])
+    evidence = notes_run(["why 1", "forecast"])
+    expect evidence.contains("No. 1 (retired): 11 hits, 4 misses")
+    expect evidence.contains("On 2027-03-01 it was retired.") and not evidence.contains("Look for")
+    expect notes_run(["2026-05-16 fair, ringed moon", "2026-05-17 rain", "sayings"])
+      .contains("No. 1 (retired): 12 hits, 4 misses")
+    expect notes_run(["2026-05-19 fair, ringed moon", "2026-05-20 rain", "sayings"])
+      .contains("No. 1: 13 hits, 4 misses")
+  })
+}

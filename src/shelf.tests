@@ -1,3 +1,5 @@
+import ./lessons { tell }
+
 test "any book reads back as it was saved" (book: Book) {
   expect decode(encode(book), Book { orchard: book.orchard }) == book
 }
@@ -16,4 +18,15 @@ test "a book that the first version saved still opens" {
     + `"change":{"amended":{"sign":"ringed_moon"}}}]}]},"orchard":{"seed":3,"today":"1931-03-02"}}`
   expect encode(decode(saved.bytes, Book.in_orchard(1))).utf8()
     == "{saved[..saved.size - 1]}" + `,"lexicon":{"lessons":[]}}`
+}
+
+test "a retirement that an earlier version saved goes by its date" {
+  (date, is_lifted) = each(("2026-04-03", true), ("2026-04-02", false))
+  saved = `{"almanac":{"diary":{"entries":{"2026-04-02":{"signs":["ringed_moon"]}}},`
+    + `"sayings":[{"rule":{"sign":"ringed_moon","weather":"rain"},"is_retired":true,`
+    + `"history":[{"change":"retired","date":"`
+    + date
+    + `"}]}]}}`
+  var book = decode(saved.bytes, Book {})
+  expect tell(edit book, ["2026-04-03 rain"]).contains("She inks No. 1 back in.") == is_lifted
 }

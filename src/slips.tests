@@ -20,14 +20,17 @@ fn standing(edit book: Book) -> Text {
   tell(edit book, ["sayings"]).cut_text(" Take an old woman's word").0
 }
 
-// Has one saying, that a ringed moon means rain.
-fn april() -> Book {
-  var book = Book {}
-  for number in 1..=30 {
+fn write_april(edit book: Book, last: Int) {
+  for number in 1..=last {
     noted = ["fair", "fair, ringed moon", "rain"][number % 3]
     _ = tell(edit book, ["2026-04-{number.zero_pad(2)} {noted}"])
   }
+}
 
+// Has one saying, that a ringed moon means rain.
+fn april() -> Book {
+  var book = Book {}
+  write_april(edit book, 30)
   expect standing(edit book) == "No. 1: 10 hits, 0 misses"
   book
 }
@@ -91,6 +94,36 @@ test "she looks back at the latest retirement, and not at an earlier one" {
 
   _ = tell(edit book, ["2026-05-10 ringed moon", "2026-05-11 rain"])
   expect standing(edit book) == "No. 1 (retired): 13 hits, 7 misses"
+}
+
+test "a correction lifts a retirement at once, though today's note was typed first" {
+  var book = Book {}
+  _ = tell(edit book, ["ringed moon"])
+  write_april(edit book, 30)
+  for number in 1..=15 {
+    noted = if number % 3 == 1 {
+      "fair, ringed moon"
+    } else if number == 14 {
+      "rain"
+    } else {
+      "fair"
+    }
+
+    _ = tell(edit book, ["2026-05-{number.zero_pad(2)} {noted}"])
+  }
+
+  expect standing(edit book) == "No. 1 (retired): 11 hits, 4 misses"
+  _ = tell(edit book, ["2026-05-11 rain"])
+  expect standing(edit book) == "No. 1: 12 hits, 3 misses"
+}
+
+test "she counts the day that was rubbed out by the line that retired a saying" {
+  var book = Book {}
+  write_april(edit book, 11)
+  for number in 2..=11 by 3 { _ = tell(edit book, ["forget 2026-04-{number.zero_pad(2)}"]) }
+  expect standing(edit book) == "No. 1 (retired): 0 hits, 0 misses"
+  _ = tell(edit book, ["2026-04-11 rain"])
+  expect standing(edit book) == "No. 1: 1 hit, 0 misses"
 }
 
 // Two misses in a south wind have brought an exception.
