@@ -2,6 +2,8 @@
 import time { Date }
 import ./book { Book, Session }
 import ./reply { Reply }
+import ./rule { Rule }
+import ./saying { Change }
 
 // The answer to the last of these lines, unwrapped.
 fn tell(edit book: Book, lines: [Str]) -> Text {
@@ -196,4 +198,31 @@ test "she quotes the shorter verse before she answers a miss that the exception 
   expect answer.contains("stockings to wring. No. 1 foretold rain, and missed. She searches")
   expect answer.contains("It had 30 hits, 3 misses. With one more line it has 30 hits, 1 miss.")
   expect book.almanac.sayings[0].rule.exceptions == [:sign(:hill_mist)]
+}
+
+type DayOfMay = Int where 2 <= it <= 21
+
+// All that has become of each saying, without the dates.
+fn fates(book: Book) -> List<(Rule, Bool, List<Change>)> {
+  book.almanac.sayings.map(
+    saying => (saying.rule, saying.is_retired, saying.history.map(milestone => milestone.change))
+  )
+}
+
+test "whenever it's typed, a note that tests no saying changes the fate of none" (
+  is_wet: [Bool; 20],
+  corrections: List<(DayOfMay, Bool)>,
+  typed_before: DayOfMay,
+) {
+  var plain = april()
+  _ = tell(edit plain, ["2026-05-01 fair, ringed moon"])
+  var noted = copy plain
+  var writings = List<(DayOfMay, Bool)>()
+  for at, has_rained in is_wet { writings.push((at + 2, has_rained)) }
+  for at, (number, has_rained) in writings + corrections {
+    if at + 2 == typed_before { _ = tell(edit noted, ["ringed moon"]) }
+    line = "2026-05-{number.zero_pad(2)} {if has_rained { "rain" } else { "fair" }}, ringed moon"
+    _ = (tell(edit plain, [line]), tell(edit noted, [line]))
+    expect fates(noted) == fates(plain)
+  }
 }
