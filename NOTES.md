@@ -50,7 +50,7 @@
 - After a miss she amends a saying if she can. Otherwise she retires it if it's right less than 60% of the time or has missed four times running, and defends it if not. A correction that changes its hits or misses does the same, but amends it only for a new miss. One with no hits left is retired.
 - A new exception must excuse the miss at hand, at least two misses in all, and more than twice as many as the hits that it gives up, and must leave four hits and no grounds to retire the saying. She passes over one that doesn't, and goes on looking in her usual order. A failing saying in an older book waits until she next judges it.
 - An exception excuses a day if the couplet alone misses on it, and the day has the exception's sign or season. When a line makes that untrue of some day, she weighs the exception again with the others in place, and strikes it out unless the record is better with it. She weighs the newest first, and those of retired sayings too. The saying is then judged as after any correction, by the hits and misses that changed, and not at all if none did. A miss that the exception had excused is new. A struck exception may be earned again.
-- When a line changes a retired saying's hits or misses, she brings it back if neither the whole diary, nor its weather up to and including the day of the latest retirement, gives grounds to retire it. She does so for every such saying, and then looks for one to bring in as usual.
+- When a line changes a retired saying's hits or misses, she brings it back if neither the whole diary, nor its weather up to and including the last day that had tested it, just before or just after the line that last retired it, gives grounds to retire it. A retirement from an older book goes by its date instead. She does so for every such saying, and then looks for one to bring in as usual.
 - Otherwise a retired saying comes back after three hits running, if it's as good as a new one must be. She looks when it hits, and when a correction changes its hits or misses.
 - A change to a saying is dated by the latest day that she has heard of, even if it came of correcting an earlier one.
 - When sayings disagree, she goes by the highest (hits + 1) / (hits + misses + 2), and then by the oldest.

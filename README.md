@@ -67,7 +67,7 @@ She adds one exception at a time, at the end, and only for a new miss. It excuse
 
 A new saying has at least four hits, is right at least 72% of the time and hasn't just missed four times running. If it foretells the same weather as a retired one and their couplets share a sign, it has hit three times running.
 
-When a retired saying's hits or misses change, she brings it back if it's failing neither on the whole diary nor on the days up to its latest retirement. Any other that she brings back has hit three times running and has a new saying's figures. She never brings back one that's failing.
+When a retired saying's hits or misses change, she brings it back if it's failing neither on the whole diary nor on the weather up to the last day that had tested it, just before or after the line that retired it. A retirement from an older book goes by its date. Any other that she brings back has hit three times running and has a new saying's figures. She never brings back one that's failing.
 - Only tested: that she makes a saying, or brings one back for three hits, whenever one is due, and which she chooses. Also that she lifts retirements first, that a new saying beats guessing and adds to her others, and the dates in a history, including that of a retirement.
 
 **Verse.** A verse is made of the phrases for its rule's signs, season and weather, with a line for each exception in turn. Each verse that she quotes belongs to a saying whose number she has just given. The shorter verse after she strikes out an exception is proved only to state the rule in her news.

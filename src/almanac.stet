@@ -93,7 +93,7 @@ spec fn is_fair_judgment(
     return after.rule != kept and not after.is_retired
   }
 
-  is_cleared = is_retried and was_retired_by_mistake(kept, before.retired_on(), diary)
+  is_cleared = is_retried and was_retired_by_mistake(kept, before.judged_up_to(), diary)
   match (before.is_retired, after.is_retired) {
     (false, true) => deserves_retiring(after.rule, diary)
     (true, false) =>

@@ -312,8 +312,10 @@ test "correcting an old entry puts the saying on trial" {
 test "a saying isn't retired before it was made" {
   var almanac = taught()
   for number in [43, 41] { _ = almanac.write(day(number), Entry { weather: :fair }) }
-  expect almanac.sayings[0].history
-    == [Milestone { date: day(47), change: :made }, Milestone { date: day(47), change: :retired }]
+  expect almanac.sayings[0].history == [
+    Milestone { date: day(47), change: :made },
+    Milestone { date: day(47), change: :retired, last_tested: day(47) },
+  ]
 }
 
 type DayNumber = Int where 40 <= it < 56

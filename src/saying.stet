@@ -9,7 +9,11 @@ import ./search {
 }
 
 pub type Change = made | amended(Omen) | retired | revived | rid_of(Omen)
-pub data Milestone { date: Date, change: Change }
+
+// A retirement also has the last day whose weather had tested the saying, which may be long before
+// its date. Those in older books don't.
+pub data Milestone { date: Date, change: Change, last_tested: Date? = none }
+
 pub data Saying { rule: Rule, is_retired: Bool = false, history: List<Milestone> = [] }
 
 // What became of a saying when the diary changed.
@@ -28,9 +32,9 @@ pub spec fn has_recovered(rule: Rule, diary: Diary) -> Bool {
   ends_in_run(rule, diary, :hit, 3) and is_good_enough(rule, diary)
 }
 
-// Whether there are no grounds to retire `rule`, and were none on the day that it was `retired`.
-pub spec fn was_retired_by_mistake(rule: Rule, retired: Date?, diary: Diary) -> Bool {
-  retired is some(date)
+// Whether there are no grounds to retire `rule`, and none in the weather up to `judged_up_to`.
+pub spec fn was_retired_by_mistake(rule: Rule, judged_up_to: Date?, diary: Diary) -> Bool {
+  judged_up_to is some(date)
     and not deserves_retiring(rule, diary.up_to(date))
     and not deserves_retiring(rule, diary)
 }
@@ -48,17 +52,19 @@ fn grounds_to_retire(rule: Rule, diary: Diary) -> Outcome? {
   if rule.has_run_of(:miss, fatal_run, diary) { :retired_for_run } else { none }
 }
 
-// The day of its latest retirement.
-pub fn Saying.retired_on(self) -> Date? {
+// The last day whose weather counts towards its latest retirement.
+pub fn Saying.judged_up_to(self) -> Date? {
   claim (result is none) == every milestone in @history { milestone.change is not :retired }
   claim if result is some(date) {
     any at, milestone in @history {
-      milestone == Milestone { date, change: :retired }
+      milestone.change is :retired
+        and date == (milestone.last_tested else milestone.date)
         and every later in @history[at + 1..] { later.change is not :retired }
     }
   }
 
-  @history.last_where(milestone => milestone.change is :retired)?.date
+  retirement = try @history.last_where(milestone => milestone.change is :retired)
+  retirement.last_tested else retirement.date
 }
 
 // Whether `sign` is anywhere in its rule or its history.
@@ -82,17 +88,17 @@ fn Change.renamed(self, renaming: Renaming) -> Change {
 
 pub fn Saying.rename(edit self, renaming: Renaming) {
   claim @rule == (old @rule).renamed(renaming)
-  claim @is_retired == old @is_retired and @retired_on() == (old self).retired_on()
+  claim @is_retired == old @is_retired and @judged_up_to() == (old self).judged_up_to()
 
   @rule = @rule.renamed(renaming)
   for edit milestone in @history { milestone.change = milestone.change.renamed(renaming) }
 }
 
 fn Saying.is_cleared(self, diary: Diary) -> Bool {
-  claim result == was_retired_by_mistake(@rule, @retired_on(), diary)
+  claim result == was_retired_by_mistake(@rule, @judged_up_to(), diary)
 
-  retired = @retired_on() else return false
-  grounds_to_retire(@rule, diary) is none and grounds_to_retire(@rule, diary.up_to(retired)) is none
+  last = @judged_up_to() else return false
+  grounds_to_retire(@rule, diary) is none and grounds_to_retire(@rule, diary.up_to(last)) is none
 }
 
 // She thinks again of a retired saying if `eve` is a hit, or has changed its record.
@@ -100,9 +106,16 @@ pub fn Saying.is_recalled_by(self, diary: Diary, eve: Date, has_changed: Bool) -
   @is_retired and (has_changed or @rule.verdict(diary, eve) is :hit)
 }
 
-fn Saying.retire(edit self, date: Date) {
+// The last day whose weather tested `rule`, just before or just after a line that changed its
+// verdicts on `eves`. A day that was tried only before is one of those.
+fn last_test(rule: Rule, diary: Diary, eves: [Date]) -> Date {
+  eve = (rule.tried_on(diary) + eves).max() else panic("the line changed some verdict")
+  eve.plus_days(1) else panic("a day that was tried has a morrow")
+}
+
+fn Saying.retire(edit self, date: Date, last_tested: Date) {
   @is_retired = true
-  @history.push(Milestone { date, change: :retired })
+  @history.push(Milestone { date, change: :retired, last_tested })
 }
 
 pub fn Saying.revive(edit self, date: Date) {
@@ -130,7 +143,7 @@ pub fn Saying.shorten(edit self, diary: Diary, date: Date, doubted: [Omen]) -> O
     self == old self
   }
 
-  claim @is_retired == old @is_retired and @retired_on() == (old self).retired_on()
+  claim @is_retired == old @is_retired and @judged_up_to() == (old self).judged_up_to()
 
   var struck = List<Omen>()
   for position in reverse 0..@rule.exceptions.size {
@@ -163,7 +176,7 @@ pub fn Saying.review(edit self, diary: Diary, date: Date, eves: [Date]) -> Outco
 
   claim @is_retired
     == if old @is_retired {
-      eves.is_empty() or not was_retired_by_mistake(@rule, (old self).retired_on(), diary)
+      eves.is_empty() or not was_retired_by_mistake(@rule, (old self).judged_up_to(), diary)
     } else {
       not eves.is_empty() and @rule == old @rule and deserves_retiring(@rule, diary)
     }
@@ -189,7 +202,7 @@ pub fn Saying.review(edit self, diary: Diary, date: Date, eves: [Date]) -> Outco
   }
 
   if grounds_to_retire(@rule, diary) is some(grounds) {
-    @retire(date)
+    @retire(date, last_test(@rule, diary, eves))
     return grounds
   }
 
