@@ -7,8 +7,8 @@ import ./revision { Revision, adding_raises_no_doubt, doubted_of, only_adds }
 import ./rewording { keeps_apart, new_name_is_only_wording, speak_alike }
 import ./rule { Rule, fits }
 import ./saying {
-  Milestone, Outcome, Saying, has_recovered, newcomer_is_worth_keeping, was_retired_by_mistake,
-  weighed,
+  Milestone, Outcome, Saying, follows_last, has_recovered, newcomer_is_worth_keeping,
+  was_retired_by_mistake, weighed,
 }
 import ./search {
   deserves_retiring, has_amendment, is_amendment, is_good_enough, jumps_queue, revival_run,
@@ -74,6 +74,37 @@ spec fn can_be_amended(before: Rule, kept: Rule, earlier: Diary, diary: Diary) -
   }
 }
 
+// Whether `day` is the last whose weather tested a rule, as it was `before` or as it is `after`.
+spec fn is_last_test(day: Date?, before: Rule, after: Rule, earlier: Diary, diary: Diary) -> Bool {
+  opaque
+  any eve: Date {
+    eve.plus_days(1) == day
+      and (before.verdict(earlier, eve) != :neither or after.verdict(diary, eve) != :neither)
+      and every later: Date {
+        later <= eve
+          or (before.verdict(earlier, later) == :neither
+            and after.verdict(diary, later) == :neither)
+      }
+  }
+}
+
+proof fn covers_both_sides(
+  day: Date?,
+  before: Rule,
+  after: Rule,
+  earlier: Diary,
+  diary: Diary,
+  retried: [Date],
+) {
+  require every eve: Date {
+    retried.has(eve) == (after.verdict(diary, eve) != before.verdict(earlier, eve))
+  }
+
+  claim if follows_last(day, after, diary, retried) {
+    is_last_test(day, before, after, earlier, diary)
+  }
+}
+
 spec fn is_fair_judgment(
   before: Saying,
   kept: Rule,
@@ -81,6 +112,7 @@ spec fn is_fair_judgment(
   earlier: Diary,
   diary: Diary,
 ) -> Bool {
+  opaque
   is_retried = any eve: Date {
     kept.verdict(diary, eve) != before.rule.verdict(earlier, eve)
   }
@@ -96,9 +128,11 @@ spec fn is_fair_judgment(
   is_cleared = is_retried and was_retired_by_mistake(kept, before.judged_up_to(), diary)
   match (before.is_retired, after.is_retired) {
     (false, true) => deserves_retiring(after.rule, diary)
+      and is_last_test(after.judged_up_to(), before.rule, after.rule, earlier, diary)
     (true, false) =>
       not deserves_retiring(after.rule, diary) and (is_cleared or has_recovered(after.rule, diary))
-    (true, true) => after.rule == kept and not is_cleared
+    (true, true) =>
+      after.rule == kept and not is_cleared and after.judged_up_to() == before.judged_up_to()
     (false, false) => true
   }
 }
@@ -107,18 +141,22 @@ spec fn is_fair_standing(before: Saying, after: Saying, earlier: Diary, diary: D
   is_fair_judgment(before, kept_of(before.rule, earlier, diary), after, earlier, diary)
 }
 
+spec fn is_fair_newcomer(saying: Saying, others: [Saying], diary: Diary) -> Bool {
+  not saying.is_retired
+    and is_good_enough(saying.rule, diary)
+    and not deserves_retiring(saying.rule, diary)
+    and every other in others {
+      if other.is_retired { not jumps_queue(saying.rule, other.rule, diary) }
+    }
+}
+
 // Sayings are made, kept, retired and brought back on their records.
 spec fn judged_fairly(before: [Saying], after: [Saying], earlier: Diary, diary: Diary) -> Bool {
   every position in 0..after.size {
     if position < before.size {
       is_fair_standing(before[position], after[position], earlier, diary)
     } else {
-      not after[position].is_retired
-        and is_good_enough(after[position].rule, diary)
-        and not deserves_retiring(after[position].rule, diary)
-        and every other in after {
-          if other.is_retired { not jumps_queue(after[position].rule, other.rule, diary) }
-        }
+      is_fair_newcomer(after[position], after, diary)
     }
   }
 }
@@ -180,6 +218,8 @@ fn reconsider(
   }
 
   if saying.review(diary, date, retried) is some(outcome) { outcomes.push(outcome) }
+  proof covers_both_sides(saying.judged_up_to(), before, kept, revision.earlier, diary, retried)
+  prove is_fair_judgment(old saying, kept, saying, revision.earlier, diary)
   (outcomes, retried)
 }
 
@@ -310,6 +350,10 @@ fn reword(
   }
 
   left = saying.rule
+  prove if keeps_apart(renaming, before, earlier) {
+    outcomes.is_empty() and left == before.renamed(renaming)
+  }
+
   if not changed_eves(before, left, earlier, diary).is_empty()
       and saying.shorten(diary, date, left.exceptions) is some(outcome) {
     outcomes.push(outcome)
@@ -318,7 +362,12 @@ fn reword(
   prove saying.rule == kept_after(renaming, before, earlier, diary)
 
   retried = changed_eves(before, saying.rule, earlier, diary)
+  prove if keeps_apart(renaming, before, earlier) { outcomes.is_empty() and retried.is_empty() }
+  spec kept = saying.rule
   if saying.review(diary, date, retried) is some(outcome) { outcomes.push(outcome) }
+  proof covers_both_sides(saying.judged_up_to(), before, kept, earlier, diary, retried)
+  prove is_kept_or_amended(before, kept, saying.rule, earlier, diary)
+  prove is_fair_judgment(old saying, kept, saying, earlier, diary)
   (outcomes, retried)
 }
 
@@ -435,6 +484,15 @@ fn revive(
 }
 
 fn coin(edit sayings: List<Saying>, diary: Diary, date: Date, eve: Date) -> Event? {
+  claim if result is none {
+    sayings == old sayings
+  } else {
+    sayings.size == (old sayings).size + 1
+      and (every position, saying in old sayings { sayings[position] == saying })
+      and is_fair_newcomer(sayings[sayings.size - 1], old sayings, diary)
+      and sayings[sayings.size - 1].rule.exceptions.is_empty()
+  }
+
   rule = try search.discover(diary, eve, standing_rules(sayings), retired_rules(sayings))
 
   // The search asks more of a new saying than it takes to keep one.

@@ -106,10 +106,34 @@ pub fn Saying.is_recalled_by(self, diary: Diary, eve: Date, has_changed: Bool) -
   @is_retired and (has_changed or @rule.verdict(diary, eve) is :hit)
 }
 
+// Whether `day` follows the last eve that `rule` is tried on, or that's one of `eves`.
+pub spec fn follows_last(day: Date?, rule: Rule, diary: Diary, eves: [Date]) -> Bool {
+  opaque
+  any eve: Date {
+    eve.plus_days(1) == day
+      and (rule.verdict(diary, eve) != :neither or eves.has(eve))
+      and every other: Date {
+        if rule.verdict(diary, other) != :neither or eves.has(other) { other <= eve }
+      }
+  }
+}
+
 // The last day whose weather tested `rule`, just before or just after a line that changed its
 // verdicts on `eves`. A day that was tried only before is one of those.
 fn last_test(rule: Rule, diary: Diary, eves: [Date]) -> Date {
-  eve = (rule.tried_on(diary) + eves).max() else panic("the line changed some verdict")
+  claim follows_last(result, rule, diary, eves)
+
+  tried = rule.tried_on(diary) + eves
+  prove every other: Date {
+    tried.has(other) == (rule.verdict(diary, other) != :neither or eves.has(other))
+  }
+
+  eve = tried.max() else panic("the line changed some verdict")
+  prove tried.has(eve)
+  prove every other: Date {
+    if tried.has(other) { other <= eve }
+  }
+
   eve.plus_days(1) else panic("a day that was tried has a morrow")
 }
 
@@ -137,6 +161,7 @@ pub spec fn weighed(rule: Rule, count: Int, doubted: [Omen], diary: Diary) -> Ru
 // Strikes out on `date` each of the `doubted` exceptions that no longer improves its record.
 pub fn Saying.shorten(edit self, diary: Diary, date: Date, doubted: [Omen]) -> Outcome? {
   claim @rule == weighed(old @rule, (old @rule).exceptions.size, doubted, diary)
+  claim if doubted.is_empty() { result is none }
   claim if result is some(outcome) {
     outcome is :shortened(_, left) and left == @rule
   } else {
@@ -167,6 +192,8 @@ pub fn Saying.review(edit self, diary: Diary, date: Date, eves: [Date]) -> Outco
     (old @rule).verdict(diary, eve) == :miss and is_amendment(old @rule, @rule, diary, eve)
   }
 
+  claim @rule == old @rule or not deserves_retiring(@rule, diary)
+
   // She never passes over an exception that would answer a miss.
   claim if not old @is_retired and @rule == old @rule {
     every eve in eves {
@@ -181,6 +208,8 @@ pub fn Saying.review(edit self, diary: Diary, date: Date, eves: [Date]) -> Outco
       not eves.is_empty() and @rule == old @rule and deserves_retiring(@rule, diary)
     }
 
+  claim if not old @is_retired and @is_retired { follows_last(@judged_up_to(), @rule, diary, eves) }
+  claim if eves.is_empty() { result is none }
   claim if old @is_retired { @rule == old @rule }
   claim if old @is_retired and @is_retired { self == old self }
 

@@ -200,6 +200,7 @@ spec fn couplet_has(rule: Rule, sign: Sign) -> Bool {
 
 // Whether making `rule` would get round the three hits that `retired` needs to come back.
 pub spec fn jumps_queue(rule: Rule, retired: Rule, diary: Diary) -> Bool {
+  opaque
   rule.weather == retired.weather
     and (any sign: Sign { couplet_has(rule, sign) and couplet_has(retired, sign) })
     and not ends_in_run(rule, diary, :hit, 3)
@@ -281,6 +282,7 @@ pub fn amend(rule: Rule, diary: Diary, eve: Date) -> Rule? {
         and after.hits - after.misses > best_lead
         and is_worth_keeping(after)
         and not amended.has_run_of(:miss, fatal_run, diary) {
+      prove is_amendment(rule, amended, diary, eve)
       (best, best_lead) = (amended, after.hits - after.misses)
     }
   }
