@@ -439,9 +439,20 @@ fn retired_rules(sayings: [Saying]) -> List<Rule> {
   sayings.filter_map(saying => if saying.is_retired { saying.rule } else { none })
 }
 
+spec fn is_kept_or_recovered(before: Saying, after: Saying, diary: Diary) -> Bool {
+  after == before
+    or (after.rule == before.rule
+      and not after.is_retired
+      and has_recovered(after.rule, diary)
+      and not deserves_retiring(after.rule, diary))
+}
+
 // Brings back the saying at `position` if it's retired, has hit three times running, and is as good
 // as a new one must be.
 fn bring_back(edit sayings: List<Saying>, position: Size, diary: Diary, date: Date) -> Bool {
+  claim sayings.size == (old sayings).size
+  claim every at, saying in sayings { is_kept_or_recovered((old sayings)[at], saying, diary) }
+
   rule = sayings[position].rule
   if not sayings[position].is_retired or not rule.has_run_of(:hit, revival_run, diary) {
     return false
@@ -465,13 +476,7 @@ fn revive(
   changes: [List<Date>],
 ) -> Event? {
   claim sayings.size == (old sayings).size
-  claim every position, saying in sayings {
-    saying == (old sayings)[position]
-      or (saying.rule == (old sayings)[position].rule
-        and not saying.is_retired
-        and has_recovered(saying.rule, diary)
-        and not deserves_retiring(saying.rule, diary))
-  }
+  claim every at, saying in sayings { is_kept_or_recovered((old sayings)[at], saying, diary) }
 
   for position, changed in changes {
     if sayings[position].is_recalled_by(diary, eve, changed.has(eve))

@@ -221,8 +221,7 @@ pub fn Saying.review(edit self, diary: Diary, date: Date, eves: [Date]) -> Outco
   }
 
   missed = eves.filter(eve => @rule.verdict(diary, eve) is :miss)
-  for eve in missed {
-    amended = search.amend(@rule, diary, eve) else continue
+  if search.amend_first(@rule, diary, missed) is some(amended) {
     exception = amended.exceptions.last() else panic("an amended rule has an exception")
     before = @rule.tally(diary)
     @history.push(Milestone { date, change: :amended(exception) })

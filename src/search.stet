@@ -290,6 +290,68 @@ pub fn amend(rule: Rule, diary: Diary, eve: Date) -> Rule? {
   best
 }
 
+// Amends `rule` for the first of the `missed` days that it can. An omen that won't do for one day
+// won't for another, so of the thousands that a merge may bring, few have to be searched.
+pub fn amend_first(rule: Rule, diary: Diary, missed: [Date]) -> Rule? {
+  proved require every eve in missed { rule.verdict(diary, eve) == :miss }
+  claim if result is some(amended) {
+    any eve in missed { is_amendment(rule, amended, diary, eve) }
+  } else {
+    every eve in missed { not has_amendment(rule, diary, eve) }
+  }
+
+  var tried = List<Omen>()
+  for position, eve in missed {
+    invariant every omen in tried { is_no_answer(rule, omen, diary) }
+    invariant every done in missed[..position] { not has_amendment(rule, diary, done) }
+
+    omens = omens_on(diary, eve)
+    proof turns_on_omens(rule, diary, eve)
+    if omens.all(omen => tried.has(omen)) { continue }
+    if amend(rule, diary, eve) is some(amended) { return amended }
+    tried += omens
+  }
+
+  none
+}
+
+// Whether `omen` can't be the next exception of `rule`, whichever day was missed.
+spec fn is_no_answer(rule: Rule, omen: Omen, diary: Diary) -> Bool {
+  opaque
+  every amended: Rule {
+    every eve: Date {
+      if is_amendment(rule, amended, diary, eve) { amended.exceptions.last() != omen }
+    }
+  }
+}
+
+proof fn turns_on_omens(rule: Rule, diary: Diary, eve: Date) {
+  require rule.verdict(diary, eve) == :miss
+  claim has_amendment(rule, diary, eve) == any omen: Omen {
+    diary.page(eve).shows(eve, omen) and not is_no_answer(rule, omen, diary)
+  }
+
+  prove every amended: Rule {
+    if is_amendment(rule, amended, diary, eve) {
+      amended.exceptions.last() is some(omen)
+        and diary.page(eve).shows(eve, omen)
+        and not is_no_answer(rule, omen, diary)
+    }
+  } by {
+    exception_was_seen(rule, amended, diary, eve)
+  }
+
+  prove every amended: Rule {
+    every other: Date {
+      if is_amendment(rule, amended, diary, other)
+          and amended.exceptions.last() is some(omen)
+          and diary.page(eve).shows(eve, omen) {
+        is_amendment(rule, amended, diary, eve)
+      }
+    }
+  }
+}
+
 // Only an omen of the day that was missed can excuse it, so `amend` needn't try any others.
 proof fn exception_was_seen(rule: Rule, amended: Rule, diary: Diary, eve: Date) {
   require rule.verdict(diary, eve) == :miss, is_amendment(rule, amended, diary, eve)

@@ -63,6 +63,8 @@ def recounted_rules():
             and omens.isdisjoint(exceptions.split(" or "))
         ]
         assert (int(hits), int(misses)) == (verdicts.count(True), verdicts.count(False)), evidence
+        if "(retired)" not in evidence:
+            assert int(hits) * 100 >= len(verdicts) * 60 and any(verdicts[-4:]), evidence
 
         verse = " ".join(re.findall(r"^    .*$", evidence, re.M))
         named = r"thoroughly peculiar omen \w+"
