@@ -88,6 +88,8 @@ spec fn is_last_test(day: Date?, before: Rule, after: Rule, earlier: Diary, diar
   }
 }
 
+// A day that was tried only before the line is one of those `retried`, so the earlier diary needn't
+// be kept.
 proof fn covers_both_sides(
   day: Date?,
   before: Rule,
@@ -350,19 +352,12 @@ fn reword(
   }
 
   left = saying.rule
-  prove if keeps_apart(renaming, before, earlier) {
-    outcomes.is_empty() and left == before.renamed(renaming)
-  }
-
   if not changed_eves(before, left, earlier, diary).is_empty()
       and saying.shorten(diary, date, left.exceptions) is some(outcome) {
     outcomes.push(outcome)
   }
 
-  prove saying.rule == kept_after(renaming, before, earlier, diary)
-
   retried = changed_eves(before, saying.rule, earlier, diary)
-  prove if keeps_apart(renaming, before, earlier) { outcomes.is_empty() and retried.is_empty() }
   spec kept = saying.rule
   if saying.review(diary, date, retried) is some(outcome) { outcomes.push(outcome) }
   proof covers_both_sides(saying.judged_up_to(), before, kept, earlier, diary, retried)

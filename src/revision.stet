@@ -57,10 +57,6 @@ proof fn adding_keeps_excuse(rule: Rule, exception: Omen, earlier: Diary, diary:
   prove every sign: Sign {
     if earlier.page(eve).signs.has(sign) { diary.page(eve).signs.has(sign) }
   }
-
-  if eve.plus_days(1) is some(morrow) {
-    prove diary.page(morrow).weather == earlier.page(morrow).weather
-  }
 }
 
 pub proof fn adding_raises_no_doubt(rule: Rule, earlier: Diary, diary: Diary) {

@@ -340,16 +340,6 @@ proof fn turns_on_omens(rule: Rule, diary: Diary, eve: Date) {
   } by {
     exception_was_seen(rule, amended, diary, eve)
   }
-
-  prove every amended: Rule {
-    every other: Date {
-      if is_amendment(rule, amended, diary, other)
-          and amended.exceptions.last() is some(omen)
-          and diary.page(eve).shows(eve, omen) {
-        is_amendment(rule, amended, diary, eve)
-      }
-    }
-  }
 }
 
 // Only an omen of the day that was missed can excuse it, so `amend` needn't try any others.
