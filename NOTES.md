@@ -2,6 +2,7 @@
 
 ## Open questions
 - **After an earlier day alone on a line, does `rain today` or `mist this morning` name its day?** For now only a day at the start of the line counts, since under a date in an old diary those words mean that date. The alternative is to write them on today.
+- **Should a date that she refuses, alone on a line, make her wait for a day too?** For now it doesn't, as a refused line changes nothing. So the notes under `1/4/2026` or `April 1` still go on today.
 - **When a merge makes an exception its couplet's own sign, does it go before she weighs the newer ones?** For now it does. With it in place no day fits, so strictly newest first she'd strike out every newer exception, however good, against rule 4.
 
 ## Rules that must always hold
@@ -23,7 +24,7 @@
 ## Other rules
 - A day has one weather, which tests the signs of the day before. An entry with no weather tests nothing, and a sign that wasn't noted counts as not seen.
 - A note adds its signs to the day, and replaces the weather if it names one. A line that she can't wholly follow, that both notes and strikes out one thing, or that's dated after today, is refused. So is a line for an earlier day that says "today" or "this", as in "this morning".
-- A day alone on a line isn't a note. So once she wants each note to name its day, `today` alone shows today's entry, and she still does. A date that she refuses doesn't make her want that.
+- A day alone on a line isn't a note. So `today` alone shows today's entry, and doesn't end her wait for a note that names its day.
 - "Last night" has its own advice. Any other note with "last" in it is told to go under its own day only if it has no other fault.
 - She knows 18 signs, by several names each, and takes no others but those that I teach her in my own notes.
 - A sign of mine is like any of hers, on any day and under every rule here. In ties, and in a rule's wording, her signs come first, then mine in the order taught. One that's unlearned and learned again goes last.

@@ -51,7 +51,7 @@ After `rename`, the sign's old names still work. A new name changes only the wor
 
 ## What's proved, and where each proof stops
 Two jobs are only tested, and every rule below relies on them:
-- Reading a line: what its words mean, which day, sign or saying it's about, and whether it's refused.
+- Reading a line: what its words mean, which day, sign or saying it's about, and whether it's refused. That includes the word "last", and when a note has to name its day.
 - What she prints, apart from the verses: tallies, lists of days, news, histories and the lines of `signs`.
 
 **Tallies.** A tally's hits and misses are exactly the diary's days that fit the rule and were followed by its weather, or by other weather. A day with no entry counts as neither. The seasons go by the months above.
@@ -76,7 +76,7 @@ When a retired saying's hits or misses change, she brings it back if it's failin
 **Forecasts.** A forecast draws on every saying that isn't retired and fits the day, and on no other. The verse that she quotes is the leading one's.
 - Only tested: that the day is today, which saying leads, and the words round the verse, such as the weather to look for.
 
-**The diary.** Writing a day's entry changes no other day, and no line is taken as a note for a day after today. A note takes a sign off its day only by striking it out, and adds none that it doesn't name. A line that she can't follow changes nothing. Neither kind of book opens as the other, or turns into it.
+**The diary.** Writing a day's entry changes no other day, and no line is taken as a note for a day after today. A note takes a sign off its day only by striking it out, and adds none that it doesn't name. A line that she can't follow, or a note that she refuses, changes nothing. Neither kind of book opens as the other, or turns into it.
 
 In your own notes, a note that she accepts is written on the day that she takes it to be for. That day then has all that the note saw, and nothing that it struck out. A day changes only when a line is about that day or renames a sign, and the orchard's commands change nothing.
 - Only tested: that a note leaves the weather alone unless it names it, that `forget` empties a day, and that the orchard's commands keep what you've noted in the orchard.
