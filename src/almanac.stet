@@ -129,7 +129,8 @@ spec fn is_fair_judgment(
 
   is_cleared = is_retried and was_retired_by_mistake(kept, before.judged_up_to(), diary)
   match (before.is_retired, after.is_retired) {
-    (false, true) => deserves_retiring(after.rule, diary)
+    (false, true) => is_retried
+      and deserves_retiring(after.rule, diary)
       and is_last_test(after.judged_up_to(), before.rule, after.rule, earlier, diary)
     (true, false) =>
       not deserves_retiring(after.rule, diary) and (is_cleared or has_recovered(after.rule, diary))

@@ -30,3 +30,13 @@ test "a retirement that an earlier version saved goes by its date" {
   var book = decode(saved.bytes, Book {})
   expect tell(edit book, ["2026-04-03 rain"]).contains("She inks No. 1 back in.") == is_lifted
 }
+
+test "a failing saying that an earlier version left standing waits until she next judges it" {
+  saved = `{"almanac":{"diary":{"entries":{"2026-04-01":{"signs":["ringed_moon"]},`
+    + `"2026-04-02":{"signs":["ringed_moon"],"weather":"fair"}}},`
+    + `"sayings":[{"rule":{"sign":"ringed_moon","weather":"rain"}}]}}`
+  var book = decode(saved.bytes, Book {})
+  expect tell(edit book, ["2026-04-01 dew", "learn haar", "rename haar to dew", "sayings"])
+    .starts_with("No. 1: 0 hits, 1 miss")
+  expect tell(edit book, ["2026-04-03 rain"]).contains("She retires No. 1.")
+}
