@@ -44,10 +44,12 @@ After `rename`, the sign's old names still work. A new name changes only the wor
 ## Limits
 - The seasons are northern, in your own notes too: spring is March to May, summer June to August, autumn September to November, and winter the rest.
 - A date on a line of its own isn't a heading. In your own notes, after an earlier day alone on a line, she refuses every note that doesn't begin with its day, as `today frost` does. That lasts until she accepts one that does, or the run ends. Commands work as usual.
+- A date that she can't read, such as `1/4/2026` or `April 1`, is refused, and the notes under it go on today.
 - In your own notes, she refuses any note with the word "last" in it, such as `red sky last night`, `red sky last evening` or even `the last stars are bright`. Leave the word out, and put an evening's signs under their own day, such as `yesterday`, and an overnight frost or rain under today. `red sky at night` is today's. In the orchard, last night's sunset is one of the morning's signs.
 - She refuses a line in which "and", "&" or "+" leads from a "no" or "not" phrase to one without its own, such as `no dew and mist`. Write `no dew, mist`, `mist and no dew` or `no dew and no mist`.
 - A book takes 50 signs of yours, and any number of other names. A name is one to four words of the letters a to z, and 30 characters at most. She says why if she refuses one, and NOTES.md lists the reasons.
 - `no wind` notes still air and strikes out both winds. `still air` strikes out nothing.
+- Piping in ten years of notes with many signs a day can take over a minute.
 
 ## What's proved, and where each proof stops
 Two jobs are only tested, and every rule below relies on them:
