@@ -1,4 +1,5 @@
 import ./helpers { amended_almanac, day }
+import ./lessons { answer, write_april }
 import ./lore { Weather }
 import ./scenery
 import ./verse
@@ -292,4 +293,25 @@ test "the orchard's commands leave one's own notes alone" {
   var book = Book {}
   expect book.ask(each("all", "look", "next", "stay 3", "away 3")).contains("for the orchard")
   expect book == Book {}
+}
+
+test "some commands have a second word, which does the same" {
+  var book = Book {}
+  write_april(edit book, "fair, ringed moon")
+  expect book.ask("almanac") == book.ask("sayings") and book.ask("almanac").starts_with("No. 1")
+  expect book.ask("?") == book.ask("help") and book.ask("?").starts_with("Type what you see")
+  expect book.ask("n").contains("That's for the orchard.")
+
+  var brief = Book.in_orchard(3), full = Book.in_orchard(3)
+  expect brief.ask("n") == full.ask("next") and brief == full
+}
+
+test "`diary` prints the last 14 entries, or as many as it's asked for" {
+  var book = Book {}
+  write_april(edit book, "fair, ringed moon")
+  printed = answer(edit book, "diary")
+  expect printed.lines().size == 14
+  expect printed.starts_with("2026-04-17: rain\n") and printed.ends_with("\n2026-04-30: fair")
+  expect answer(edit book, "diary 2") == "2026-04-29: rain\n2026-04-30: fair"
+  expect book.ask("diary 0").contains("That wants a counting number")
 }

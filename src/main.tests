@@ -268,3 +268,62 @@ test "a note for today doesn't let a retired saying back after one hit" with sce
       .contains("No. 1: 13 hits, 4 misses")
   })
 }
+
+test "`exit` ends the run as `quit` does" with scenarios {
+  with_tool(() => {
+    _ = notes_run([april_with("ringed moon")])
+    before = printed_diary()
+    expect run_command("--notes", input: "exit\ndew") == run_command("--notes", input: "quit\ndew")
+    expect printed_diary() == before
+  })
+}
+
+test "a seed is refused for one's own notes, and no book is made" with scenarios {
+  with_tool(() => {
+    run = run_command("--notes --seed 3")
+    expect run.exit_code == 2 and run.stderr.contains("--seed is for the orchard")
+    expect read_file("notes.json") is none and read_file("orchard.json") is none
+  })
+}
+
+// Types each line in turn, in one run, and expects its answer to have the words beside it.
+fn expect_dialogue(exchanges: [(Str, Str)]) {
+  run = run_command("--notes", input: exchanges.map(exchange => exchange.0).join("\n"))
+
+  // The greeting has two paragraphs.
+  answers = run.stdout.trim_end().split_text("\n\n").list()[2..]
+  expect answers.size == exchanges.size
+  for at, (_, words) in exchanges { expect answers[at].words().list().join(" ").contains(words) }
+}
+
+test "a date that she refuses starts no wait for a day, and `today` alone ends none"
+    with scenarios {
+  with_tool(() => {
+    expect_dialogue([
+      ("1/4/2026", "Give me a real day"),
+      ("dew", "Diary, 2027-03-01: heavy dew."),
+      ("April 1", "can't make out 'april 1'"),
+      ("mist", "Diary, 2027-03-01: heavy dew, hill mist."),
+      ("2026-04-01:", "Diary, 2026-04-01: no entry."),
+      ("frogs", "Which day is that for?"),
+      ("today", "Diary, 2027-03-01: heavy dew, hill mist."),
+      ("geese", "Which day is that for?"),
+    ])
+    expect printed_diary() == ["2027-03-01: heavy dew, hill mist"]
+  })
+}
+
+test "while she waits for a day, only 'last night' is told of before the missing day"
+    with scenarios {
+  with_tool(() => {
+    expect_dialogue([
+      ("yesterday", "Diary, 2027-02-28: no entry."),
+      ("red sky last night", "Last night lies across two days."),
+      ("red sky last evening", "Which day is that for?"),
+      ("ringd moon", "Which day is that for?"),
+      ("today red sky last evening", "That 'last' may mean another day."),
+      ("dew", "Which day is that for?"),
+    ])
+    expect printed_diary().is_empty()
+  })
+}

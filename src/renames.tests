@@ -91,6 +91,21 @@ test "a new name takes over from any name of the sign's that it matches" {
   ]
 }
 
+test "a sign can go back to its old name, or be given the one that it has" {
+  var book = book_after([
+    "learn rooks",
+    "learn crows",
+    "learn caw means rooks",
+    "rename rooks to corbies",
+    "rename corbies to rooks",
+  ])
+  lessons = listing(edit book)
+  expect lessons
+    == ["learn rooks", "learn crows", "learn caw means rooks", "learn corbies means rooks"]
+  expect tell(edit book, ["rename rooks to rooks"]) == `"Where I wrote 'rooks', it now says rooks."`
+  expect listing(edit book) == lessons
+}
+
 test "the sign to rename is the longest name before a 'to' that's for a sign of mine" {
   (line, was, now) = each(
     ("rename backs to the hedge to tails", "backs to the hedge", "tails"),
@@ -421,6 +436,37 @@ test "an exception that becomes the couplet's own sign takes no good one with it
   news = tell(edit book, ["rename haar to ringed moon"])
   expect news.contains("its exception for ringed moon.") and not news.contains("for heavy dew")
   expect book.almanac.sayings[0].rule.exceptions == [:sign(:heavy_dew)]
+}
+
+test "a merge is dated by the latest day that she has heard of, though it has been forgotten" {
+  var book = haar_in_may(0)
+  expect tell(edit book, ["forget 2026-05-04"]) == "Diary, 2026-05-04: no entry."
+  news = tell(edit book, ["rename haar to ringed moon"])
+  expect news.contains("She rids No. 1 of its exception for ringed moon.")
+  expect news.contains("but stands by it.") and news.ends_with("It has 10 hits, 1 miss.\"")
+  expect tell(edit book, ["why 1"])
+    .contains("On 2026-05-04 it was rid of its exception for ringed moon.")
+  expect tell(edit book, ["diary 1"]).starts_with("2026-05-03")
+}
+
+test "one merge can shorten a saying twice and then retire it, with a verse each time" {
+  var book = haar_in_may(0)
+  spoil(edit book, "dew", 5)
+  for number in 1..=16 { _ = answer(edit book, "2026-04-{number.zero_pad(2)} dew") }
+  expect tell(edit book, ["sayings"]).starts_with("No. 1: 4 hits, 0 misses")
+  expect book.almanac.sayings.size == 2
+
+  couplet = "Take an old woman's word: when the moon wears a ring, "
+    + "There'll be rain by tomorrow, and stockings to wring."
+  expect tell(edit book, ["rename haar to ringed moon"])
+    == `"Where I wrote 'haar', it now says ringed moon." `
+      + "She rids No. 1 of its exception for ringed moon. "
+      + "\"Dead wood, and off it comes. That leaves 4 hits, 2 misses.\" {couplet} "
+      + "If the grass drips with dew, though, it won't mean a thing. "
+      + "She rids No. 1 of its exception for heavy dew. "
+      + "\"Dead wood, and off it comes. That leaves 10 hits, 4 misses.\" {couplet} "
+      + "She retires No. 1. "
+      + "\"Wrong 4 times running. It has had its day, at 10 hits, 4 misses.\" {couplet}"
 }
 
 // Four misses running have retired its saying, that a burr means rain.
