@@ -2,166 +2,34 @@
 import json { Json }
 import time { Date }
 import ./diary { Diary, Entry, is_renamed }
+import ./fairness {
+  covers_both_sides, follow_rename, follow_write, is_judged_on_record, is_kept_or_amended,
+  is_reconsidered, is_worthy_newcomer, kept_after_rename, kept_after_write,
+}
 import ./lore { Renaming, Sign }
-import ./revision { Revision, adding_raises_no_doubt, doubted_of, only_adds }
+import ./revision { Revision }
 import ./rewording { keeps_apart, new_name_is_only_wording, speak_alike }
 import ./rule { Rule, fits }
-import ./saying {
-  Milestone, Outcome, Saying, follows_last, has_recovered, newcomer_is_worth_keeping,
-  was_retired_by_mistake, weighed,
-}
-import ./search {
-  deserves_retiring, has_amendment, is_amendment, is_good_enough, jumps_queue, revival_run,
-}
+import ./saying { Milestone, Outcome, Saying, has_recovered, newcomer_is_worth_keeping }
+import ./search { deserves_retiring, revival_run }
 
 // A saying is never removed, so its position identifies it.
 pub type Almanac { pub readonly diary: Diary = Diary {}, pub readonly sayings: List<Saying> = [] }
-  claim every method except [rename] { changed_fairly(old @sayings, @sayings, old @diary, @diary) }
-  claim every method except [rename] { judged_fairly(old @sayings, @sayings, old @diary, @diary) }
+  claim every method except [rename] { follow_write(old @sayings, @sayings, old @diary, @diary) }
 
 pub Almanac is Json
 
-// What's left of a rule when each exception that has lost grounds has been weighed again.
-spec fn kept_of(rule: Rule, earlier: Diary, diary: Diary) -> Rule {
-  opaque
-  weighed(rule, rule.exceptions.size, doubted_of(rule, earlier, diary), diary)
-}
-
-spec fn is_new_miss(before: Rule, kept: Rule, eve: Date, earlier: Diary, diary: Diary) -> Bool {
-  kept.verdict(diary, eve) == :miss and before.verdict(earlier, eve) != :miss
-}
-
-// A rule is what she kept of it, or else that's amended for a new miss.
-spec fn is_kept_or_amended(
-  before: Rule,
-  kept: Rule,
-  after: Rule,
-  earlier: Diary,
-  diary: Diary,
-) -> Bool {
-  after == kept or any eve: Date {
-    is_new_miss(before, kept, eve, earlier, diary) and is_amendment(kept, after, diary, eve)
-  }
-}
-
-spec fn is_fair_change(before: Rule, after: Rule, earlier: Diary, diary: Diary) -> Bool {
-  is_kept_or_amended(before, kept_of(before, earlier, diary), after, earlier, diary)
-}
-
-// The only way to gain an exception is to fail and be improved by it, and the only way to lose one
-// is to be corrected and no longer be improved by it.
-spec fn changed_fairly(before: [Saying], after: [Saying], earlier: Diary, diary: Diary) -> Bool {
-  before.size <= after.size and every position in 0..after.size {
-    if position < before.size {
-      is_fair_change(before[position].rule, after[position].rule, earlier, diary)
-    } else {
-      after[position].rule.exceptions.is_empty()
+// Whether a day has `sign`, or a saying has it in its rule or its history.
+pub spec fn is_in_use(sign: Sign, almanac: Almanac) -> Bool {
+  (any _, entry in almanac.diary.entries { entry.signs.has(sign) })
+    or any saying in almanac.sayings {
+      saying.rule.sign == sign
+        or saying.rule.partner == :sign(sign)
+        or saying.rule.exceptions.has(:sign(sign))
+        or any milestone in saying.history {
+          milestone.change == :amended(:sign(sign)) or milestone.change == :rid_of(:sign(sign))
+        }
     }
-  }
-}
-
-// New days, and additions to old ones, never cost a saying an exception.
-pub proof fn only_corrections_strike(before: Rule, after: Rule, earlier: Diary, diary: Diary) {
-  require is_fair_change(before, after, earlier, diary), only_adds(earlier, diary)
-  claim every exception in before.exceptions { after.exceptions.has(exception) }
-
-  adding_raises_no_doubt(before, earlier, diary)
-}
-
-spec fn can_be_amended(before: Rule, kept: Rule, earlier: Diary, diary: Diary) -> Bool {
-  any eve: Date {
-    is_new_miss(before, kept, eve, earlier, diary) and has_amendment(kept, diary, eve)
-  }
-}
-
-// Whether `day` is the last whose weather tested a rule, as it was `before` or as it is `after`.
-spec fn is_last_test(day: Date?, before: Rule, after: Rule, earlier: Diary, diary: Diary) -> Bool {
-  opaque
-  any eve: Date {
-    eve.plus_days(1) == day
-      and (before.verdict(earlier, eve) != :neither or after.verdict(diary, eve) != :neither)
-      and every later: Date {
-        later <= eve
-          or (before.verdict(earlier, later) == :neither
-            and after.verdict(diary, later) == :neither)
-      }
-  }
-}
-
-// A day that was tried only before the line is one of those `retried`, so the earlier diary needn't
-// be kept.
-proof fn covers_both_sides(
-  day: Date?,
-  before: Rule,
-  after: Rule,
-  earlier: Diary,
-  diary: Diary,
-  retried: [Date],
-) {
-  require every eve: Date {
-    retried.has(eve) == (after.verdict(diary, eve) != before.verdict(earlier, eve))
-  }
-
-  claim if follows_last(day, after, diary, retried) {
-    is_last_test(day, before, after, earlier, diary)
-  }
-}
-
-spec fn is_fair_judgment(
-  before: Saying,
-  kept: Rule,
-  after: Saying,
-  earlier: Diary,
-  diary: Diary,
-) -> Bool {
-  opaque
-  is_retried = any eve: Date {
-    kept.verdict(diary, eve) != before.rule.verdict(earlier, eve)
-  }
-
-  // However she judges a saying, she never leaves it both standing and failing.
-  if is_retried and not after.is_retired and deserves_retiring(after.rule, diary) { return false }
-
-  // She neither defends nor retires a saying that she could have amended.
-  if not before.is_retired and can_be_amended(before.rule, kept, earlier, diary) {
-    return after.rule != kept and not after.is_retired
-  }
-
-  is_cleared = is_retried and was_retired_by_mistake(kept, before.judged_up_to(), diary)
-  match (before.is_retired, after.is_retired) {
-    (false, true) => is_retried
-      and deserves_retiring(after.rule, diary)
-      and is_last_test(after.judged_up_to(), before.rule, after.rule, earlier, diary)
-    (true, false) =>
-      not deserves_retiring(after.rule, diary) and (is_cleared or has_recovered(after.rule, diary))
-    (true, true) =>
-      after.rule == kept and not is_cleared and after.judged_up_to() == before.judged_up_to()
-    (false, false) => true
-  }
-}
-
-spec fn is_fair_standing(before: Saying, after: Saying, earlier: Diary, diary: Diary) -> Bool {
-  is_fair_judgment(before, kept_of(before.rule, earlier, diary), after, earlier, diary)
-}
-
-spec fn is_fair_newcomer(saying: Saying, others: [Saying], diary: Diary) -> Bool {
-  not saying.is_retired
-    and is_good_enough(saying.rule, diary)
-    and not deserves_retiring(saying.rule, diary)
-    and every other in others {
-      if other.is_retired { not jumps_queue(saying.rule, other.rule, diary) }
-    }
-}
-
-// Sayings are made, kept, retired and brought back on their records.
-spec fn judged_fairly(before: [Saying], after: [Saying], earlier: Diary, diary: Diary) -> Bool {
-  every position in 0..after.size {
-    if position < before.size {
-      is_fair_standing(before[position], after[position], earlier, diary)
-    } else {
-      is_fair_newcomer(after[position], after, diary)
-    }
-  }
 }
 
 pub data Event { position: Size, outcome: Outcome }
@@ -203,8 +71,13 @@ fn reconsider(
   date: Date,
 ) -> (List<Outcome>, List<Date>) {
   proved require revision.leads_to(diary)
-  claim is_fair_change((old saying).rule, saying.rule, revision.earlier, diary)
-  claim is_fair_standing(old saying, saying, revision.earlier, diary)
+  claim is_reconsidered(
+    old saying,
+    kept_after_write((old saying).rule, revision.earlier, diary),
+    saying,
+    revision.earlier,
+    diary,
+  )
 
   before = saying.rule
   var outcomes = List<Outcome>()
@@ -212,7 +85,7 @@ fn reconsider(
     outcomes.push(outcome)
   }
 
-  prove saying.rule == kept_of(before, revision.earlier, diary)
+  prove saying.rule == kept_after_write(before, revision.earlier, diary)
 
   retried = revision.retried(before, saying.rule, diary)
   spec kept = saying.rule
@@ -222,7 +95,7 @@ fn reconsider(
 
   if saying.review(diary, date, retried) is some(outcome) { outcomes.push(outcome) }
   proof covers_both_sides(saying.judged_up_to(), before, kept, revision.earlier, diary, retried)
-  prove is_fair_judgment(old saying, kept, saying, revision.earlier, diary)
+  prove is_judged_on_record(old saying, kept, saying, revision.earlier, diary)
   (outcomes, retried)
 }
 
@@ -244,11 +117,8 @@ pub fn Almanac.write(edit self, date: Date, entry: Entry) -> List<Event> {
     invariant @sayings.size == (old @sayings).size
     invariant every at in position..@sayings.size { @sayings[at] == (old @sayings)[at] }
     invariant every at in 0..position {
-      is_fair_change((old @sayings)[at].rule, @sayings[at].rule, old @diary, @diary)
-    }
-
-    invariant every at in 0..position {
-      is_fair_standing((old @sayings)[at], @sayings[at], old @diary, @diary)
+      kept = kept_after_write((old @sayings)[at].rule, old @diary, @diary)
+      is_reconsidered((old @sayings)[at], kept, @sayings[at], old @diary, @diary)
     }
 
     (outcomes, retried) = reconsider(edit saying, revision, @diary, now)
@@ -259,8 +129,7 @@ pub fn Almanac.write(edit self, date: Date, entry: Entry) -> List<Event> {
   }
 
   for eve in eves {
-    invariant changed_fairly(old @sayings, @sayings, old @diary, @diary)
-    invariant judged_fairly(old @sayings, @sayings, old @diary, @diary)
+    invariant follow_write(old @sayings, @sayings, old @diary, @diary)
 
     event = revive(edit @sayings, @diary, now, eve, changes)
       else coin(edit @sayings, @diary, now, eve)
@@ -269,42 +138,6 @@ pub fn Almanac.write(edit self, date: Date, entry: Entry) -> List<Event> {
   }
 
   events
-}
-
-// Whether a day has `sign`, or a saying has it in its rule or its history.
-pub spec fn is_in_use(sign: Sign, almanac: Almanac) -> Bool {
-  (any _, entry in almanac.diary.entries { entry.signs.has(sign) })
-    or any saying in almanac.sayings {
-      saying.rule.sign == sign
-        or saying.rule.partner == :sign(sign)
-        or saying.rule.exceptions.has(:sign(sign))
-        or any milestone in saying.history {
-          milestone.change == :amended(:sign(sign)) or milestone.change == :rid_of(:sign(sign))
-        }
-    }
-}
-
-// What's left of a renamed rule when the exceptions that clash with its couplet have been weighed,
-// and then, if its hits or misses have changed, all the rest.
-spec fn kept_after(renaming: Renaming, rule: Rule, earlier: Diary, diary: Diary) -> Rule {
-  opaque
-  renamed = rule.renamed(renaming)
-  left = weighed(renamed, renamed.exceptions.size, rule.clashes_after(renaming), diary)
-  is_changed = any eve: Date { left.verdict(diary, eve) != rule.verdict(earlier, eve) }
-  if is_changed { weighed(left, left.exceptions.size, left.exceptions, diary) } else { left }
-}
-
-// A renamed saying is amended, retired and brought back on the same terms as after a correction.
-spec fn is_fairly_renamed(
-  before: Saying,
-  after: Saying,
-  renaming: Renaming,
-  earlier: Diary,
-  diary: Diary,
-) -> Bool {
-  kept = kept_after(renaming, before.rule, earlier, diary)
-  is_kept_or_amended(before.rule, kept, after.rule, earlier, diary)
-    and is_fair_judgment(before, kept, after, earlier, diary)
 }
 
 // The days on which a rule that was `before` and is now `after` has another verdict, oldest first.
@@ -340,7 +173,13 @@ fn reword(
       and speak_alike((old saying).rule, saying.rule, earlier, diary)
   }
 
-  claim is_fairly_renamed(old saying, saying, renaming, earlier, diary)
+  claim is_reconsidered(
+    old saying,
+    kept_after_rename(renaming, (old saying).rule, earlier, diary),
+    saying,
+    earlier,
+    diary,
+  )
 
   before = saying.rule
   proof new_name_is_only_wording(before, renaming, earlier, diary)
@@ -363,7 +202,7 @@ fn reword(
   if saying.review(diary, date, retried) is some(outcome) { outcomes.push(outcome) }
   proof covers_both_sides(saying.judged_up_to(), before, kept, earlier, diary, retried)
   prove is_kept_or_amended(before, kept, saying.rule, earlier, diary)
-  prove is_fair_judgment(old saying, kept, saying, earlier, diary)
+  prove is_judged_on_record(old saying, kept, saying, earlier, diary)
   (outcomes, retried)
 }
 
@@ -371,10 +210,7 @@ fn reword(
 // makes of that. It's one correction, which brings no new saying.
 pub fn Almanac.rename(edit self, renaming: Renaming) -> List<Event> {
   claim is_renamed(old @diary, @diary, renaming)
-  claim @sayings.size == (old @sayings).size
-  claim every position, saying in @sayings {
-    is_fairly_renamed((old @sayings)[position], saying, renaming, old @diary, @diary)
-  }
+  claim follow_rename(old @sayings, @sayings, renaming, old @diary, @diary)
 
   // A new name changes only wording: there's no news, and every tally and forecast is as it was.
   spec is_new_name = renaming.to == renaming.from or not is_in_use(renaming.to, old self)
@@ -394,7 +230,8 @@ pub fn Almanac.rename(edit self, renaming: Renaming) -> List<Event> {
     invariant @sayings.size == (old @sayings).size and changes.size == position
     invariant every at in position..@sayings.size { @sayings[at] == (old @sayings)[at] }
     invariant every at in 0..position {
-      is_fairly_renamed((old @sayings)[at], @sayings[at], renaming, earlier, @diary)
+      kept = kept_after_rename(renaming, (old @sayings)[at].rule, earlier, @diary)
+      is_reconsidered((old @sayings)[at], kept, @sayings[at], earlier, @diary)
     }
 
     invariant if is_new_name {
@@ -411,9 +248,7 @@ pub fn Almanac.rename(edit self, renaming: Renaming) -> List<Event> {
   }
 
   for position, retried in changes {
-    invariant every at, saying in @sayings {
-      is_fairly_renamed((old @sayings)[at], saying, renaming, earlier, @diary)
-    }
+    invariant follow_rename(old @sayings, @sayings, renaming, earlier, @diary)
 
     if not retried.is_empty() and bring_back(edit @sayings, position, @diary, now) {
       events.push(Event { position, outcome: :revived })
@@ -490,8 +325,7 @@ fn coin(edit sayings: List<Saying>, diary: Diary, date: Date, eve: Date) -> Even
   } else {
     sayings.size == (old sayings).size + 1
       and (every position, saying in old sayings { sayings[position] == saying })
-      and is_fair_newcomer(sayings[sayings.size - 1], old sayings, diary)
-      and sayings[sayings.size - 1].rule.exceptions.is_empty()
+      and is_worthy_newcomer(sayings[sayings.size - 1], old sayings, diary)
   }
 
   rule = try search.discover(diary, eve, standing_rules(sayings), retired_rules(sayings))
