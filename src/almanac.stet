@@ -2,15 +2,13 @@
 import json { Json }
 import time { Date }
 import ./diary { Diary, Entry, is_renamed }
-import ./fairness {
-  covers_both_sides, follow_rename, follow_write, is_judged_on_record, is_kept_or_amended,
-  is_reconsidered, is_worthy_newcomer, kept_after_rename, kept_after_write,
-}
+import ./fairness { follow_rename, follow_write, is_worthy_newcomer }
+import ./judging { Event, reconsider_all }
 import ./lore { Renaming, Sign }
-import ./revision { Revision }
-import ./rewording { keeps_apart, new_name_is_only_wording, speak_alike }
+import ./revision { Writing }
+import ./rewording { speak_alike }
 import ./rule { Rule, fits }
-import ./saying { Milestone, Outcome, Saying, has_recovered, newcomer_is_worth_keeping }
+import ./saying { Milestone, Saying, has_recovered, newcomer_is_worth_keeping }
 import ./search { deserves_retiring, revival_run }
 
 // A saying is never removed, so its position identifies it.
@@ -31,8 +29,6 @@ pub spec fn is_in_use(sign: Sign, almanac: Almanac) -> Bool {
         }
     }
 }
-
-pub data Event { position: Size, outcome: Outcome }
 
 pub fn Almanac.new() -> Almanac { Almanac {} }
 
@@ -62,43 +58,6 @@ fn Almanac.latest_day(self, date: Date) -> Date {
   latest
 }
 
-// Weighs a saying's exceptions and then judges it, on `date`. Returns what became of it, and the
-// days whose verdicts have changed.
-fn reconsider(
-  edit saying: Saying,
-  revision: Revision,
-  diary: Diary,
-  date: Date,
-) -> (List<Outcome>, List<Date>) {
-  proved require revision.leads_to(diary)
-  claim is_reconsidered(
-    old saying,
-    kept_after_write((old saying).rule, revision.earlier, diary),
-    saying,
-    revision.earlier,
-    diary,
-  )
-
-  before = saying.rule
-  var outcomes = List<Outcome>()
-  if saying.shorten(diary, date, revision.doubted(before, diary)) is some(outcome) {
-    outcomes.push(outcome)
-  }
-
-  prove saying.rule == kept_after_write(before, revision.earlier, diary)
-
-  retried = revision.retried(before, saying.rule, diary)
-  spec kept = saying.rule
-  prove if not retried.is_empty() {
-    kept.verdict(diary, retried[0]) != before.verdict(revision.earlier, retried[0])
-  }
-
-  if saying.review(diary, date, retried) is some(outcome) { outcomes.push(outcome) }
-  proof covers_both_sides(saying.judged_up_to(), before, kept, revision.earlier, diary, retried)
-  prove is_judged_on_record(old saying, kept, saying, revision.earlier, diary)
-  (outcomes, retried)
-}
-
 // Replaces a day's entry, and returns what the grower makes of that.
 pub fn Almanac.write(edit self, date: Date, entry: Entry) -> List<Event> {
   claim @diary.page(date) == entry
@@ -108,102 +67,27 @@ pub fn Almanac.write(edit self, date: Date, entry: Entry) -> List<Event> {
 
   now = @latest_day(date)
   eves = affected_eves(@diary, date, entry)
-  revision = Revision { eves, excerpt: @diary.around(date), earlier: proof_only(@diary) }
+  writing = Writing { eves, excerpt: @diary.around(date), earlier: proof_only(@diary) }
   @diary.put(date, entry)
-  prove revision.leads_to(@diary)
+  prove writing.leads_to(@diary)
 
-  var events = List<Event>(), changes = List<List<Date>>()
-  for position, edit saying in @sayings {
-    invariant @sayings.size == (old @sayings).size
-    invariant every at in position..@sayings.size { @sayings[at] == (old @sayings)[at] }
-    invariant every at in 0..position {
-      kept = kept_after_write((old @sayings)[at].rule, old @diary, @diary)
-      is_reconsidered((old @sayings)[at], kept, @sayings[at], old @diary, @diary)
-    }
+  var (events, changed_eves) = reconsider_all(edit @sayings, :written(writing), @diary, now)
 
-    (outcomes, retried) = reconsider(edit saying, revision, @diary, now)
-    for outcome in outcomes { events.push(Event { position, outcome }) }
-
-    // What a struck exception changed on other days is put down to the days at hand.
-    changes.push(if retried.all(eve => eves.has(eve)) { retried } else { eves })
+  // What a struck exception changed on other days is put down to the days at hand.
+  for edit changed in changed_eves {
+    if not changed.all(eve => eves.has(eve)) { changed = eves }
   }
 
   for eve in eves {
     invariant follow_write(old @sayings, @sayings, old @diary, @diary)
 
-    event = revive(edit @sayings, @diary, now, eve, changes)
+    event = revive(edit @sayings, @diary, now, eve, changed_eves)
       else coin(edit @sayings, @diary, now, eve)
       else continue
     events.push(event)
   }
 
   events
-}
-
-// The days on which a rule that was `before` and is now `after` has another verdict, oldest first.
-fn changed_eves(before: Rule, after: Rule, earlier: Diary, diary: Diary) -> List<Date> {
-  proved require diary.entries.keys() == earlier.entries.keys()
-  claim every eve: Date {
-    result.has(eve) == (after.verdict(diary, eve) != before.verdict(earlier, eve))
-  }
-
-  claim result.is_empty()
-    == every eve: Date { after.verdict(diary, eve) == before.verdict(earlier, eve) }
-
-  diary.entries.keys()
-    .filter(eve => after.verdict(diary, eve) != before.verdict(earlier, eve))
-    .sorted()
-}
-
-// Renames a sign in a saying, as has been done in the `diary`, and judges it on `date`. Returns
-// what became of it, and the days whose verdicts have changed.
-fn reword(
-  edit saying: Saying,
-  renaming: Renaming,
-  earlier: Diary,
-  diary: Diary,
-  date: Date,
-) -> (List<Outcome>, List<Date>) {
-  proved require is_renamed(earlier, diary, renaming)
-  proved require diary.entries.keys() == earlier.entries.keys()
-  claim if keeps_apart(renaming, (old saying).rule, earlier) {
-    result.0.is_empty()
-      and result.1.is_empty()
-      and saying.is_retired == (old saying).is_retired
-      and speak_alike((old saying).rule, saying.rule, earlier, diary)
-  }
-
-  claim is_reconsidered(
-    old saying,
-    kept_after_rename(renaming, (old saying).rule, earlier, diary),
-    saying,
-    earlier,
-    diary,
-  )
-
-  before = saying.rule
-  proof new_name_is_only_wording(before, renaming, earlier, diary)
-  saying.rename(renaming)
-
-  // These go first. While one is there no day fits, so even a good exception would seem useless.
-  var outcomes = List<Outcome>()
-  if saying.shorten(diary, date, before.clashes_after(renaming)) is some(outcome) {
-    outcomes.push(outcome)
-  }
-
-  left = saying.rule
-  if not changed_eves(before, left, earlier, diary).is_empty()
-      and saying.shorten(diary, date, left.exceptions) is some(outcome) {
-    outcomes.push(outcome)
-  }
-
-  retried = changed_eves(before, saying.rule, earlier, diary)
-  spec kept = saying.rule
-  if saying.review(diary, date, retried) is some(outcome) { outcomes.push(outcome) }
-  proof covers_both_sides(saying.judged_up_to(), before, kept, earlier, diary, retried)
-  prove is_kept_or_amended(before, kept, saying.rule, earlier, diary)
-  prove is_judged_on_record(old saying, kept, saying, earlier, diary)
-  (outcomes, retried)
 }
 
 // Puts one sign in place of another, in every day and every saying, and returns what the grower
@@ -225,32 +109,12 @@ pub fn Almanac.rename(edit self, renaming: Renaming) -> List<Event> {
   earlier = @diary
   @diary.rename(renaming)
 
-  var events = List<Event>(), changes = List<List<Date>>()
-  for position, edit saying in @sayings {
-    invariant @sayings.size == (old @sayings).size and changes.size == position
-    invariant every at in position..@sayings.size { @sayings[at] == (old @sayings)[at] }
-    invariant every at in 0..position {
-      kept = kept_after_rename(renaming, (old @sayings)[at].rule, earlier, @diary)
-      is_reconsidered((old @sayings)[at], kept, @sayings[at], earlier, @diary)
-    }
+  var (events, changed_eves) =
+    reconsider_all(edit @sayings, :renamed(renaming, earlier), @diary, now)
+  for position, changed in changed_eves {
+    invariant follow_rename(old @sayings, @sayings, renaming, old @diary, @diary)
 
-    invariant if is_new_name {
-      events.is_empty() and every at in 0..position {
-        changes[at].is_empty()
-          and @sayings[at].is_retired == (old @sayings)[at].is_retired
-          and speak_alike((old @sayings)[at].rule, @sayings[at].rule, earlier, @diary)
-      }
-    }
-
-    (outcomes, retried) = reword(edit saying, renaming, earlier, @diary, now)
-    for outcome in outcomes { events.push(Event { position, outcome }) }
-    changes.push(retried)
-  }
-
-  for position, retried in changes {
-    invariant follow_rename(old @sayings, @sayings, renaming, earlier, @diary)
-
-    if not retried.is_empty() and bring_back(edit @sayings, position, @diary, now) {
+    if not changed.is_empty() and bring_back(edit @sayings, position, @diary, now) {
       events.push(Event { position, outcome: :revived })
     }
   }
@@ -297,19 +161,19 @@ fn bring_back(edit sayings: List<Saying>, position: Size, diary: Diary, date: Da
   true
 }
 
-// Brings back the first retired saying that `eve` bears on, and that's due. `changes` has, for each
-// saying, the days that have just changed its record.
+// Brings back the first retired saying that `eve` bears on, and that's due. `changed_eves` has, for
+// each saying, the days that have just changed its record.
 fn revive(
   edit sayings: List<Saying>,
   diary: Diary,
   date: Date,
   eve: Date,
-  changes: [List<Date>],
+  changed_eves: [List<Date>],
 ) -> Event? {
   claim sayings.size == (old sayings).size
   claim every at, saying in sayings { is_kept_or_recovered((old sayings)[at], saying, diary) }
 
-  for position, changed in changes {
+  for position, changed in changed_eves {
     if sayings[position].is_recalled_by(diary, eve, changed.has(eve))
         and bring_back(edit sayings, position, diary, date) {
       return Event { position, outcome: :revived }

@@ -1,6 +1,7 @@
 import ./helpers { Spell, day, entries_of }
 import ./lore { Omen, Weather }
 import ./rule { Tally }
+import ./saying { Outcome }
 
 const wet = Spell { signs: [:ringed_moon], then: :rain }
 const dry = Spell { signs: [:ringed_moon], then: :fair }

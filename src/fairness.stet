@@ -1,35 +1,38 @@
 // What may become of the sayings when the diary changes. These are the terms of the claims in
-// almanac.stet, and none of this runs. `earlier` is the diary before a line, and `diary` after it.
+// almanac.stet and judging.stet, and none of this runs. `earlier` is the diary before a line, and
+// `diary` after it.
 //
 // Each saying goes through the same steps. Its exceptions are weighed, which leaves the `kept`
 // rule. Then it may be amended, and lastly it may be retired or brought back.
 import time { Date }
 import ./diary { Diary }
 import ./lore { Renaming }
-import ./revision { adding_raises_no_doubt, doubted_of, only_adds }
+import ./revision { Revision, adding_raises_no_doubt, doubted_of, only_adds }
 import ./rule { Rule }
 import ./saying { Saying, follows_last, has_recovered, was_retired_by_mistake, weighed }
 import ./search { deserves_retiring, has_amendment, is_amendment, is_good_enough, jumps_queue }
 
 // What's left of a rule when each exception that has lost grounds has been weighed again.
-pub spec fn kept_after_write(rule: Rule, earlier: Diary, diary: Diary) -> Rule {
+spec fn kept_after_write(rule: Rule, earlier: Diary, diary: Diary) -> Rule {
   opaque
   weighed(rule, rule.exceptions.size, doubted_of(rule, earlier, diary), diary)
 }
 
 // What's left of a renamed rule when the exceptions that clash with its couplet have been weighed,
 // and then, if its hits or misses have changed, all the rest.
-pub spec fn kept_after_rename(
-  renaming: Renaming,
-  rule: Rule,
-  earlier: Diary,
-  diary: Diary,
-) -> Rule {
+spec fn kept_after_rename(renaming: Renaming, rule: Rule, earlier: Diary, diary: Diary) -> Rule {
   opaque
   renamed = rule.renamed(renaming)
   left = weighed(renamed, renamed.exceptions.size, rule.clashes_after(renaming), diary)
   is_changed = any eve: Date { left.verdict(diary, eve) != rule.verdict(earlier, eve) }
   if is_changed { weighed(left, left.exceptions.size, left.exceptions, diary) } else { left }
+}
+
+pub spec fn kept_after(revision: Revision, rule: Rule, diary: Diary) -> Rule {
+  match revision {
+    :written(writing) => kept_after_write(rule, writing.earlier, diary)
+    :renamed(renaming, earlier) => kept_after_rename(renaming, rule, earlier, diary)
+  }
 }
 
 spec fn is_new_miss(before: Rule, kept: Rule, eve: Date, earlier: Diary, diary: Diary) -> Bool {

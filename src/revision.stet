@@ -1,12 +1,47 @@
-// What one writing has changed, for each rule and its exceptions.
+// What one line has changed in the diary, and so for each rule and its exceptions.
 import time { Date }
-import ./diary { Diary }
-import ./lore { Omen, Sign }
+import ./diary { Diary, is_renamed }
+import ./lore { Omen, Renaming, Sign }
 import ./rule { Rule, is_excused }
 
-// The days whose forecasts may turn out differently, and an excerpt of the `earlier` diary that
-// covers them. Copying it all would slow every line.
-pub data Revision { eves: List<Date>, excerpt: Diary, earlier: ProofOnly<Diary> }
+pub type Revision = written(Writing) | renamed(Renaming, earlier: Diary)
+
+// One day's new entry. It has the days whose forecasts may turn out differently, and an excerpt of
+// the `earlier` diary that covers them. Copying it all would slow every line.
+pub data Writing { eves: List<Date>, excerpt: Diary, earlier: ProofOnly<Diary> }
+
+pub spec fn Revision.earlier(self) -> Diary {
+  match self {
+    :written(writing) => writing.earlier
+    :renamed(_, earlier) => earlier
+  }
+}
+
+pub spec fn Revision.leads_to(self, diary: Diary) -> Bool {
+  match self {
+    :written(writing) => writing.leads_to(diary)
+    :renamed(renaming, earlier) =>
+      is_renamed(earlier, diary, renaming) and diary.entries.keys() == earlier.entries.keys()
+  }
+}
+
+// The days whose verdicts have changed, for a saying whose rule was `before` and is now `kept`.
+pub fn Revision.changed_eves(self, before: Rule, kept: Rule, diary: Diary) -> List<Date> {
+  proved require @leads_to(diary)
+  claim every eve: Date {
+    result.has(eve) == (kept.verdict(diary, eve) != before.verdict(@earlier(), eve))
+  }
+
+  claim result.is_empty()
+    == every eve: Date { kept.verdict(diary, eve) == before.verdict(@earlier(), eve) }
+
+  match self {
+    :written(writing) => writing.changed_eves(before, kept, diary)
+    :renamed(_, earlier) => diary.entries.keys()
+      .filter(eve => kept.verdict(diary, eve) != before.verdict(earlier, eve))
+      .sorted()
+  }
+}
 
 spec fn agree_on(eve: Date, one: Diary, other: Diary) -> Bool {
   one.page(eve).signs == other.page(eve).signs
@@ -22,11 +57,11 @@ proof fn judged_alike(rule: Rule, eve: Date, one: Diary, other: Diary) {
 }
 
 // Where the code looks for what the earlier diary said of `eve`.
-spec fn Revision.source(self, eve: Date, diary: Diary) -> Diary {
+spec fn Writing.source(self, eve: Date, diary: Diary) -> Diary {
   if @eves.has(eve) { @excerpt } else { diary }
 }
 
-pub spec fn Revision.leads_to(self, diary: Diary) -> Bool {
+pub spec fn Writing.leads_to(self, diary: Diary) -> Bool {
   every eve: Date { agree_on(eve, @source(eve, diary), @earlier) }
 }
 
@@ -72,7 +107,7 @@ pub proof fn adding_raises_no_doubt(rule: Rule, earlier: Diary, diary: Diary) {
   }
 }
 
-fn Revision.takes_grounds(self, rule: Rule, exception: Omen, diary: Diary) -> Bool {
+fn Writing.takes_grounds(self, rule: Rule, exception: Omen, diary: Diary) -> Bool {
   proved require @leads_to(diary)
   claim result == has_lost_grounds(rule, exception, @earlier, diary)
 
@@ -89,15 +124,15 @@ fn Revision.takes_grounds(self, rule: Rule, exception: Omen, diary: Diary) -> Bo
 }
 
 // The exceptions that she has to weigh again.
-pub fn Revision.doubted(self, rule: Rule, diary: Diary) -> List<Omen> {
+pub fn Writing.doubted(self, rule: Rule, diary: Diary) -> List<Omen> {
   proved require @leads_to(diary)
   claim result == doubted_of(rule, @earlier, diary)
 
   rule.exceptions.filter(exception => @takes_grounds(rule, exception, diary))
 }
 
-// The days whose verdicts have changed, for a saying whose rule was `before` and is now `kept`.
-pub fn Revision.retried(self, before: Rule, kept: Rule, diary: Diary) -> List<Date> {
+// Unless the rule has changed, this looks only at the days at hand.
+fn Writing.changed_eves(self, before: Rule, kept: Rule, diary: Diary) -> List<Date> {
   proved require @leads_to(diary)
   claim every eve: Date {
     result.has(eve) == (kept.verdict(diary, eve) != before.verdict(@earlier, eve))

@@ -2,6 +2,7 @@
 import time { Date }
 import ./diary { Diary, Entry, is_entry_renamed, is_renamed }
 import ./lore { Renaming, Sign }
+import ./revision { Revision }
 import ./rule { Rule, fits, hits_in, misses_in }
 
 // Whether two rules foretell the same weather on the same days, and have the same tally.
@@ -19,10 +20,14 @@ spec fn names(rule: Rule, sign: Sign) -> Bool {
 }
 
 // Whether `renaming` joins no two signs in this rule and diary.
-pub spec fn keeps_apart(renaming: Renaming, rule: Rule, diary: Diary) -> Bool {
+spec fn keeps_apart(renaming: Renaming, rule: Rule, diary: Diary) -> Bool {
   renaming.to == renaming.from
     or (not names(rule, renaming.to)
       and every date: Date { not diary.page(date).signs.has(renaming.to) })
+}
+
+pub spec fn is_only_wording(revision: Revision, rule: Rule) -> Bool {
+  revision is :renamed(renaming, earlier) and keeps_apart(renaming, rule, earlier)
 }
 
 proof fn fits_alike(rule: Rule, renaming: Renaming, date: Date, before: Entry, after: Entry) {

@@ -1,7 +1,8 @@
 // Mornings spent in the simulated orchard.
 import zone
-import ./almanac { Almanac, Event }
+import ./almanac { Almanac }
 import ./diary { Entry }
+import ./judging { Event }
 import ./orchard { Orchard }
 import ./reply { Reply }
 import ./scenery

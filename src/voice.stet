@@ -1,6 +1,7 @@
 // What the grower says as her sayings are tested, and when she forecasts.
 import time { Date }
-import ./almanac { Almanac, Event }
+import ./almanac { Almanac }
+import ./judging { Event }
 import ./reply { Reply }
 import ./rule { Rule, Tally }
 import ./search { fatal_run }

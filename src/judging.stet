@@ -1,0 +1,154 @@
+// How she goes through her sayings when the diary has changed. Whatever she does is dated `now`.
+import time { Date }
+import ./diary { Diary }
+import ./fairness {
+  covers_both_sides, is_judged_on_record, is_kept_or_amended, is_reconsidered, kept_after,
+}
+import ./revision { Revision }
+import ./rewording { is_only_wording, new_name_is_only_wording, speak_alike }
+import ./saying { Outcome, Saying }
+
+pub data Event { position: Size, outcome: Outcome }
+
+// Brings a saying's rule up to date with the diary, and strikes out the exceptions that have to go.
+fn weigh_exceptions(
+  edit saying: Saying,
+  revision: Revision,
+  diary: Diary,
+  now: Date,
+) -> List<Outcome> {
+  proved require revision.leads_to(diary)
+  claim saying.rule == kept_after(revision, (old saying).rule, diary)
+  claim saying.is_retired == (old saying).is_retired
+  claim saying.judged_up_to() == (old saying).judged_up_to()
+  claim if is_only_wording(revision, (old saying).rule) {
+    result.is_empty()
+      and speak_alike((old saying).rule, saying.rule, revision.earlier(), diary)
+      and every eve: Date {
+        saying.rule.verdict(diary, eve) == (old saying).rule.verdict(revision.earlier(), eve)
+      }
+  }
+
+  before = saying.rule
+  var outcomes = List<Outcome>()
+  match revision {
+    :written(writing) => {
+      doubted = writing.doubted(before, diary)
+      if saying.shorten(diary, now, doubted) is some(outcome) { outcomes.push(outcome) }
+    }
+    :renamed(renaming, earlier) => {
+      proof new_name_is_only_wording(before, renaming, earlier, diary)
+      saying.rename(renaming)
+
+      // These go first. While one is there no day fits, so even a good exception would seem
+      // useless.
+      clashes = before.clashes_after(renaming)
+      if saying.shorten(diary, now, clashes) is some(outcome) { outcomes.push(outcome) }
+
+      left = saying.rule
+      if not revision.changed_eves(before, left, diary).is_empty()
+          and saying.shorten(diary, now, left.exceptions) is some(outcome) {
+        outcomes.push(outcome)
+      }
+    }
+  }
+
+  outcomes
+}
+
+// Weighs a saying's exceptions and then judges it. Returns what became of it, and the days whose
+// verdicts have changed.
+fn reconsider(
+  edit saying: Saying,
+  revision: Revision,
+  diary: Diary,
+  now: Date,
+) -> (List<Outcome>, List<Date>) {
+  proved require revision.leads_to(diary)
+  spec was = old saying
+  spec kept = kept_after(revision, was.rule, diary)
+  claim is_reconsidered(was, kept, saying, revision.earlier(), diary)
+  claim if is_only_wording(revision, was.rule) {
+    result.0.is_empty()
+      and result.1.is_empty()
+      and saying.is_retired == was.is_retired
+      and speak_alike(was.rule, saying.rule, revision.earlier(), diary)
+  }
+
+  before = saying.rule
+  var outcomes = weigh_exceptions(edit saying, revision, diary, now)
+  changed_eves = revision.changed_eves(before, saying.rule, diary)
+  if saying.review(diary, now, changed_eves) is some(outcome) { outcomes.push(outcome) }
+
+  proof covers_both_sides(
+    saying.judged_up_to(),
+    before,
+    kept,
+    revision.earlier(),
+    diary,
+    changed_eves,
+  )
+  prove is_kept_or_amended(before, kept, saying.rule, revision.earlier(), diary)
+  prove is_judged_on_record(was, kept, saying, revision.earlier(), diary)
+  (outcomes, changed_eves)
+}
+
+// Reconsiders each saying. Returns her news, and for each saying the days whose verdicts have
+// changed.
+pub fn reconsider_all(
+  edit sayings: List<Saying>,
+  revision: Revision,
+  diary: Diary,
+  now: Date,
+) -> (List<Event>, List<List<Date>>) {
+  proved require revision.leads_to(diary)
+  claim sayings.size == (old sayings).size and result.1.size == sayings.size
+  claim every at, was in old sayings {
+    is_reconsidered(
+      was,
+      kept_after(revision, was.rule, diary),
+      sayings[at],
+      revision.earlier(),
+      diary,
+    )
+  }
+
+  spec is_new_name = every was in old sayings { is_only_wording(revision, was.rule) }
+  claim if is_new_name {
+    result.0.is_empty() and every at, was in old sayings {
+      result.1[at].is_empty()
+        and sayings[at].is_retired == was.is_retired
+        and speak_alike(was.rule, sayings[at].rule, revision.earlier(), diary)
+    }
+  }
+
+  var events = List<Event>(), changed_eves = List<List<Date>>()
+  for position, edit saying in sayings {
+    invariant sayings.size == (old sayings).size and changed_eves.size == position
+    invariant every at in position..sayings.size { sayings[at] == (old sayings)[at] }
+    invariant every at in 0..position {
+      was = (old sayings)[at]
+      is_reconsidered(
+        was,
+        kept_after(revision, was.rule, diary),
+        sayings[at],
+        revision.earlier(),
+        diary,
+      )
+    }
+
+    invariant if is_new_name {
+      events.is_empty() and every at in 0..position {
+        changed_eves[at].is_empty()
+          and sayings[at].is_retired == (old sayings)[at].is_retired
+          and speak_alike((old sayings)[at].rule, sayings[at].rule, revision.earlier(), diary)
+      }
+    }
+
+    (outcomes, changed) = reconsider(edit saying, revision, diary, now)
+    for outcome in outcomes { events.push(Event { position, outcome }) }
+    changed_eves.push(changed)
+  }
+
+  (events, changed_eves)
+}
