@@ -2,14 +2,13 @@
 import json { Json }
 import time { Date }
 import ./diary { Diary, Entry, is_renamed }
-import ./fairness { follow_rename, follow_write, is_worthy_newcomer }
-import ./judging { Event, reconsider_all }
+import ./fairness { follow_rename, follow_write }
+import ./judging { Event, coin, first_due_back, is_due_back, reconsider_all }
 import ./lore { Renaming, Sign }
 import ./revision { Writing }
 import ./rewording { speak_alike }
 import ./rule { Rule, fits }
-import ./saying { Milestone, Saying, has_recovered, newcomer_is_worth_keeping }
-import ./search { deserves_retiring, revival_run }
+import ./saying { Saying }
 
 // A saying is never removed, so its position identifies it.
 pub type Almanac { pub readonly diary: Diary = Diary {}, pub readonly sayings: List<Saying> = [] }
@@ -41,18 +40,15 @@ fn affected_eves(diary: Diary, date: Date, entry: Entry) -> List<Date> {
   eves
 }
 
-// No day comes before this one.
-const first_day = Date { year: 0, month: 1, day: 1 }
-
-// The latest day that she has heard of, counting `date`. A change to a saying is dated by this, so
-// that correcting an old entry can't backdate it.
-fn Almanac.latest_day(self, date: Date) -> Date {
-  var latest = date
-  for written, _ in @diary.entries { latest = max(latest, written) }
+// The latest day that she has heard of. A change to a saying is dated by this, so that correcting
+// an old entry can't backdate it.
+fn Almanac.latest_day(self) -> Date? {
+  var latest: Date? = none
+  for written, _ in @diary.entries { latest = max(latest else written, written) }
 
   // A day may have been rubbed out since it changed a saying.
   for saying in @sayings {
-    for milestone in saying.history { latest = max(latest, milestone.date) }
+    for milestone in saying.history { latest = max(latest else milestone.date, milestone.date) }
   }
 
   latest
@@ -65,7 +61,7 @@ pub fn Almanac.write(edit self, date: Date, entry: Entry) -> List<Event> {
     other == date or @diary.entries.get(other) == (old @diary).entries.get(other)
   }
 
-  now = @latest_day(date)
+  now = max(@latest_day() else date, date)
   eves = affected_eves(@diary, date, entry)
   writing = Writing { eves, excerpt: @diary.around(date), earlier: proof_only(@diary) }
   @diary.put(date, entry)
@@ -78,13 +74,16 @@ pub fn Almanac.write(edit self, date: Date, entry: Entry) -> List<Event> {
     if not changed.all(eve => eves.has(eve)) { changed = eves }
   }
 
+  // Each day at hand brings in one saying at most.
   for eve in eves {
     invariant follow_write(old @sayings, @sayings, old @diary, @diary)
 
-    event = revive(edit @sayings, @diary, now, eve, changed_eves)
-      else coin(edit @sayings, @diary, now, eve)
-      else continue
-    events.push(event)
+    if first_due_back(@sayings, @diary, eve, changed_eves) is some(position) {
+      @sayings[position].revive(now)
+      events.push(Event { position, outcome: :revived })
+    } else if coin(edit @sayings, @diary, now, eve) is some(event) {
+      events.push(event)
+    }
   }
 
   events
@@ -92,7 +91,7 @@ pub fn Almanac.write(edit self, date: Date, entry: Entry) -> List<Event> {
 
 // Puts one sign in place of another, in every day and every saying, and returns what the grower
 // makes of that. It's one correction, which brings no new saying.
-pub fn Almanac.rename(edit self, renaming: Renaming) -> List<Event> {
+pub fn Almanac.rename(edit self, renaming: Renaming, today: Date) -> List<Event> {
   claim is_renamed(old @diary, @diary, renaming)
   claim follow_rename(old @sayings, @sayings, renaming, old @diary, @diary)
 
@@ -105,7 +104,7 @@ pub fn Almanac.rename(edit self, renaming: Renaming) -> List<Event> {
     }
   }
 
-  now = @latest_day(first_day)
+  now = @latest_day() else today
   earlier = @diary
   @diary.rename(renaming)
 
@@ -114,90 +113,13 @@ pub fn Almanac.rename(edit self, renaming: Renaming) -> List<Event> {
   for position, changed in changed_eves {
     invariant follow_rename(old @sayings, @sayings, renaming, old @diary, @diary)
 
-    if not changed.is_empty() and bring_back(edit @sayings, position, @diary, now) {
+    if not changed.is_empty() and is_due_back(@sayings, position, @diary) {
+      @sayings[position].revive(now)
       events.push(Event { position, outcome: :revived })
     }
   }
 
   events
-}
-
-fn standing_rules(sayings: [Saying]) -> List<Rule> {
-  sayings.filter_map(saying => if saying.is_retired { none } else { saying.rule })
-}
-
-fn retired_rules(sayings: [Saying]) -> List<Rule> {
-  claim every saying in sayings {
-    if saying.is_retired { result.has(saying.rule) }
-  }
-
-  sayings.filter_map(saying => if saying.is_retired { saying.rule } else { none })
-}
-
-spec fn is_kept_or_recovered(before: Saying, after: Saying, diary: Diary) -> Bool {
-  after == before
-    or (after.rule == before.rule
-      and not after.is_retired
-      and has_recovered(after.rule, diary)
-      and not deserves_retiring(after.rule, diary))
-}
-
-// Brings back the saying at `position` if it's retired, has hit three times running, and is as good
-// as a new one must be.
-fn bring_back(edit sayings: List<Saying>, position: Size, diary: Diary, date: Date) -> Bool {
-  claim sayings.size == (old sayings).size
-  claim every at, saying in sayings { is_kept_or_recovered((old sayings)[at], saying, diary) }
-
-  rule = sayings[position].rule
-  if not sayings[position].is_retired or not rule.has_run_of(:hit, revival_run, diary) {
-    return false
-  }
-
-  if search.merit(rule, standing_rules(sayings), diary) is none { return false }
-
-  // Coming back takes more than it does to be kept.
-  proof newcomer_is_worth_keeping(rule, diary)
-  sayings[position].revive(date)
-  true
-}
-
-// Brings back the first retired saying that `eve` bears on, and that's due. `changed_eves` has, for
-// each saying, the days that have just changed its record.
-fn revive(
-  edit sayings: List<Saying>,
-  diary: Diary,
-  date: Date,
-  eve: Date,
-  changed_eves: [List<Date>],
-) -> Event? {
-  claim sayings.size == (old sayings).size
-  claim every at, saying in sayings { is_kept_or_recovered((old sayings)[at], saying, diary) }
-
-  for position, changed in changed_eves {
-    if sayings[position].is_recalled_by(diary, eve, changed.has(eve))
-        and bring_back(edit sayings, position, diary, date) {
-      return Event { position, outcome: :revived }
-    }
-  }
-
-  none
-}
-
-fn coin(edit sayings: List<Saying>, diary: Diary, date: Date, eve: Date) -> Event? {
-  claim if result is none {
-    sayings == old sayings
-  } else {
-    sayings.size == (old sayings).size + 1
-      and (every position, saying in old sayings { sayings[position] == saying })
-      and is_worthy_newcomer(sayings[sayings.size - 1], old sayings, diary)
-  }
-
-  rule = try search.discover(diary, eve, standing_rules(sayings), retired_rules(sayings))
-
-  // The search asks more of a new saying than it takes to keep one.
-  proof newcomer_is_worth_keeping(rule, diary)
-  sayings.push(Saying { rule, history: [Milestone { date, change: :made }] })
-  Event { position: sayings.size - 1, outcome: :made }
 }
 
 // The positions of the sayings that speak of the day after `date`, the most trusted first.

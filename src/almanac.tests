@@ -1,7 +1,8 @@
 import ./helpers { Spell, day, entries_of }
 import ./lore { Omen, Weather }
 import ./rule { Tally }
-import ./saying { Outcome }
+import ./saying { Milestone, Outcome }
+import ./search
 
 const wet = Spell { signs: [:ringed_moon], then: :rain }
 const dry = Spell { signs: [:ringed_moon], then: :fair }

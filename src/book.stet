@@ -129,14 +129,14 @@ fn Book.teach(edit self, edit reply: Reply, order: Teaching) {
   reply.say(answer)
 }
 
-fn Book.rename(edit self, edit reply: Reply, words: [Text]) {
+fn Book.rename(edit self, edit reply: Reply, words: [Text], today: Date) {
   if @orchard is not none { return reply.say(not_in_orchard) }
 
   renaming = teaching.rename(edit @lexicon, words) catch refusal {
     return reply.say(teaching.refusal_text(refusal))
   }
 
-  events = @almanac.rename(renaming)
+  events = @almanac.rename(renaming, today)
   reply.say(teaching.renamed_text(renaming))
   for event in events { voice.react(edit reply, @almanac, event) }
 }
@@ -167,7 +167,7 @@ fn Book.obey(edit self, edit reply: Reply, order: Command, today: Date) {
     }
     :outdoors(outing) => @go_out(edit reply, outing)
     :teach(lesson) => @teach(edit reply, lesson)
-    :rename(words) => @rename(edit reply, words)
+    :rename(words) => @rename(edit reply, words, today)
     :quit => reply.say("\"Mind the gate on your way out.\"")
   }
 }

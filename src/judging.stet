@@ -2,11 +2,14 @@
 import time { Date }
 import ./diary { Diary }
 import ./fairness {
-  covers_both_sides, is_judged_on_record, is_kept_or_amended, is_reconsidered, kept_after,
+  covers_both_sides, is_judged_on_record, is_kept_or_amended, is_reconsidered, is_worthy_newcomer,
+  kept_after,
 }
 import ./revision { Revision }
 import ./rewording { is_only_wording, new_name_is_only_wording, speak_alike }
-import ./saying { Outcome, Saying }
+import ./rule { Rule }
+import ./saying { Milestone, Outcome, Saying, has_recovered, newcomer_is_worth_keeping }
+import ./search { deserves_retiring, revival_run }
 
 pub data Event { position: Size, outcome: Outcome }
 
@@ -151,4 +154,77 @@ pub fn reconsider_all(
   }
 
   (events, changed_eves)
+}
+
+fn standing_rules(sayings: [Saying]) -> List<Rule> {
+  sayings.filter_map(saying => if saying.is_retired { none } else { saying.rule })
+}
+
+fn retired_rules(sayings: [Saying]) -> List<Rule> {
+  claim every saying in sayings {
+    if saying.is_retired { result.has(saying.rule) }
+  }
+
+  sayings.filter_map(saying => if saying.is_retired { saying.rule } else { none })
+}
+
+// Whether the saying at `position` is retired, has hit three times running, and is as good as a new
+// one must be.
+pub fn is_due_back(sayings: [Saying], position: Size, diary: Diary) -> Bool {
+  claim if result {
+    has_recovered(sayings[position].rule, diary)
+      and not deserves_retiring(sayings[position].rule, diary)
+  }
+
+  rule = sayings[position].rule
+  if not sayings[position].is_retired or not rule.has_run_of(:hit, revival_run, diary) {
+    return false
+  }
+
+  if search.merit(rule, standing_rules(sayings), diary) is none { return false }
+
+  // Coming back takes more than it does to be kept.
+  proof newcomer_is_worth_keeping(rule, diary)
+  true
+}
+
+// The position of the first retired saying that `eve` bears on, and that's due back.
+pub fn first_due_back(
+  sayings: [Saying],
+  diary: Diary,
+  eve: Date,
+  changed_eves: [List<Date>],
+) -> Size? {
+  claim if result is some(position) {
+    position < sayings.size
+      and has_recovered(sayings[position].rule, diary)
+      and not deserves_retiring(sayings[position].rule, diary)
+  }
+
+  for position, changed in changed_eves {
+    if sayings[position].is_recalled_by(diary, eve, changed.has(eve))
+        and is_due_back(sayings, position, diary) {
+      return position
+    }
+  }
+
+  none
+}
+
+// Makes the best new saying that came true on `eve`, if any is good enough.
+pub fn coin(edit sayings: List<Saying>, diary: Diary, now: Date, eve: Date) -> Event? {
+  claim if result is none {
+    sayings == old sayings
+  } else {
+    sayings.size == (old sayings).size + 1
+      and (every position, saying in old sayings { sayings[position] == saying })
+      and is_worthy_newcomer(sayings[sayings.size - 1], old sayings, diary)
+  }
+
+  rule = try search.discover(diary, eve, standing_rules(sayings), retired_rules(sayings))
+
+  // The search asks more of a new saying than it takes to keep one.
+  proof newcomer_is_worth_keeping(rule, diary)
+  sayings.push(Saying { rule, history: [Milestone { date: now, change: :made }] })
+  Event { position: sayings.size - 1, outcome: :made }
 }

@@ -106,26 +106,26 @@ pub fn Saying.is_recalled_by(self, diary: Diary, eve: Date, has_changed: Bool) -
   @is_retired and (has_changed or @rule.verdict(diary, eve) is :hit)
 }
 
-// Whether `day` follows the last eve that `rule` is tried on, or that's one of `eves`.
-pub spec fn follows_last(day: Date?, rule: Rule, diary: Diary, eves: [Date]) -> Bool {
+// Whether `day` follows the last eve that `rule` is tried on, or that's one of `changed_eves`.
+pub spec fn follows_last(day: Date?, rule: Rule, diary: Diary, changed_eves: [Date]) -> Bool {
   opaque
   any eve: Date {
     eve.plus_days(1) == day
-      and (rule.verdict(diary, eve) != :neither or eves.has(eve))
+      and (rule.verdict(diary, eve) != :neither or changed_eves.has(eve))
       and every other: Date {
-        if rule.verdict(diary, other) != :neither or eves.has(other) { other <= eve }
+        if rule.verdict(diary, other) != :neither or changed_eves.has(other) { other <= eve }
       }
   }
 }
 
 // The last day whose weather tested `rule`, just before or just after a line that changed its
-// verdicts on `eves`. A day that was tried only before is one of those.
-fn last_test(rule: Rule, diary: Diary, eves: [Date]) -> Date {
-  claim follows_last(result, rule, diary, eves)
+// verdicts on `changed_eves`. A day that was tried only before is one of those.
+fn last_test(rule: Rule, diary: Diary, changed_eves: [Date]) -> Date {
+  claim follows_last(result, rule, diary, changed_eves)
 
-  tried = rule.tried_on(diary) + eves
+  tried = rule.tried_on(diary) + changed_eves
   prove every other: Date {
-    tried.has(other) == (rule.verdict(diary, other) != :neither or eves.has(other))
+    tried.has(other) == (rule.verdict(diary, other) != :neither or changed_eves.has(other))
   }
 
   eve = tried.max() else panic("the line changed some verdict")
@@ -186,9 +186,9 @@ pub fn Saying.shorten(edit self, diary: Diary, date: Date, doubted: [Omen]) -> O
   if struck.is_empty() { none } else { :shortened(struck, @rule) }
 }
 
-// Takes stock on `date`, after an entry has changed this saying's verdicts on `eves`.
-pub fn Saying.review(edit self, diary: Diary, date: Date, eves: [Date]) -> Outcome? {
-  claim @rule == old @rule or any eve in eves {
+// Takes stock on `date`, after a line has changed this saying's verdicts on `changed_eves`.
+pub fn Saying.review(edit self, diary: Diary, date: Date, changed_eves: [Date]) -> Outcome? {
+  claim @rule == old @rule or any eve in changed_eves {
     (old @rule).verdict(diary, eve) == :miss and is_amendment(old @rule, @rule, diary, eve)
   }
 
@@ -196,31 +196,34 @@ pub fn Saying.review(edit self, diary: Diary, date: Date, eves: [Date]) -> Outco
 
   // She never passes over an exception that would answer a miss.
   claim if not old @is_retired and @rule == old @rule {
-    every eve in eves {
+    every eve in changed_eves {
       if @rule.verdict(diary, eve) == :miss { not has_amendment(@rule, diary, eve) }
     }
   }
 
   claim @is_retired
     == if old @is_retired {
-      eves.is_empty() or not was_retired_by_mistake(@rule, (old self).judged_up_to(), diary)
+      changed_eves.is_empty() or not was_retired_by_mistake(@rule, (old self).judged_up_to(), diary)
     } else {
-      not eves.is_empty() and @rule == old @rule and deserves_retiring(@rule, diary)
+      not changed_eves.is_empty() and @rule == old @rule and deserves_retiring(@rule, diary)
     }
 
-  claim if not old @is_retired and @is_retired { follows_last(@judged_up_to(), @rule, diary, eves) }
-  claim if eves.is_empty() { result is none }
+  claim if not old @is_retired and @is_retired {
+    follows_last(@judged_up_to(), @rule, diary, changed_eves)
+  }
+
+  claim if changed_eves.is_empty() { result is none }
   claim if old @is_retired { @rule == old @rule }
   claim if old @is_retired and @is_retired { self == old self }
 
-  if eves.is_empty() { return none }
+  if changed_eves.is_empty() { return none }
   if @is_retired {
     if not @is_cleared(diary) { return none }
     @revive(date)
     return :revived
   }
 
-  missed = eves.filter(eve => @rule.verdict(diary, eve) is :miss)
+  missed = changed_eves.filter(eve => @rule.verdict(diary, eve) is :miss)
   if search.amend_first(@rule, diary, missed) is some(amended) {
     exception = amended.exceptions.last() else panic("an amended rule has an exception")
     before = @rule.tally(diary)
@@ -230,10 +233,10 @@ pub fn Saying.review(edit self, diary: Diary, date: Date, eves: [Date]) -> Outco
   }
 
   if grounds_to_retire(@rule, diary) is some(grounds) {
-    @retire(date, last_test(@rule, diary, eves))
+    @retire(date, last_test(@rule, diary, changed_eves))
     return grounds
   }
 
   if not missed.is_empty() { return :defended }
-  if eves.any(eve => @rule.verdict(diary, eve) is :hit) { :confirmed } else { none }
+  if changed_eves.any(eve => @rule.verdict(diary, eve) is :hit) { :confirmed } else { none }
 }
