@@ -1,13 +1,12 @@
 // A doubter keeps a diary of their own in the orchard, and checks all that she says against it.
 // They take each rule from its printed verse, and share no counting or ranking with the program.
 import time { Date }
-import ./book { Book, Session }
+import ./book { Book }
 import ./diary { Entry }
-import ./helpers { day }
+import ./helpers { answer, unwrapped }
 import ./listener
 import ./lore { Omen, Season }
 import ./orchard { Orchard }
-import ./reply { Reply }
 import ./rule { Rule }
 
 // A day that they were away has a blank entry.
@@ -17,14 +16,13 @@ data Heard { number: Int, rule: Rule, is_retired: Bool, hits: Int = 0, misses: I
 // Some prose, unwrapped, and the verse that's quoted after it.
 data Passage { prose: Text, verse: List<Text> = [] }
 
-fn ask(edit book: Book, line: Str) -> List<Passage> {
-  var reply = Reply {}, session = Session {}, passages = List<Passage>()
-  _ = book.respond(edit reply, edit session, line, day(0))
-  for paragraph in reply.text.trim_end().split_text("\n\n") {
+fn passages_in(printed: Str) -> List<Passage> {
+  var passages = List<Passage>()
+  for paragraph in printed.split_text("\n\n") {
     if paragraph.starts_with("    ") {
       passages[passages.size - 1].verse = paragraph.lines().map(row => "{row.trim()}")
     } else {
-      passages.push(Passage { prose: paragraph.words().list().join(" ") })
+      passages.push(Passage { prose: unwrapped(paragraph) })
     }
   }
 
@@ -53,7 +51,7 @@ fn Heard.record(self) -> Text {
 // Reads `sayings`, recounts each, and returns them oldest first.
 fn check_sayings(edit book: Book, days: [Day]) -> List<Heard> {
   var sayings = List<Heard>()
-  for passage in ask(edit book, "sayings") {
+  for passage in passages_in(answer(edit book, "sayings")) {
     if passage.prose == "The almanac has no sayings yet." { break }
     var heard = Heard {
       number: passage.prose.split_in(ascii_set(" :")).get(1)?.to_int() else panic("no number"),
@@ -174,7 +172,7 @@ test "for two years, every verse, tally and forecast that she prints bears check
   while days.size < 730 {
     if not days.is_empty() {
       is_away = days.size % 13 == 0
-      greeting = ask(edit book, if is_away { "away 1" } else { "next" })
+      greeting = passages_in(answer(edit book, if is_away { "away 1" } else { "next" }))
       orchard.today = morrow_of(orchard.today)
       if is_away {
         days.push(Day { date: orchard.today, entry: Entry {} })
@@ -186,10 +184,12 @@ test "for two years, every verse, tally and forecast that she prints bears check
     days.push(today)
     earlier = replace(edit sayings, check_sayings(edit book, days))
     check_morning(greeting, earlier, sayings)
-    check_forecast(ask(edit book, "all"), sayings, today)
+    check_forecast(passages_in(answer(edit book, "all")), sayings, today)
   }
 
-  for heard in sayings { check_evidence(ask(edit book, "why {heard.number}"), heard) }
+  for heard in sayings {
+    check_evidence(passages_in(answer(edit book, "why {heard.number}")), heard)
+  }
 
   // Few orchards bring every kind of news, so this one has to, or some would go unchecked.
   if seed == 24 {

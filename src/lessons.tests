@@ -1,56 +1,11 @@
 // Teaching her signs and names in one's own notes.
-import time { Date }
-import ./book { Book, Session }
+import ./book { Book }
 import ./command { Command }
+import ./helpers {
+  answer, book_after, expect_one_saying, expect_refused, listing, piny_may, tell, today,
+  write_april,
+}
 import ./lore { Omen, Weather }
-import ./reply { Reply }
-
-const today = Date { year: 2026, month: 7, day: 1 }
-
-// The answer to the only line of a run, as it's printed.
-pub fn answer(edit book: Book, line: Str) -> Text {
-  var reply = Reply {}, session = Session {}
-  _ = book.respond(edit reply, edit session, line, today)
-  reply.text.trim_end()
-}
-
-// The answer to the last of these lines, unwrapped.
-pub fn tell(edit book: Book, lines: [Str]) -> Text {
-  var last = ""
-  for line in lines { last = answer(edit book, line) }
-  last.words().list().join(" ")
-}
-
-pub fn book_after(lines: [Str]) -> Book {
-  var book = Book {}
-  _ = tell(edit book, lines)
-  book
-}
-
-pub fn expect_refused(book: Book, line: Str, complaint: Str) {
-  var after = book
-  expect tell(edit after, [line]).contains(complaint)
-  expect after == book
-}
-
-// What `signs` prints after her own.
-pub fn listing(edit book: Book) -> List<Text> {
-  printed = answer(edit book, "signs")
-  rest = printed.cut_text("Weather: frost, rain or fair.").1 else panic("`signs` lists the weather")
-  rest.trim().lines().map(line => "{line}")
-}
-
-// The 1st and every third day to the 28th have `eve`, and the day after each has `morrow`.
-pub fn write_april(edit book: Book, eve: Str, morrow: Str = "rain", other: Str = "fair") {
-  for number in 1..=30 {
-    _ = answer(edit book, "2026-04-{number.zero_pad(2)} {[other, eve, morrow][number % 3]}")
-  }
-}
-
-pub fn expect_one_saying(edit book: Book, rule: Str, made: Str, verse: Str) {
-  expect tell(edit book, ["sayings"]) == "No. 1: 10 hits, 0 misses {verse}"
-  expect tell(edit book, ["why 1"]).contains("The rule: {rule}. On {made} it was made. Hits")
-}
 
 test "she makes a saying of a sign that I've taught her, and forecasts by it" {
   expect_refused(Book {}, "rainbow", "can't make out 'rainbow'")
@@ -66,18 +21,6 @@ test "she makes a saying of a sign that I've taught her, and forecasts by it" {
   )
   expect tell(edit book, ["the rainbow"])
     .starts_with(`Diary, 2026-07-01: a rainbow. "Look for rain tomorrow. No. 1 says so`)
-}
-
-// Two misses with closed pine cones have brought an exception.
-pub fn piny_may() -> Book {
-  var book = book_after(["learn closed pine-cones"])
-  write_april(edit book, "fair, ringed moon")
-  for number in 1..=4 {
-    noted = if number % 2 == 1 { "fair, ringed moon, closed pine cones" } else { "fair" }
-    _ = answer(edit book, "2026-05-0{number} {noted}")
-  }
-
-  book
 }
 
 test "she finds an exception in a sign of mine, and strikes it out when I correct the diary" {

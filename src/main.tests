@@ -3,6 +3,7 @@ import server/scenarios {
   becomes_true, check_all_or_nothing, check_concurrent, read_file, run_command, start_command,
   write_file,
 }
+import ./helpers { unwrapped }
 import ./lore { her_signs }
 
 fn with_tool(scene: fn()) { scenarios.run(main, autostart: false, scene) }
@@ -123,7 +124,7 @@ test "whatever fails, the book is the old one or the new one" with scenarios {
 
 // What one run in my own notes says to these lines, unwrapped.
 fn notes_run(lines: [Str]) -> Text {
-  run_command("--notes", input: lines.join("\n")).stdout.words().list().join(" ")
+  unwrapped(run_command("--notes", input: lines.join("\n")).stdout)
 }
 
 fn printed_diary() -> List<Text> {
@@ -293,7 +294,7 @@ fn expect_dialogue(exchanges: [(Str, Str)]) {
   // The greeting has two paragraphs.
   answers = run.stdout.trim_end().split_text("\n\n").list()[2..]
   expect answers.size == exchanges.size
-  for at, (_, words) in exchanges { expect answers[at].words().list().join(" ").contains(words) }
+  for at, (_, words) in exchanges { expect unwrapped(answers[at]).contains(words) }
 }
 
 test "a date that she refuses starts no wait for a day, and `today` alone ends none"

@@ -1,12 +1,11 @@
 // Renaming a sign of one's own.
 import random
 import ./book { Book }
-import ./helpers { day }
+import ./helpers {
+  answer, book_after, day, expect_one_saying, expect_refused, listing, piny_may, tell, write_april,
+}
 import ./lore { Omen, Taught }
 import ./rule { Rule }
-import ./lessons {
-  answer, book_after, expect_one_saying, expect_refused, listing, piny_may, tell, write_april,
-}
 
 test "a new name reaches the diary, the saying and `signs`, and the old one still works" {
   var book = book_after(["learn a rainbw", "learn rooks", "learn bow means rainbw"])

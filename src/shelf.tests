@@ -1,4 +1,4 @@
-import ./lessons { tell }
+import ./helpers { tell }
 
 test "any book reads back as it was saved" (book: Book) {
   expect decode(encode(book), Book { orchard: book.orchard }) == book

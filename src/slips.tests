@@ -1,20 +1,8 @@
 // Mistyped days in one's own notes, and what comes of correcting them.
-import time { Date }
-import ./book { Book, Session }
-import ./reply { Reply }
+import ./book { Book }
+import ./helpers { tell }
 import ./rule { Rule }
 import ./saying { Change }
-
-// The answer to the last of these lines, unwrapped.
-fn tell(edit book: Book, lines: [Str]) -> Text {
-  var reply = Reply {}, session = Session {}
-  for line in lines {
-    reply = Reply {}
-    _ = book.respond(edit reply, edit session, line, Date { year: 2026, month: 7, day: 1 })
-  }
-
-  reply.text.words().list().join(" ")
-}
 
 // The heading of the book's only saying.
 fn standing(edit book: Book) -> Text {
