@@ -22,7 +22,7 @@ fn Almanac.live(edit self, spells: [Spell]) -> List<Outcome> {
 }
 
 // Has one saying, that a ringed moon means rain, from the signs of days 40, 42, 44 and 46.
-fn taught() -> Almanac {
+fn moon_almanac() -> Almanac {
   var almanac = Almanac()
   expect almanac.live([Spell { signs: [], then: :fair, times: 40 }, Spell { ..wet, times: 4 }])
     == [:made]
@@ -30,14 +30,14 @@ fn taught() -> Almanac {
 }
 
 test "she defends a saying once, and amends it when the same omen spoils it again" {
-  var almanac = taught()
+  var almanac = moon_almanac()
   expect almanac.live([wet, windy, windy, windy])
     == [:confirmed, :defended, :amended(Tally { hits: 5, misses: 2 })]
   expect almanac.sayings[0].rule.exceptions == [:sign(:north_wind)]
 }
 
 test "an exception stays when another is added, and goes when its misses are rubbed out" {
-  var almanac = taught()
+  var almanac = moon_almanac()
   misty = Spell { signs: [:ringed_moon, :hill_mist], then: :fair }
   _ = almanac.live([windy, windy, misty, misty])
   expect almanac.sayings[0].rule.exceptions == [:sign(:north_wind), :sign(:hill_mist)]
@@ -52,7 +52,7 @@ test "an exception stays when another is added, and goes when its misses are rub
 }
 
 test "of two exceptions that excuse the same days, the newer is struck out" {
-  var almanac = taught()
+  var almanac = moon_almanac()
   misty = Spell { signs: [:ringed_moon, :hill_mist], then: :fair }
   _ = almanac.live([windy, windy, misty, misty])
   for number in 48..56 by 2 {
@@ -66,7 +66,7 @@ test "of two exceptions that excuse the same days, the newer is struck out" {
 
 test "new days strike out no exception, and a correction does unless the share is strictly higher" {
   (hits, stays) = each((3, true), (4, false), (9, false))
-  var almanac = taught()
+  var almanac = moon_almanac()
   _ = almanac.live([windy, windy, dry, Spell { ..windy, then: :rain, times: hits }])
   expect almanac.sayings[0].rule.exceptions == [:sign(:north_wind)]
 
@@ -76,7 +76,7 @@ test "new days strike out no exception, and a correction does unless the share i
 }
 
 test "a retired saying loses an exception too, and comes back if that clears it" {
-  var almanac = taught()
+  var almanac = moon_almanac()
   _ = almanac.live([windy, windy, Spell { ..dry, times: 3 }])
   expect almanac.sayings[0].is_retired
   (first, second) = each((Entry {}, Entry {}), (Entry {}, Entry { weather: :rain }))
@@ -86,7 +86,7 @@ test "a retired saying loses an exception too, and comes back if that clears it"
 }
 
 test "a saying that she can't mend is retired, and comes back if it earns its place" {
-  var almanac = taught()
+  var almanac = moon_almanac()
   expect almanac.live([dry, dry, dry]) == [:defended, :defended, :retired_for_record]
   expect almanac.forecast(day(46)).is_empty()
   expect almanac.live([Spell { ..wet, times: 4 }]) == [:revived]
@@ -94,14 +94,14 @@ test "a saying that she can't mend is retired, and comes back if it earns its pl
 }
 
 test "a good record doesn't save a saying that keeps failing" {
-  var almanac = taught()
+  var almanac = moon_almanac()
   _ = almanac.live([Spell { ..wet, times: 10 }])
   expect almanac.live([Spell { ..dry, times: 4 }])
     == [:defended, :defended, :defended, :retired_for_run]
 }
 
 test "she adds no exception that would leave four misses running" {
-  var almanac = taught()
+  var almanac = moon_almanac()
   gusty_hit = Spell { ..windy, then: :rain }
   _ = almanac.live([Spell { ..wet, times: 7 }, windy, wet, dry, dry, gusty_hit, dry, dry, windy])
   (spells, outcome): (List<Spell>, Outcome) =
@@ -111,7 +111,7 @@ test "she adds no exception that would leave four misses running" {
 }
 
 test "she keeps a saying that's right 60% of the time, and not one that's right 58%" {
-  var almanac = taught()
+  var almanac = moon_almanac()
   expect almanac.live([wet, dry, dry, wet, dry, dry]).last() == :defended
   expect almanac.sayings[0].rule.tally(almanac.diary) == Tally { hits: 6, misses: 4 }
   expect almanac.live([wet, dry]) == [:confirmed, :retired_for_record]
@@ -134,7 +134,7 @@ test "however good its record, a retired saying comes back only after three hits
 }
 
 test "a saying comes back when the misses that it was retired for are rubbed out" {
-  var almanac = taught()
+  var almanac = moon_almanac()
   _ = almanac.live([dry, dry, dry])
   for number in [49, 51, 53] { _ = almanac.write(day(number), Entry {}) }
   expect almanac.forecast(day(46)) == [0]
@@ -157,7 +157,7 @@ test "a rightly retired saying comes back if a struck exception had hidden three
 }
 
 test "a saying is retired if a struck exception had hidden a fourth miss running" {
-  var almanac = taught()
+  var almanac = moon_almanac()
   _ = almanac.live([
     windy,
     windy,
@@ -181,7 +181,7 @@ type Morning {
 test "whatever is corrected, her news and her history account for a saying as it stands" (
   mornings: List<Morning>,
 ) {
-  var almanac = taught()
+  var almanac = moon_almanac()
   _ = almanac.live([
     windy,
     windy,
@@ -219,7 +219,7 @@ test "whatever is corrected, her news and her history account for a saying as it
 }
 
 test "one correction lifts every retirement that it brought about" {
-  var almanac = taught()
+  var almanac = moon_almanac()
   swallows = Spell { signs: [:low_swallows], then: :rain, times: 4 }
   both = Spell { signs: [:ringed_moon, :low_swallows], then: :fair }
   _ = almanac.live([swallows, dry, dry, Spell { ..swallows, then: :fair, times: 2 }, both])
@@ -229,7 +229,7 @@ test "one correction lifts every retirement that it brought about" {
 }
 
 test "she lifts a retirement before she looks for a saying to take its place" {
-  var almanac = taught()
+  var almanac = moon_almanac()
   both = Spell { signs: [:ringed_moon, :low_swallows], then: :rain, times: 10 }
   _ = almanac.live([both, Spell { ..both, then: :fair, times: 4 }])
 
@@ -278,7 +278,7 @@ test "no correction leaves a saying retired when its record says that it's due b
 }
 
 test "a narrower saying can't take a retired one's place while it waits for three hits" {
-  var almanac = taught()
+  var almanac = moon_almanac()
   _ = almanac.live([Spell { ..wet, times: 10 }, Spell { ..dry, times: 4 }, wet])
   expect almanac.sayings.map(saying => (saying.rule.partner, saying.is_retired)) == [(none, true)]
   expect almanac.live([wet, dry, wet, wet, wet]) == [:revived]
@@ -286,33 +286,33 @@ test "a narrower saying can't take a retired one's place while it waits for thre
 }
 
 test "adding to an old day doesn't make a saying that has just missed four times running" {
-  var almanac = taught()
+  var almanac = moon_almanac()
   _ = almanac.live([Spell { ..wet, times: 10 }, Spell { ..dry, times: 4 }])
   expect almanac.write(day(40), Entry { signs: [:ringed_moon, :heavy_dew] }).is_empty()
 }
 
 test "rubbing out the hit that broke a run of misses retires the saying" {
-  var almanac = taught()
+  var almanac = moon_almanac()
   _ = almanac.live([Spell { ..wet, times: 10 }, dry, dry, wet, dry, dry])
   expect almanac.write(day(72), Entry {}) == [Event { position: 0, outcome: :retired_for_run }]
 }
 
 test "a miss is answered for once, however often its days are added to" {
-  var almanac = taught()
+  var almanac = moon_almanac()
   expect almanac.live([dry]) == [:defended]
   expect almanac.write(day(48), Entry { signs: [:ringed_moon, :hill_mist] }).is_empty()
   expect almanac.write(day(49), Entry { signs: [:hill_mist], weather: :fair }).is_empty()
 }
 
 test "correcting an old entry puts the saying on trial" {
-  var almanac = taught()
+  var almanac = moon_almanac()
   expect almanac.write(day(41), Entry { weather: :frost })
     == [Event { position: 0, outcome: :defended }]
   expect almanac.sayings[0].rule.tally(almanac.diary) == Tally { hits: 3, misses: 1 }
 }
 
 test "a saying isn't retired before it was made" {
-  var almanac = taught()
+  var almanac = moon_almanac()
   for number in [43, 41] { _ = almanac.write(day(number), Entry { weather: :fair }) }
   expect almanac.sayings[0].history == [
     Milestone { date: day(47), change: :made },
@@ -325,7 +325,7 @@ type DayNumber = Int where 40 <= it < 56
 test "in whatever order days are written, a history runs forward and is never backdated" (
   writings: List<(DayNumber, Bool, Weather?)>,
 ) {
-  var almanac = taught()
+  var almanac = moon_almanac()
   for (number, has_moon, weather) in writings {
     earlier = almanac.sayings.map(saying => saying.history.size)
     _ = almanac.write(day(number), Entry { signs: if has_moon { wet.signs } else { [] }, weather })
@@ -340,7 +340,7 @@ test "in whatever order days are written, a history runs forward and is never ba
 }
 
 test "when one entry brings two misses, she looks for an exception to each" {
-  var almanac = taught()
+  var almanac = moon_almanac()
   _ = almanac.live([windy])
   _ = almanac.write(day(50), Entry { signs: [:ringed_moon] })
   _ = almanac.write(day(52), Entry { weather: :fair })
@@ -351,13 +351,13 @@ test "when one entry brings two misses, she looks for an exception to each" {
 }
 
 test "a saying is retired once all the days behind it are rubbed out" {
-  var almanac = taught()
+  var almanac = moon_almanac()
   for number in [40, 43, 44] { expect almanac.write(day(number), Entry {}).is_empty() }
   expect almanac.write(day(47), Entry {}) == [Event { position: 0, outcome: :retired_for_record }]
 }
 
 test "when sayings disagree, the better record leads" {
-  var almanac = taught()
+  var almanac = moon_almanac()
   _ = almanac.live([Spell { signs: [:bright_stars], then: :frost, times: 9 }])
   _ = almanac.write(day(80), Entry { signs: [:ringed_moon, :bright_stars] })
   expect almanac.forecast(day(80)) == [1, 0]

@@ -1,4 +1,4 @@
-import ./helpers { amended_almanac, answer, day, tell, today, write_april }
+import ./helpers { amended_almanac, answer, april, book_after, day, tell, today }
 import ./lore { Weather }
 import ./scenery
 import ./verse
@@ -296,8 +296,7 @@ test "the orchard's commands leave one's own notes alone" {
 }
 
 test "some commands have a second word, which does the same" {
-  var book = Book {}
-  write_april(edit book, "fair, ringed moon")
+  var book = book_after(april("fair, ringed moon"))
   expect tell(edit book, ["almanac"]) == tell(edit book, ["sayings"])
     and tell(edit book, ["almanac"]).starts_with("No. 1")
   expect tell(edit book, ["?"]) == tell(edit book, ["help"])
@@ -309,8 +308,7 @@ test "some commands have a second word, which does the same" {
 }
 
 test "`diary` prints the last 14 entries, or as many as it's asked for" {
-  var book = Book {}
-  write_april(edit book, "fair, ringed moon")
+  var book = book_after(april("fair, ringed moon"))
   printed = answer(edit book, "diary")
   expect printed.lines().size == 14
   expect printed.starts_with("2026-04-17: rain\n") and printed.ends_with("\n2026-04-30: fair")

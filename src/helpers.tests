@@ -113,26 +113,35 @@ pub fn listing(edit book: Book) -> List<Text> {
   rest.trim().lines().map(line => "{line}")
 }
 
-// The 1st and every third day to the 28th have `eve`, and the day after each has `morrow`.
-pub fn write_april(edit book: Book, eve: Str, morrow: Str = "rain", other: Str = "fair") {
-  for number in 1..=30 {
-    _ = answer(edit book, "2026-04-{number.zero_pad(2)} {[other, eve, morrow][number % 3]}")
-  }
-}
-
 pub fn expect_one_saying(edit book: Book, rule: Str, made: Str, verse: Str) {
   expect tell(edit book, ["sayings"]) == "No. 1: 10 hits, 0 misses {verse}"
   expect tell(edit book, ["why 1"]).contains("The rule: {rule}. On {made} it was made. Hits")
 }
 
-// Two misses with closed pine cones have brought an exception.
-pub fn piny_may() -> Book {
-  var book = book_after(["learn closed pine-cones"])
-  write_april(edit book, "fair, ringed moon")
-  for number in 1..=4 {
-    noted = if number % 2 == 1 { "fair, ringed moon, closed pine cones" } else { "fair" }
-    _ = answer(edit book, "2026-05-0{number} {noted}")
-  }
+// The notes of April 2026. The 1st and every third day to the 28th have `eve`, and the day after
+// each has `morrow`.
+pub fn april(eve: Str, morrow: Str = "rain", other: Str = "fair") -> List<Text> {
+  List.filled_by(30, at => "2026-04-{(at + 1).zero_pad(2)} {[eve, morrow, other][at % 3]}")
+}
 
+// Four fair days from the `first` of May, which give `signs` two misses if they foretell rain.
+pub fn two_misses(signs: Str, first: Int = 1) -> List<Text> {
+  notes: List<Text> = ["fair, {signs}", "fair"]
+  List.filled_by(4, at => "2026-05-{(first + at).zero_pad(2)} {notes[at % 2]}")
+}
+
+// May 1 to 15, which give the ringed moon four misses running and then one hit.
+pub fn four_misses_and_a_hit() -> List<Text> {
+  var notes: List<Text> =
+    List.filled_by(15, at => if at % 3 == 0 { "fair, ringed moon" } else { "fair" })
+  notes[13] = "rain"
+  List.filled_by(15, at => "2026-05-{(at + 1).zero_pad(2)} {notes[at]}")
+}
+
+// Has one saying, that a ringed moon means rain except with `sign`, which excuses two misses in
+// May. The `lessons` are typed first.
+pub fn book_with_exception(sign: Str, lessons: [Text] = []) -> Book {
+  book = book_after(lessons + april("fair, ringed moon") + two_misses("ringed moon, {sign}"))
+  expect book.almanac.sayings[0].rule.exceptions.map(omen => omen.label()) == [sign]
   book
 }

@@ -2,15 +2,14 @@
 import ./book { Book }
 import ./command { Command }
 import ./helpers {
-  answer, book_after, expect_one_saying, expect_refused, listing, piny_may, tell, today,
-  write_april,
+  answer, april, book_after, book_with_exception, expect_one_saying, expect_refused, listing, tell,
+  today,
 }
 import ./lore { Omen, Weather }
 
 test "she makes a saying of a sign that I've taught her, and forecasts by it" {
   expect_refused(Book {}, "rainbow", "can't make out 'rainbow'")
-  var book = book_after(["learn A Rainbow"])
-  write_april(edit book, "fair, rainbow")
+  var book = book_after(["learn A Rainbow"] + april("fair, rainbow"))
   expect answer(edit book, "diary 30").starts_with("2026-04-01: fair, a rainbow\n")
   expect_one_saying(
     edit book,
@@ -24,7 +23,7 @@ test "she makes a saying of a sign that I've taught her, and forecasts by it" {
 }
 
 test "she finds an exception in a sign of mine, and strikes it out when I correct the diary" {
-  var book = piny_may()
+  var book = book_with_exception("closed pine cones", ["learn closed pine-cones"])
   evidence = tell(edit book, ["why 1"])
   expect evidence.starts_with("No. 1: 10 hits, 0 misses")
   expect evidence.contains(
@@ -38,8 +37,10 @@ test "she finds an exception in a sign of mine, and strikes it out when I correc
 
 test "a pair has her sign first, and mine in the order taught" {
   (sign, clause) = each(("rooks", "you've noted rooks"), ("ringed moon", "the moon wears a ring"))
-  var book = book_after(["learn rooks", "learn busy ants"])
-  write_april(edit book, "fair, busy ants, {sign}", "rain, {sign}", "fair, busy ants")
+  var book = book_after(
+    ["learn rooks", "learn busy ants"]
+      + april("fair, busy ants, {sign}", "rain, {sign}", "fair, busy ants")
+  )
   expect_one_saying(
     edit book,
     "rain the day after {sign} and busy ants",
@@ -50,8 +51,7 @@ test "a pair has her sign first, and mine in the order taught" {
 }
 
 test "a new sign can be added to past days" {
-  var book = Book {}
-  write_april(edit book, "fair")
+  var book = book_after(april("fair"))
   _ = answer(edit book, "learn a stiff shoulder")
   for number in 1..=28 by 3 {
     _ = answer(edit book, "2026-04-{number.zero_pad(2)} stiff shoulder")
@@ -211,7 +211,7 @@ test "unlearning another name leaves its sign, and a name that was taught by way
 }
 
 test "a sign stays while a saying has it as an exception, or once had" {
-  var book = piny_may()
+  var book = book_with_exception("closed pine cones", ["learn closed pine-cones"])
   line = "unlearn closed pine cones"
   expect_refused(book, line, "on 2 days of the diary, and in the rule or history of No. 1.")
   _ = tell(edit book, ["2026-05-01 no closed pine cones", "2026-05-03 no closed pine cones"])
@@ -219,16 +219,17 @@ test "a sign stays while a saying has it as an exception, or once had" {
 }
 
 test "a sign stays while a retired saying has it, first or second in a pair" {
-  var book = book_after(["learn rooks", "learn busy ants"])
-  write_april(edit book, "fair, busy ants, rooks", "rain, rooks", "fair, busy ants")
+  var book = book_after(
+    ["learn rooks", "learn busy ants"]
+      + april("fair, busy ants, rooks", "rain, rooks", "fair, busy ants")
+  )
   for number in 1..=30 { _ = answer(edit book, "forget 2026-04-{number.zero_pad(2)}") }
   expect book.almanac.sayings.map(saying => saying.is_retired) == [true]
   expect_refused(book, each("unlearn rooks", "unlearn busy ants"), "history of No. 1.")
 }
 
 test "she names every saying that keeps a sign, and no other" {
-  var book = book_after(["learn rooks"])
-  write_april(edit book, "fair, ringed moon")
+  var book = book_after(["learn rooks"] + april("fair, ringed moon"))
   for (month, weather) in [("2025-01", "frost"), ("2025-07", "rain")] {
     for number in 10..=20 { _ = answer(edit book, "{month}-{number} {weather}, rooks") }
   }
@@ -255,8 +256,10 @@ test "only what I've taught her can be unlearned" {
 }
 
 test "a sign that's learned again comes after those that stayed" {
-  var book = book_after(["learn busy ants", "learn rooks", "unlearn busy ants", "learn busy ants"])
-  write_april(edit book, "fair, busy ants, rooks", "rain, rooks", "fair, busy ants")
+  var book = book_after(
+    ["learn busy ants", "learn rooks", "unlearn busy ants", "learn busy ants"]
+      + april("fair, busy ants, rooks", "rain, rooks", "fair, busy ants")
+  )
   expect tell(edit book, ["why 1"]).contains("rain the day after rooks and busy ants.")
 }
 
@@ -379,7 +382,12 @@ test "whatever she's taught, lines keep their meanings, and she knows every sign
   has_sayings: Bool,
   steps: List<Step>,
 ) {
-  var book = if has_sayings { piny_may() } else { Book {} }
+  var book = if has_sayings {
+    book_with_exception("closed pine cones", ["learn closed pine-cones"])
+  } else {
+    Book {}
+  }
+
   for step in steps {
     before = book
     _ = answer(edit book, line_of(step))

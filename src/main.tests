@@ -3,7 +3,7 @@ import server/scenarios {
   becomes_true, check_all_or_nothing, check_concurrent, read_file, run_command, start_command,
   write_file,
 }
-import ./helpers { unwrapped }
+import ./helpers { april, four_misses_and_a_hit, unwrapped }
 import ./lore { her_signs }
 
 fn with_tool(scene: fn()) { scenarios.run(main, autostart: false, scene) }
@@ -34,19 +34,14 @@ test "a later session carries on as if there had been no break" with scenarios {
   })
 }
 
-// A month of notes in which rain always follows `sign`.
-fn april_with(sign: Str) -> Text {
-  var april = ""
-  for number in 1..=30 {
-    april.add("2026-04-{number.zero_pad(2)} {["fair", "fair, {sign}", "rain"][number % 3]}\n")
-  }
-
-  april
+// What one run in my own notes says to these lines, unwrapped.
+fn notes_run(lines: [Text]) -> Text {
+  unwrapped(run_command("--notes", input: lines.join("\n")).stdout)
 }
 
 test "a later session knows the signs that I've taught her" with scenarios {
   with_tool(() => {
-    _ = run_command("--notes", input: "learn A Rainbow\n{april_with("rainbow")}")
+    _ = notes_run(["learn A Rainbow"] + april("fair, rainbow"))
     expect run_command("--notes", input: "the rainbow").stdout
       .contains("Diary, 2027-03-01: a rainbow.\n\"Look for rain tomorrow. No. 1 says so")
   })
@@ -54,8 +49,7 @@ test "a later session knows the signs that I've taught her" with scenarios {
 
 test "a later session knows a renamed sign by its old name too" with scenarios {
   with_tool(() => {
-    april = april_with("rainbw")
-    _ = run_command("--notes", input: "learn a rainbw\n{april}rename rainbw to A Rainbow")
+    _ = notes_run(["learn a rainbw"] + april("fair, rainbw") + ["rename rainbw to A Rainbow"])
     expect run_command("--notes", input: "rainbw").stdout
       .contains("Diary, 2027-03-01: a rainbow.\n\"Look for rain tomorrow. No. 1 says so")
   })
@@ -122,11 +116,6 @@ test "whatever fails, the book is the old one or the new one" with scenarios {
   })
 }
 
-// What one run in my own notes says to these lines, unwrapped.
-fn notes_run(lines: [Str]) -> Text {
-  unwrapped(run_command("--notes", input: lines.join("\n")).stdout)
-}
-
 fn printed_diary() -> List<Text> {
   printed = run_command("--notes", input: "diary 99").stdout
   printed.lines().filter(line => line.starts_with("20")).map(line => "{line}")
@@ -136,7 +125,7 @@ const day_advice = "as in `today frost`"
 
 test "with each date on its own line, an old diary doesn't land on today" with scenarios {
   with_tool(() => {
-    file: List<Str> = [
+    file: List<Text> = [
       "frost", "2026-04-01", "fair, ringed moon", "2026-04-02", "rain, low swallows",
     ]
     said = notes_run(file)
@@ -246,20 +235,7 @@ test "one session's wait for a day doesn't hold up another" with scenarios {
 
 test "a note for today doesn't let a retired saying back after one hit" with scenarios {
   with_tool(() => {
-    var may = ""
-    for number in 1..=15 {
-      noted = if number % 3 == 1 {
-        "fair, ringed moon"
-      } else if number == 14 {
-        "rain"
-      } else {
-        "fair"
-      }
-
-      may.add("2026-05-{number.zero_pad(2)} {noted}\n")
-    }
-
-    _ = notes_run(["ringed moon", april_with("ringed moon"), may])
+    _ = notes_run(["ringed moon"] + april("fair, ringed moon") + four_misses_and_a_hit())
     evidence = notes_run(["why 1", "forecast"])
     expect evidence.contains("No. 1 (retired): 11 hits, 4 misses")
     expect evidence.contains("On 2027-03-01 it was retired.") and not evidence.contains("Look for")
@@ -272,7 +248,7 @@ test "a note for today doesn't let a retired saying back after one hit" with sce
 
 test "`exit` ends the run as `quit` does" with scenarios {
   with_tool(() => {
-    _ = notes_run([april_with("ringed moon")])
+    _ = notes_run(april("fair, ringed moon"))
     before = printed_diary()
     expect run_command("--notes", input: "exit\ndew") == run_command("--notes", input: "quit\ndew")
     expect printed_diary() == before

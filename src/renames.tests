@@ -2,14 +2,15 @@
 import random
 import ./book { Book }
 import ./helpers {
-  answer, book_after, day, expect_one_saying, expect_refused, listing, piny_may, tell, write_april,
+  answer, april, book_after, book_with_exception, day, expect_one_saying, expect_refused, listing,
+  tell, two_misses,
 }
 import ./lore { Omen, Taught }
 import ./rule { Rule }
 
 test "a new name reaches the diary, the saying and `signs`, and the old one still works" {
-  var book = book_after(["learn a rainbw", "learn rooks", "learn bow means rainbw"])
-  write_april(edit book, "fair, rainbw")
+  var book =
+    book_after(["learn a rainbw", "learn rooks", "learn bow means rainbw"] + april("fair, rainbw"))
   expect tell(edit book, ["rename rainbw to A Rainbow"])
     == `"Where I wrote 'a rainbw', it now says a rainbow."`
   expect answer(edit book, "diary 30").starts_with("2026-04-01: fair, a rainbow\n")
@@ -36,23 +37,15 @@ test "a new name reaches the diary, the saying and `signs`, and the old one stil
 }
 
 test "a new name reaches an exception, and its history" {
-  var book = book_after(["learn cones"])
-  write_april(edit book, "fair, ringed moon")
-  evidence = tell(edit book, [
-    "2026-05-01 fair, ringed moon, cones",
-    "2026-05-02 fair",
-    "2026-05-03 fair, ringed moon, cones",
-    "2026-05-04 fair",
-    "rename cones to closed pine-cones",
-    "why 1",
-  ])
+  var book = book_with_exception("cones", ["learn cones"])
+  evidence = tell(edit book, ["rename cones to closed pine-cones", "why 1"])
   expect evidence.starts_with("No. 1: 10 hits, 0 misses")
   expect evidence.contains("rain the day after ringed moon, except with closed pine cones.")
   expect evidence.contains("On 2026-05-04 it was amended for closed pine cones.")
 }
 
 test "a new name reaches an exception that was struck out" {
-  var book = piny_may()
+  var book = book_with_exception("closed pine cones", ["learn closed pine-cones"])
   _ = tell(edit book, ["2026-05-01 no closed pine cones", "2026-05-03 no closed pine cones"])
   expect tell(edit book, ["rename closed pine cones to cones", "why 1"])
     .contains("amended for cones. On 2026-05-04 it was rid of its exception for cones.")
@@ -62,7 +55,7 @@ test "a sign keeps its place in a pair, whether it's renamed before the saying i
   var book = book_after(["learn rooks", "learn busy ants"])
   is_early = each(true, false)
   if is_early { _ = answer(edit book, "rename rooks to noisy rooks") }
-  write_april(edit book, "fair, busy ants, rooks", "rain, rooks", "fair, busy ants")
+  _ = tell(edit book, april("fair, busy ants, rooks", "rain, rooks", "fair, busy ants"))
   if not is_early { _ = answer(edit book, "rename rooks to noisy rooks") }
   expect_one_saying(
     edit book,
@@ -167,8 +160,7 @@ test "help lists `rename` in my own notes, and not in the orchard" {
 }
 
 test "a sign of mine becomes one of hers, and she stands by its saying" {
-  var book = book_after(["learn a burr"])
-  write_april(edit book, "fair, burr")
+  var book = book_after(["learn a burr"] + april("fair, burr"))
   news = tell(edit book, [
     "2026-04-01 ringed moon",
     "2026-04-03 ringed moon",
@@ -187,8 +179,7 @@ test "a sign of mine becomes one of hers, and she stands by its saying" {
 }
 
 test "a sign of mine becomes another of mine, and she retires its saying" {
-  var book = book_after(["learn rooks", "learn crows"])
-  write_april(edit book, "fair, crows")
+  var book = book_after(["learn rooks", "learn crows"] + april("fair, crows"))
   for number in 3..=27 by 3 { _ = answer(edit book, "2026-04-{number.zero_pad(2)} rooks") }
   expect tell(edit book, ["rename crows to rooks"]).contains("She retires No. 1.")
   expect book.almanac.sayings.size == 1
@@ -226,8 +217,7 @@ test "a merged sign's names are listed after the sign that they now mean" {
 }
 
 test "a merge that changes no saying's days brings no news, and no new saying" {
-  var book = book_after(["learn rooks", "learn crows"])
-  write_april(edit book, "fair, ringed moon")
+  var book = book_after(["learn rooks", "learn crows"] + april("fair, ringed moon"))
   for number in 1..=7 {
     _ = answer(edit book, "2026-01-0{number} frost, {["rooks", "crows"][number % 2]}")
   }
@@ -241,8 +231,7 @@ test "a merge that changes no saying's days brings no news, and no new saying" {
 }
 
 test "she answers a miss that a merge brings with an exception, if she can" {
-  var book = book_after(["learn a burr"])
-  write_april(edit book, "fair, burr")
+  var book = book_after(["learn a burr"] + april("fair, burr"))
   news = tell(edit book, [
     "2026-04-03 ringed moon, north wind",
     "2026-04-06 ringed moon, north wind",
@@ -254,8 +243,7 @@ test "she answers a miss that a merge brings with an exception, if she can" {
 
 // Its saying is that crows mean rain. Rooks had 29 misses in May, the first two with dew.
 fn rooks_in_may() -> Book {
-  var book = book_after(["learn rooks", "learn crows"])
-  write_april(edit book, "fair, crows")
+  var book = book_after(["learn rooks", "learn crows"] + april("fair, crows"))
   for number in 1..=30 {
     _ = answer(edit book, "2026-05-{number.zero_pad(2)} rooks, {["frost", "fair"][number % 2]}")
   }
@@ -285,8 +273,7 @@ test "she passes over such an exception for one that saves the saying" {
 }
 
 test "two sayings that come to the same rule both stay, under their own numbers" {
-  var book = book_after(["learn a burr"])
-  write_april(edit book, "fair, burr")
+  var book = book_after(["learn a burr"] + april("fair, burr"))
   for number in 1..=12 {
     _ = answer(
       edit book,
@@ -303,8 +290,10 @@ test "two sayings that come to the same rule both stay, under their own numbers"
 
 // Has one saying: rain the day after rooks and busy ants.
 fn paired_april() -> Book {
-  var book = book_after(["learn crows", "learn rooks", "learn busy ants", "learn gnats"])
-  write_april(edit book, "fair, busy ants, rooks", "rain, rooks", "fair, busy ants")
+  var book = book_after(
+    ["learn crows", "learn rooks", "learn busy ants", "learn gnats"]
+      + april("fair, busy ants, rooks", "rain, rooks", "fair, busy ants")
+  )
   book
 }
 
@@ -329,12 +318,8 @@ test "a pair that has become two of her signs is in her order" {
 }
 
 test "two exceptions that become one sign are one line, with no news" {
-  var book = piny_may()
-  for number in 5..=8 {
-    noted = if number % 2 == 1 { "fair, ringed moon, dew" } else { "fair" }
-    _ = answer(edit book, "2026-05-0{number} {noted}")
-  }
-
+  var book = book_with_exception("closed pine cones", ["learn closed pine-cones"])
+  _ = tell(edit book, two_misses("ringed moon, dew", first: 5))
   expect tell(edit book, ["why 1"]).contains("except with closed pine cones or heavy dew.")
   expect tell(edit book, ["rename closed pine cones to dew"]).ends_with(`it now says heavy dew."`)
   expect tell(edit book, ["why 1"]).starts_with(
@@ -346,7 +331,7 @@ test "two exceptions that become one sign are one line, with no news" {
 }
 
 test "an exception that becomes the couplet's own sign is struck out, and its misses count" {
-  var book = piny_may()
+  var book = book_with_exception("closed pine cones", ["learn closed pine-cones"])
   news = tell(edit book, ["rename closed pine cones to ringed moon"])
   expect news.contains("She rids No. 1 of its exception for ringed moon.")
   expect news.contains("but stands by it.")
@@ -358,11 +343,7 @@ test "an exception that becomes the couplet's own sign is struck out, and its mi
 
 test "so is one that either sign of a pair becomes" {
   var book = paired_april()
-  for number in 1..=4 {
-    noted = if number % 2 == 1 { "fair, rooks, busy ants, dew" } else { "fair" }
-    _ = answer(edit book, "2026-05-0{number} {noted}")
-  }
-
+  _ = tell(edit book, two_misses("rooks, busy ants, dew"))
   (merged, kept) = each(("rooks", "busy ants"), ("busy ants", "rooks"))
   expect tell(edit book, ["rename {merged} to dew"]).contains("its exception for heavy dew.")
   evidence = tell(edit book, ["why 1"])
@@ -372,19 +353,9 @@ test "so is one that either sign of a pair becomes" {
 
 // Its saying is that a ringed moon means rain, except with haar. April has mist until `last_misty`.
 fn haar_in_may(last_misty: Int) -> Book {
-  var book = book_after(["learn haar"])
-  write_april(edit book, "fair, ringed moon")
-  spoil(edit book, "haar", 1)
+  var book = book_with_exception("haar", ["learn haar"])
   for number in 1..=last_misty { _ = answer(edit book, "2026-04-{number.zero_pad(2)} mist") }
   book
-}
-
-// Gives the ringed moon two misses with `sign`, in the four days from the `first` of May.
-fn spoil(edit book: Book, sign: Str, first: Int) {
-  for number in first..first + 4 {
-    noted = if (number - first) % 2 == 0 { "fair, ringed moon, {sign}" } else { "fair" }
-    _ = answer(edit book, "2026-05-{number.zero_pad(2)} {noted}")
-  }
 }
 
 test "an exception that a merge has made harmful is struck out, and she stands by the couplet" {
@@ -407,7 +378,7 @@ test "an exception stays through a merge if the record is still better with it" 
 
 test "a retired saying's exceptions are weighed after a merge too" {
   var book = haar_in_may(30)
-  spoil(edit book, "dew", 5)
+  _ = tell(edit book, two_misses("ringed moon, dew", first: 5))
   for number in 10..=14 { _ = answer(edit book, "2026-05-{number} fair, ringed moon") }
   expect book.almanac.sayings[0].is_retired
   expect tell(edit book, ["rename haar to mist"]).contains("its exception for hill mist.")
@@ -431,7 +402,7 @@ test "a merge weighs exceptions that it doesn't rename, but only if it changes t
 
 test "an exception that becomes the couplet's own sign takes no good one with it" {
   var book = haar_in_may(0)
-  spoil(edit book, "dew", 5)
+  _ = tell(edit book, two_misses("ringed moon, dew", first: 5))
   news = tell(edit book, ["rename haar to ringed moon"])
   expect news.contains("its exception for ringed moon.") and not news.contains("for heavy dew")
   expect book.almanac.sayings[0].rule.exceptions == [:sign(:heavy_dew)]
@@ -450,7 +421,7 @@ test "a merge is dated by the latest day that she has heard of, though it has be
 
 test "one merge can shorten a saying twice and then retire it, with a verse each time" {
   var book = haar_in_may(0)
-  spoil(edit book, "dew", 5)
+  _ = tell(edit book, two_misses("ringed moon, dew", first: 5))
   for number in 1..=16 { _ = answer(edit book, "2026-04-{number.zero_pad(2)} dew") }
   expect tell(edit book, ["sayings"]).starts_with("No. 1: 4 hits, 0 misses")
   expect book.almanac.sayings.size == 2
@@ -469,9 +440,8 @@ test "one merge can shorten a saying twice and then retire it, with a verse each
 }
 
 // Four misses running have retired its saying, that a burr means rain.
-fn dry_may() -> Book {
-  var book = book_after(["learn a burr", "learn gnats"])
-  write_april(edit book, "fair, burr")
+fn retired_burr() -> Book {
+  var book = book_after(["learn a burr", "learn gnats"] + april("fair, burr"))
   for number in 1..=4 { _ = answer(edit book, "2026-05-{2 * number + 9} fair, burr") }
   for number in 1..=4 { _ = answer(edit book, "2026-05-{2 * number + 10} fair") }
   expect tell(edit book, ["sayings"]).starts_with("No. 1 (retired): 10 hits, 4 misses")
@@ -479,13 +449,13 @@ fn dry_may() -> Book {
 }
 
 test "a merge lifts a retirement that it leaves without grounds" {
-  var book = dry_may()
+  var book = retired_burr()
   expect tell(edit book, ["2026-05-12 gnats", "2026-05-13 rain", "rename gnats to burr"])
     .contains(`She inks No. 1 back in. "I was hasty. It has 11 hits, 4 misses now."`)
 }
 
 test "a merge brings back a retired saying if it gives it three hits running" {
-  var book = dry_may()
+  var book = retired_burr()
   hits = each(2, 3)
   for number in 1..=hits {
     _ = tell(edit book, ["2026-06-{number}0 rain", "2026-06-{number - 1}9 gnats"])

@@ -1,6 +1,6 @@
 // Mistyped days in one's own notes, and what comes of correcting them.
 import ./book { Book }
-import ./helpers { tell }
+import ./helpers { april, book_after, book_with_exception, four_misses_and_a_hit, tell }
 import ./rule { Rule }
 import ./saying { Change }
 
@@ -10,24 +10,16 @@ fn standing(edit book: Book) -> Text {
   tell(edit book, ["sayings"]).cut_text(" Take an old woman's word").0
 }
 
-fn write_april(edit book: Book, last: Int) {
-  for number in 1..=last {
-    noted = ["fair", "fair, ringed moon", "rain"][number % 3]
-    _ = tell(edit book, ["2026-04-{number.zero_pad(2)} {noted}"])
-  }
-}
-
 // Has one saying, that a ringed moon means rain.
-fn april() -> Book {
-  var book = Book {}
-  write_april(edit book, 30)
+fn moon_book() -> Book {
+  var book = book_after(april("fair, ringed moon"))
   expect standing(edit book) == "No. 1: 10 hits, 0 misses"
   book
 }
 
-// Four misses running have retired it.
-fn dry_may() -> Book {
-  var book = april()
+// Four misses running have retired that saying.
+fn retired_moon() -> Book {
+  var book = moon_book()
   for number in 1..=4 { _ = tell(edit book, ["2026-05-0{number} fair, ringed moon"]) }
   _ = tell(edit book, ["2026-05-05 fair"])
   expect standing(edit book) == "No. 1 (retired): 10 hits, 4 misses"
@@ -35,7 +27,7 @@ fn dry_may() -> Book {
 }
 
 test "a saying that was rightly retired waits for three hits, and no near copy is made" {
-  var book = dry_may()
+  var book = retired_moon()
   _ = tell(edit book, ["2026-05-05 ringed moon", "2026-05-06 rain, ringed moon"])
   expect standing(edit book) == "No. 1 (retired): 11 hits, 4 misses"
   _ = tell(edit book, ["2026-05-07 rain, ringed moon"])
@@ -47,7 +39,7 @@ test "a saying that was rightly retired waits for three hits, and no near copy i
 test "correcting the miss that retired a saying brings it back at once" {
   (line, record) =
     each(("2026-05-05 rain", "11 hits, 3 misses"), ("forget 2026-05-05", "10 hits, 3 misses"))
-  var book = dry_may()
+  var book = retired_moon()
   expect tell(edit book, [line])
     .contains("She inks No. 1 back in. \"I was hasty. It has {record} now.")
   expect standing(edit book) == "No. 1: {record}"
@@ -55,7 +47,7 @@ test "correcting the miss that retired a saying brings it back at once" {
 }
 
 test "a retirement stands while the misses behind it do" {
-  var book = dry_may()
+  var book = retired_moon()
   _ = tell(edit book, [
     "2026-05-05 ringed moon",
     "2026-05-06 rain, ringed moon",
@@ -65,7 +57,7 @@ test "a retirement stands while the misses behind it do" {
 }
 
 test "a mistaken retirement isn't lifted until the whole diary is clear too" {
-  var book = dry_may()
+  var book = retired_moon()
   _ = tell(edit book, ["2026-05-05 ringed moon", "2026-05-06 fair, ringed moon", "2026-05-02 rain"])
   expect standing(edit book) == "No. 1 (retired): 11 hits, 4 misses"
   _ = tell(edit book, ["2026-05-07 rain"])
@@ -73,7 +65,7 @@ test "a mistaken retirement isn't lifted until the whole diary is clear too" {
 }
 
 test "she looks back at the latest retirement, and not at an earlier one" {
-  var book = dry_may()
+  var book = retired_moon()
   _ = tell(edit book, ["2026-05-05 rain, ringed moon", "2026-05-06 rain"])
   for number in 6..=9 {
     _ = tell(edit book, [
@@ -87,49 +79,22 @@ test "she looks back at the latest retirement, and not at an earlier one" {
 }
 
 test "a correction lifts a retirement at once, though today's note was typed first" {
-  var book = Book {}
-  _ = tell(edit book, ["ringed moon"])
-  write_april(edit book, 30)
-  for number in 1..=15 {
-    noted = if number % 3 == 1 {
-      "fair, ringed moon"
-    } else if number == 14 {
-      "rain"
-    } else {
-      "fair"
-    }
-
-    _ = tell(edit book, ["2026-05-{number.zero_pad(2)} {noted}"])
-  }
-
+  var book = book_after(["ringed moon"] + april("fair, ringed moon") + four_misses_and_a_hit())
   expect standing(edit book) == "No. 1 (retired): 11 hits, 4 misses"
   _ = tell(edit book, ["2026-05-11 rain"])
   expect standing(edit book) == "No. 1: 12 hits, 3 misses"
 }
 
 test "she counts the day that was rubbed out by the line that retired a saying" {
-  var book = Book {}
-  write_april(edit book, 11)
+  var book = book_after(april("fair, ringed moon")[..11])
   for number in 2..=11 by 3 { _ = tell(edit book, ["forget 2026-04-{number.zero_pad(2)}"]) }
   expect standing(edit book) == "No. 1 (retired): 0 hits, 0 misses"
   _ = tell(edit book, ["2026-04-11 rain"])
   expect standing(edit book) == "No. 1: 1 hit, 0 misses"
 }
 
-// Two misses in a south wind have brought an exception.
-fn windy_may() -> Book {
-  var book = april()
-  for number in 1..=4 {
-    noted = if number % 2 == 1 { "fair, ringed moon, south wind" } else { "fair" }
-    _ = tell(edit book, ["2026-05-0{number} {noted}"])
-  }
-
-  expect book.almanac.sayings[0].rule.exceptions == [:sign(:south_wind)]
-  book
-}
-
 test "an exception goes when the weather that it excused is corrected" {
-  var book = windy_may()
+  var book = book_with_exception("south wind")
   expect tell(edit book, ["2026-05-02 rain"]) == "Diary, 2026-05-02: rain."
   expect standing(edit book) == "No. 1: 10 hits, 0 misses"
 
@@ -147,7 +112,7 @@ test "an exception goes when the weather that it excused is corrected" {
 }
 
 test "an exception goes when its sign is struck from the days that it excused" {
-  var book = windy_may()
+  var book = book_with_exception("south wind")
   expect not tell(edit book, ["2026-05-01 no south wind"]).contains("She rids")
   expect standing(edit book) == "No. 1: 10 hits, 1 miss"
   expect tell(edit book, ["2026-05-03 no south wind"]).contains("She rids No. 1")
@@ -156,7 +121,7 @@ test "an exception goes when its sign is struck from the days that it excused" {
 }
 
 test "a struck exception can be earned again" {
-  var book = windy_may()
+  var book = book_with_exception("south wind")
   _ = tell(edit book, ["2026-05-02 rain", "2026-05-04 rain", "2026-05-02 fair"])
   expect book.almanac.sayings[0].rule.exceptions.is_empty()
   _ = tell(edit book, [
@@ -168,7 +133,7 @@ test "a struck exception can be earned again" {
 }
 
 test "she quotes the shorter verse before she answers a miss that the exception had excused" {
-  var book = april()
+  var book = moon_book()
   _ = tell(edit book, ["2026-05-01 ringed moon", "2026-05-02 fair"])
   for number in 2..=4 {
     _ = tell(edit book, [
@@ -202,7 +167,7 @@ test "whenever it's typed, a note that tests no saying changes the fate of none"
   corrections: List<(DayOfMay, Bool)>,
   typed_before: DayOfMay,
 ) {
-  var plain = april()
+  var plain = moon_book()
   _ = tell(edit plain, ["2026-05-01 fair, ringed moon"])
   var noted = copy plain
   var writings = List<(DayOfMay, Bool)>()
