@@ -3,7 +3,7 @@ import json { Json }
 import printf
 import time { Date }
 import ./almanac { Almanac }
-import ./command { Command, Invalid, Outing, Teaching }
+import ./command { Command, Invalid, Outing, Place, Teaching }
 import ./diary { Entry, is_renamed }
 import ./lexicon { Lexicon }
 import ./lore { Sign, her_signs }
@@ -11,6 +11,7 @@ import ./note { Remark, Unclear, keeps_meanings }
 import ./orchard { Orchard }
 import ./pages
 import ./reply { Reply }
+import ./session { Session }
 import ./teaching { keeps_signs_in_use, renames_meanings }
 import ./visit
 import ./voice
@@ -25,16 +26,6 @@ pub data Book {
 pub Book is Json { is_saved = true }
 
 pub type Flow = carry_on | stop
-
-// What she keeps in mind from line to line. It ends with the run, and is never saved. While she
-// `wants_day`, she refuses a note that doesn't begin with its day.
-pub data Session { wants_day: Bool = false }
-
-// An earlier day alone on a line may be a heading, and then the notes under it aren't today's.
-fn Session.follow(edit self, order: Command, today: Date) {
-  :write(date, remarks) = order else return
-  if not remarks.is_empty() { @wants_day = false } else if date < today { @wants_day = true }
-}
 
 const help = """
   Type what you see, with commas between: rain, low swallows, ringed moon
@@ -69,6 +60,10 @@ const orchard_help = """
 pub fn Book.in_orchard(seed: u64) -> Book {
   orchard = Orchard { seed }
   Book { almanac: visit.first_almanac(orchard), orchard }
+}
+
+fn Book.place(self) -> Place {
+  if @orchard is none { :own_notes } else { :orchard }
 }
 
 pub fn Book.greet(self, edit reply: Reply, real_today: Date) {
@@ -147,6 +142,8 @@ fn Book.obey(edit self, edit reply: Reply, order: Command, today: Date) {
       entry = note.apply(remarks, @almanac.diary.page(date))
       @write(edit reply, date, entry, today)
     }
+    // Writing a day as it stands prints it, and the forecast too if it's today.
+    :day_alone(date) => @write(edit reply, date, @almanac.diary.page(date), today)
     :forget(date) => @write(edit reply, date, Entry {}, today)
     :forecast => voice.forecast(edit reply, @almanac, today)
     :sayings => pages.all_sayings(edit reply, @almanac)
@@ -172,18 +169,18 @@ fn Book.obey(edit self, edit reply: Reply, order: Command, today: Date) {
   }
 }
 
-fn unclear_text(unclear: Unclear, is_own_notes: Bool) -> Text {
+fn unclear_text(unclear: Unclear, place: Place) -> Text {
   match unclear {
-    :phrase(phrase, near) => unknown_text(phrase, near, is_own_notes)
+    :phrase(phrase, near) => unknown_text(phrase, near, place)
     :two_weathers => "\"One weather to a day: frost, rain or fair.\""
     :seen_and_unseen => "\"That notes a thing and strikes it out too. Which is it?\""
     :reach_of_no => "\"How far does that 'no' reach? Give me a comma, or a second 'no'.\""
   }
 }
 
-fn unknown_text(phrase: Str, near: [Sign], is_own_notes: Bool) -> Text {
+fn unknown_text(phrase: Str, near: [Sign], place: Place) -> Text {
   question = "\"I can't make out '{printf.replace_control_chars(phrase)}'."
-  offer = if is_own_notes { " You can teach her with `learn`." } else { "" }
+  offer = if place is :own_notes { " You can teach her with `learn`." } else { "" }
   if near.is_empty() { return "{question}\" (Try `signs` or `help`.{offer})" }
   "{question} Do you mean {near.map(sign => sign.label()).join(" or ")}?\" (Put commas between things.{offer})"
 }
@@ -208,11 +205,7 @@ fn invalid_text(invalid: Invalid) -> Text {
 // What she takes a line for, if these are someone's own notes and she can follow it.
 spec fn Book.own_order(self, session: Session, line: Str, today: Date) -> Command? {
   if @orchard is not none { return none }
-  if command.parse(line, today, true, @lexicon, session.wants_day) returns order {
-    order
-  } else {
-    none
-  }
+  if command.parse(line, today, :own_notes, @lexicon, session) returns order { order } else { none }
 }
 
 // Answers one line.
@@ -232,6 +225,10 @@ pub fn Book.respond(
   spec own_order = (old self).own_order(old session, line, real_today)
   claim if own_order is some(:write(date, remarks)) {
     @almanac.diary.page(date) == note.apply(remarks, (old @almanac).diary.page(date))
+  }
+
+  claim if own_order is some(:day_alone(date)) {
+    @almanac.diary.page(date) == (old @almanac).diary.page(date)
   }
 
   // A note that she accepts is true of its day in every part.
@@ -275,15 +272,9 @@ pub fn Book.respond(
     or keeps_meanings(old @lexicon, @lexicon)
 
   today = @orchard?.today else real_today
-  order = command.parse(
-    line,
-    today,
-    is_own_notes: @orchard is none,
-    lexicon: @lexicon,
-    wants_day: session.wants_day,
-  ) catch problem {
+  order = command.parse(line, today, @place(), @lexicon, session) catch problem {
     reply.say(match problem {
-      Unclear(unclear) => "{unclear_text(unclear, @orchard is none)} She writes nothing down."
+      Unclear(unclear) => "{unclear_text(unclear, @place())} She writes nothing down."
       Invalid(invalid) => invalid_text(invalid)
     })
 

@@ -3,6 +3,7 @@ import time { Date }
 import unicode
 import ./lexicon { Lexicon }
 import ./note { Remark }
+import ./session { Session }
 
 const default_entries = 14
 
@@ -10,8 +11,12 @@ const default_entries = 14
 pub const command_words = "forget forecast sayings almanac why diary signs help quit exit "
   + "look all next n stay away learn unlearn rename"
 
+// Which kind of book a line is typed into.
+pub type Place = orchard | own_notes
+
 pub type Command =
   | write(Date, List<Remark>)
+  | day_alone(Date)
   | forget(Date)
   | forecast
   | sayings
@@ -40,7 +45,7 @@ pub type Invalid =
   | number(command: Text)
 
 pub spec fn Command.names(self, day: Date) -> Bool {
-  self is :write(date, _) | :forget(date) and date == day
+  self is :write(date, _) | :day_alone(date) | :forget(date) and date == day
 }
 
 fn date_of(word: Str, today: Date) -> Date {
@@ -66,15 +71,24 @@ fn number_of(words: [Str]) -> Size {
   fail Invalid.number(words[0])
 }
 
-fn note_of(line: Str, today: Date, lexicon: Lexicon, wants_day: Bool) -> Command {
+// The day that a note is for, and the rest of its line.
+fn split_day(line: Str, today: Date, session: Session) -> (Date, Str) {
   first = line[..line.find_in(ascii_set(" ,:;")) else line.size]
   is_dated = first is "today" | "yesterday" or (first.get(0) is some(byte) and byte.is_digit())
-  if not is_dated and wants_day { fail Invalid.no_day }
-  if not is_dated { return :write(today, note.parse(line, lexicon)) }
+  if not is_dated { return (session.implied_day(today), line) }
 
   (date, rest) = (date_of(first, today), line[first.size..])
   if date != today and note.speaks_of_today(rest) { fail Invalid.two_days }
-  :write(date, note.parse(rest, lexicon))
+  (date, rest)
+}
+
+// She tells of a note's first fault: in its day, then in its phrases, and then the word "last".
+// That comes at the end because her advice, to leave the word out, mends nothing else.
+fn note_of(line: Str, today: Date, place: Place, lexicon: Lexicon, session: Session) -> Command {
+  (date, rest) = split_day(line, today, session)
+  remarks = note.parse(rest, lexicon)
+  if place is :own_notes and note.says_last(line) { fail Invalid.last }
+  if remarks.is_empty() { :day_alone(date) } else { :write(date, remarks) }
 }
 
 // The words after "learn".
@@ -83,16 +97,18 @@ fn lesson_of(words: [Str]) -> Teaching {
   :synonym(words[..at].join(" "), words[at + 1..].join(" "))
 }
 
-// Returns none for a blank line. A note that doesn't begin with its day is today's, unless she
-// `wants_day`.
+// Returns none for a blank line.
 pub fn parse(
   typed: Str,
   today: Date,
-  is_own_notes: Bool,
+  place: Place,
   lexicon: Lexicon,
-  wants_day: Bool,
+  session: Session,
 ) -> Command? {
-  claim if succeeds and result is some(:write(date, _) | :forget(date)) { date <= today }
+  claim if succeeds and result is some(:write(date, _) | :day_alone(date) | :forget(date)) {
+    date <= today
+  }
+
   claim if succeeds and result is some(:write(_, remarks)) { note.agree(remarks) }
 
   if typed.is_blank() { return none }
@@ -103,8 +119,10 @@ pub fn parse(
   if words is ["unlearn", ..] { return :teach(:unlearn(words[1..].join(" "))) }
   if words is ["rename", ..] { return :rename(words[1..].map(word => "{word}")) }
 
-  // In the orchard, she tells of last night's sunset herself, as one of the morning's signs.
-  if is_own_notes and note.speaks_of_last_night(line) { fail Invalid.last_night }
+  // Unlike "last" alone, this comes before any other fault, even in a command. `frost last night`
+  // and `forget last night` need its advice, and she would otherwise just fail to read them. In the
+  // orchard, she tells of last night's sunset herself, as one of the morning's signs.
+  if place is :own_notes and note.speaks_of_last_night(line) { fail Invalid.last_night }
 
   match words {
     ["forget", word] => :forget(date_of(word, today))
@@ -122,10 +140,6 @@ pub fn parse(
     ["next" | "n"] => :outdoors(:next)
     ["stay", ..] => :outdoors(:stay(number_of(words)))
     ["away", ..] => :outdoors(:away(number_of(words)))
-    else => {
-      order = note_of(line, today, lexicon, wants_day)
-      if is_own_notes and note.says_last(line) { fail Invalid.last }
-      order
-    }
+    else => note_of(line, today, place, lexicon, session)
   }
 }

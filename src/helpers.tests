@@ -1,10 +1,11 @@
 // What the other tests share: dates and diaries, and ways to type lines into a book.
 import time { Date }
 import ./almanac { Almanac }
-import ./book { Book, Session }
+import ./book { Book }
 import ./diary { Diary, Entry }
 import ./lore { Sign, Taught, Weather }
 import ./reply { Reply }
+import ./session { Session }
 
 // Day 0 is the first of spring.
 pub fn day(number: Int) -> Date {

@@ -6,6 +6,7 @@ import ./helpers {
   today,
 }
 import ./lore { Omen, Weather }
+import ./session { Session }
 
 test "she makes a saying of a sign that I've taught her, and forecasts by it" {
   expect_refused(Book {}, "rainbow", "can't make out 'rainbow'")
@@ -360,7 +361,7 @@ fn line_of(step: Step) -> Text {
 
 // What she takes a line for, or none if she refuses it.
 fn reading(book: Book, line: Str) -> Command? {
-  command.parse(line, today, true, book.lexicon, false) catch _ { none }
+  command.parse(line, today, :own_notes, book.lexicon, Session {}) catch _ { none }
 }
 
 fn omens_in_use(book: Book) -> List<Omen> {

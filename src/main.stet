@@ -5,8 +5,9 @@ import io
 import system
 import time { Date }
 import zone
-import ./book { Book, Flow, Session }
+import ./book { Book, Flow }
 import ./reply { Reply }
+import ./session { Session }
 import ./shelf
 
 // An old peach grower turns your observations into rhymed weather sayings.

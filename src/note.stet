@@ -179,26 +179,28 @@ pub fn parse(text: Str, lexicon: Lexicon = Lexicon {}) -> List<Remark> {
   remarks
 }
 
+// Whether the words of any phrase in the text pass this test.
+fn any_phrase(text: Str, passes: fn([Text]) -> Bool) -> Bool {
+  text.split_in(phrase_gaps).any(part => passes(words_of(part)))
+}
+
 // Whether any of the text is said to be of today, as "rain today" and "mist this morning" are.
 pub fn speaks_of_today(text: Str) -> Bool {
-  text.split_in(phrase_gaps).any(part => mentions(words_of(part), "today this"))
+  any_phrase(text, words => mentions(words, "today this"))
 }
 
 // Whether the text has the word "last", which may put what it tells of on an earlier day.
-pub fn says_last(text: Str) -> Bool {
-  text.split_in(phrase_gaps).any(part => mentions(words_of(part), "last"))
-}
+pub fn says_last(text: Str) -> Bool { any_phrase(text, words => mentions(words, "last")) }
 
 // Whether the text says "last night" or "last night's", with any kind of apostrophe.
 pub fn speaks_of_last_night(text: Str) -> Bool {
-  for part in text.split_in(phrase_gaps) {
-    words = words_of(part)
+  any_phrase(text, words => {
     for at in 1..words.size {
       if words[at - 1] == "last" and words[at].starts_with("night") { return true }
     }
-  }
 
-  false
+    false
+  })
 }
 
 pub spec fn Remark.is_true_of(self, entry: Entry) -> Bool {
