@@ -87,7 +87,7 @@ test "a retired saying loses an exception too, and comes back if that clears it"
 
 test "a saying that she can't mend is retired, and comes back if it earns its place" {
   var almanac = moon_almanac()
-  expect almanac.live([dry, dry, dry]) == [:defended, :defended, :retired_for_record]
+  expect almanac.live([dry, dry, dry]) == [:defended, :defended, :retired(:poor_record)]
   expect almanac.forecast(day(46)).is_empty()
   expect almanac.live([Spell { ..wet, times: 4 }]) == [:revived]
   expect almanac.forecast(day(46)) == [0]
@@ -97,7 +97,7 @@ test "a good record doesn't save a saying that keeps failing" {
   var almanac = moon_almanac()
   _ = almanac.live([Spell { ..wet, times: 10 }])
   expect almanac.live([Spell { ..dry, times: 4 }])
-    == [:defended, :defended, :defended, :retired_for_run]
+    == [:defended, :defended, :defended, :retired(:run_of_misses)]
 }
 
 test "she adds no exception that would leave four misses running" {
@@ -105,7 +105,7 @@ test "she adds no exception that would leave four misses running" {
   gusty_hit = Spell { ..windy, then: :rain }
   _ = almanac.live([Spell { ..wet, times: 7 }, windy, wet, dry, dry, gusty_hit, dry, dry, windy])
   (spells, outcome): (List<Spell>, Outcome) =
-    each(([windy], :retired_for_run), ([gusty_hit, windy, windy, windy], :defended))
+    each(([windy], :retired(:run_of_misses)), ([gusty_hit, windy, windy, windy], :defended))
   expect almanac.live(spells).last() == outcome
   expect almanac.sayings[0].rule.exceptions.is_empty()
 }
@@ -114,7 +114,7 @@ test "she keeps a saying that's right 60% of the time, and not one that's right 
   var almanac = moon_almanac()
   expect almanac.live([wet, dry, dry, wet, dry, dry]).last() == :defended
   expect almanac.sayings[0].rule.tally(almanac.diary) == Tally { hits: 6, misses: 4 }
-  expect almanac.live([wet, dry]) == [:confirmed, :retired_for_record]
+  expect almanac.live([wet, dry]) == [:confirmed, :retired(:poor_record)]
 }
 
 test "however good its record, a retired saying comes back only after three hits running" {
@@ -294,7 +294,8 @@ test "adding to an old day doesn't make a saying that has just missed four times
 test "rubbing out the hit that broke a run of misses retires the saying" {
   var almanac = moon_almanac()
   _ = almanac.live([Spell { ..wet, times: 10 }, dry, dry, wet, dry, dry])
-  expect almanac.write(day(72), Entry {}) == [Event { position: 0, outcome: :retired_for_run }]
+  expect almanac.write(day(72), Entry {})
+    == [Event { position: 0, outcome: :retired(:run_of_misses) }]
 }
 
 test "a miss is answered for once, however often its days are added to" {
@@ -353,7 +354,8 @@ test "when one entry brings two misses, she looks for an exception to each" {
 test "a saying is retired once all the days behind it are rubbed out" {
   var almanac = moon_almanac()
   for number in [40, 43, 44] { expect almanac.write(day(number), Entry {}).is_empty() }
-  expect almanac.write(day(47), Entry {}) == [Event { position: 0, outcome: :retired_for_record }]
+  expect almanac.write(day(47), Entry {})
+    == [Event { position: 0, outcome: :retired(:poor_record) }]
 }
 
 test "when sayings disagree, the better record leads" {

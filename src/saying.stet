@@ -4,8 +4,8 @@ import ./diary { Diary }
 import ./lore { Omen, Renaming, Sign }
 import ./rule { Rule, Tally, ends_in_run }
 import ./search {
-  deserves_retiring, fatal_run, has_amendment, improves, is_amendment, is_good_enough,
-  is_worth_keeping,
+  Grounds, deserves_retiring, grounds_to_retire, has_amendment, improves, is_amendment,
+  is_good_enough,
 }
 
 pub type Change = made | amended(Omen) | retired | revived | rid_of(Omen)
@@ -23,8 +23,7 @@ pub type Outcome =
   | defended
   | amended(before: Tally)
   | shortened(struck: List<Omen>, left: Rule)
-  | retired_for_record
-  | retired_for_run
+  | retired(Grounds)
   | revived
 
 pub spec fn has_recovered(rule: Rule, diary: Diary) -> Bool {
@@ -43,13 +42,6 @@ pub spec fn was_retired_by_mistake(rule: Rule, judged_up_to: Date?, diary: Diary
 pub proof fn newcomer_is_worth_keeping(rule: Rule, diary: Diary) {
   require is_good_enough(rule, diary)
   claim not deserves_retiring(rule, diary)
-}
-
-fn grounds_to_retire(rule: Rule, diary: Diary) -> Outcome? {
-  claim (result is not none) == deserves_retiring(rule, diary)
-
-  if not is_worth_keeping(rule.tally(diary)) { return :retired_for_record }
-  if rule.has_run_of(:miss, fatal_run, diary) { :retired_for_run } else { none }
 }
 
 // The last day whose weather counts towards its latest retirement.
@@ -98,7 +90,10 @@ fn Saying.is_cleared(self, diary: Diary) -> Bool {
   claim result == was_retired_by_mistake(@rule, @judged_up_to(), diary)
 
   last = @judged_up_to() else return false
-  grounds_to_retire(@rule, diary) is none and grounds_to_retire(@rule, diary.up_to(last)) is none
+  if grounds_to_retire(@rule, @rule.tally(diary), diary) is not none { return false }
+
+  until_then = diary.up_to(last)
+  grounds_to_retire(@rule, @rule.tally(until_then), until_then) is none
 }
 
 // She thinks again of a retired saying if `eve` is a hit, or has changed its record.
@@ -232,9 +227,9 @@ pub fn Saying.review(edit self, diary: Diary, date: Date, changed_eves: [Date]) 
     return :amended(before)
   }
 
-  if grounds_to_retire(@rule, diary) is some(grounds) {
+  if grounds_to_retire(@rule, @rule.tally(diary), diary) is some(grounds) {
     @retire(date, last_test(@rule, diary, changed_eves))
-    return grounds
+    return :retired(grounds)
   }
 
   if not missed.is_empty() { return :defended }

@@ -122,8 +122,15 @@ fn is_too_poor(tally: Tally) -> Bool {
   tally.hits < min_hits or tally.hits * 100 < tally.trials() * min_percent
 }
 
-pub fn is_worth_keeping(tally: Tally) -> Bool {
-  tally.hits > 0 and tally.hits * 100 >= tally.trials() * keep_percent
+pub type Grounds = poor_record | run_of_misses
+
+// Why `rule` is failing, if it is. Its `tally` is passed in, since `amend` has already counted it.
+pub fn grounds_to_retire(rule: Rule, tally: Tally, diary: Diary) -> Grounds? {
+  proved require tally.hits == hits_in(diary, rule) and tally.misses == misses_in(diary, rule)
+  claim (result is not none) == deserves_retiring(rule, diary)
+
+  if tally.hits == 0 or tally.hits * 100 < tally.trials() * keep_percent { return :poor_record }
+  if rule.has_run_of(:miss, fatal_run, diary) { :run_of_misses } else { none }
 }
 
 // Leaves out the rules that are too poor for a saying, as most are. It goes through the diary once
@@ -280,8 +287,7 @@ pub fn amend(rule: Rule, diary: Diary, eve: Date) -> Rule? {
     after = amended.tally(diary)
     if is_worth_a_line(before, after)
         and after.hits - after.misses > best_lead
-        and is_worth_keeping(after)
-        and not amended.has_run_of(:miss, fatal_run, diary) {
+        and grounds_to_retire(amended, after, diary) is none {
       prove is_amendment(rule, amended, diary, eve)
       (best, best_lead) = (amended, after.hits - after.misses)
     }

@@ -92,8 +92,8 @@ pub fn react(edit reply: Reply, almanac: Almanac, event: Event) {
       "She rids {name} of {struck.map(omen => "its exception for {omen.label()}").join(" and ")}.",
       "Dead wood, and off it comes. That leaves {record}.",
     )
-    :retired_for_record => ("She retires {name}.", "{record}. That's no saying, that's gossip.")
-    :retired_for_run =>
+    :retired(:poor_record) => ("She retires {name}.", "{record}. That's no saying, that's gossip.")
+    :retired(:run_of_misses) =>
       ("She retires {name}.", "Wrong {fatal_run} times running. It has had its day, at {record}.")
     :revived => ("She inks {name} back in.", "I was hasty. It has {record} now.")
   }
