@@ -58,9 +58,6 @@ pub type Observation = sign(Sign) | weather(Weather)
 // Something that is or isn't so on a given day.
 pub type Omen = sign(Sign) | season(Season)
 
-pub const her_omens: List<Omen> =
-  Season.all.map(season => Omen.season(season)) + her_signs.map(sign => Omen.sign(sign))
-
 pub fn Weather.label(self) -> Str {
   if self is :fair { "fair weather" } else { @name }
 }
@@ -104,12 +101,18 @@ pub fn Observation.label(self) -> Text {
   }
 }
 
-// Her own signs come first, and then the others in the order taught.
-pub fn Sign.comes_before(self, other: Sign) -> Bool {
-  match (self, other) {
-    (:taught(one), :taught(another)) => one.rank < another.rank
-    else => her_signs.first_where(sign => sign == self or sign == other) == self and self != other
-  }
+// Her own signs come first, and then the others in the order taught. That order settles ties, and
+// the wording of a pair.
+pub fn in_order(signs: [Sign]) -> List<Sign> {
+  claim every sign: Sign { result.has(sign) == signs.has(sign) }
+
+  taught = signs.filter_map(sign => if sign is :taught(own) { own } else { none })
+  ranked = taught.sorted_by(own => own.rank)
+  prove every own: Taught { ranked.has(own) == signs.has(:taught(own)) }
+  mine = ranked.map(own => Sign.taught(own))
+  prove every sign: Sign { mine.has(sign) == (sign is :taught(own) and ranked.has(own)) }
+
+  her_signs.filter(sign => signs.has(sign)) + mine
 }
 
 // One sign's taking the place of another, wherever that one is written.

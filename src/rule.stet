@@ -2,7 +2,7 @@
 // diary when it's wanted, so a correction can't leave one out of date.
 import time { Date }
 import ./diary { Diary, Entry }
-import ./lore { Omen, Renaming, Sign, Weather, season_of }
+import ./lore { Omen, Renaming, Sign, Weather, in_order, season_of }
 
 // A day with `sign` and `partner`, and none of the `exceptions`, is followed by `weather`.
 pub data Rule { sign: Sign, partner: Omen? = none, weather: Weather, exceptions: List<Omen> = [] }
@@ -75,7 +75,7 @@ pub fn Rule.renamed(self, renaming: Renaming) -> Rule {
   var sign = @sign.renamed(renaming), partner = @partner.map(omen => omen.renamed(renaming))
   if partner == :sign(sign) {
     partner = none
-  } else if partner is some(:sign(other)) and sign.comes_before(other) {
+  } else if partner is some(:sign(other)) and in_order([other, sign])[0] == sign {
     (sign, partner) = (other, :sign(sign))
   }
 

@@ -1,7 +1,7 @@
 // How the grower searches her diary: for a new saying, and for an exception to one that has failed.
 import time { Date }
 import ./diary { Diary }
-import ./lore { Omen, Sign, Taught, Weather, her_omens }
+import ./lore { Omen, Sign, Weather, in_order, season_of }
 import ./rule { Rule, Tally, ends_in_run, fits, hits_in, misses_in }
 
 // What it takes to make a saying. The last is how far its hits have to be above those of a blind
@@ -75,28 +75,14 @@ pub spec fn has_amendment(rule: Rule, diary: Diary, eve: Date) -> Bool {
   any amended: Rule { is_amendment(rule, amended, diary, eve) }
 }
 
-// The seasons and her own signs come first, and then the others in the order taught. That order
-// settles ties, and the wording of a pair.
+// The day's season, and then its signs in order.
 fn omens_on(diary: Diary, date: Date) -> List<Omen> {
   claim every omen: Omen {
     result.has(omen) == (diary.entries.get(date) is some(entry) and entry.shows(date, omen))
   }
 
   entry = diary.entries.get(date) else return []
-  taught = entry.signs.filter_map(sign => if sign is :taught(own) { own } else { none })
-  hers = her_omens.filter(omen => entry.shows(date, omen))
-  prove every omen: Omen {
-    hers.has(omen) == (entry.shows(date, omen) and omen is not :sign(:taught(_)))
-  }
-
-  ranked = taught.sorted_by(own => own.rank)
-  prove every own: Taught { ranked.has(own) == entry.signs.has(:taught(own)) }
-  mine = ranked.map(own => Omen.sign(:taught(own)))
-  prove every omen: Omen {
-    mine.has(omen) == (omen is :sign(:taught(own)) and ranked.has(own))
-  }
-
-  hers + mine
+  [Omen.season(season_of(date))] + in_order(entry.signs).map(sign => Omen.sign(sign))
 }
 
 // Each sign alone, and with each omen that's listed before it, so that a pair has only one rule.

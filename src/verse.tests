@@ -1,10 +1,12 @@
 // Reads verses back as a listener would, by their words, with none of the composer's tables.
 import ./helpers { my_signs }
 import ./listener
-import ./lore { her_omens, her_signs }
+import ./lore { Season, her_signs }
 
 const all_signs: List<Sign> = her_signs + my_signs
-const all_omens: List<Omen> = her_omens + my_signs.map(sign => Omen.sign(sign))
+
+const all_omens: List<Omen> = Season.all.map(season => Omen.season(season))
+  + (her_signs + my_signs).map(sign => Omen.sign(sign))
 
 table telltales(omen: Omen) -> Str {
   :season(:spring)      => "springtime"
