@@ -126,7 +126,7 @@ fn Orchard.weather_on(self, date: Date) -> Weather {
       if law.applies(eve, seen) and odds(season, law.weather) > 0.0 { return law.weather }
 
       // An exception doesn't just lift its law, but works against it.
-      if Rule { ..law, exceptions: [] }.applies(eve, seen) { weights[Int(law.weather)] /= 10.0 }
+      if law.couplet().applies(eve, seen) { weights[Int(law.weather)] /= 10.0 }
     }
   }
 

@@ -67,7 +67,7 @@ pub fn evidence(edit reply: Reply, almanac: Almanac, position: Size) {
   one_saying(edit reply, almanac, position)
   reply.say("The rule: {rule_text(saying.rule)}.")
   if not saying.rule.exceptions.is_empty() {
-    couplet = Rule { ..saying.rule, exceptions: [] }
+    couplet = saying.rule.couplet()
     reply.say("The couplet alone would have {tally_text(couplet.tally(almanac.diary))}.")
   }
 

@@ -50,6 +50,9 @@ pub spec fn misses_in(diary: Diary, rule: Rule) -> Int {
   })
 }
 
+// What a saying's first two lines say, without the exceptions.
+pub fn Rule.couplet(self) -> Rule { Rule { ..self, exceptions: [] } }
+
 pub fn Rule.applies(self, date: Date, entry: Entry) -> Bool {
   claim result == fits(self, date, entry)
 
@@ -125,8 +128,7 @@ pub spec fn is_excused(rule: Rule, exception: Omen, diary: Diary, eve: Date) -> 
 pub fn Rule.excuses(self, exception: Omen, diary: Diary, eve: Date) -> Bool {
   claim result == is_excused(self, exception, diary, eve)
 
-  couplet = Rule { ..self, exceptions: [] }
-  couplet.verdict(diary, eve) is :miss and diary.page(eve).shows(eve, exception)
+  @couplet().verdict(diary, eve) is :miss and diary.page(eve).shows(eve, exception)
 }
 
 pub fn Rule.tally(self, diary: Diary) -> Tally {

@@ -219,7 +219,7 @@ pub fn discover(diary: Diary, eve: Date, standing: [Rule], retired: [Rule]) -> R
   known = standing + retired
   var best: Rule? = none, best_merit = 0.0
   for rule in shortlist(combinations(omens_on(diary, eve), weather), diary) {
-    if known.any(other => Rule { ..other, exceptions: [] } == rule) { continue }
+    if known.any(other => other.couplet() == rule) { continue }
     added = merit(rule, standing, diary) else continue
     if retired.any(other => is_near_copy(rule, other))
         and not rule.has_run_of(:hit, revival_run, diary) {
