@@ -202,13 +202,15 @@ fn invalid_text(invalid: Invalid) -> Text {
   }
 }
 
-// What she takes a line for, if these are someone's own notes and she can follow it.
-spec fn Book.own_order(self, session: Session, line: Str, today: Date) -> Command? {
-  if @orchard is not none { return none }
-  if command.parse(line, today, :own_notes, @lexicon, session) returns order { order } else { none }
+// What she takes a line for, or none if it's blank or she can't follow it.
+spec fn Book.order_in(self, line: Str, session: Session, real_today: Date) -> Command? {
+  place: Place = if @orchard is none { :own_notes } else { :orchard }
+  today = @orchard?.today else real_today
+  if command.parse(line, today, place, @lexicon, session) returns order { order } else { none }
 }
 
-// Answers one line.
+// Answers one line. Its claims say what each kind of line may change, and name the rules in
+// NOTES.md that they keep.
 pub fn Book.respond(
   edit self,
   edit reply: Reply,
@@ -216,60 +218,57 @@ pub fn Book.respond(
   line: Str,
   real_today: Date,
 ) -> Flow {
-  claim (@orchard is none) == (old @orchard is none)
+  spec was = old self
+  spec asked = was.order_in(line, old session, real_today)
+  spec is_own_notes = was.orchard is none
 
-  // A line that's blank, or that she can't follow, changes nothing.
-  claim command.parse returned some(_) or (identical(self, old self) and session == old session)
+  // No line turns one kind of book into the other (rule 6).
+  claim (@orchard is none) == is_own_notes
 
-  // In someone's own notes, a note is written on its day, and no day changes unless it's named.
-  spec own_order = (old self).own_order(old session, line, real_today)
-  claim if own_order is some(:write(date, remarks)) {
-    @almanac.diary.page(date) == note.apply(remarks, (old @almanac).diary.page(date))
+  // A line that's blank, or that she can't follow, changes nothing (rule 8).
+  claim if asked is none { identical(self, was) and session == old session }
+
+  // A note is written on its day, and is then true of it in every part (rule 13).
+  claim if is_own_notes and asked is some(:write(date, remarks)) {
+    @almanac.diary.page(date) == note.apply(remarks, was.almanac.diary.page(date))
+      and every remark in remarks { remark.is_true_of(@almanac.diary.page(date)) }
   }
 
-  claim if own_order is some(:day_alone(date)) {
-    @almanac.diary.page(date) == (old @almanac).diary.page(date)
+  // A day alone leaves that day as it was.
+  claim if is_own_notes and asked is some(:day_alone(date)) {
+    @almanac.diary.page(date) == was.almanac.diary.page(date)
   }
 
-  // A note that she accepts is true of its day in every part.
-  claim if own_order is some(:write(date, remarks)) {
-    every remark in remarks { remark.is_true_of(@almanac.diary.page(date)) }
-  }
-
-  claim if own_order is some(order) and order is not :rename(_) {
-    every date: Date {
-      order.names(date)
-        or @almanac.diary.entries.get(date) == (old @almanac).diary.entries.get(date)
+  // These, and all the other lines but the two kinds below, change no name (rule 9). In someone's
+  // own notes, they change no day that they don't name (rules 6 and 13).
+  claim if asked is some(order) and order is not :teach(_) | :rename(_) {
+    identical(@lexicon, was.lexicon) and every date: Date {
+      if is_own_notes and not order.names(date) {
+        @almanac.diary.entries.get(date) == was.almanac.diary.entries.get(date)
+      }
     }
   }
 
-  // Only teaching and renaming change what she knows. Teaching changes no day and no saying, and
-  // nothing in the orchard.
-  claim if command.parse returned some(:teach(_)) {
-    identical(@almanac, old @almanac) and (old @orchard is none or identical(self, old self))
-  } else {
-    teaching.rename returned _ or identical(@lexicon, old @lexicon)
+  // Teaching changes no day and no saying, and takes away no sign that one has (rule 10). A name
+  // keeps its meaning unless the line unlearns (rule 9). In the orchard, it changes nothing.
+  claim if asked is some(:teach(lesson)) {
+    identical(@almanac, was.almanac)
+      and keeps_signs_in_use(was.lexicon, @lexicon, was.almanac)
+      and (lesson is :unlearn(_) or keeps_meanings(was.lexicon, @lexicon))
+      and (is_own_notes or identical(self, was))
   }
 
-  // A rename reaches every day and every phrase that had the sign. One that's refused, as all are
-  // in the orchard, changes nothing.
-  claim if last teaching.rename returned renaming {
-    old @orchard is none
-      and is_renamed((old @almanac).diary, @almanac.diary, renaming)
-      and renames_meanings(old @lexicon, @lexicon, renaming)
+  // A rename reaches every day (rule 12) and every phrase (rule 9) that had the sign. One that's
+  // refused, as all are in the orchard, changes nothing (rule 8).
+  claim if asked is some(:rename(_)) {
+    if last teaching.rename returned renaming {
+      is_own_notes
+        and is_renamed(was.almanac.diary, @almanac.diary, renaming)
+        and renames_meanings(was.lexicon, @lexicon, renaming)
+    } else {
+      identical(self, was)
+    }
   }
-
-  claim teaching.rename never called or command.parse returned some(:rename(_))
-  claim not (command.parse returned some(:rename(_)))
-    or teaching.rename returned _
-    or identical(self, old self)
-
-  claim teaching.rename returned _ or keeps_signs_in_use(old @lexicon, @lexicon, old @almanac)
-
-  // Unless it's unlearned, or its sign is renamed, a name keeps its meaning.
-  claim command.parse returned some(:teach(:unlearn(_)))
-    or teaching.rename returned _
-    or keeps_meanings(old @lexicon, @lexicon)
 
   today = @orchard?.today else real_today
   order = command.parse(line, today, @place(), @lexicon, session) catch problem {
