@@ -6,7 +6,7 @@ import ./fairness { follow_rename, follow_write }
 import ./judging { Event, coin, first_due_back, is_due_back, reconsider_all }
 import ./lore { Renaming, Sign }
 import ./revision { Writing }
-import ./rewording { speak_alike }
+import ./new_name_proof { speak_alike }
 import ./rule { Rule, fits }
 import ./saying { Saying }
 

@@ -6,7 +6,7 @@ import ./fairness {
   kept_after,
 }
 import ./revision { Revision }
-import ./rewording { is_only_wording, new_name_is_only_wording, speak_alike }
+import ./new_name_proof { is_only_wording, new_name_is_only_wording, speak_alike }
 import ./rule { Rule }
 import ./saying { Milestone, Outcome, Saying, has_recovered, newcomer_is_worth_keeping }
 import ./search { deserves_retiring, revival_run }

@@ -202,14 +202,15 @@ pub fn rename(edit lexicon: Lexicon, words: [Text]) -> Renaming {
   (taught, text) = split_at_to(words, lexicon)
   from = Sign.taught(taught)
   if sole_meaning_of(text, lexicon) is some(:sign(to)) and to != from {
-    lexicon.merge(taught, to)
-    return Renaming { from, to }
+    merger = Renaming { from, to }
+    lexicon.merge(merger)
+    return merger
   }
 
   (name, gist) = new_name(text, lexicon, renamed: from)
-  renamed = Taught { ..taught, name }
-  lexicon.rename(taught, renamed, gist)
-  Renaming { from, to: :taught(renamed) }
+  renaming = Renaming { from, to: :taught(Taught { ..taught, name }) }
+  lexicon.rename(renaming, gist)
+  renaming
 }
 
 // The line that would teach it.
