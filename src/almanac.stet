@@ -5,8 +5,8 @@ import ./diary { Diary, Entry, is_renamed }
 import ./fairness { follow_rename, follow_write }
 import ./judging { Event, coin, first_due_back, is_due_back, reconsider_all }
 import ./lore { Renaming, Sign }
-import ./revision { Writing }
 import ./new_name_proof { speak_alike }
+import ./revision { Writing }
 import ./rule { Rule, fits }
 import ./saying { Saying }
 
@@ -68,6 +68,7 @@ pub fn Almanac.write(edit self, date: Date, entry: Entry) -> List<Event> {
   prove writing.leads_to(@diary)
 
   var (events, changed_eves) = reconsider_all(edit @sayings, :written(writing), @diary, now)
+  prove follow_write(old @sayings, @sayings, old @diary, @diary)
 
   // What a struck exception changed on other days is put down to the days at hand.
   for edit changed in changed_eves {

@@ -7,7 +7,7 @@ import ./command { Command, Invalid, Outing, Place, Teaching }
 import ./diary { Entry, is_renamed }
 import ./lexicon { Lexicon }
 import ./lore { Sign, her_signs }
-import ./note { Remark, Unclear, keeps_meanings }
+import ./note { Unclear, keeps_meanings }
 import ./orchard { Orchard }
 import ./pages
 import ./reply { Reply }

@@ -5,8 +5,8 @@ import ./fairness {
   covers_both_sides, is_judged_on_record, is_kept_or_amended, is_reconsidered, is_worthy_newcomer,
   kept_after,
 }
-import ./revision { Revision }
 import ./new_name_proof { is_only_wording, new_name_is_only_wording, speak_alike }
+import ./revision { Revision }
 import ./rule { Rule }
 import ./saying { Milestone, Outcome, Saying, has_recovered, newcomer_is_worth_keeping }
 import ./search { deserves_retiring, revival_run }
@@ -68,14 +68,15 @@ fn reconsider(
   now: Date,
 ) -> (List<Outcome>, List<Date>) {
   proved require revision.leads_to(diary)
+  spec earlier = revision.earlier()
   spec was = old saying
   spec kept = kept_after(revision, was.rule, diary)
-  claim is_reconsidered(was, kept, saying, revision.earlier(), diary)
+  claim is_reconsidered(was, kept, saying, earlier, diary)
   claim if is_only_wording(revision, was.rule) {
     result.0.is_empty()
       and result.1.is_empty()
       and saying.is_retired == was.is_retired
-      and speak_alike(was.rule, saying.rule, revision.earlier(), diary)
+      and speak_alike(was.rule, saying.rule, earlier, diary)
   }
 
   before = saying.rule
@@ -83,16 +84,9 @@ fn reconsider(
   changed_eves = revision.changed_eves(before, saying.rule, diary)
   if saying.review(diary, now, changed_eves) is some(outcome) { outcomes.push(outcome) }
 
-  proof covers_both_sides(
-    saying.judged_up_to(),
-    before,
-    kept,
-    revision.earlier(),
-    diary,
-    changed_eves,
-  )
-  prove is_kept_or_amended(before, kept, saying.rule, revision.earlier(), diary)
-  prove is_judged_on_record(was, kept, saying, revision.earlier(), diary)
+  proof covers_both_sides(saying.judged_up_to(), before, kept, earlier, diary, changed_eves)
+  prove is_kept_or_amended(before, kept, saying.rule, earlier, diary)
+  prove is_judged_on_record(was, kept, saying, earlier, diary)
   (outcomes, changed_eves)
 }
 
@@ -105,15 +99,10 @@ pub fn reconsider_all(
   now: Date,
 ) -> (List<Event>, List<List<Date>>) {
   proved require revision.leads_to(diary)
+  spec earlier = revision.earlier()
   claim sayings.size == (old sayings).size and result.1.size == sayings.size
   claim every at, was in old sayings {
-    is_reconsidered(
-      was,
-      kept_after(revision, was.rule, diary),
-      sayings[at],
-      revision.earlier(),
-      diary,
-    )
+    is_reconsidered(was, kept_after(revision, was.rule, diary), sayings[at], earlier, diary)
   }
 
   spec is_new_name = every was in old sayings { is_only_wording(revision, was.rule) }
@@ -121,7 +110,7 @@ pub fn reconsider_all(
     result.0.is_empty() and every at, was in old sayings {
       result.1[at].is_empty()
         and sayings[at].is_retired == was.is_retired
-        and speak_alike(was.rule, sayings[at].rule, revision.earlier(), diary)
+        and speak_alike(was.rule, sayings[at].rule, earlier, diary)
     }
   }
 
@@ -131,20 +120,14 @@ pub fn reconsider_all(
     invariant every at in position..sayings.size { sayings[at] == (old sayings)[at] }
     invariant every at in 0..position {
       was = (old sayings)[at]
-      is_reconsidered(
-        was,
-        kept_after(revision, was.rule, diary),
-        sayings[at],
-        revision.earlier(),
-        diary,
-      )
+      is_reconsidered(was, kept_after(revision, was.rule, diary), sayings[at], earlier, diary)
     }
 
     invariant if is_new_name {
       events.is_empty() and every at in 0..position {
         changed_eves[at].is_empty()
           and sayings[at].is_retired == (old sayings)[at].is_retired
-          and speak_alike((old sayings)[at].rule, sayings[at].rule, revision.earlier(), diary)
+          and speak_alike((old sayings)[at].rule, sayings[at].rule, earlier, diary)
       }
     }
 

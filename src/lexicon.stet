@@ -34,7 +34,7 @@ fn Lesson.renamed(self, renaming: Renaming) -> Lesson {
 }
 
 // Whether the name with this `gist` is still there `after` the renaming, and has followed its sign.
-spec fn has_followed(
+pub spec fn has_followed(
   gist: List<Text>,
   before: Lexicon,
   after: Lexicon,

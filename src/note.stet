@@ -80,6 +80,8 @@ pub fn gist_of(phrase: [Text]) -> List<Text> {
 
 // What she takes a phrase with this gist for, without being taught.
 pub fn her_meaning_of(gist: [Text]) -> Observation? {
+  claim result is not some(:sign(:taught(_)))
+
   if weather_named(gist.join(" ")) is some(weather) { return :weather(weather) }
   [sign] = her_signs.filter(each_sign => describes(gist, each_sign)) else return none
   :sign(sign)

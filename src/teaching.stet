@@ -1,7 +1,7 @@
 // Which names she'll learn, unlearn and rename, and what she says of them.
 import ./almanac { Almanac, is_in_use }
 import ./command { command_words }
-import ./lexicon { Lesson, Lexicon }
+import ./lexicon { Lesson, Lexicon, has_followed }
 import ./lore { Observation, Renaming, Season, Sign, Taught }
 import ./note { her_meaning_of, meaning_of }
 
@@ -190,6 +190,13 @@ pub spec fn renames_meanings(before: Lexicon, after: Lexicon, renaming: Renaming
   }
 }
 
+// Her own phrases never mean a taught sign, so it's enough that the taught names follow it.
+proof fn meanings_follow_names(before: Lexicon, after: Lexicon, renaming: Renaming) {
+  require renaming.from is :taught(_)
+  require every gist, _ in before.lessons { has_followed(gist, before, after, renaming) }
+  claim renames_meanings(before, after, renaming)
+}
+
 // Gives a taught sign a new name, or makes it another sign that she knows, as the `words` after
 // "rename" ask. The almanac has to follow.
 pub fn rename(edit lexicon: Lexicon, words: [Text]) -> Renaming {
@@ -204,12 +211,14 @@ pub fn rename(edit lexicon: Lexicon, words: [Text]) -> Renaming {
   if sole_meaning_of(text, lexicon) is some(:sign(to)) and to != from {
     merger = Renaming { from, to }
     lexicon.merge(merger)
+    proof meanings_follow_names(old lexicon, lexicon, merger)
     return merger
   }
 
   (name, gist) = new_name(text, lexicon, renamed: from)
   renaming = Renaming { from, to: :taught(Taught { ..taught, name }) }
   lexicon.rename(renaming, gist)
+  proof meanings_follow_names(old lexicon, lexicon, renaming)
   renaming
 }
 
