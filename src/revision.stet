@@ -88,10 +88,6 @@ pub spec fn only_adds(earlier: Diary, diary: Diary) -> Bool {
 proof fn adding_keeps_excuse(rule: Rule, exception: Omen, earlier: Diary, diary: Diary, eve: Date) {
   require only_adds(earlier, diary), is_excused(rule, exception, earlier, eve)
   claim is_excused(rule, exception, diary, eve)
-
-  prove every sign: Sign {
-    if earlier.page(eve).signs.has(sign) { diary.page(eve).signs.has(sign) }
-  }
 }
 
 pub proof fn adding_raises_no_doubt(rule: Rule, earlier: Diary, diary: Diary) {

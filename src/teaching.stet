@@ -218,7 +218,6 @@ pub fn rename(edit lexicon: Lexicon, words: [Text]) -> Renaming {
   (name, gist) = new_name(text, lexicon, renamed: from)
   renaming = Renaming { from, to: :taught(Taught { ..taught, name }) }
   lexicon.rename(renaming, gist)
-  proof meanings_follow_names(old lexicon, lexicon, renaming)
   renaming
 }
 
