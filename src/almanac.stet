@@ -81,8 +81,10 @@ pub fn Almanac.write(edit self, date: Date, entry: Entry) -> List<Event> {
 
     if first_due_back(@sayings, @diary, eve, changed_eves) is some(position) {
       @sayings[position].revive(now)
+      prove follow_write(old @sayings, @sayings, old @diary, @diary)
       events.push(Event { position, outcome: :revived })
     } else if coin(edit @sayings, @diary, now, eve) is some(event) {
+      prove follow_write(old @sayings, @sayings, old @diary, @diary)
       events.push(event)
     }
   }
