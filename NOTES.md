@@ -23,7 +23,7 @@
 - Only a note with a day at the start of its line ends her wait for one. `rain today` and `mist this morning` are refused meanwhile, and `today` alone just shows today's entry. A date that she refuses starts no wait.
 - "Last night" has its own advice. Any other note with "last" in it is told to go under its own day only if it has no other fault.
 - She knows 18 signs, by several names each. A wind is named for where it comes from, so she refuses "wind blowing north".
-- In the orchard she takes my word for what I saw. One `stay` is at most 366 days, since each day recounts the diary.
+- In the orchard she takes my word for what I saw, and refuses `learn`, `unlearn` and `rename`. One `stay` is at most 366 days, since each day recounts the diary.
 
 ### Sayings
 - A saying's couplet has one sign, or a sign with another or with a season. An exception is a sign or a season. No saying is ever removed, and only a rename changes its couplet.
@@ -48,7 +48,7 @@
 - A phrase matches a name if it has the same words in order, leaving out small words such as "a" and "the". She reads its words as in any note, so an "'s" is dropped. Nothing looser matches, in a note or after `unlearn` or `rename`.
 - She refuses a name that she already understands, that would change the meaning of a line that she accepts (`wind`, because of `no wind`), that's a season ("springtime" too, as her verse calls it) or only small words, that has no, not, and, but, means, last, this, today or yesterday in it, or that begins with a command's word, leaving out small words. The orchard's commands count. A name may have "or" in it.
 - After "means" comes one phrase that she takes for a weather or a sign, without "no", "not" or "last". The diary records the thing meant. If that phrase was itself another name, unlearning it leaves the new one alone.
-- A sign of mine is unlearned with its other names. A saying keeps it from going, even a retired one, by having it in its rule or its history. What she knew from the start stays.
+- A sign of mine is unlearned with its other names. It has to stay while any saying, even a retired one, has it in its rule or its history. What she knew from the start stays.
 - In `rename OLD to NEW`, OLD is any name for a sign of mine, and the longest such if "to" comes more than once. She refuses a sign of hers or a weather as OLD, and a weather as NEW.
 - A new name follows the rules for names, but she may already take it for the same sign. The sign keeps its place in the order, and its other names apart from one that NEW matches. The old name becomes another name, listed last, unless NEW matches it.
 - If NEW is a phrase for a different sign, as after "means", it's a merge. My sign becomes that one in the diary, the sayings and their histories, and frees its place among the 50. A day, a couplet or a list of exceptions that had both has it once, and a pair is worded in the usual order. All my sign's names become other names for that one, and are listed last, in the order that they had.

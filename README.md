@@ -6,16 +6,50 @@ An old peach grower turns your daily observations into rhymed weather sayings. S
     You'll have fair skies tomorrow, with nothing to dread.
     If the moon wears a ring, though, forget what I said.
 
-## Running it
+It's a terminal program for people who like country lore. You can bring notes of your own, or spend your mornings in a simulated orchard. Either way, you type a line and she answers it.
+
+## Keeping your own notes
+Build the program, and start it with `--notes`. Each line gives a day's weather, which is frost, rain or fair, and any signs that you saw. A line is for today unless it begins with its day. This example writes up eleven days of April, and then today:
 
     stet build
-    tmp/main            # mornings in a simulated orchard, kept in orchard.json
-    tmp/main --notes    # your own notes, by the real calendar, kept in notes.json
+    tmp/main --notes --book tmp/april.json <<END
+    2026-04-01 fair, ringed moon
+    2026-04-02 rain
+    2026-04-03 fair
+    2026-04-04 fair, ringed moon
+    2026-04-05 rain
+    2026-04-06 fair
+    2026-04-07 fair, ringed moon
+    2026-04-08 rain
+    2026-04-09 fair
+    2026-04-10 fair, ringed moon
+    2026-04-11 rain
+    fair, a ring round the moon
+    END
 
-`--book FILE` keeps the book elsewhere, and `--seed N` chooses the orchard for a new one. Each orchard has hidden laws of its own, and a few that last only a year. This makes the saying above:
+When rain has followed a ringed moon four times, she makes a saying, and she then forecasts by it. Her answers end like this, but with your own date for today:
+
+    Diary, 2026-04-11: rain.
+    She runs a thumb down the diary, and starts to hum. "A new saying! No. 1: 4
+    hits, 0 misses."
+
+        Take an old woman's word: when the moon wears a ring,
+        There'll be rain by tomorrow, and stockings to wring.
+
+    Diary, 2027-01-08: fair, ringed moon.
+    "Look for rain tomorrow. No. 1 says so, and it has 4 hits, 0 misses."
+
+        Take an old woman's word: when the moon wears a ring,
+        There'll be rain by tomorrow, and stockings to wring.
+
+To type your notes day by day, just run `tmp/main --notes`. She keeps them in notes.json, unless `--book` names another file.
+
+## Visiting the orchard
+Without `--notes`, you're in the orchard, and the book is orchard.json. Each orchard has hidden laws of its own, and a few that last only a year. `--seed N` chooses the orchard for a new book. This stay makes the saying at the top of the page:
 
     echo 'stay 50' | tmp/main --seed 3 --book tmp/demo.json
 
+## What you can type
 | Type | To |
 |-|-|
 | `rain, low swallows, ringed moon` | note today's weather and signs, and hear her forecast |
@@ -51,52 +85,24 @@ After `rename`, the sign's old names still work. A new name changes only the wor
 - `no wind` notes still air and strikes out both winds. `still air` strikes out nothing.
 - Piping in ten years of notes with many signs a day can take over a minute.
 
-## What's proved, and where each proof stops
-Two jobs are only tested, and every rule below relies on them:
-- Reading a line: what its words mean, which day, sign or saying it's about, and whether it's refused. That includes the word "last", and when a note has to name its day.
-- What she prints, apart from the verses: tallies, lists of days, news, histories and the lines of `signs`.
+## What's proved, and what's only tested
+The compiler proves these things for every diary, once she has read your line:
+- **Tallies match the diary.** A saying's hits and misses are counted exactly, and a day with no entry is neither.
+- **A verse follows its rule.** It has her phrases for the rule's conditions and weather, and a line for each exception.
+- **Exceptions are earned.** She adds one only after a miss, and only if it raises the share of hits. She strikes one out only after a correction, and only if it no longer does.
+- **Sayings stand on their records.** She retires one only if it's failing, as NOTES.md defines that. She never makes or brings back a failing one, or leaves one standing when its hits or misses have just changed.
+- **A forecast draws on the right sayings,** which are those that fit the day and aren't retired.
+- **Your own notes stay as you wrote them.** A note changes no day but its own, and the orchard's commands change none. A line that she can't follow changes nothing.
+- **Teaching loses nothing.** Learning changes no day, no saying, and no phrase that she already understood. A rename reaches every day that had the sign, and changes no tally unless what the sign becomes was already in a day or a saying.
+- **She answers a line only after a save has succeeded.**
 
-**Tallies.** A tally's hits and misses are exactly the diary's days that fit the rule and were followed by its weather, or by other weather. A day with no entry counts as neither. The seasons go by the months above.
+The rest is only tested, and the proofs rely on some of it:
+- Tests check how she reads a line: what its words mean, which day, sign or saying it's about, and whether she refuses it.
+- They check that the phrases of her verse rhyme and mean what they should, and all else that she prints, such as tallies, news and dates.
+- They check her choices: that she finds a new saying or brings one back for three hits when it's due, which exception is best, and which saying leads a forecast.
+- They check that a book is saved whole and reads back the same, even after a kill, a power cut or two sessions at once.
+- They check the orchard's weather, and the other details in NOTES.md.
 
-**Exceptions.** A saying starts with none. Writing a day never removes a saying or changes its couplet.
+When she opens a book, she checks only its form. So the proofs don't vouch for sayings or names that were edited by hand.
 
-If a correction means that an exception no longer excuses some day, she weighs it again, the newest first. She strikes it out unless the share of hits is strictly higher with it. New days, and additions to old ones, never strike one out.
-
-She adds one exception at a time, at the end, and only for a new miss. It excuses that miss, raises the share of hits, leaves no grounds to retire the saying, and meets the figures in NOTES.md. If a saying that isn't retired has such an exception to be found, she adds one.
-- Only tested: that she chooses the best of several.
-
-**Making, retiring and bringing back.** She retires a saying only if it's failing: it has no hits, is right less than 60% of the time or has missed four times running. When a saying's hits or misses change, she never leaves it standing and failing, whether or not she has amended it. One that's failing in an older book stands until they do change.
-
-A new saying has at least four hits, is right at least 72% of the time and hasn't just missed four times running. If it foretells the same weather as a retired one and their couplets share a sign, it has hit three times running.
-
-When a retired saying's hits or misses change, she brings it back if it's failing neither on the whole diary nor on the weather up to the last day that had tested it, just before or after the line that retired it. A retirement from an older book goes by its date. Any other that she brings back has hit three times running and has a new saying's figures. She never brings back one that's failing.
-- Only tested: that she makes a saying, or brings one back for three hits, whenever one is due, and which she chooses. Also that she lifts retirements first, that a new saying beats guessing and adds to her others, and the dates in a history, including that of a retirement.
-
-**Verse.** A verse is made of the phrases for its rule's signs, season and weather, with a line for each exception in turn. Each verse that she quotes belongs to a saying whose number she has just given. The shorter verse after she strikes out an exception is proved only to state the rule in her news.
-- Only tested: that the phrases mean what they should, rhyme, and have a taught name word for word. Also that the shorter verse is the right saying's, that `sayings` lists them all, that `why N` shows No. N, and that No. 1's verse isn't put under No. 12. A listener with its own phrasebook hears back every possible couplet, and every exception with every ending, for her signs and four taught ones.
-
-**Forecasts.** A forecast draws on every saying that isn't retired and fits the day, and on no other. The verse that she quotes is the leading one's.
-- Only tested: that the day is today, which saying leads, and the words round the verse, such as the weather to look for.
-
-**The diary.** Writing a day's entry changes no other day, and no line is taken as a note for a day after today. A note takes a sign off its day only by striking it out, and adds none that it doesn't name. A line that she can't follow, or a note that she refuses, changes nothing. Neither kind of book opens as the other, or turns into it.
-
-In your own notes, a note that she accepts is written on the day that she takes it to be for. That day then has all that the note saw, and nothing that it struck out. A day changes only when a line is about that day or renames a sign, and the orchard's commands change nothing.
-- Only tested: that a note leaves the weather alone unless it names it, that `forget` empties a day, and that the orchard's commands keep what you've noted in the orchard.
-
-**Teaching.** `learn` adds one phrase, which meant nothing to her before and isn't just "wind". Every phrase that she understood means what it did, with or without a "no". Learning and unlearning change no day and no saying, and nothing at all in the orchard or when they're refused. Only `learn`, `unlearn` and `rename` change what she has been taught.
-
-Unless you rename it, a sign of yours keeps its name while a day has it, or a saying has it in its rule or history. When a sign is unlearned, its other names go too. Unlearning gives no name a new meaning.
-- Only tested: that she learns or unlearns when she should, that the phrase learned is the name that you typed and means what you said, and that unlearning takes away no unrelated name. Also the limit of 50, that whole lines keep their meanings, that only signs that she knows get into the diary and the sayings, and the order of ties.
-
-**Renaming.** Only a sign of yours is renamed, and never in the orchard. A rename that's refused changes nothing. Afterwards, every day that had your sign has what it became in its place, and keeps its weather and its other signs. No other day gains or loses anything. Every phrase for your sign means what it became, and every other that she understood means what it did.
-
-No saying is made or removed. Each keeps its weather and conditions, with the one sign in place of the other. She may strike out an exception that's now a sign of the couplet. If the saying's hits or misses have changed, she then weighs all the rest, the newest first, and keeps just those that raise the share of hits when they're weighed. She strikes out no others. She adds exceptions, retires sayings and brings them back by the rules above.
-
-If what your sign became was in no day and no saying, as with a new name, she has no news. Every saying keeps its tally, stays retired or not, and fits the same days.
-- Only tested: that your sign becomes what you asked for, and that she then understands the new name. Also which renames are merges, that a new name really is in no day or saying, that the same saying leads a forecast, that a day or a rule has a sign just once, that an exception which is now in its couplet does go, the order of a pair, and that a merge frees a place.
-
-**Saving.** An answer is printed only after a save has succeeded.
-- Only tested: that what's saved is the changed book, that it reads back the same, and that it survives a kill, a power cut and two sessions at once.
-- Checked at run time: that a book's file has the right form. Its sayings and names are then taken on trust, so the proofs don't cover one that was edited by hand.
-
-The orchard's weather is only tested too. For what she prints, src/audit.tests spends two years in each of three orchards, and checks each day's verses, tallies, news and forecast against a diary of its own. test/taught.py recounts the sayings of five years with 50 taught signs, before and after merging some.
+`stet prove` runs the proofs, and `stet test --scripts` runs the tests.

@@ -304,3 +304,15 @@ test "while she waits for a day, only 'last night' is told of before the missing
     expect printed_diary().is_empty()
   })
 }
+
+test "README.md's own notes come to a saying and a forecast" with scenarios {
+  with_tool(() => {
+    said = notes_run(april("fair, ringed moon")[..11] + ["fair, a ring round the moon"])
+    verse = "Take an old woman's word: when the moon wears a ring, "
+      + "There'll be rain by tomorrow, and stockings to wring."
+    expect said.ends_with(
+      "\"A new saying! No. 1: 4 hits, 0 misses.\" {verse} Diary, 2027-03-01: fair, ringed moon. "
+        + "\"Look for rain tomorrow. No. 1 says so, and it has 4 hits, 0 misses.\" {verse}"
+    )
+  })
+}
