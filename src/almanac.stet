@@ -2,7 +2,7 @@
 import json { Json }
 import time { Date }
 import ./diary { Diary, Entry, is_renamed }
-import ./fairness { follow_rename, follow_write }
+import ./fairness { follow_rename, follow_write, newcomer_may_join }
 import ./judging { Event, coin, first_due_back, is_due_back, reconsider_all }
 import ./lore { Renaming, Sign }
 import ./new_name_proof { speak_alike }
@@ -79,12 +79,13 @@ pub fn Almanac.write(edit self, date: Date, entry: Entry) -> List<Event> {
   for eve in eves {
     invariant follow_write(old @sayings, @sayings, old @diary, @diary)
 
+    spec judged = @sayings
     if first_due_back(@sayings, @diary, eve, changed_eves) is some(position) {
       @sayings[position].revive(now)
       prove follow_write(old @sayings, @sayings, old @diary, @diary)
       events.push(Event { position, outcome: :revived })
     } else if coin(edit @sayings, @diary, now, eve) is some(event) {
-      prove follow_write(old @sayings, @sayings, old @diary, @diary)
+      proof newcomer_may_join(old @sayings, judged, @sayings, old @diary, @diary)
       events.push(event)
     }
   }

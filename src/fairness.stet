@@ -155,6 +155,24 @@ pub spec fn follow_rename(
   }
 }
 
+// A worthy newcomer can join the sayings that she has `judged`.
+pub proof fn newcomer_may_join(
+  before: [Saying],
+  judged: [Saying],
+  after: [Saying],
+  earlier: Diary,
+  diary: Diary,
+) {
+  require follow_write(before, judged, earlier, diary), after.size == judged.size + 1
+  require every position, saying in judged { after[position] == saying }
+  require is_worthy_newcomer(after[judged.size], judged, diary)
+  claim follow_write(before, after, earlier, diary)
+
+  prove every other in after {
+    if other.is_retired { judged.has(other) }
+  }
+}
+
 // New days, and additions to old ones, never cost a saying an exception.
 pub proof fn only_corrections_strike(before: Rule, after: Rule, earlier: Diary, diary: Diary) {
   require only_adds(earlier, diary)
