@@ -167,10 +167,6 @@ pub proof fn newcomer_may_join(
   require every position, saying in judged { after[position] == saying }
   require is_worthy_newcomer(after[judged.size], judged, diary)
   claim follow_write(before, after, earlier, diary)
-
-  prove every other in after {
-    if other.is_retired { judged.has(other) }
-  }
 }
 
 // New days, and additions to old ones, never cost a saying an exception.
